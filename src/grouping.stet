@@ -1,0 +1,122 @@
+// Decides which files belong together.
+import unicode
+
+// Files that were saved this close together count as one sitting's work.
+const sitting_gap = 1h
+
+// Words that tell the versions of one document apart.
+const version_words: List<Text> = [
+  "v", "ver", "version", "rev", "copy", "of", "draft", "final", "old", "new", "backup", "returned",
+]
+
+// A folder is useless with some of its files missing if it holds one of these folders, or if its
+// name ends in one of these extensions.
+const repository_folders: List<Text> = [".git", ".hg", ".svn"]
+
+const package_extensions: List<Text> = [
+  ".app", ".band", ".fcpbundle", ".key", ".logicx", ".numbers", ".pages", ".photoslibrary",
+  ".rtfd", ".scriv", ".sparsebundle",
+]
+
+// `path` is relative to the drive.
+pub data Candidate { path: Str, modified: Moment }
+
+// Returns the folder that a path is in, which is "" at the top of the drive, and its last name.
+pub fn split_path(path: Str) -> (Str, Str) {
+  (before, after) = path.cut_last('/')
+  if after is some(name) { (before, name) } else { ("", path) }
+}
+
+// Returns what a file's name has in common with its other versions and formats.
+fn name_stem(name: Str) -> Text {
+  key = unicode.name_key(name)
+  (base, _) = key.trim_chars(".").cut('.')
+
+  var letters = ""
+  for c in base.chars {
+    letters.push_char(if unicode.is_letter(c) { c } else { ' ' })
+  }
+
+  words = letters.words().filter(word => not version_words.any(known => known == word))
+  if words.is_empty() { base } else { words.join(" ") }
+}
+
+// Returns the folders that have a repository directly inside them.
+fn repositories(files: [Candidate]) -> Set<Text> {
+  var found = Set<Text>()
+  for file in files {
+    var (folder, _) = split_path(file.path)
+    while not folder.is_empty() {
+      (parent, name) = split_path(folder)
+      if repository_folders.any(known => known == name) { found.add(parent) }
+      folder = parent
+    }
+  }
+
+  found
+}
+
+// Returns the outermost folder above a file that has to be kept whole, if there is one.
+fn enclosing_project(path: Str, repository_roots: Set<Text>) -> Str? {
+  var (folder, _) = split_path(path)
+  var outermost: Str? = none
+  while not folder.is_empty() {
+    is_package = package_extensions.any(extension => folder.ends_with(extension))
+    if is_package or repository_roots.has(folder) { outermost = folder }
+    folder = split_path(folder).0
+  }
+
+  outermost
+}
+
+// Disjoint sets of positions. Each set is led by its lowest position.
+type Links { parents: List<Int> }
+
+fn Links.leader(edit self, position: Int) -> Int {
+  var at = position
+  while @parents[at] != at {
+    @parents[at] = @parents[@parents[at]]
+    at = @parents[at]
+  }
+
+  at
+}
+
+fn Links.join(edit self, first: Int, second: Int) {
+  (a, b) = (@leader(first), @leader(second))
+  @parents[max(a, b)] = min(a, b)
+}
+
+// Splits files into groups, each a list of positions in `files`. Two files are related if they're
+// in one project, or if they're in one folder and have the same stem or come from the same sitting.
+// A group has all the files that a chain of such relations reaches.
+pub fn group(files: [Candidate]) -> List<List<Int>> {
+  repository_roots = repositories(files)
+  var links = Links { parents: List.filled_by(files.size, at => at) }
+  var first_in_project = Map<Text, Int>(), first_with_stem = Map<(Text, Text), Int>()
+  var by_folder = Map<Text, List<Int>>()
+
+  for at, file in files {
+    if enclosing_project(file.path, repository_roots) is some(project) {
+      links.join(at, first_in_project.get_or_insert(project, at))
+    } else {
+      (folder, name) = split_path(file.path)
+      links.join(at, first_with_stem.get_or_insert((folder, name_stem(name)), at))
+      by_folder.get_or_insert(folder, []).push(at)
+    }
+  }
+
+  for _, positions in by_folder {
+    by_time = positions.sorted_by(at => files[at].modified)
+    for i in 1..by_time.size {
+      (earlier, later) = (by_time[i - 1], by_time[i])
+      if files[later].modified - files[earlier].modified <= sitting_gap {
+        links.join(earlier, later)
+      }
+    }
+  }
+
+  var groups = Map<Int, List<Int>>()
+  for at in 0..files.size { groups.get_or_insert(links.leader(at), []).push(at) }
+  groups.values()
+}

@@ -1,0 +1,67 @@
+// Groups files that are given as a path and the minute when it was saved.
+fn grouped(files: [(Str, Int)]) -> List<Text> {
+  candidates =
+    files.map(((path, minute)) => { Candidate { path, modified: Moment.epoch() + 1m * minute } })
+  group(candidates).map(positions => positions.map(at => files[at].0).join(" + "))
+}
+
+test "versions and formats of a name share a stem" {
+  name = each("Pitch.key", "pitch_v2.pdf", "Copy of pitch (3).tar.gz", "PITCH-final", ".pitch.swp")
+  expect name_stem(name) == "pitch"
+}
+
+test "a name with no words of its own is its own stem" {
+  expect name_stem("2024.pdf") == "2024"
+  expect name_stem("Draft 2.txt") == "draft 2"
+  expect name_stem("...") == ""
+}
+
+expect name_stem("Cafe\u{301} menu.odt") == name_stem("CAFÉ_MENU.pdf")
+
+test "a name relates files only within a folder" {
+  expect grouped([("a/plan.odt", 0), ("a/plan v2.pdf", 9000), ("b/plan.odt", 0), ("a/tax", 500)])
+    == ["a/plan.odt + a/plan v2.pdf", "b/plan.odt", "a/tax"]
+}
+
+test "a sitting lasts until there's a gap of over an hour" {
+  expect grouped([("c", 120), ("a", 0), ("b", 60), ("d", 181)]) == ["c + a + b", "d"]
+}
+
+test "a repository or a package is kept whole" {
+  expect grouped([
+    ("w/site/.git/HEAD", 0),
+    ("w/site/css/a", 900),
+    ("w/site/x.app/b", 0),
+    ("w/c", 0),
+  ]) == ["w/site/.git/HEAD + w/site/css/a + w/site/x.app/b", "w/c"]
+  expect grouped([("song.band/a", 0), ("song.band/media/b", 900)])
+    == ["song.band/a + song.band/media/b"]
+}
+
+type Small = Int where 0 <= it <= 3
+data Sample { folder: Small, stem: Small, version: Small, time: Small }
+
+test "groups are what chains of related files reach" (samples: List<Sample>) {
+  minutes = [0, 60, 120, 181]
+  paths = samples.map(s => "f{s.folder}/{["ant", "bee", "cat", "dog"][s.stem]} v{s.version}.txt")
+  groups = group(List.filled_by(samples.size, at => {
+    Candidate { path: paths[at], modified: Moment.epoch() + 1m * minutes[samples[at].time] }
+  }))
+
+  expect groups.flat_map(positions => positions).sorted() == List.filled_by(samples.size, at => at)
+
+  for positions in groups {
+    var reached: List<Int> = [positions[0]], next = 0
+    while next < reached.size {
+      a = samples[reached[next]]
+      for at, b in samples {
+        is_close = (minutes[a.time] - minutes[b.time]).abs() <= 60
+        if a.folder == b.folder and (a.stem == b.stem or is_close) { reached.push_unique(at) }
+      }
+
+      next += 1
+    }
+
+    expect reached.sorted() == positions
+  }
+}
