@@ -1,4 +1,4 @@
-fn day(n: Int) -> Date { Date.from_day_number(20_000 + n) }
+import ./samples { day }
 
 fn share_of(name: owners.Member, delivered: Int?) -> Share {
   delivery = delivered.map(n => Delivery { notice: 1, day: day(n) })

@@ -30,7 +30,7 @@ data History { members: List<Member>, latest: Date }
 pub type Uploads { by_path: Map<Text, History> = Map() }
 
 // An upload list and a disk may spell the same accent differently.
-fn path_key(path: Str) -> Text { unicode.nfc(path.trim_prefix("./").trim_prefix("/")) }
+pub fn path_key(path: Str) -> Text { unicode.nfc(path.trim_prefix("./").trim_prefix("/")) }
 
 pub fn Uploads.parse(text: Str) -> Uploads {
   var uploads = Uploads {}
