@@ -1,0 +1,107 @@
+// Writes each recipient's notice.
+import printf
+import unicode
+import ./bundles { Bundle, Policy }
+import ./owners { Recipient }
+
+// A bundle as one recipient may see it. The files that aren't theirs are only counted.
+data Item { label: Text, paths: List<Text>, other_files: Int, terms: Policy, is_held: Bool }
+
+// A notice's text is made from this alone, so it can't name a file that isn't here.
+pub type Notice { pub readonly number: Int, pub readonly recipient: Recipient, items: List<Item> }
+
+fn items_for(recipient: Recipient, bundles: [Bundle]) -> List<Item> {
+  // Every name comes from this recipient's own share of a bundle.
+  claim every item in result {
+    any bundle in bundles {
+      any share in bundle.shares { share.recipient == recipient and share.paths == item.paths }
+    }
+  }
+
+  var items = List<Item>()
+  for bundle in bundles {
+    for share in bundle.shares {
+      if share.recipient != recipient or share.delivery is not none { continue }
+      items.push(Item {
+        label: bundle.label(),
+        paths: share.paths,
+        other_files: bundle.files.size - share.paths.size,
+        terms: bundle.terms,
+        is_held: bundle.held_on is not none,
+      })
+    }
+  }
+
+  items
+}
+
+// Returns the notices that are still to be delivered, which is at most one for each recipient.
+// The ledger has to have issued them first.
+pub fn undelivered(bundles: [Bundle]) -> List<Notice> {
+  var numbers = Map<Recipient, Int>()
+  for bundle in bundles {
+    for share in bundle.shares {
+      if share.delivery is not none { continue }
+      numbers[share.recipient] = share.notices.last() else panic("its notice has been issued")
+    }
+  }
+
+  numbers.map((recipient, number) => {
+    Notice { number, recipient, items: items_for(recipient, bundles) }
+  })
+}
+
+// The number makes the name unique, so a member's part of it can be cut down to what's safe.
+pub fn Notice.file_name(self) -> Text {
+  :member(member) = @recipient else return "N{@number}-front-desk.txt"
+  var name = ""
+  for c in member.first_bytes(100).chars {
+    is_safe = unicode.is_letter(c) or c is '0'..='9' | '@' | '.' | '-' | '+'
+    name.push_char(if is_safe { c } else { '_' })
+  }
+
+  "N{@number}-for-{name}.txt"
+}
+
+// Whether a file in the outbox is named as a notice would be.
+pub fn is_file_name(name: Str) -> Bool {
+  (label, some(rest)) = name.cut('-') else return false
+  label.strip_prefix("N")?.to_u64() is not none
+    and (rest == "front-desk.txt" or (rest.starts_with("for-") and rest.ends_with(".txt")))
+}
+
+const for_member = """
+  You uploaded the files below to the shared drive, and nobody seems to be using
+  them. To keep a bundle, edit any file in it, or give its number to the front
+  desk. Days when you've told us that you're away don't count toward the periods.
+  """
+
+const for_front_desk = """
+  Nobody seems to be using the files below, and the upload list doesn't say whose
+  they are. Please ask around. A claim or an edit keeps a whole bundle.
+  """
+
+fn Item.text(self) -> Text {
+  (notice, holding) = (@terms.notice_days, @terms.holding_days)
+  var text = if @is_held {
+    "Bundle {@label} is in holding. It may be removed {notice + holding} days after you get this.\n"
+  } else {
+    "Bundle {@label} may enter holding {notice.with_noun("day", "days")} after you get this, "
+      + "and be removed {holding.with_noun("day", "days")} after that.\n"
+  }
+
+  for path in @paths { text.add("  {printf.replace_control_chars(path)}\n") }
+  if @other_files > 0 {
+    text.add("  and {@other_files.with_noun("related file", "related files")}, not listed here\n")
+  }
+
+  text
+}
+
+pub fn Notice.text(self) -> Text {
+  "To: {printf.replace_control_chars(@recipient.title())}\n"
+    + "Subject: Lost property notice N{@number}\n\n"
+    + (if @recipient is :front_desk { for_front_desk } else { for_member })
+    + "\n\n"
+    + @items.map(item => item.text()).join("\n")
+}
