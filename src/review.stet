@@ -1,0 +1,178 @@
+// Compares the ledger with what's on the drive, and decides what a run should do.
+import time { Date }
+import ./bundles { Bundle, File, Policy, Share, Shares, Stamp, Verdict }
+import ./grouping
+import ./ledger { Ledger }
+import ./owners { Attribution, Uploads }
+
+// A file that was found on the drive, or in the holding folder under the bundle `held_in`.
+pub data Sighting { file: File, held_in: Int? = none }
+
+// All that a run has learned from outside the ledger.
+pub data Facts { sightings: List<Sighting>, uploads: Uploads, policy: Policy, today: Date }
+
+pub data Step { bundle: Bundle, verdict: Verdict }
+
+pub data Plan {
+  steps: List<Step>,       // one for each bundle that was open already
+  opened: List<Bundle>,    // the bundles that go on notice now
+  strays: List<Sighting>,  // files in holding that no bundle accounts for, which go back
+}
+
+// The sightings, matched with the open bundles. Its numbers are positions among the sightings.
+type Survey {
+  positions: Map<(Int?, Text), Int>,
+  groups: List<List<Int>>,
+  is_tracked: List<Bool>,    // the file is in an open bundle
+  has_newcomer: List<Bool>,  // the file's group has one that isn't
+}
+
+// A file that's on notice may be in holding already, if a run was cut short as it moved them.
+fn Survey.locate(self, bundle: Bundle, file: File) -> Int? {
+  if @positions.get((bundle.number, file.path)) is some(at) { return at }
+  if bundle.held_on is none { @positions.get((none, file.path)) } else { none }
+}
+
+fn Survey.new(open: [Bundle], sightings: [Sighting]) -> Survey {
+  var survey = Survey {
+    positions: Map(),
+    groups: grouping.group(sightings.map(seen => {
+      grouping.Candidate { path: seen.file.path, modified: seen.file.stamp.modified.moment() }
+    })),
+    is_tracked: List.filled(sightings.size, false),
+    has_newcomer: List.filled(sightings.size, false),
+  }
+
+  for at, seen in sightings { survey.positions[(seen.held_in, seen.file.path)] = at }
+  for bundle in open {
+    for file in bundle.files {
+      if survey.locate(bundle, file) is some(at) { survey.is_tracked[at] = true }
+    }
+  }
+
+  for group in survey.groups {
+    has_newcomer = group.any(at => not survey.is_tracked[at])
+    for at in group { survey.has_newcomer[at] = has_newcomer }
+  }
+
+  survey
+}
+
+fn is_idle(last_used: Date?, policy: Policy, today: Date) -> Bool {
+  day = last_used else return true
+  time.days_between(day, today) > policy.idle_days
+}
+
+fn is_edited(bundle: Bundle, survey: Survey, facts: Facts) -> Bool {
+  bundle.files.any(file => {
+    at = survey.locate(bundle, file) else return true
+    facts.sightings[at].file.stamp != file.stamp
+      or survey.has_newcomer[at]
+      or not is_idle(facts.uploads.latest(file.path), bundle.terms, bundle.opened_on)
+  })
+}
+
+// Divides files by today's upload list. Anyone who has a file that they haven't been told about
+// starts again with a new notice.
+fn divide(files: [File], uploads: Uploads, earlier: [Share]) -> Shares {
+  attributions = files.map(file => {
+    Attribution { path: file.path, uploaders: uploads.uploaders(file.path) }
+  })
+
+  shares = owners.portions(attributions).map(portion => {
+    (recipient, paths) = (portion.recipient, portion.paths)
+    if earlier.first_where(share => share.recipient == recipient) is some(told)
+        and Set.of(told.paths).has_all(Set.of(paths)) {
+      Share { recipient, paths, notices: told.notices, delivery: told.delivery }
+    } else {
+      Share { recipient, paths }
+    }
+  })
+
+  Shares.of(shares) else panic("a bundle has a file, and every file has a recipient")
+}
+
+fn judge_open_bundles(edit ledger: Ledger, survey: Survey, facts: Facts) -> List<Step> {
+  var steps = List<Step>()
+  for bundle in replace(edit ledger.bundles, []) {
+    var current = copy bundle
+    if bundle.is_being_removed {
+      current.files.retain(file => survey.locate(bundle, file) is not none)
+      if current.files.is_empty() { continue }
+    }
+
+    current.shares = divide(current.files, facts.uploads, bundle.shares)
+    verdict = current.verdict(is_edited(current, survey, facts), ledger.absences, facts.today)
+    if verdict is :return_to_use(_) {
+      for file in current.files { ledger.returned_on[file.path] = facts.today }
+    } else {
+      ledger.bundles.push(Bundle { ..current, is_being_removed: verdict is :remove })
+    }
+
+    steps.push(Step { bundle: current, verdict })
+  }
+
+  steps
+}
+
+// Returns the stamps of the files that have left their bundles. A file that has one was probably
+// renamed or moved by its owner, and so is in use, however old it looks.
+fn departed_stamps(steps: [Step], survey: Survey) -> Set<Stamp> {
+  var stamps = Set<Stamp>()
+  for step in steps {
+    for file in step.bundle.files {
+      if survey.locate(step.bundle, file) is none { stamps.add(file.stamp) }
+    }
+  }
+
+  stamps
+}
+
+fn is_abandoned(file: File, ledger: Ledger, facts: Facts) -> Bool {
+  is_idle(time.date(file.stamp.modified.moment()), facts.policy, facts.today)
+    and is_idle(facts.uploads.latest(file.path), facts.policy, facts.today)
+    and is_idle(ledger.returned_on.get(file.path), facts.policy, facts.today)
+}
+
+fn open_abandoned_bundles(edit ledger: Ledger, survey: Survey, facts: Facts) -> List<Bundle> {
+  var opened = List<Bundle>()
+  for group in survey.groups {
+    if group.any(at => survey.is_tracked[at]) { continue }
+    files = group.map(at => facts.sightings[at].file)
+    if not files.all(file => is_abandoned(file, ledger, facts)) { continue }
+
+    ledger.bundle_count += 1
+    opened.push(Bundle {
+      number: ledger.bundle_count,
+      opened_on: facts.today,
+      terms: facts.policy,
+      shares: divide(files, facts.uploads, []),
+      files,
+    })
+  }
+
+  ledger.bundles.extend(opened)
+  opened
+}
+
+// Leaves the ledger as it has to be saved before any file is touched. So it doesn't yet count a
+// bundle as held or as gone.
+pub fn review(edit ledger: Ledger, facts: Facts) -> Plan {
+  survey = Survey(ledger.bundles, facts.sightings)
+  steps = judge_open_bundles(edit ledger, survey, facts)
+
+  departed = departed_stamps(steps, survey)
+  var strays = List<Sighting>()
+  for at, seen in facts.sightings {
+    if survey.is_tracked[at] { continue }
+    if seen.held_in is not none { strays.push(seen) }
+    if seen.held_in is not none or departed.has(seen.file.stamp) {
+      ledger.returned_on[seen.file.path] = facts.today
+    }
+  }
+
+  opened = open_abandoned_bundles(edit ledger, survey, facts)
+  ledger.returned_on.retain((_, day) => not is_idle(day, facts.policy, facts.today))
+  ledger.issue_notices()
+  Plan { steps, opened, strays }
+}

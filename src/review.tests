@@ -1,0 +1,117 @@
+import system { FileTime }
+import ./samples { day, stamp_on }
+
+fn seen(path: Str, modified: Int = -100, held_in: Int? = none) -> Sighting {
+  Sighting { file: File { path, stamp: stamp_on(modified) }, held_in }
+}
+
+fn held(path: Str, modified: Int = -100) -> Sighting { seen(path, modified, held_in: 1) }
+
+fn facts_on(today: Int, take sightings: List<Sighting>, rows: Str = "") -> Facts {
+  uploads = Uploads.parse("path,member,date\n{rows}") catch _ { panic("the rows are valid") }
+  Facts { sightings, uploads, policy: Policy {}, today: day(today) }
+}
+
+fn Plan.verdicts(self) -> List<Verdict> { @steps.map(step => step.verdict) }
+
+fn Plan.opened_paths(self) -> List<List<Text>> {
+  @opened.map(bundle => bundle.files.map(file => file.path))
+}
+
+// The files a and b are in B1, whose notice was delivered on day 0, and have been held since
+// day 15.
+fn holding_ledger(rows: Str = "") -> Ledger {
+  var ledger = Ledger {}
+  _ = review(edit ledger, facts_on(0, [seen("a"), seen("b")], rows))
+  _ = ledger.record_delivery(1, day(0))
+  ledger.bundles[0].held_on = day(15)
+  ledger
+}
+
+test "a group goes on notice only when all of it has been idle for the whole period" {
+  var ledger = Ledger {}
+  files = [seen("a", -91), seen("b", -90), seen("c", -200), seen("c v2", -1), seen("d", -300)]
+  expect review(edit ledger, facts_on(0, files, "d,ann,{day(-90)}")).opened_paths() == [["a"]]
+}
+
+test "a file from the far future waits, and one from the far past doesn't" {
+  var ledger = Ledger {}
+  files = [("future", Int.max_value()), ("past", Int.min_value())].map(((path, seconds)) => {
+    Sighting {
+      file: File { path, stamp: Stamp { size: 0, modified: FileTime.from_seconds(seconds) } },
+    }
+  })
+
+  expect review(edit ledger, facts_on(0, files)).opened_paths() == [["past"]]
+}
+
+test "an untouched bundle is removed, whatever happens to unrelated files" {
+  var ledger = holding_ledger()
+  plan = review(edit ledger, facts_on(46, [held("a"), held("b"), seen("c", 45), seen("x/a", 45)]))
+  expect plan.verdicts() == [:remove] and ledger.bundles[0].is_being_removed
+}
+
+test "any kind of edit returns the whole bundle" {
+  var ledger = holding_ledger()
+  facts = each(
+    facts_on(46, [held("a"), held("b", 20)]),
+    facts_on(46, [held("a"), held("b", -500)]),
+    facts_on(46, [held("a")]),
+    facts_on(46, [held("a"), seen("b")]),
+    facts_on(46, [held("a"), seen("elsewhere/renamed")]),
+    facts_on(46, [held("a"), held("b"), seen("b", 20)]),
+    facts_on(46, [held("a"), held("b"), seen("b v2", -500)]),
+    facts_on(46, [held("a"), held("b"), held("b copy", 20)]),
+    facts_on(46, [held("a"), held("b")], "b,ann,{day(-5)}"),
+  )
+  plan = review(edit ledger, facts)
+  expect plan.verdicts() == [:return_to_use(:edited)]
+  expect ledger.bundles.is_empty()
+}
+
+test "after a claim, the idle period starts again" {
+  var ledger = holding_ledger()
+  _ = ledger.record_claim("a", day(46))
+  expect review(edit ledger, facts_on(46, [held("a"), held("b")])).verdicts()
+    == [:return_to_use(:claimed)]
+  expect review(edit ledger, facts_on(136, [seen("a"), seen("b")])).opened.is_empty()
+  expect review(edit ledger, facts_on(137, [seen("a"), seen("b")])).opened_paths() == [["a", "b"]]
+}
+
+test "an owner who turns up late gets a notice, and the others keep their time" {
+  both_anns = "a,ann,{day(-100)}\nb,ann,{day(-100)}\n"
+  var ledger = holding_ledger(both_anns)
+  plan = review(edit ledger, facts_on(46, [held("a"), held("b")], "{both_anns}b,bob,{day(-99)}"))
+  expect plan.verdicts()
+    == [:wait([bundles.Wait { recipient: :member("bob"), delay: :undelivered }])]
+}
+
+test "an owner who gains a file is told again" {
+  var ledger = holding_ledger("a,ann,{day(-100)}")
+  plan = review(
+    edit ledger,
+    facts_on(46, [held("a"), held("b")], "a,ann,{day(-100)}\nb,ann,{day(-100)}"),
+  )
+  expect plan.verdicts()
+    == [:wait([bundles.Wait { recipient: :member("ann"), delay: :undelivered }])]
+}
+
+test "a shorter policy doesn't shorten what was promised" {
+  var ledger = holding_ledger()
+  policy = Policy { idle_days: 1, notice_days: 1, holding_days: 1 }
+  facts = Facts { ..facts_on(45, [held("a"), held("b")]), policy }
+  expect review(edit ledger, facts).verdicts() is [:wait(_)]
+}
+
+test "a removal that was cut short goes on with what's left" {
+  var ledger = holding_ledger()
+  _ = review(edit ledger, facts_on(46, [held("a"), held("b")]))
+  expect review(edit ledger, facts_on(47, [held("b")])).verdicts() == [:remove]
+  expect review(edit ledger, facts_on(48, [])).steps.is_empty() and ledger.bundles.is_empty()
+}
+
+test "a file in holding that the ledger doesn't know goes back to use" {
+  var ledger = Ledger {}
+  plan = review(edit ledger, facts_on(0, [held("a")]))
+  expect plan.strays == [held("a")] and plan.opened.is_empty()
+}
