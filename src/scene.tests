@@ -1,0 +1,50 @@
+// Helpers for the tests that run the real main on a simulated machine.
+import file_details
+import system { FileTime }
+import time { Date }
+import server/scenarios { CommandResult, main_host, run_command, write_file }
+
+pub fn date_in(days: Int) -> Date { time.date(Clock.now() + 24h * days) }
+
+// Saves a file on the drive, as if that had happened so many days ago.
+pub fn leave_file(path: Str, contents: Str, days_ago: Int) {
+  write_file("drive/{path}", contents)
+  then = FileTime.of(Clock.now() - 24h * days_ago)
+  main_host()
+    .run_function(() => file_details.set_times(system.any_path("drive/{path}"), then, then))
+}
+
+// Ann has a pitch in two files, one of them with Bob's edits. A scan has no known owner, and the
+// rota is in use.
+pub fn set_up() {
+  leave_file("talks/pitch.odp", "by ann", 200)
+  leave_file("talks/pitch v2.pdf", "by bob", 150)
+  leave_file("scan.png", "by someone", 300)
+  leave_file("rota.txt", "in use", -1000)
+  write_file(
+    "office/uploads.csv",
+    """
+      path,member,date
+      talks/pitch.odp,Ann,{date_in(-200)}
+      talks/pitch v2.pdf,Bob,{date_in(-150)}
+      """,
+  )
+}
+
+// Runs a command that has to succeed quietly, and returns what it printed.
+pub fn output_of(arguments: Str) -> Text {
+  outcome = run_command(arguments)
+  expect outcome.exit_code == 0 and outcome.stderr == ""
+  outcome.stdout
+}
+
+pub fn refusal(message: Str) -> CommandResult {
+  CommandResult { exit_code: 1, stderr: "lost-property: {message}\n" }
+}
+
+// The contents of every file below a folder, by its path from there.
+pub fn files_in(folder: Str) -> Map<Text, Text> {
+  main_host().edit_disk(disk => Map.of_pairs(disk.files.filter_map((path, contents) => {
+    (Text(try path.strip_prefix("{folder}/")), contents.utf8_lossy())
+  })))
+}
