@@ -14,6 +14,7 @@ data Options {
 
 type Command =
   | preview(drive: cli.File, Preview)  // show what apply would do, and change nothing
+  | apply(drive: cli.File)             // show what's due, do it, and write the notices
 
 data Preview {
   on: Date?,  // look ahead to this day
@@ -26,6 +27,7 @@ fn run(options: Options) {
   office_path: Path = if options.office is some(folder) { folder.path() } else { "office" }
   match options.command {
     :preview(drive, preview) => runs.preview(drive.path(), office_path, preview.on)
+    :apply(drive) => runs.apply(drive.path(), office_path)
   }
 }
 

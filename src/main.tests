@@ -1,5 +1,5 @@
 import file_details
-import server/scenarios { main_host, run_command, write_file }
+import server/scenarios { main_host, move_clock, run_command, write_file }
 import ./scene { date_in, files_in, leave_file, output_of, refusal }
 
 fn with_drive(story: fn()) {
@@ -78,5 +78,54 @@ test "an office on the drive is refused" with scenarios {
   with_drive(() => {
     expect run_command("--office drive/talks preview drive")
       == refusal("the office and the drive can't be inside one another")
+  })
+}
+
+test "each member gets one notice, with only their own filenames" with scenarios {
+  with_drive(() => {
+    expect output_of("apply drive") == first_plan + """
+      Notices to deliver, in the outbox:
+        N1-front-desk.txt
+        N2-for-bob.txt
+        N3-for-ann.txt
+
+      """
+
+    names = ["scan.png", "pitch v2.pdf", "pitch.odp", "rota"]
+    listed = files_in("office/outbox").map((_, text) => names.filter(name => text.contains(name)))
+    expect listed == [["scan.png"], ["pitch v2.pdf"], ["pitch.odp"]]
+  })
+}
+
+test "a later notice takes the place of one that hasn't been delivered" with scenarios {
+  with_drive(() => {
+    _ = output_of("apply drive")
+    write_file("office/outbox/mailer.log", "")
+    leave_file("x/memo", "", 100)
+    _ = output_of("apply drive")
+
+    outbox = files_in("office/outbox")
+    expect outbox.keys().sorted()
+      == ["N2-for-bob.txt", "N3-for-ann.txt", "N4-front-desk.txt", "mailer.log"]
+    expect outbox.get("N4-front-desk.txt") is some(text)
+      and text.contains("scan.png")
+      and text.contains("x/memo")
+  })
+}
+
+test "another drive is refused" with scenarios {
+  with_drive(() => {
+    _ = output_of("apply drive")
+    expect run_command("apply drive/talks")
+      == refusal("this office looks after /here/drive, and not /here/drive/talks")
+  })
+}
+
+test "a clock that has gone back is refused" with scenarios {
+  with_drive(() => {
+    _ = output_of("apply drive")
+    move_clock(-48h)
+    outcome = run_command("apply drive")
+    expect outcome.exit_code == 1 and outcome.stderr.contains("Correct the clock")
   })
 }

@@ -1,9 +1,10 @@
-// The front desk's own folder, which has the upload list, the policy and the ledger.
+// The front desk's own folder, which has the upload list, the policy, the ledger and the outbox.
 import io
 import json
 import time { Date }
 import ./bundles { Policy }
 import ./ledger { Ledger }
+import ./notices { Notice }
 import ./owners { Uploads }
 
 // Why a command can't go ahead, in words for the person who ran it.
@@ -38,4 +39,30 @@ pub fn load_ledger(office: Path, today: Date) -> Ledger {
   }
 
   ledger
+}
+
+// Makes the outbox hold exactly these notices.
+fn fill_outbox(outbox: Path, pending: [Notice]) {
+  io.make_private_folders(outbox)
+  wanted = Set.of(pending.map(notice => notice.file_name()))
+  for name in io.list_names(outbox) {
+    if notices.is_file_name(name) and not wanted.has(name) { io.remove("{outbox}/{name}") }
+  }
+
+  for notice in pending {
+    (name, text) = (notice.file_name(), notice.text())
+    written = io.read("{outbox}/{name}") catch io.Error { reason: :missing, .. } { [] }
+    if written != text.bytes { io.save("{outbox}/{name}", text) }
+  }
+}
+
+// The ledger is saved first, so that no notice goes out under a number that it doesn't know.
+pub fn save(office: Path, edit ledger: Ledger, today: Date) {
+  ledger.issue_notices()
+  if ledger.latest_day is none or (ledger.latest_day is some(latest) and latest < today) {
+    ledger.latest_day = today
+  }
+
+  io.save_private("{office}/ledger.json", json.pretty(json.encode(ledger)) + "\n")
+  fill_outbox("{office}/outbox", notices.undelivered(ledger.bundles))
 }

@@ -1,6 +1,7 @@
 // Describes a plan for the front desk. It names everyone's files, so it isn't for members.
 import printf { replace_control_chars }
 import ./bundles { Bundle, Wait }
+import ./notices { Notice }
 import ./review { Plan }
 
 fn summary(bundle: Bundle) -> Text {
@@ -56,4 +57,8 @@ pub fn describe(plan: Plan) -> Text {
     + section("Remove for good", removing)
     + section("Wait", waiting)
   if text.is_empty() { "Nothing is abandoned.\n" } else { text }
+}
+
+pub fn describe_outbox(pending: [Notice]) -> Text {
+  section("Notices to deliver, in the outbox", pending.map(notice => notice.file_name()))
 }

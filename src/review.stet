@@ -173,6 +173,5 @@ pub fn review(edit ledger: Ledger, facts: Facts) -> Plan {
 
   opened = open_abandoned_bundles(edit ledger, survey, facts)
   ledger.returned_on.retain((_, day) => not is_idle(day, facts.policy, facts.today))
-  ledger.issue_notices()
   Plan { steps, opened, strays }
 }

@@ -23,6 +23,7 @@ fn Plan.opened_paths(self) -> List<List<Text>> {
 fn holding_ledger(rows: Str = "") -> Ledger {
   var ledger = Ledger {}
   _ = review(edit ledger, facts_on(0, [seen("a"), seen("b")], rows))
+  ledger.issue_notices()
   _ = ledger.record_delivery(1, day(0))
   ledger.bundles[0].held_on = day(15)
   ledger

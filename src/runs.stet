@@ -4,6 +4,7 @@ import printf
 import time { Date }
 import ./drive
 import ./ledger { Ledger }
+import ./notices
 import ./office { Refusal }
 import ./report
 import ./review { Facts, Plan }
@@ -53,4 +54,16 @@ pub fn preview(drive_path: Path, office_path: Path, later_day: Date?) {
   folder = io.Folder.open_to_read(drive_path)
   check_drive(edit ledger, drive_path, office_path)
   _ = make_plan(edit ledger, folder, office_path, day)
+}
+
+pub fn apply(drive_path: Path, office_path: Path) {
+  _lock = io.lock("{office_path}/")
+  day = today()
+  var ledger = office.load_ledger(office_path, day)
+  folder = io.Folder.open_to_edit(drive_path)
+  check_drive(edit ledger, drive_path, office_path)
+  _ = make_plan(edit ledger, folder, office_path, day)
+
+  office.save(office_path, edit ledger, day)
+  io.write_stdout(report.describe_outbox(notices.undelivered(ledger.bundles)))
 }
