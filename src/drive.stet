@@ -1,6 +1,7 @@
 // The shared drive. Members fill it, so it's only reached through a Folder, which follows no link.
 import io
-import ./bundles { File, Stamp }
+import ./bundles { Bundle, File, Stamp }
+import ./grouping { split_path }
 import ./review { Sighting }
 
 // The file a/b of bundle 7 is held at "Lost property/B7/a/b". So its place says where it belongs,
@@ -45,4 +46,84 @@ pub fn scan(drive: io.Folder) -> Scan {
   })
 
   Scan { sightings, unreadable_folders }
+}
+
+fn held_path(number: Int, path: Str) -> Text { "{holding_folder}/B{number}/{path}" }
+
+// Moves a bundle's files to holding, apart from any that are there already or have gone.
+// `is_held_unchanged` then says whether they all arrived.
+pub fn hold_bundle(drive: io.Folder, bundle: Bundle) {
+  // It's private, since a file in it is no longer behind its own folders' permissions.
+  drive.make_folders(holding_folder, mode: 0o700)
+
+  var made = Set<Text>()
+  for file in bundle.files {
+    target = held_path(bundle.number, file.path)
+    if drive.exists(target) or not drive.exists(file.path) { continue }
+    (folder, _) = split_path(target)
+    if made.add(folder) { drive.make_folders(folder) }
+    drive.rename_new(file.path, target)
+  }
+}
+
+// Whether all of a bundle's files are in holding right now, as they were when it was opened.
+pub fn is_held_unchanged(drive: io.Folder, bundle: Bundle) -> Bool {
+  bundle.files.all(file => {
+    stat = drive.stat(held_path(bundle.number, file.path)) else return false
+    stat.kind is :file and stamp_of(stat) == file.stamp
+  })
+}
+
+pub fn remove_bundle(drive: io.Folder, bundle: Bundle) {
+  for file in bundle.files { drive.remove(held_path(bundle.number, file.path)) }
+}
+
+// Returns a path beside `path`, for when that one has been taken.
+fn spare_path(path: Str, attempt: Int) -> Text {
+  (folder, name) = split_path(path)
+  (base, extension) = name.cut_last('.')
+  mark = if attempt == 1 { "(returned)" } else { "(returned {attempt})" }
+
+  // A name can have 255 bytes, so a long one has to make room for the mark.
+  var spare = "{base.first_bytes(200)} {mark}"
+  if extension is some(ending) { spare.add(".{ending.first_bytes(20)}") }
+  if folder.is_empty() { spare } else { "{folder}/{spare}" }
+}
+
+// Moves a file from holding to where it belongs, or beside that if it's taken. Returns its path.
+pub fn put_back(drive: io.Folder, number: Int, path: Str) -> Text {
+  (folder, _) = split_path(path)
+  if not folder.is_empty() { drive.make_folders(folder) }
+
+  var target = Text(path), attempt = 0
+  while drive.exists(target) {
+    attempt += 1
+    target = spare_path(path, attempt)
+  }
+
+  drive.rename_new(held_path(number, path), target)
+  target
+}
+
+fn holding_entries(drive: io.Folder) -> List<io.Entry> {
+  if drive.stat(holding_folder)?.kind != :folder { return [] }
+  drive.walk(holding_folder, enter: below => bundle_number(below.cut('/').0) is not none)
+}
+
+// Returns the bundle's number and the path on the drive of each file that's in holding.
+pub fn held_files(drive: io.Folder) -> List<(Int, Text)> {
+  holding_entries(drive).filter_map(entry => {
+    if entry.stat.kind is not :file { return none }
+    seen = try sighting("{holding_folder}/{entry.name}", stamp_of(entry.stat))
+    (try seen.held_in, seen.file.path)
+  })
+}
+
+// Removes the folders that bundles have left empty in holding.
+pub fn tidy_holding(drive: io.Folder) {
+  for _, entry in reverse holding_entries(drive) {
+    if entry.stat.kind is :folder and bundle_number(entry.name.cut('/').0) is not none {
+      _ = drive.remove_folder_if_empty("{holding_folder}/{entry.name}", durable: false)
+    }
+  }
 }

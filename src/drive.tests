@@ -1,0 +1,84 @@
+import file_details
+import system { FakeDisk }
+import ./samples
+
+with Fs, Disk, FileInfo, FileControl = FakeDisk.new()
+
+// Returns the drive, and a bundle of all that's on it.
+fn drive_with(paths: [Str]) -> (io.Folder, Bundle) {
+  drive = io.Folder.open_or_create("d")
+  for path in paths { Fs.files["d/{path}"] = copy path.bytes }
+  files = scan(drive).sightings.map(seen => seen.file)
+  (drive, Bundle { ..samples.new_bundle(7, [(:front_desk, "")]), files })
+}
+
+test "a held file's place says where it belongs" {
+  (drive, bundle) = drive_with(["a", "x/y/b"])
+  hold_bundle(drive, bundle)
+  expect Fs.files.keys().sorted() == ["d/Lost property/B7/a", "d/Lost property/B7/x/y/b"]
+  expect held_files(drive) == [(7, "a"), (7, "x/y/b")]
+  expect scan(drive).sightings == bundle.files.map(file => Sighting { file, held_in: 7 })
+  expect file_details.metadata("d/Lost property", false)?.mode == 0o700
+}
+
+test "an edit or a missing file in holding is noticed" {
+  (drive, bundle) = drive_with(["a", "b"])
+  hold_bundle(drive, bundle)
+  expect is_held_unchanged(drive, bundle)
+
+  if each(true, false) {
+    drive.save("Lost property/B7/b", "new")
+  } else {
+    _ = put_back(drive, 7, "b")
+  }
+
+  expect not is_held_unchanged(drive, bundle)
+}
+
+test "a file goes back even if its folder has gone" {
+  (drive, bundle) = drive_with(["x/y/b"])
+  hold_bundle(drive, bundle)
+  drive.remove_tree("x")
+  expect put_back(drive, 7, "x/y/b") == "x/y/b" and drive.read_text("x/y/b") == "x/y/b"
+}
+
+test "a file that goes back overwrites nothing" {
+  (drive, bundle) = drive_with(["x/a.txt"])
+  hold_bundle(drive, bundle)
+  drive.save("x/a.txt", "newer")
+  drive.save("x/a (returned).txt", "earlier")
+
+  expect put_back(drive, 7, "x/a.txt") == "x/a (returned 2).txt"
+  expect drive.list_names("x").map(name => drive.read_text("x/{name}"))
+    == ["x/a.txt", "earlier", "newer"]
+}
+
+expect spare_path("é".repeat(127), 1).size <= 255
+
+test "a file doesn't go back through a link" {
+  (drive, bundle) = drive_with(["x/a"])
+  hold_bundle(drive, bundle)
+  drive.remove("x")
+  io.make_folders("elsewhere")
+  file_details.make_symlink("../elsewhere", "d/x")
+  expect put_back(drive, 7, "x/a") fails io.Error { reason: :link, .. }
+  expect held_files(drive) == [(7, "x/a")]
+}
+
+test "removal takes only the bundle's own files and folders" {
+  (drive, bundle) = drive_with(["x/y/a"])
+  hold_bundle(drive, bundle)
+  drive.save("Lost property/B7/stray", "")
+  drive.make_folders("Lost property/shelf")
+
+  remove_bundle(drive, bundle)
+  tidy_holding(drive)
+  expect drive.walk(enter: _ => true).map(entry => entry.name) == [
+    "Lost property",
+    "Lost property/B7",
+    "Lost property/B7/stray",
+    "Lost property/shelf",
+    "x",
+    "x/y",
+  ]
+}
