@@ -95,3 +95,7 @@ pub fn Ledger.record_claim(edit self, name: Str, today: Date) -> List<Text> {
 
   claimed
 }
+
+pub fn Ledger.restart_idle_period(edit self, bundle: Bundle, today: Date) {
+  for file in bundle.files { @returned_on[file.path] = today }
+}

@@ -3,6 +3,7 @@ import cli
 import io
 import printf
 import time { Date }
+import ./desk
 import ./office { Refusal }
 import ./runs
 
@@ -15,6 +16,7 @@ data Options {
 type Command =
   | preview(drive: cli.File, Preview)  // show what apply would do, and change nothing
   | apply(drive: cli.File)             // show what's due, do it, and write the notices
+  | delivered(notice: Text)            // record that a notice, such as N3, has reached its reader
 
 data Preview {
   on: Date?,  // look ahead to this day
@@ -23,11 +25,14 @@ data Preview {
 Options is cli.Cli { office as "--office FOLDER", command as "COMMAND" }
 Preview is cli.Cli { on as "--on DATE" }
 
+fn reply(line: Str) { io.write_stdout("{printf.replace_control_chars(line)}\n") }
+
 fn run(options: Options) {
   office_path: Path = if options.office is some(folder) { folder.path() } else { "office" }
   match options.command {
     :preview(drive, preview) => runs.preview(drive.path(), office_path, preview.on)
     :apply(drive) => runs.apply(drive.path(), office_path)
+    :delivered(notice) => reply(desk.delivered(office_path, notice))
   }
 }
 

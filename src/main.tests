@@ -1,6 +1,9 @@
 import file_details
 import server/scenarios { main_host, move_clock, run_command, write_file }
-import ./scene { date_in, files_in, leave_file, output_of, refusal }
+import ./scene {
+  apply_after, date_in, deliver_all, files_in, leave_file, output_of, paths_on_drive, reach_holding,
+  refusal,
+}
 
 fn with_drive(story: fn()) {
   scenarios.run(main, autostart: false, () => {
@@ -127,5 +130,97 @@ test "a clock that has gone back is refused" with scenarios {
     move_clock(-48h)
     outcome = run_command("apply drive")
     expect outcome.exit_code == 1 and outcome.stderr.contains("Correct the clock")
+  })
+}
+
+const all_in_place: List<Text> = ["rota.txt", "scan.png", "talks/pitch v2.pdf", "talks/pitch.odp"]
+
+const all_held: List<Text> = [
+  "Lost property/B1/scan.png",
+  "Lost property/B2/talks/pitch v2.pdf",
+  "Lost property/B2/talks/pitch.odp",
+  "rota.txt",
+]
+
+test "a bundle goes through notice and holding, and is removed on the first day allowed"
+    with scenarios {
+  with_drive(() => {
+    _ = apply_after(0)
+    expect output_of("delivered N3") == "N3 is delivered, which starts the clock for 1 bundle.\n"
+    expect output_of("delivered n3") == "No bundle was waiting for N3.\n"
+    deliver_all()
+    expect files_in("office/outbox").is_empty()
+
+    expect apply_after(14) == """
+      Wait:
+        B1 (1 file; the front desk), on notice: the front desk has 1 more day
+        B2 (2 files; bob, ann), on notice: bob has 1 more day; ann has 1 more day
+
+      """
+    expect paths_on_drive() == all_in_place
+    expect apply_after(1) == first_plan.replace("Go on notice", "Enter holding")
+    expect apply_after(30).starts_with("Wait:") and paths_on_drive() == all_held
+    expect apply_after(1) == first_plan.replace("Go on notice", "Remove for good")
+    expect paths_on_drive() == ["rota.txt"]
+    expect apply_after(0) == "Nothing is abandoned.\n"
+  })
+}
+
+test "runs that come late and in a burst skip no stage" with scenarios {
+  with_drive(() => {
+    for days in [0, 300, 0] { _ = apply_after(days) }
+    expect paths_on_drive() == all_in_place
+    deliver_all()
+    for days in [300, 0, 0] { _ = apply_after(days) }
+    expect paths_on_drive() == all_held
+  })
+}
+
+test "a new version brings a whole bundle back from holding" with scenarios {
+  with_drive(() => {
+    reach_holding()
+    leave_file("talks/pitch.odp", "rewritten", 0)
+    move_clock(24h * 31)
+    outcome = run_command("apply drive")
+
+    expect outcome.exit_code == 0
+    expect outcome.stdout.starts_with("Return to use:\n  B2 (2 files; bob, ann): edited\n")
+    expect outcome.stderr.contains("is now talks/pitch (returned).odp")
+    expect files_in("drive/talks") == Map.of_pairs([
+      ("pitch.odp", "rewritten"),
+      ("pitch (returned).odp", "by ann"),
+      ("pitch v2.pdf", "by bob"),
+    ])
+  })
+}
+
+test "a bundle that can't be moved stays whole, and holds up no other" with scenarios {
+  with_drive(() => {
+    for path in ["a.app/first", "a.app/locked/second"] { leave_file(path, "", 100) }
+    main_host().run_function(() => file_details.chmod("drive/a.app/locked", 0o555))
+    _ = apply_after(0)
+    deliver_all()
+    move_clock(24h * 15)
+
+    outcome = run_command("apply drive")
+    expect outcome.exit_code == 1 and outcome.stderr.contains("couldn't hold B1")
+    expect files_in("drive/a.app").size == 2 and files_in("drive/Lost property").size == 3
+  })
+}
+
+test "if the ledger is lost, all that was held goes back" with scenarios {
+  with_drive(() => {
+    reach_holding()
+    scenarios.remove_file("office/ledger.json")
+    expect apply_after(100).contains("scan.png: in holding, but in no bundle")
+    expect paths_on_drive() == all_in_place
+  })
+}
+
+test "a notice that was never written can't be delivered" with scenarios {
+  with_drive(() => {
+    _ = apply_after(0)
+    label = each("N4", "N0", "B1", "1")
+    expect run_command("delivered {label}") == refusal("there's no notice {label}")
   })
 }

@@ -10,6 +10,8 @@ import ./owners { Uploads }
 // Why a command can't go ahead, in words for the person who ran it.
 pub data Refusal { message: Text }
 
+pub fn today() -> Date { time.date(Clock.now()) }
+
 pub fn load_uploads(office: Path) -> Uploads {
   text = io.read_text("{office}/uploads.csv")
   Uploads.parse(text) catch e { fail Refusal { message: "uploads.csv: {e}" } }
@@ -23,7 +25,7 @@ pub fn load_policy(office: Path) -> Policy {
   json.decode_strict<Policy>(saved) catch e { fail Refusal { message: "policy.json: {e}" } }
 }
 
-pub fn load_ledger(office: Path, today: Date) -> Ledger {
+pub fn load_ledger(office: Path, day: Date) -> Ledger {
   saved = io.read("{office}/ledger.json") catch io.Error { reason: :missing, .. } {
     return Ledger {}
   }
@@ -31,9 +33,9 @@ pub fn load_ledger(office: Path, today: Date) -> Ledger {
   ledger = json.decode_saved<Ledger>(saved) catch e { fail Refusal { message: "ledger.json: {e}" } }
 
   // A period that was started on too early a date would end too soon.
-  if ledger.latest_day is some(latest) and today < latest {
+  if ledger.latest_day is some(latest) and day < latest {
     fail Refusal {
-      message: "today is {today} by the clock, but ledger.json was saved on {latest}. "
+      message: "today is {day} by the clock, but ledger.json was saved on {latest}. "
         + "Correct the clock, or else the ledger's latest_day",
     }
   }
@@ -57,10 +59,10 @@ fn fill_outbox(outbox: Path, pending: [Notice]) {
 }
 
 // The ledger is saved first, so that no notice goes out under a number that it doesn't know.
-pub fn save(office: Path, edit ledger: Ledger, today: Date) {
+pub fn save(office: Path, edit ledger: Ledger, day: Date) {
   ledger.issue_notices()
-  if ledger.latest_day is none or (ledger.latest_day is some(latest) and latest < today) {
-    ledger.latest_day = today
+  if ledger.latest_day is none or (ledger.latest_day is some(latest) and latest < day) {
+    ledger.latest_day = day
   }
 
   io.save_private("{office}/ledger.json", json.pretty(json.encode(ledger)) + "\n")

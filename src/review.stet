@@ -104,7 +104,7 @@ fn judge_open_bundles(edit ledger: Ledger, survey: Survey, facts: Facts) -> List
     current.shares = divide(current.files, facts.uploads, bundle.shares)
     verdict = current.verdict(is_edited(current, survey, facts), ledger.absences, facts.today)
     if verdict is :return_to_use(_) {
-      for file in current.files { ledger.returned_on[file.path] = facts.today }
+      ledger.restart_idle_period(current, facts.today)
     } else {
       ledger.bundles.push(Bundle { ..current, is_being_removed: verdict is :remove })
     }

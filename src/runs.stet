@@ -7,9 +7,11 @@ import ./ledger { Ledger }
 import ./notices
 import ./office { Refusal }
 import ./report
-import ./review { Facts, Plan }
+import ./review { Facts, Plan, Step }
 
-pub fn today() -> Date { time.date(Clock.now()) }
+fn warn(message: Str) {
+  io.print_error("lost-property: {printf.replace_control_chars(message)}")
+}
 
 // Refuses a drive that's not the ledger's, or that would let members into the office.
 fn check_drive(edit ledger: Ledger, drive_path: Path, office_path: Path) {
@@ -29,11 +31,7 @@ fn check_drive(edit ledger: Ledger, drive_path: Path, office_path: Path) {
 fn make_plan(edit ledger: Ledger, folder: io.Folder, office_path: Path, day: Date) -> Plan {
   (uploads, policy) = (office.load_uploads(office_path), office.load_policy(office_path))
   scan = drive.scan(folder)
-  for name in scan.unreadable_folders {
-    io.print_error(
-      "lost-property: skipped {printf.replace_control_chars(name)}, which can't be read"
-    )
-  }
+  for name in scan.unreadable_folders { warn("skipped {name}, which can't be read") }
 
   plan =
     review.review(edit ledger, Facts { sightings: scan.sightings, uploads, policy, today: day })
@@ -46,24 +44,99 @@ pub fn preview(drive_path: Path, office_path: Path, later_day: Date?) {
   claim never uses files except [files.read, io.lock]
 
   _lock = io.lock("{office_path}/", shared: true)
-  now = today()
-  day = later_day else now
-  if day < now { fail Refusal { message: "{day} has passed" } }
+  today = office.today()
+  day = later_day else today
+  if day < today { fail Refusal { message: "{day} has passed" } }
 
-  var ledger = office.load_ledger(office_path, now)
+  var ledger = office.load_ledger(office_path, today)
   folder = io.Folder.open_to_read(drive_path)
   check_drive(edit ledger, drive_path, office_path)
   _ = make_plan(edit ledger, folder, office_path, day)
 }
 
+// Holds or removes a bundle. Returns false, having removed nothing, if somebody has touched it
+// since the scan.
+fn advance(folder: io.Folder, step: Step) -> Bool {
+  if step.verdict is :hold { drive.hold_bundle(folder, step.bundle) }
+  if not drive.is_held_unchanged(folder, step.bundle) { return false }
+  if step.verdict is :remove { drive.remove_bundle(folder, step.bundle) }
+  true
+}
+
+// Holds and removes what's due, and notes that in the ledger. Returns how many bundles failed.
+fn advance_due_bundles(edit ledger: Ledger, folder: io.Folder, plan: Plan) -> Int {
+  var held = Set<Int>(), closed = Set<Int>(), failures = 0
+  for step in plan.steps {
+    if step.verdict is not (:hold | :remove) { continue }
+    bundle = step.bundle
+    has_advanced = advance(folder, step) catch e {
+      warn("couldn't {if step.verdict is :hold { "hold" } else { "remove" }} {bundle.label()}: {e}")
+      failures += 1
+      continue
+    }
+
+    if not has_advanced {
+      warn("{bundle.label()} was edited just now, so it returns to use")
+      ledger.restart_idle_period(bundle, office.today())
+    }
+
+    if has_advanced and step.verdict is :hold {
+      held.add(bundle.number)
+    } else {
+      closed.add(bundle.number)
+    }
+  }
+
+  // The clock is read again, since moving the files may have taken until another day.
+  today = office.today()
+  ledger.bundles.retain(bundle => not closed.has(bundle.number))
+  for edit bundle in ledger.bundles {
+    if held.has(bundle.number) { bundle.held_on = today }
+  }
+
+  failures
+}
+
+// Empties holding of all that the ledger doesn't keep there: bundles that return to use, strays,
+// and the moved part of a bundle that couldn't be held. Returns how many files failed.
+fn put_back_the_rest(ledger: Ledger, folder: io.Folder) -> Int {
+  var kept = Set<(Int, Text)>(), failures = 0
+  for bundle in ledger.bundles {
+    if bundle.held_on is none { continue }
+    for file in bundle.files { kept.add((bundle.number, file.path)) }
+  }
+
+  for (number, path) in drive.held_files(folder) {
+    if kept.has((number, path)) { continue }
+    target = drive.put_back(folder, number, path) catch e {
+      warn("couldn't put back {path}, which stays in holding: {e}")
+      failures += 1
+      continue
+    }
+
+    if target != path { warn("{path} is taken, so the held file is now {target}") }
+  }
+
+  drive.tidy_holding(folder)
+  failures
+}
+
 pub fn apply(drive_path: Path, office_path: Path) {
   _lock = io.lock("{office_path}/")
-  day = today()
-  var ledger = office.load_ledger(office_path, day)
+  today = office.today()
+  var ledger = office.load_ledger(office_path, today)
   folder = io.Folder.open_to_edit(drive_path)
   check_drive(edit ledger, drive_path, office_path)
-  _ = make_plan(edit ledger, folder, office_path, day)
+  plan = make_plan(edit ledger, folder, office_path, today)
 
-  office.save(office_path, edit ledger, day)
+  // The ledger is saved on both sides of the moves, so the next run can go on from any point.
+  office.save(office_path, edit ledger, today)
+  var failures = advance_due_bundles(edit ledger, folder, plan)
+  office.save(office_path, edit ledger, office.today())
+  failures += put_back_the_rest(ledger, folder)
+
   io.write_stdout(report.describe_outbox(notices.undelivered(ledger.bundles)))
+  if failures > 0 {
+    fail Refusal { message: "not all was done, and the next run will try again" }
+  }
 }

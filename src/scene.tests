@@ -2,7 +2,7 @@
 import file_details
 import system { FileTime }
 import time { Date }
-import server/scenarios { CommandResult, main_host, run_command, write_file }
+import server/scenarios { CommandResult, main_host, move_clock, run_command, write_file }
 
 pub fn date_in(days: Int) -> Date { time.date(Clock.now() + 24h * days) }
 
@@ -15,7 +15,7 @@ pub fn leave_file(path: Str, contents: Str, days_ago: Int) {
 }
 
 // Ann has a pitch in two files, one of them with Bob's edits. A scan has no known owner, and the
-// rota is in use.
+// rota's date keeps it in use throughout.
 pub fn set_up() {
   leave_file("talks/pitch.odp", "by ann", 200)
   leave_file("talks/pitch v2.pdf", "by bob", 150)
@@ -48,3 +48,21 @@ pub fn files_in(folder: Str) -> Map<Text, Text> {
     (Text(try path.strip_prefix("{folder}/")), contents.utf8_lossy())
   })))
 }
+
+pub fn deliver_all() {
+  for name, _ in files_in("office/outbox") { _ = output_of("delivered {name.cut('-').0}") }
+}
+
+pub fn apply_after(days: Int) -> Text {
+  move_clock(24h * days)
+  output_of("apply drive")
+}
+
+// Takes the bundles of `set_up` as far as their first day in holding.
+pub fn reach_holding() {
+  _ = apply_after(0)
+  deliver_all()
+  _ = apply_after(15)
+}
+
+pub fn paths_on_drive() -> List<Text> { files_in("drive").keys().sorted() }
