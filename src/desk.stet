@@ -1,8 +1,10 @@
 // The commands that record what the front desk has heard. Each returns its reply.
 import io
 import time { Date }
+import ./absences { Absence }
 import ./ledger { Ledger }
 import ./office { Refusal }
+import ./owners { Member }
 
 fn record<E>(office_path: Path, change: fn(edit Ledger, Date) -> Text fails E) -> Text {
   _lock = io.lock("{office_path}/")
@@ -28,5 +30,59 @@ pub fn delivered(office_path: Path, label: Str) -> Text {
     started = ledger.record_delivery(number, today)
     if started == 0 { return "No bundle was waiting for N{number}." }
     "N{number} is delivered, which starts the clock for {started.with_noun("bundle", "bundles")}."
+  })
+}
+
+pub fn bounced(office_path: Path, label: Str) -> Text {
+  record(office_path, (edit ledger, _) => {
+    number = notice_number(ledger, label)
+    stopped = ledger.record_bounce(number)
+    if stopped == 0 { return "No bundle relied on N{number}." }
+    "N{number} didn't arrive, so the outbox has a new notice for {stopped.with_noun("bundle", "bundles")}."
+  })
+}
+
+pub fn claim_bundle(office_path: Path, name: Str) -> Text {
+  record(office_path, (edit ledger, today) => {
+    labels = ledger.record_claim(name, today)
+    if labels.is_empty() {
+      fail Refusal { message: "{name} isn't on notice or in holding" }
+    }
+
+    is_partial =
+      ledger.bundles.any(bundle => bundle.is_being_removed and labels.has(bundle.label()))
+    caveat = if is_partial { " Its removal had begun, so some of it may be gone." } else { "" }
+    "{labels.join(" and ")} is claimed, and returns to use at the next apply.{caveat}"
+  })
+}
+
+fn member_named(name: Str) -> Member {
+  owners.member_named(name) else fail Refusal { message: "a member's name can't be blank" }
+}
+
+pub fn away(office_path: Path, name: Str, from: Date, until: Date) -> Text {
+  member = member_named(name)
+  if until < from {
+    fail Refusal { message: "the absence ends before it starts" }
+  }
+
+  record(office_path, (edit ledger, _) => {
+    // A misspelled name would protect nobody, but the member may also just be new.
+    is_known = office.load_uploads(office_path).knows(member)
+    ledger.absences.add(member, Absence { from, until })
+    caveat = if is_known { "" } else { " Check the name, since the upload list doesn't have it." }
+    "{member} is away from {from} through {until}.{caveat}"
+  })
+}
+
+pub fn back(office_path: Path, name: Str) -> Text {
+  member = member_named(name)
+  record(office_path, (edit ledger, today) => {
+    if not ledger.absences.of(:member(member)).any(absence => absence.until > today) {
+      fail Refusal { message: "{member} has announced no absence after today" }
+    }
+
+    ledger.absences.end(member, today)
+    "{member} is no longer away on any day after today."
   })
 }

@@ -15,14 +15,19 @@ data Options {
 
 type Command =
   | preview(drive: cli.File, Preview)  // show what apply would do, and change nothing
-  | apply(drive: cli.File)             // show what's due, do it, and write the notices
-  | delivered(notice: Text)            // record that a notice, such as N3, has reached its reader
+  | apply(drive: cli.File)  // show what's due, do it, and write the notices
+  | delivered(notice: Text)  // record that a notice, such as N3, has reached its reader
+  | bounced(notice: Text)  // record that a notice didn't arrive after all
+  | claim_bundle(bundle: Text)  // keep a bundle, named as B7 or by the path of any of its files
+  | away(member: Text, from: Date, until: Date)  // stop a member's clocks for these days
+  | back(member: Text)  // withdraw a member's absences after today
 
 data Preview {
   on: Date?,  // look ahead to this day
 }
 
 Options is cli.Cli { office as "--office FOLDER", command as "COMMAND" }
+Command is cli.Cli { claim_bundle as "claim" }
 Preview is cli.Cli { on as "--on DATE" }
 
 fn reply(line: Str) { io.write_stdout("{printf.replace_control_chars(line)}\n") }
@@ -33,6 +38,10 @@ fn run(options: Options) {
     :preview(drive, preview) => runs.preview(drive.path(), office_path, preview.on)
     :apply(drive) => runs.apply(drive.path(), office_path)
     :delivered(notice) => reply(desk.delivered(office_path, notice))
+    :bounced(notice) => reply(desk.bounced(office_path, notice))
+    :claim_bundle(name) => reply(desk.claim_bundle(office_path, name))
+    :away(member, from, until) => reply(desk.away(office_path, member, from, until))
+    :back(member) => reply(desk.back(office_path, member))
   }
 }
 

@@ -224,3 +224,68 @@ test "a notice that was never written can't be delivered" with scenarios {
     expect run_command("delivered {label}") == refusal("there's no notice {label}")
   })
 }
+
+test "a claim on the last day brings the whole bundle back, and restarts its clock" with scenarios {
+  with_drive(() => {
+    reach_holding()
+    move_clock(24h * 31)
+    expect output_of("claim {each("B2", "talks/pitch.odp")}")
+      == "B2 is claimed, and returns to use at the next apply.\n"
+
+    expect apply_after(0).starts_with("Return to use:\n  B2 (2 files; bob, ann): claimed\n")
+    expect paths_on_drive() == ["rota.txt", "talks/pitch v2.pdf", "talks/pitch.odp"]
+    expect apply_after(90) == "Nothing is abandoned.\n"
+    expect apply_after(1).starts_with("Go on notice:\n  B3 (2 files; bob, ann)\n")
+  })
+}
+
+test "an absence stops the clock until the member is back" with scenarios {
+  with_drive(() => {
+    reach_holding()
+    expect output_of("away ANN {date_in(1)} 9999-12-31")
+      == "ann is away from {date_in(1)} through 9999-12-31.\n"
+    expect apply_after(100).contains("B2 (2 files; bob, ann), in holding: ann is away\n")
+
+    _ = output_of("back Ann")
+    expect apply_after(30).contains("ann has 1 more day")
+    expect apply_after(1).starts_with("Remove for good:\n  B2")
+  })
+}
+
+test "a notice that bounces late stops a removal" with scenarios {
+  with_drive(() => {
+    reach_holding()
+    expect output_of("bounced N3")
+      == "N3 didn't arrive, so the outbox has a new notice for 1 bundle.\n"
+    expect files_in("office/outbox").keys() == ["N4-for-ann.txt"]
+    expect apply_after(500).contains("the notice to ann isn't delivered")
+
+    deliver_all()
+    expect apply_after(44).contains("ann has 1 more day")
+    expect apply_after(1).starts_with("Remove for good:\n  B2")
+  })
+}
+
+test "the front desk stands in for a member who's taken off the list" with scenarios {
+  with_drive(() => {
+    _ = apply_after(0)
+    write_file("office/uploads.csv", "path,member,date\n")
+    _ = apply_after(0)
+    expect files_in("office/outbox").keys() == ["N4-front-desk.txt"]
+  })
+}
+
+test "the desk is told of its mistakes" with scenarios {
+  with_drive(() => {
+    _ = apply_after(0)
+    expect run_command("claim B9") == refusal("B9 isn't on notice or in holding")
+    expect run_command("bounced N9") == refusal("there's no notice N9")
+    expect run_command("away ann 2027-02-02 2027-02-01")
+      == refusal("the absence ends before it starts")
+    expect run_command("away ' ' 2027-02-01 2027-02-01")
+      == refusal("a member's name can't be blank")
+    expect run_command("away ann 2027-02-30 2027-03-01").exit_code == 2
+    expect run_command("back ann") == refusal("ann has announced no absence after today")
+    expect output_of("away anne 2027-02-01 2027-02-01").contains("Check the name")
+  })
+}
