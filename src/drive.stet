@@ -1,6 +1,8 @@
 // The shared drive. Members fill it, so it's only reached through a Folder, which follows no link.
 import io
-import ./bundles { Bundle, File, Stamp }
+import time { Date }
+import ./absences { Absences }
+import ./bundles { Bundle, File, Stamp, is_due }
 import ./grouping { split_path }
 import ./review { Sighting }
 
@@ -74,7 +76,15 @@ pub fn is_held_unchanged(drive: io.Folder, bundle: Bundle) -> Bool {
   })
 }
 
-pub fn remove_bundle(drive: io.Folder, bundle: Bundle) {
+pub fn remove_bundle(
+  drive: io.Folder,
+  bundle: Bundle,
+  absences: ProofOnly<Absences>,
+  today: ProofOnly<Date>,
+) {
+  // Every caller has to show that both periods have passed.
+  proved require bundle.held_on is not none and is_due(bundle, absences, today)
+
   for file in bundle.files { drive.remove(held_path(bundle.number, file.path)) }
 }
 

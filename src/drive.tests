@@ -71,7 +71,9 @@ test "removal takes only the bundle's own files and folders" {
   drive.save("Lost property/B7/stray", "")
   drive.make_folders("Lost property/shelf")
 
-  remove_bundle(drive, bundle)
+  var due = Bundle { ..bundle, held_on: samples.day(15) }
+  due.shares[0].delivery = bundles.Delivery { notice: 1, day: samples.day(0) }
+  remove_bundle(drive, due, proof_only(Absences {}), proof_only(samples.day(46)))
   tidy_holding(drive)
   expect drive.walk(enter: _ => true).map(entry => entry.name) == [
     "Lost property",

@@ -4,8 +4,26 @@ import io
 import printf
 import time { Date }
 import ./desk
+import ./drive
 import ./office { Refusal }
 import ./runs
+
+// Only `remove_bundle` removes a file from the drive, and nothing overwrites one there.
+claim never uses files except [
+  files.read,
+  io.lock,
+  io.Folder.open_to_edit,
+  io.Folder.make_folders,
+  io.Folder.rename_new,
+  io.Folder.remove_folder_if_empty,
+  drive.remove_bundle,
+  office.save,
+]
+
+// A bundle is removed only if its files were all found unchanged in holding just before.
+claim before drive.remove_bundle(_, removed) {
+  last drive.is_held_unchanged(_, removed) returned true
+}
 
 // Takes abandoned files on a shared drive through notice, holding and removal.
 data Options {
@@ -35,8 +53,8 @@ fn reply(line: Str) { io.write_stdout("{printf.replace_control_chars(line)}\n") 
 fn run(options: Options) {
   office_path: Path = if options.office is some(folder) { folder.path() } else { "office" }
   match options.command {
-    :preview(drive, preview) => runs.preview(drive.path(), office_path, preview.on)
-    :apply(drive) => runs.apply(drive.path(), office_path)
+    :preview(folder, preview) => runs.preview(folder.path(), office_path, preview.on)
+    :apply(folder) => runs.apply(folder.path(), office_path)
     :delivered(notice) => reply(desk.delivered(office_path, notice))
     :bounced(notice) => reply(desk.bounced(office_path, notice))
     :claim_bundle(name) => reply(desk.claim_bundle(office_path, name))

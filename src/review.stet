@@ -1,6 +1,7 @@
 // Compares the ledger with what's on the drive, and decides what a run should do.
 import time { Date }
-import ./bundles { Bundle, File, Policy, Share, Shares, Stamp, Verdict }
+import ./absences { Absences }
+import ./bundles { Bundle, File, Policy, Share, Shares, Stamp, Verdict, is_due }
 import ./grouping
 import ./ledger { Ledger }
 import ./owners { Attribution, Uploads }
@@ -12,6 +13,15 @@ pub data Sighting { file: File, held_in: Int? = none }
 pub data Facts { sightings: List<Sighting>, uploads: Uploads, policy: Policy, today: Date }
 
 pub data Step { bundle: Bundle, verdict: Verdict }
+
+// The step moves its bundle on only by one stage, and only if the present one has run its course.
+pub spec fn is_timely(step: Step, absences: Absences, today: Date) -> Bool {
+  match step.verdict {
+    :hold => step.bundle.held_on is none and is_due(step.bundle, absences, today)
+    :remove => step.bundle.held_on is not none and is_due(step.bundle, absences, today)
+    :return_to_use(_) | :wait(_) => true
+  }
+}
 
 pub data Plan {
   steps: List<Step>,       // one for each bundle that was open already
@@ -75,6 +85,13 @@ fn is_edited(bundle: Bundle, survey: Survey, facts: Facts) -> Bool {
 // Divides files by today's upload list. Anyone who has a file that they haven't been told about
 // starts again with a new notice.
 fn divide(files: [File], uploads: Uploads, earlier: [Share]) -> Shares {
+  // A member's share has only what they uploaded, and the front desk's only what nobody did.
+  claim every share in result {
+    every path in share.paths {
+      owners.belongs_to(Attribution { path, uploaders: uploads.uploaders(path) }, share.recipient)
+    }
+  }
+
   attributions = files.map(file => {
     Attribution { path: file.path, uploaders: uploads.uploaders(file.path) }
   })
@@ -93,6 +110,9 @@ fn divide(files: [File], uploads: Uploads, earlier: [Share]) -> Shares {
 }
 
 fn judge_open_bundles(edit ledger: Ledger, survey: Survey, facts: Facts) -> List<Step> {
+  claim every step in result { is_timely(step, ledger.absences, facts.today) }
+  claim identical(ledger.absences, old ledger.absences)
+
   var steps = List<Step>()
   for bundle in replace(edit ledger.bundles, []) {
     var current = copy bundle
@@ -158,6 +178,9 @@ fn open_abandoned_bundles(edit ledger: Ledger, survey: Survey, facts: Facts) -> 
 // Leaves the ledger as it has to be saved before any file is touched. So it doesn't yet count a
 // bundle as held or as gone.
 pub fn review(edit ledger: Ledger, facts: Facts) -> Plan {
+  claim every step in result.steps { is_timely(step, ledger.absences, facts.today) }
+  claim identical(ledger.absences, old ledger.absences)
+
   survey = Survey(ledger.bundles, facts.sightings)
   steps = judge_open_bundles(edit ledger, survey, facts)
 

@@ -2,12 +2,13 @@
 import io
 import printf
 import time { Date }
+import ./absences { Absences }
 import ./drive
 import ./ledger { Ledger }
 import ./notices
 import ./office { Refusal }
 import ./report
-import ./review { Facts, Plan, Step }
+import ./review { Facts, Plan, Step, is_timely }
 
 fn warn(message: Str) {
   io.print_error("lost-property: {printf.replace_control_chars(message)}")
@@ -56,20 +57,34 @@ pub fn preview(drive_path: Path, office_path: Path, later_day: Date?) {
 
 // Holds or removes a bundle. Returns false, having removed nothing, if somebody has touched it
 // since the scan.
-fn advance(folder: io.Folder, step: Step) -> Bool {
+fn advance(
+  folder: io.Folder,
+  step: Step,
+  absences: ProofOnly<Absences>,
+  day: ProofOnly<Date>,
+) -> Bool {
+  proved require is_timely(step, absences, day)
+
   if step.verdict is :hold { drive.hold_bundle(folder, step.bundle) }
   if not drive.is_held_unchanged(folder, step.bundle) { return false }
-  if step.verdict is :remove { drive.remove_bundle(folder, step.bundle) }
+  if step.verdict is :remove { drive.remove_bundle(folder, step.bundle, absences, day) }
   true
 }
 
 // Holds and removes what's due, and notes that in the ledger. Returns how many bundles failed.
-fn advance_due_bundles(edit ledger: Ledger, folder: io.Folder, plan: Plan) -> Int {
+fn advance_due_bundles(
+  edit ledger: Ledger,
+  folder: io.Folder,
+  plan: Plan,
+  day: ProofOnly<Date>,
+) -> Int {
+  proved require every step in plan.steps { is_timely(step, ledger.absences, day) }
+
   var held = Set<Int>(), closed = Set<Int>(), failures = 0
   for step in plan.steps {
     if step.verdict is not (:hold | :remove) { continue }
     bundle = step.bundle
-    has_advanced = advance(folder, step) catch e {
+    has_advanced = advance(folder, step, proof_only(ledger.absences), day) catch e {
       warn("couldn't {if step.verdict is :hold { "hold" } else { "remove" }} {bundle.label()}: {e}")
       failures += 1
       continue
@@ -131,7 +146,7 @@ pub fn apply(drive_path: Path, office_path: Path) {
 
   // The ledger is saved on both sides of the moves, so the next run can go on from any point.
   office.save(office_path, edit ledger, today)
-  var failures = advance_due_bundles(edit ledger, folder, plan)
+  var failures = advance_due_bundles(edit ledger, folder, plan, proof_only(today))
   office.save(office_path, edit ledger, office.today())
   failures += put_back_the_rest(ledger, folder)
 
