@@ -27,6 +27,8 @@ pub data Share {
   delivery: Delivery? = none,
 }
 
+pub type Files = List<File> where not it.is_empty()
+
 // With nobody to tell, there would be nobody to wait for.
 pub type Shares = List<Share> where not it.is_empty()
 
@@ -34,7 +36,7 @@ pub data Bundle {
   number: Int,
   opened_on: Date,
   terms: Policy,  // the policy on that day, since its notices promise those periods
-  files: List<File>,
+  files: Files,
   shares: Shares,
   held_on: Date? = none,  // when the last of its files reached the holding folder
   claimed_on: Date? = none,

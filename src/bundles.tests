@@ -7,7 +7,7 @@ fn share_of(name: owners.Member, delivered: Int?) -> Share {
 
 fn bundle_of(shares: Shares, held: Int? = none) -> Bundle {
   held_on = held.map(n => day(n))
-  Bundle { number: 1, opened_on: day(0), terms: Policy {}, files: [], shares, held_on }
+  Bundle { ..samples.new_bundle(1, [(:front_desk, "a")]), shares, held_on }
 }
 
 fn ann_away(from: Int, until: Int) -> Absences {

@@ -52,7 +52,7 @@ pub fn scan(drive: io.Folder) -> Scan {
 
 fn held_path(number: Int, path: Str) -> Text { "{holding_folder}/B{number}/{path}" }
 
-// Moves a bundle's files to holding, apart from any that are there already or have gone.
+// Moves a bundle's files to holding, apart from any that have gone since the scan.
 // `is_held_unchanged` then says whether they all arrived.
 pub fn hold_bundle(drive: io.Folder, bundle: Bundle) {
   // It's private, since a file in it is no longer behind its own folders' permissions.
@@ -60,20 +60,22 @@ pub fn hold_bundle(drive: io.Folder, bundle: Bundle) {
 
   var made = Set<Text>()
   for file in bundle.files {
+    if not drive.exists(file.path) { continue }
     target = held_path(bundle.number, file.path)
-    if drive.exists(target) or not drive.exists(file.path) { continue }
     (folder, _) = split_path(target)
     if made.add(folder) { drive.make_folders(folder) }
     drive.rename_new(file.path, target)
   }
 }
 
+fn has_stamp(drive: io.Folder, path: Str, stamp: Stamp) -> Bool {
+  stat = drive.stat(path) else return false
+  stat.kind is :file and stamp_of(stat) == stamp
+}
+
 // Whether all of a bundle's files are in holding right now, as they were when it was opened.
 pub fn is_held_unchanged(drive: io.Folder, bundle: Bundle) -> Bool {
-  bundle.files.all(file => {
-    stat = drive.stat(held_path(bundle.number, file.path)) else return false
-    stat.kind is :file and stamp_of(stat) == file.stamp
-  })
+  bundle.files.all(file => has_stamp(drive, held_path(bundle.number, file.path), file.stamp))
 }
 
 pub fn remove_bundle(
@@ -85,7 +87,12 @@ pub fn remove_bundle(
   // Every caller has to show that both periods have passed.
   proved require bundle.held_on is not none and is_due(bundle, absences, today)
 
-  for file in bundle.files { drive.remove(held_path(bundle.number, file.path)) }
+  for file in bundle.files {
+    // A large bundle takes a while, so each file gets a last look of its own.
+    path = held_path(bundle.number, file.path)
+    if not has_stamp(drive, path, file.stamp) { fail drive.error(path, :changed) }
+    drive.remove(path)
+  }
 }
 
 // Returns a path beside `path`, for when that one has been taken.
@@ -133,7 +140,7 @@ pub fn held_files(drive: io.Folder) -> List<(Int, Text)> {
 pub fn tidy_holding(drive: io.Folder) {
   for _, entry in reverse holding_entries(drive) {
     if entry.stat.kind is :folder and bundle_number(entry.name.cut('/').0) is not none {
-      _ = drive.remove_folder_if_empty("{holding_folder}/{entry.name}", durable: false)
+      _ = drive.remove_folder_if_empty("{holding_folder}/{entry.name}")
     }
   }
 }

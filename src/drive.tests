@@ -65,15 +65,27 @@ test "a file doesn't go back through a link" {
   expect held_files(drive) == [(7, "x/a")]
 }
 
+fn remove_as_due(drive: io.Folder, bundle: Bundle) {
+  var due = Bundle { ..bundle, held_on: samples.day(15) }
+  due.shares[0].delivery = bundles.Delivery { notice: 1, day: samples.day(0) }
+  remove_bundle(drive, due, proof_only(Absences {}), proof_only(samples.day(46)))
+}
+
+test "a removal stops at a file that has been edited" {
+  (drive, bundle) = drive_with(["a", "b", "c"])
+  hold_bundle(drive, bundle)
+  drive.save("Lost property/B7/b", "new")
+  expect remove_as_due(drive, bundle) fails io.Error { reason: :changed, .. }
+  expect held_files(drive) == [(7, "b"), (7, "c")]
+}
+
 test "removal takes only the bundle's own files and folders" {
   (drive, bundle) = drive_with(["x/y/a"])
   hold_bundle(drive, bundle)
   drive.save("Lost property/B7/stray", "")
   drive.make_folders("Lost property/shelf")
 
-  var due = Bundle { ..bundle, held_on: samples.day(15) }
-  due.shares[0].delivery = bundles.Delivery { notice: 1, day: samples.day(0) }
-  remove_bundle(drive, due, proof_only(Absences {}), proof_only(samples.day(46)))
+  remove_as_due(drive, bundle)
   tidy_holding(drive)
   expect drive.walk(enter: _ => true).map(entry => entry.name) == [
     "Lost property",

@@ -2,14 +2,7 @@ import file_details
 import server/scenarios { main_host, move_clock, run_command, write_file }
 import ./scene {
   apply_after, date_in, deliver_all, files_in, leave_file, output_of, paths_on_drive, reach_holding,
-  refusal,
-}
-
-fn with_drive(story: fn()) {
-  scenarios.run(main, autostart: false, () => {
-    scene.set_up()
-    story()
-  })
+  refusal, with_drive,
 }
 
 const first_plan = """
@@ -63,6 +56,9 @@ test "links, the server's own files and unreadable folders are left alone" with 
   })
 }
 
+const ledger_with_empty_bundle = `{"bundles": [{"number": 1, "opened_on": "2027-01-01", `
+  + `"terms": {}, "files": [], "shares": [{"recipient": "front_desk", "paths": []}]}]}`
+
 test "a damaged file in the office is refused" with scenarios {
   with_drive(() => {
     (name, contents) = each(
@@ -70,6 +66,7 @@ test "a damaged file in the office is refused" with scenarios {
       ("policy.json", `{"notice_days": 0}`),
       ("policy.json", `{"notice_day": 60}`),
       ("ledger.json", `{"bundles": [`),
+      ("ledger.json", ledger_with_empty_bundle),
     )
     write_file("office/{name}", contents)
     outcome = run_command("preview drive")

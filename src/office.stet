@@ -56,6 +56,8 @@ fn fill_outbox(outbox: Path, pending: [Notice]) {
     written = io.read("{outbox}/{name}") catch io.Error { reason: :missing, .. } { [] }
     if written != text.bytes { io.save("{outbox}/{name}", text) }
   }
+
+  io.sync(outbox)  // A run that was killed may have written a notice without syncing its name.
 }
 
 // The ledger is saved first, so that no notice goes out under a number that it doesn't know.

@@ -1,7 +1,7 @@
 // Compares the ledger with what's on the drive, and decides what a run should do.
 import time { Date }
 import ./absences { Absences }
-import ./bundles { Bundle, File, Policy, Share, Shares, Stamp, Verdict, is_due }
+import ./bundles { Bundle, File, Files, Policy, Share, Shares, Stamp, Verdict, is_due }
 import ./grouping
 import ./ledger { Ledger }
 import ./owners { Attribution, Uploads }
@@ -84,7 +84,7 @@ fn is_edited(bundle: Bundle, survey: Survey, facts: Facts) -> Bool {
 
 // Divides files by today's upload list. Anyone who has a file that they haven't been told about
 // starts again with a new notice.
-fn divide(files: [File], uploads: Uploads, earlier: [Share]) -> Shares {
+fn divide(files: Files, uploads: Uploads, earlier: [Share]) -> Shares {
   // A member's share has only what they uploaded, and the front desk's only what nobody did.
   claim every share in result {
     every path in share.paths {
@@ -117,8 +117,8 @@ fn judge_open_bundles(edit ledger: Ledger, survey: Survey, facts: Facts) -> List
   for bundle in replace(edit ledger.bundles, []) {
     var current = copy bundle
     if bundle.is_being_removed {
-      current.files.retain(file => survey.locate(bundle, file) is not none)
-      if current.files.is_empty() { continue }
+      remaining = bundle.files.filter(file => survey.locate(bundle, file) is not none)
+      current.files = Files.of(remaining) else continue
     }
 
     current.shares = divide(current.files, facts.uploads, bundle.shares)
@@ -158,7 +158,7 @@ fn open_abandoned_bundles(edit ledger: Ledger, survey: Survey, facts: Facts) -> 
   var opened = List<Bundle>()
   for group in survey.groups {
     if group.any(at => survey.is_tracked[at]) { continue }
-    files = group.map(at => facts.sightings[at].file)
+    files = Files.of(group.map(at => facts.sightings[at].file)) else panic("a group has a file")
     if not files.all(file => is_abandoned(file, ledger, facts)) { continue }
 
     ledger.bundle_count += 1

@@ -71,22 +71,23 @@ fn advance(
   true
 }
 
-// Holds and removes what's due, and notes that in the ledger. Returns how many bundles failed.
+// Holds and removes what's due, and notes that in the ledger. Returns what couldn't be done.
 fn advance_due_bundles(
   edit ledger: Ledger,
   folder: io.Folder,
   plan: Plan,
   day: ProofOnly<Date>,
-) -> Int {
+) -> Set<Text> {
   proved require every step in plan.steps { is_timely(step, ledger.absences, day) }
 
-  var held = Set<Int>(), closed = Set<Int>(), failures = 0
+  var held = Set<Int>(), closed = Set<Int>(), problems = Set<Text>()
   for step in plan.steps {
     if step.verdict is not (:hold | :remove) { continue }
     bundle = step.bundle
     has_advanced = advance(folder, step, proof_only(ledger.absences), day) catch e {
-      warn("couldn't {if step.verdict is :hold { "hold" } else { "remove" }} {bundle.label()}: {e}")
-      failures += 1
+      problems.add(
+        "couldn't {if step.verdict is :hold { "hold" } else { "remove" }} {bundle.label()}: {e}"
+      )
       continue
     }
 
@@ -109,13 +110,13 @@ fn advance_due_bundles(
     if held.has(bundle.number) { bundle.held_on = today }
   }
 
-  failures
+  problems
 }
 
 // Empties holding of all that the ledger doesn't keep there: bundles that return to use, strays,
-// and the moved part of a bundle that couldn't be held. Returns how many files failed.
-fn put_back_the_rest(ledger: Ledger, folder: io.Folder) -> Int {
-  var kept = Set<(Int, Text)>(), failures = 0
+// and the moved part of a bundle that couldn't be held. Returns what couldn't be done.
+fn put_back_the_rest(ledger: Ledger, folder: io.Folder) -> Set<Text> {
+  var kept = Set<(Int, Text)>(), problems = Set<Text>()
   for bundle in ledger.bundles {
     if bundle.held_on is none { continue }
     for file in bundle.files { kept.add((bundle.number, file.path)) }
@@ -124,16 +125,14 @@ fn put_back_the_rest(ledger: Ledger, folder: io.Folder) -> Int {
   for (number, path) in drive.held_files(folder) {
     if kept.has((number, path)) { continue }
     target = drive.put_back(folder, number, path) catch e {
-      warn("couldn't put back {path}, which stays in holding: {e}")
-      failures += 1
+      problems.add("couldn't put back {path}, which stays in holding: {e}")
       continue
     }
 
     if target != path { warn("{path} is taken, so the held file is now {target}") }
   }
 
-  drive.tidy_holding(folder)
-  failures
+  problems
 }
 
 pub fn apply(drive_path: Path, office_path: Path) {
@@ -142,16 +141,25 @@ pub fn apply(drive_path: Path, office_path: Path) {
   var ledger = office.load_ledger(office_path, today)
   folder = io.Folder.open_to_edit(drive_path)
   check_drive(edit ledger, drive_path, office_path)
+
+  // A killed run may not have synced its last removal. With the folder gone too, a power cut can't
+  // bring back a file that the ledger is about to forget.
+  if ledger.bundles.any(bundle => bundle.is_being_removed) { drive.tidy_holding(folder) }
   plan = make_plan(edit ledger, folder, office_path, today)
 
   // The ledger is saved on both sides of the moves, so the next run can go on from any point.
   office.save(office_path, edit ledger, today)
-  var failures = advance_due_bundles(edit ledger, folder, plan, proof_only(today))
+
+  // This also undoes a killed run's moves to holding, which it may not have synced.
+  var problems = put_back_the_rest(ledger, folder)
+  problems.add_all(advance_due_bundles(edit ledger, folder, plan, proof_only(today)))
   office.save(office_path, edit ledger, office.today())
-  failures += put_back_the_rest(ledger, folder)
+  problems.add_all(put_back_the_rest(ledger, folder))
+  drive.tidy_holding(folder)
+  for problem in problems { warn(problem) }
 
   io.write_stdout(report.describe_outbox(notices.undelivered(ledger.bundles)))
-  if failures > 0 {
+  if not problems.is_empty() {
     fail Refusal { message: "not all was done, and the next run will try again" }
   }
 }

@@ -1,8 +1,10 @@
 // Helpers for the tests that run the real main on a simulated machine.
 import file_details
+import io
 import system { FileTime }
 import time { Date }
 import server/scenarios { CommandResult, main_host, move_clock, run_command, write_file }
+import ./main
 
 pub fn date_in(days: Int) -> Date { time.date(Clock.now() + 24h * days) }
 
@@ -10,13 +12,16 @@ pub fn date_in(days: Int) -> Date { time.date(Clock.now() + 24h * days) }
 pub fn leave_file(path: Str, contents: Str, days_ago: Int) {
   write_file("drive/{path}", contents)
   then = FileTime.of(Clock.now() - 24h * days_ago)
-  main_host()
-    .run_function(() => file_details.set_times(system.any_path("drive/{path}"), then, then))
+  main_host().run_function(() => {
+    file = system.any_path("drive/{path}")
+    file_details.set_times(file, then, then)
+    io.sync(file)  // Otherwise a power cut would undo its age.
+  })
 }
 
 // Ann has a pitch in two files, one of them with Bob's edits. A scan has no known owner, and the
 // rota's date keeps it in use throughout.
-pub fn set_up() {
+fn set_up() {
   leave_file("talks/pitch.odp", "by ann", 200)
   leave_file("talks/pitch v2.pdf", "by bob", 150)
   leave_file("scan.png", "by someone", 300)
@@ -29,6 +34,13 @@ pub fn set_up() {
       talks/pitch v2.pdf,Bob,{date_in(-150)}
       """,
   )
+}
+
+pub fn with_drive(story: fn()) {
+  scenarios.run(main.main, autostart: false, () => {
+    set_up()
+    story()
+  })
 }
 
 // Runs a command that has to succeed quietly, and returns what it printed.

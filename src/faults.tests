@@ -1,0 +1,131 @@
+// What happens when a run is cut short, or somebody acts in the middle of it.
+import sim
+import server/scenarios {
+  check_all_or_nothing, check_concurrent, main_host, move_clock, read_file, run_command,
+}
+import ./scene {
+  apply_after, deliver_all, files_in, leave_file, output_of, paths_on_drive, reach_holding,
+  with_drive,
+}
+
+// A power cut in the middle of a move may leave a file under both its names, so repeats are
+// dropped.
+fn contents_in(folder: Str) -> Set<Text> { Set.of(files_in(folder).values()) }
+
+fn has_doubled_file() -> Bool { files_in("drive").size > contents_in("drive").size }
+
+fn apply_with_faults() {
+  simulate(() => { _ = run_command("apply drive") })
+}
+
+test "whatever fails, the notices get written" with scenarios {
+  with_drive(() => {
+    apply_with_faults()
+    _ = apply_after(0)
+    expect files_in("office/outbox").keys().sorted()
+      == ["N1-front-desk.txt", "N2-for-bob.txt", "N3-for-ann.txt"]
+  })
+}
+
+test "whatever fails on the way to holding, nothing is lost or removed early" with scenarios {
+  with_drive(() => {
+    before = contents_in("drive")
+    _ = apply_after(0)
+    deliver_all()
+    move_clock(24h * 15)
+    apply_with_faults()
+    expect contents_in("drive") == before
+
+    // A second name looks like a new file, so the bundle returns to use with both.
+    if has_doubled_file() {
+      expect run_command("apply drive").stdout.starts_with("Return to use:")
+      expect contents_in("drive") == before
+      return
+    }
+
+    // If any file didn't get there, the holding period can't have started.
+    is_all_held = files_in("drive/talks").is_empty()
+    _ = apply_after(31)
+    expect files_in("drive/talks").is_empty()
+    expect is_all_held or files_in("drive/Lost property/B2").size == 2
+    _ = apply_after(31)
+    expect paths_on_drive() == ["rota.txt"]
+  })
+}
+
+test "whatever fails, a claimed bundle comes back whole" with scenarios {
+  with_drive(() => {
+    before = files_in("drive")
+    reach_holding()
+    for label in ["B1", "B2"] { _ = output_of("claim {label}") }
+    move_clock(24h * 31)
+    apply_with_faults()
+    expect contents_in("drive") == Set.of(before.values())
+
+    // A file that has both names comes back beside itself.
+    is_doubled = has_doubled_file()
+    expect run_command("apply drive").exit_code == 0
+    var after = files_in("drive")
+    if is_doubled { after.retain((path, _) => not path.contains("(returned)")) }
+    expect after == before
+    expect apply_after(90) == "Nothing is abandoned.\n"
+  })
+}
+
+test "whatever fails, the next run finishes a removal" with scenarios {
+  with_drive(() => {
+    reach_holding()
+    move_clock(24h * 31)
+    apply_with_faults()
+    _ = apply_after(0)
+    expect paths_on_drive() == ["rota.txt"]
+  })
+}
+
+test "whatever fails, a claim that was confirmed is kept" with scenarios {
+  with_drive(() => {
+    reach_holding()
+    check_all_or_nothing("claim B2", reads: ["preview drive"])
+  })
+}
+
+test "an edit between the scan and the removal saves the whole bundle" with scenarios {
+  with_drive(() => {
+    reach_holding()
+    move_clock(24h * 31)
+    ledger_before = read_file("office/ledger.json")
+
+    // The first save of the ledger comes after the scan and before the removal.
+    operation = each(1..=80)
+    (_, was_edited) = sim.pause_at_file_operation(
+      operation,
+      1m,
+      () => run_command("apply drive"),
+      _ => {
+        if read_file("office/ledger.json") != ledger_before { return false }
+        leave_file("Lost property/B2/talks/pitch.odp", "edited", 0)
+        true
+      },
+    )
+
+    if operation == 80 { expect was_edited != true }  // So no earlier point was left out.
+    if was_edited == true {
+      expect files_in("drive/talks").values().sorted() == ["by bob", "edited"]
+    }
+  })
+}
+
+test "two commands at once act as if one ran after the other" with scenarios {
+  with_drive(() => {
+    reach_holding()
+    move_clock(24h * 31)
+    (first, second) = each(
+      ("apply drive", "claim B2"),
+      ("claim B2", "apply drive"),
+      ("apply drive", "apply drive"),
+      ("preview drive", "apply drive"),
+      ("bounced N3", "away bob 2020-01-01 2099-01-01"),
+    )
+    check_concurrent(first, second)
+  })
+}
