@@ -1,10 +1,49 @@
 #!/bin/sh
-# Tries the built program, $PROGRAM, on a real disk. It runs in an empty folder.
+# Takes the built program, $PROGRAM, through every stage on a real disk, with awkward names and a
+# large bundle. It runs in an empty folder.
 set -eu
 
-mkdir -p drive/talks office
+# The program only goes by the real clock, so the ledger's dates are moved back instead.
+let_years_pass() {
+  sed -E 's/"[0-9]{4}-[0-9]{2}-[0-9]{2}"/"2021-01-01"/' office/ledger.json > aged
+  mv aged office/ledger.json
+}
+
+expect_files() {
+  found=$(find "$2" -type f -printf . | wc -c)
+  [ "$found" -eq "$1" ] || { echo "expected $1 files in $2, but found $found"; exit 1; }
+}
+
+mkdir -p drive/talks drive/site/.git office
 echo slides > drive/talks/pitch.odp
-touch -t 202001011200 drive/talks/pitch.odp
+echo odd > "drive/talks/$(printf 'two\nlines \377\033[2J')"
+(cd drive/site/.git && seq 5000 | xargs touch)
+find drive -type f -exec touch -t 202001011200 {} +
+echo fresh > drive/rota.txt
+ln -s ../office drive/shortcut
+cp -a drive/talks talks-before
 printf 'path,member,date\ntalks/pitch.odp,Ann,2020-01-01\n' > office/uploads.csv
 
-"$PROGRAM" preview drive | grep -qF 'B1 (1 file; ann)'
+"$PROGRAM" preview drive > foretold
+grep -qF 'B1 (5,000 files; the front desk)' foretold
+grep -qF 'B2 (2 files; ann, the front desk)' foretold
+expect_files 1 office
+
+"$PROGRAM" apply drive > out
+grep -qF 'talks/pitch.odp' office/outbox/N2-for-ann.txt
+if grep -qF lines office/outbox/N2-for-ann.txt; then echo "Ann was shown too much"; exit 1; fi
+"$PROGRAM" delivered N1
+"$PROGRAM" delivered N2
+
+let_years_pass
+"$PROGRAM" apply drive > out
+"$PROGRAM" apply drive > out
+expect_files 5002 'drive/Lost property'
+
+let_years_pass
+"$PROGRAM" claim talks/pitch.odp
+"$PROGRAM" apply drive > out
+diff -r talks-before drive/talks
+expect_files 3 drive
+[ -L drive/shortcut ]
+[ -z "$(ls -A 'drive/Lost property')" ]
