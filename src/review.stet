@@ -92,6 +92,15 @@ fn divide(files: Files, uploads: Uploads, earlier: [Share]) -> Shares {
     }
   }
 
+  // No uploader is left out.
+  claim every file in files {
+    every name in uploads.uploaders(file.path) {
+      any share in result {
+        share.recipient == :member(name) and share.paths.has(file.path)
+      }
+    }
+  }
+
   attributions = files.map(file => {
     Attribution { path: file.path, uploaders: uploads.uploaders(file.path) }
   })
