@@ -27,3 +27,26 @@ files longer.
 6. A preview changes nothing, and shows what applying it would do.
 
 ## Other rules
+- A bundle keeps the periods that were in force when it went on notice.
+- A bundle moves on by at most one stage in a run, and `preview --on` shows just that one run.
+- An upload counts as use, even if the file's own time is old. A file or an upload that's dated in
+  the future counts as in use until then.
+- Members' names are compared without regard to case. Paths have to match in case, and a row for a
+  folder doesn't cover the files in it.
+- If the upload list gives someone a file of an open bundle that they haven't been told about, they
+  get a new notice and both periods from its delivery, even if the bundle is in holding already.
+- A new notice takes the place of one that's still in the outbox. If the old one had been sent,
+  recording its delivery still counts for the bundles that it listed.
+- An absence may be recorded after the fact, and is made up for if the bundle is still there.
+- Only regular files are bundled. Links, folders outside holding (even emptied ones), lost+found
+  and hidden names at the top of the drive are left alone. A folder that can't be read is skipped
+  with a warning, and a bundle that's on notice there returns to use.
+- If a returning file's name has been taken, it comes back beside it, as `name (returned).ext`. The
+  same goes for a file that a power cut left both in holding and in its own place.
+- A file under `Lost property/B7/` that no held bundle accounts for goes back to the drive. So if
+  the ledger is lost, everything returns and starts again.
+- Files only move within one file system. A bundle that can't be moved whole stays where it was, on
+  notice, and `apply` does the rest and exits with 1.
+- An office serves one drive, at one path. If the drive moves, change `drive` in ledger.json.
+- Every command refuses to run while the clock is earlier than the day the ledger was last saved. A
+  clock that runs ahead can't be told from time passing.
