@@ -19,6 +19,14 @@ pub fn leave_file(path: Str, contents: Str, days_ago: Int) {
   })
 }
 
+// Renames a file or a folder on the drive, as a member would. Files keep their times.
+pub fn move_on_drive(from: Str, to: Str) {
+  main_host().run_function(() => {
+    io.make_folders(system.any_path("drive/{to}".cut_last('/').0))
+    io.rename(system.any_path("drive/{from}"), system.any_path("drive/{to}"))
+  })
+}
+
 // Ann has a pitch in two files, one of them with Bob's edits. A scan has no known owner, and the
 // rota's date keeps it in use throughout.
 fn set_up() {
