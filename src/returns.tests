@@ -1,5 +1,5 @@
 // A file that has returned to use gets its whole idle period, wherever it goes, and no more.
-import server/scenarios { write_file }
+import server/scenarios { remove_file, run_command, write_file }
 import ./main
 import ./scene { apply_after, date_in, leave_file, move_on_drive, output_of }
 
@@ -30,5 +30,19 @@ test "a claimed file is spared after its folder is renamed" with scenarios {
 
     for _ in 16..=105 { expect apply_after(1) == nothing_abandoned }
     expect apply_after(1).starts_with(plan_to_notify("the front desk", "ann keep/x.txt"))
+  })
+}
+
+test "a claimed file is spared after it comes back under another name" with scenarios {
+  with_file_on_notice(() => {
+    _ = apply_after(15)
+    leave_file("a/x.txt", "somebody else's", 0)
+    _ = output_of("claim B1")
+    expect run_command("apply drive").stderr
+      == "lost-property: a/x.txt is taken, so the held file is now a/x (returned).txt\n"
+    remove_file("drive/a/x.txt")
+
+    for _ in 16..=105 { expect apply_after(1) == nothing_abandoned }
+    expect apply_after(1).starts_with(plan_to_notify("the front desk", "a/x (returned).txt"))
   })
 }
