@@ -27,6 +27,13 @@ pub fn move_on_drive(from: Str, to: Str) {
   })
 }
 
+pub fn copy_with_time(from: Str, to: Str) {
+  main_host().run_function(() => {
+    io.make_folders(system.any_path("drive/{to}".cut_last('/').0))
+    file_details.copy_new(system.any_path("drive/{from}"), system.any_path("drive/{to}"))
+  })
+}
+
 // Ann has a pitch in two files, one of them with Bob's edits. A scan has no known owner, and the
 // rota's date keeps it in use throughout.
 fn set_up() {
