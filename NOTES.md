@@ -15,6 +15,9 @@ files longer.
 - **What's an edit?** A change of size or modification time, a file that has gone, a related file
   that has appeared, or a fresh upload. Contents aren't read, so a program that keeps both a file's
   size and its time goes unseen.
+- **Which size and time count as returned, if the file was edited?** Both those that it went on
+  notice with and those that it has as it returns, in holding or else at its own path. A file that
+  was both edited and moved before then can't be recognized, so its idle period runs from the edit.
 
 ## Rules that must always hold
 1. Nothing of mine is removed until I've had the full notice period and the full holding period,
@@ -25,6 +28,8 @@ files longer.
 4. My notice never lists another member's filenames, and theirs never lists mine.
 5. Moving a file never loses it or overwrites another, even if the run is cut short.
 6. A preview changes nothing, and shows what applying it would do.
+7. A file that returned to use gets its whole idle period, even if it's renamed or moved on the
+   drive. Once that period is over, it can go on notice like any other file.
 
 ## Other rules
 - A bundle keeps the periods that were in force when it went on notice.
@@ -45,6 +50,8 @@ files longer.
   same goes for a file that a power cut left both in holding and in its own place.
 - A file under `Lost property/B7/` that no held bundle accounts for goes back to the drive. So if
   the ledger is lost, everything returns and starts again.
+- A return that the ledger recorded without a size and time, as earlier versions did, spares only
+  its path.
 - Files only move within one file system. A bundle that can't be moved whole stays where it was, on
   notice, and `apply` does the rest and exits with 1.
 - An office serves one drive, at one path. If the drive moves, change `drive` in ledger.json.

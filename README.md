@@ -62,6 +62,15 @@ A period counts whole days in UTC, after the notice was delivered or the files w
 leaves out the days when that member was away. A claim or an edit returns the whole bundle to use at
 the next `apply`, and its idle period starts again.
 
+Once a file returns to use, for any reason, every file with the same size and modification time
+counts as having returned on that day, whatever its name or folder. So it can be renamed, moved or
+copied with its time, and that neither cuts its idle period short nor starts it again. A file at the
+path that returned is spared too, whatever its size and time. A match has no effect on a bundle
+that's already on notice or in holding.
+
+Owners don't follow a move, since the upload list goes by path. When a moved file goes on notice,
+the front desk gets the notice, unless the list has the new path.
+
 ## What's proved, and what's tested
 
 Proved, for whatever the ledger holds:

@@ -2,7 +2,7 @@
 import json { Json }
 import time { Date }
 import ./absences { Absences }
-import ./bundles { Bundle, Delivery }
+import ./bundles { Bundle, Delivery, File, Stamp }
 import ./owners { Recipient }
 
 pub data Ledger {
@@ -12,7 +12,10 @@ pub data Ledger {
   notice_count: Size = 0,
   bundles: List<Bundle> = [],
   absences: Absences = Absences {},
-  returned_on: Map<Text, Date> = Map(),  // by path, for the files that recently returned to use
+
+  // The files that recently returned to use: by path, and by stamp, which a move doesn't change.
+  returned_on: Map<Text, Date> = Map(),
+  stamp_returned_on: Map<Stamp, Date> = Map(),
 }
 
 pub Ledger is Json { is_saved = true }
@@ -96,6 +99,9 @@ pub fn Ledger.record_claim(edit self, name: Str, today: Date) -> List<Text> {
   claimed
 }
 
-pub fn Ledger.restart_idle_period(edit self, bundle: Bundle, today: Date) {
-  for file in bundle.files { @returned_on[file.path] = today }
+pub fn Ledger.restart_idle_period(edit self, files: [File], today: Date) {
+  for file in files {
+    @returned_on[file.path] = today
+    @stamp_returned_on[file.stamp] = today
+  }
 }

@@ -121,3 +121,30 @@ test "however a file returned and wherever it goes, it has exactly its idle peri
       == paths_on_drive()
   })
 }
+
+const ledger_without_stamps = `{"drive": null, "latest_day": null, "bundle_count": 1, `
+  + `"notice_count": 1, "bundles": [], "absences": {"by_member": {}}, `
+  + `"returned_on": {"a/x.txt": "2099-01-01"}}`
+
+test "a ledger that has no stamps spares its paths, and owners go by path" with scenarios {
+  scenarios.run(main.main, autostart: false, () => {
+    uploads = "path,member,date\na/x.txt,Ann,2020-01-01\n"
+    write_file("office/uploads.csv", uploads)
+    write_file("office/ledger.json", ledger_without_stamps)
+    leave_file("a/x.txt", "mine", 0)
+    expect output_of("preview drive --on 2099-04-01") == nothing_abandoned
+    expect output_of("preview drive --on 2099-04-02") == plan_to_notify("ann", "a/x.txt")
+
+    leave_file("b/x.txt", "another size", 0)
+    expect output_of("preview drive --on 2099-01-02") == plan_to_notify("the front desk", "b/x.txt")
+    move_on_drive("b/x.txt", "a/x v2.txt")
+    expect output_of("preview drive --on 2099-04-01") == nothing_abandoned
+    remove_file("drive/a/x v2.txt")
+
+    move_on_drive("a", "ann keep")
+    expect output_of("preview drive --on 2099-04-02")
+      == plan_to_notify("the front desk", "ann keep/x.txt")
+    write_file("office/uploads.csv", "{uploads}ann keep/x.txt,Ann,2020-01-01\n")
+    expect output_of("preview drive --on 2099-04-02") == plan_to_notify("ann", "ann keep/x.txt")
+  })
+}

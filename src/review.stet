@@ -82,6 +82,14 @@ fn is_edited(bundle: Bundle, survey: Survey, facts: Facts) -> Bool {
   })
 }
 
+// Returns a bundle's files as they are now, in holding or else in their own places.
+fn files_now(bundle: Bundle, survey: Survey, facts: Facts) -> List<File> {
+  bundle.files.filter_map(file => {
+    at = survey.locate(bundle, file) else survey.positions.get((none, file.path))
+    facts.sightings[try at].file
+  })
+}
+
 // Divides files by today's upload list. Anyone who has a file that they haven't been told about
 // starts again with a new notice.
 fn divide(files: Files, uploads: Uploads, earlier: [Share]) -> Shares {
@@ -133,7 +141,8 @@ fn judge_open_bundles(edit ledger: Ledger, survey: Survey, facts: Facts) -> List
     current.shares = divide(current.files, facts.uploads, bundle.shares)
     verdict = current.verdict(is_edited(current, survey, facts), ledger.absences, facts.today)
     if verdict is :return_to_use(_) {
-      ledger.restart_idle_period(current, facts.today)
+      // A file with a new stamp was either edited, or moved away and replaced, so both count.
+      ledger.restart_idle_period(current.files + files_now(current, survey, facts), facts.today)
     } else {
       ledger.bundles.push(Bundle { ..current, is_being_removed: verdict is :remove })
     }
@@ -161,6 +170,7 @@ fn is_abandoned(file: File, ledger: Ledger, facts: Facts) -> Bool {
   is_idle(time.date(file.stamp.modified.moment()), facts.policy, facts.today)
     and is_idle(facts.uploads.latest(file.path), facts.policy, facts.today)
     and is_idle(ledger.returned_on.get(file.path), facts.policy, facts.today)
+    and is_idle(ledger.stamp_returned_on.get(file.stamp), facts.policy, facts.today)
 }
 
 fn open_abandoned_bundles(edit ledger: Ledger, survey: Survey, facts: Facts) -> List<Bundle> {
@@ -199,11 +209,12 @@ pub fn review(edit ledger: Ledger, facts: Facts) -> Plan {
     if survey.is_tracked[at] { continue }
     if seen.held_in is not none { strays.push(seen) }
     if seen.held_in is not none or departed.has(seen.file.stamp) {
-      ledger.returned_on[seen.file.path] = facts.today
+      ledger.restart_idle_period([seen.file], facts.today)
     }
   }
 
   opened = open_abandoned_bundles(edit ledger, survey, facts)
   ledger.returned_on.retain((_, day) => not is_idle(day, facts.policy, facts.today))
+  ledger.stamp_returned_on.retain((_, day) => not is_idle(day, facts.policy, facts.today))
   Plan { steps, opened, strays }
 }

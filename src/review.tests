@@ -79,6 +79,51 @@ test "after a claim, the idle period starts again" {
   expect review(edit ledger, facts_on(137, [seen("a"), seen("b")])).opened_paths() == [["a", "b"]]
 }
 
+test "a match needs both the size and the exact time" {
+  var ledger = holding_ledger()
+  _ = ledger.record_claim("B1", day(20))
+  same = stamp_on(-100)
+  others = [
+    File { path: "same/c", stamp: same },
+    File { path: "larger/c", stamp: Stamp { ..same, size: same.size + 1 } },
+    File {
+      path: "later/c",
+      stamp: Stamp { ..same, modified: FileTime.from_seconds(same.modified.seconds, 1) },
+    },
+  ].map(file => Sighting { file })
+
+  expect review(edit ledger, facts_on(20, others + [held("a"), held("b")])).opened_paths()
+    == [["larger/c"], ["later/c"]]
+}
+
+test "a match has no effect on a bundle that's on notice or in holding" {
+  var ledger = Ledger {}
+  _ = review(edit ledger, facts_on(0, [seen("a"), seen("x/twin")]))
+  ledger.issue_notices()
+  _ = ledger.record_delivery(1, day(0))
+  _ = ledger.record_claim("x/twin", day(15))
+  expect review(edit ledger, facts_on(15, [seen("a"), seen("x/twin")])).verdicts()
+    == [:hold, :return_to_use(:claimed)]
+  expect review(edit ledger, facts_on(16, [seen("a"), seen("x/twin")])).verdicts() == [:hold]
+
+  ledger.bundles[0].held_on = day(16)
+  expect review(edit ledger, facts_on(47, [held("a"), seen("x/twin")])).verdicts() == [:remove]
+}
+
+test "another file at the path that returned is spared, but only there" {
+  var ledger = holding_ledger()
+  _ = ledger.record_claim("B1", day(20))
+  _ = review(edit ledger, facts_on(20, [held("a"), held("b"), seen("a", -500)]))
+  expect review(edit ledger, facts_on(109, [seen("a", -500)])).opened.is_empty()
+  expect review(edit ledger, facts_on(110, [seen("x/a", -500)])).opened_paths() == [["x/a"]]
+}
+
+test "a return is forgotten once its idle period is over" {
+  var ledger = holding_ledger()
+  for today in [20, 111] { _ = review(edit ledger, facts_on(today, [])) }
+  expect ledger.returned_on.is_empty() and ledger.stamp_returned_on.is_empty()
+}
+
 test "an owner who turns up late gets a notice, and the others keep their time" {
   both_anns = "a,ann,{day(-100)}\nb,ann,{day(-100)}\n"
   var ledger = holding_ledger(both_anns)

@@ -93,7 +93,7 @@ fn advance_due_bundles(
 
     if not has_advanced {
       warn("{bundle.label()} was edited just now, so it returns to use")
-      ledger.restart_idle_period(bundle, office.today())
+      ledger.restart_idle_period(bundle.files, office.today())
     }
 
     if has_advanced and step.verdict is :hold {
