@@ -78,6 +78,14 @@ pub fn is_held_unchanged(drive: io.Folder, bundle: Bundle) -> Bool {
   bundle.files.all(file => has_stamp(drive, held_path(bundle.number, file.path), file.stamp))
 }
 
+// Takes a fresh look at a bundle's files, in holding or else in their own places.
+pub fn rescan_bundle(drive: io.Folder, bundle: Bundle) -> List<File> {
+  bundle.files.filter_map(file => {
+    stat = drive.stat(held_path(bundle.number, file.path)) else drive.stat(file.path)
+    File { path: file.path, stamp: stamp_of(try stat) }
+  })
+}
+
 pub fn remove_bundle(
   drive: io.Folder,
   bundle: Bundle,

@@ -93,7 +93,12 @@ fn advance_due_bundles(
 
     if not has_advanced {
       warn("{bundle.label()} was edited just now, so it returns to use")
-      ledger.restart_idle_period(bundle.files, office.today())
+      edited = drive.rescan_bundle(folder, bundle) catch e {
+        problems.add("couldn't see how {bundle.label()} was edited: {e}")
+        []
+      }
+
+      ledger.restart_idle_period(bundle.files + edited, office.today())
     }
 
     if has_advanced and step.verdict is :hold {
