@@ -1,7 +1,9 @@
 // Compares the whole program with a day-by-day model of SPEC.md, which shares none of its code.
-import server/scenarios { move_clock, read_file, write_file }
+import io
+import system { FileTime }
+import server/scenarios { main_host, move_clock, read_file, write_file }
 import ./main
-import ./scene { date_in, files_in, leave_file, output_of }
+import ./scene { copy_with_time, date_in, files_in, leave_file, move_on_drive, output_of }
 
 const idle = 2
 const notice = 2
@@ -18,23 +20,63 @@ table Item | path: Str            | bundle: Int | owner: Person {
 }
 
 type Few = Int where 0 <= it <= 5
-type Event = keep(Item) | touch(Item) | bounce(Person) | leave(is_ann: Bool, after: Few, days: Few)
+
+type Event =
+  | keep(Item)
+  | touch(Item)
+  | tidy(Item)  // its whole bundle moves to a folder that the upload list lacks, or back
+  | bounce(Person)
+  | leave(is_ann: Bool, after: Few, days: Few)
 
 // Some days pass, something may happen, and then the command may be run and notices delivered.
 data Round { days: Few, event: Event?, is_quiet: Bool, skips_run: Bool, undelivered: Person? }
 
 type Stage = in_use | on_notice | held(since: Int) | gone
 
+// What a file can be recognized by.
+data Marks { path: Text, size_and_time: (Int, FileTime) }
+
 data Pile {
   stage: Stage = :in_use,
-  last_used: Int = -100,
+  last_edited: Int = -100,
   was_used: Bool = false,
+  is_tidied: Bool = false,
+  noticed_as: Map<Item, Marks> = Map(),
   deliveries: Map<Person, (Text, Int)> = Map(),  // the notice's label, and the day
 }
 
-data Model { today: Int = 0, piles: List<Pile>, days_away: Set<(Person, Int)> = Set() }
+data Model {
+  today: Int = 0,
+  piles: List<Pile>,
+  days_away: Set<(Person, Int)> = Set(),
+  returns: List<(Marks, Int)> = [],  // every file that has returned to use, and the day
+}
 
 fn items_of(bundle: Int) -> List<Item> { Item.all.filter(item => item.bundle == bundle) }
+
+fn Model.path(self, item: Item) -> Text {
+  if @piles[item.bundle].is_tidied { "tidied/{item.path}" } else { item.path }
+}
+
+fn Model.owner(self, item: Item) -> Person {
+  if @piles[item.bundle].is_tidied { :desk } else { item.owner }
+}
+
+fn Model.marks(self, item: Item) -> Marks {
+  place = place_of(item) else panic("{item.name} has gone")
+  stat = main_host().run_function(() => io.stat(system.any_path("drive/{place}")))
+    else panic("{place} was just listed")
+  Marks { path: @path(item), size_and_time: (stat.size, stat.modified) }
+}
+
+fn Marks.matches(self, other: Marks) -> Bool {
+  @path == other.path or @size_and_time == other.size_and_time
+}
+
+fn Model.is_spared(self, item: Item) -> Bool {
+  marks = @marks(item)
+  @returns.any(((returned, day)) => returned.matches(marks) and @today - day <= idle)
+}
 
 fn Model.has_had(self, days: Int, person: Person, since: Int) -> Bool {
   var counted = 0
@@ -49,17 +91,17 @@ fn Model.next_stage(self, bundle: Int) -> Stage {
   pile = @piles[bundle]
   if pile.stage is :gone { return :gone }
   if pile.stage is :in_use {
-    return if @today - pile.last_used > idle { :on_notice } else { :in_use }
+    is_spared = items_of(bundle).any(item => @is_spared(item))
+    return if @today - pile.last_edited > idle and not is_spared { :on_notice } else { :in_use }
   }
 
-  if pile.was_used { return :in_use }
-
   for item in items_of(bundle) {
-    (_, told) = pile.deliveries.get(item.owner) else return pile.stage
+    owner = @owner(item)
+    (_, told) = pile.deliveries.get(owner) else return pile.stage
     is_over = if pile.stage is :held(since) {
-      @has_had(notice + holding, item.owner, told) and @has_had(holding, item.owner, since)
+      @has_had(notice + holding, owner, told) and @has_had(holding, owner, since)
     } else {
-      @has_had(notice, item.owner, told)
+      @has_had(notice, owner, told)
     }
 
     if not is_over { return pile.stage }
@@ -68,11 +110,26 @@ fn Model.next_stage(self, bundle: Int) -> Stage {
   if pile.stage is :on_notice { :held(@today) } else { :gone }
 }
 
+fn Model.return_if_used(edit self, bundle: Int) {
+  pile = copy @piles[bundle]
+  has_moved = pile.noticed_as.any((item, noticed) => noticed.path != @path(item))
+  if not pile.was_used and not has_moved { return }
+
+  for item, noticed in pile.noticed_as {
+    @returns.push((noticed, @today))
+    now = @marks(item)
+    if now.matches(noticed) { @returns.push((now, @today)) }
+  }
+
+  @piles[bundle] = Pile { last_edited: pile.last_edited, is_tidied: pile.is_tidied }
+}
+
 fn Model.run(edit self) {
+  for bundle in 0..@piles.size { @return_if_used(bundle) }
   for bundle in 0..@piles.size {
     stage = @next_stage(bundle)
-    if stage is :in_use and @piles[bundle].stage is not :in_use {
-      @piles[bundle] = Pile { last_used: @today }
+    if stage is :on_notice {
+      for item in items_of(bundle) { @piles[bundle].noticed_as[item] = @marks(item) }
     }
 
     @piles[bundle].stage = stage
@@ -88,13 +145,19 @@ fn place_of(item: Item) -> Text? {
 fn Model.happen(edit self, event: Event) {
   match event {
     :keep(item) => if @piles[item.bundle].is_open() {
-      _ = output_of("claim '{item.path}'")
+      noticed = @piles[item.bundle].noticed_as.get(item) else panic("an open pile was noticed")
+      _ = output_of("claim '{noticed.path}'")
       @piles[item.bundle].was_used = true
     }
     :touch(item) => if place_of(item) is some(path) {
       leave_file(path, "{read_file("drive/{path}") else ""}+", 0)
       edit pile = @piles[item.bundle]
-      (pile.last_used, pile.was_used) = (@today, pile.is_open())
+      (pile.last_edited, pile.was_used) = (@today, pile.is_open())
+    }
+    :tidy(chosen) => if @piles[chosen.bundle].stage is :in_use | :on_notice {
+      places = items_of(chosen.bundle).map(item => (item, @path(item)))
+      @piles[chosen.bundle].is_tidied = not @piles[chosen.bundle].is_tidied
+      for (item, place) in places { move_on_drive(place, @path(item)) }
     }
     :bounce(person) => for edit pile in @piles {
       if pile.deliveries.swap_remove(person) is some((label, _)) {
@@ -111,12 +174,12 @@ fn Model.happen(edit self, event: Event) {
 
 fn Model.is_untold(self, item: Item) -> Bool {
   pile = @piles[item.bundle]
-  pile.is_open() and not pile.deliveries.has(item.owner)
+  pile.is_open() and not pile.deliveries.has(@owner(item))
 }
 
 // Checks that a person's notice lists exactly what they haven't been told, and may deliver it.
 fn Model.check_notice(edit self, person: Person, delivers: Bool) {
-  untold = Item.all.filter(item => item.owner == person and @is_untold(item))
+  untold = Item.all.filter(item => @owner(item) == person and @is_untold(item))
   letters = files_in("office/outbox").filter((name, _) => name.ends_with("-{person.name}.txt"))
   expect letters.size == min(untold.size, 1)
 
@@ -132,17 +195,23 @@ fn Model.check_notice(edit self, person: Person, delivers: Bool) {
 fn Model.check_places(self) {
   for item in Item.all {
     match @piles[item.bundle].stage {
-      :in_use | :on_notice => expect place_of(item) == item.path
+      :in_use | :on_notice => expect place_of(item) == @path(item)
       :held(_) => expect place_of(item) is some(path) and path.starts_with("Lost property/B")
       :gone => expect place_of(item) is none
     }
   }
 }
 
-fn set_up() {
+// With twins, the printout has the size and time of the pitch, which is in the other bundle.
+fn set_up(has_twins: Bool) {
   var rows = "path,member,date\n"
   for item in Item.all {
-    leave_file(item.path, item.name, 100)
+    if has_twins and item is :printout {
+      copy_with_time(Item.pitch.path, item.path)
+    } else {
+      leave_file(item.path, item.name, 100)
+    }
+
     if item.owner is not :desk { rows.add("{item.path},{item.owner.name},{date_in(-100)}\n") }
   }
 
@@ -153,10 +222,10 @@ fn set_up() {
   )
 }
 
-test "any history ends as the model says" (rounds: [Round; 9]) with scenarios {
+test "any history ends as the model says" (rounds: [Round; 9], has_twins: Bool) with scenarios {
   set_time_limit(120s)
   scenarios.run(main.main, autostart: false, () => {
-    set_up()
+    set_up(has_twins)
     var model = Model { piles: [Pile {}, Pile {}] }
     for round in rounds {
       move_clock(24h * round.days)
