@@ -79,6 +79,9 @@ Proved, for whatever the ledger holds:
   not counting their days away, and none of them is away that day.
 - The rule that judges a bundle says to hold or remove it exactly when that's due, and to return it
   exactly when it's claimed or was found edited.
+- When a plan returns a bundle to use, it records the sizes and times that its files went on notice
+  with. Until the idle period is over, no plan forgets a recorded size and time, or puts a file that
+  has them on notice, whatever its path.
 - When a bundle is divided into shares, a member's has exactly the files that were found under their
   name in the upload list, and the front desk's only those under nobody's. The filenames gathered
   for a notice all come from its recipient's own shares.
@@ -90,6 +93,8 @@ Checked on every removal: the bundle's files are all in holding, with the sizes 
 had when it went on notice.
 
 Only tested: grouping, noticing edits, reading the upload list, recording dates and shares in the
-ledger, restarting the idle period, the text of notices and previews, and putting files back. The
-tests compare generated histories with a day-by-day model, run two commands at once, and try kills,
-power cuts and a failing disk during a run.
+ledger and saving it, the text of notices and previews, and putting files back. So is the rest of
+restarting the idle period: sparing a path, recording an edited file's new size and time, a file in
+holding that's in no bundle or a bundle that's edited during a run, and ending the period on time.
+The tests compare generated histories with a day-by-day model, move and copy files that have
+returned, run two commands at once, and try kills, power cuts and a failing disk during a run.

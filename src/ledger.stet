@@ -99,7 +99,18 @@ pub fn Ledger.record_claim(edit self, name: Str, today: Date) -> List<Text> {
   claimed
 }
 
+// Each stamp's day of return is what it was, or else today.
+pub spec fn keeps_returns(earlier: Ledger, later: Ledger, today: Date) -> Bool {
+  every stamp: Stamp {
+    later.stamp_returned_on.get(stamp) == earlier.stamp_returned_on.get(stamp)
+      or later.stamp_returned_on.get(stamp) == today
+  }
+}
+
 pub fn Ledger.restart_idle_period(edit self, files: [File], today: Date) {
+  claim every file in files { @stamp_returned_on.get(file.stamp) == today }
+  claim keeps_returns(old self, self, today)
+
   for file in files {
     @returned_on[file.path] = today
     @stamp_returned_on[file.stamp] = today

@@ -3,7 +3,7 @@ import time { Date }
 import ./absences { Absences }
 import ./bundles { Bundle, File, Files, Policy, Share, Shares, Stamp, Verdict, is_due }
 import ./grouping
-import ./ledger { Ledger }
+import ./ledger { Ledger, keeps_returns }
 import ./owners { Attribution, Uploads }
 
 // A file that was found on the drive, or in the holding folder under the bundle `held_in`.
@@ -126,9 +126,17 @@ fn divide(files: Files, uploads: Uploads, earlier: [Share]) -> Shares {
   Shares.of(shares) else panic("a bundle has a file, and every file has a recipient")
 }
 
+// If the step returns its bundle to use, the ledger has the bundle's stamps as returning today.
+spec fn is_recorded(step: Step, ledger: Ledger, today: Date) -> Bool {
+  step.verdict is not :return_to_use(_)
+    or every file in step.bundle.files { ledger.stamp_returned_on.get(file.stamp) == today }
+}
+
 fn judge_open_bundles(edit ledger: Ledger, survey: Survey, facts: Facts) -> List<Step> {
   claim every step in result { is_timely(step, ledger.absences, facts.today) }
   claim identical(ledger.absences, old ledger.absences)
+  claim every step in result { is_recorded(step, ledger, facts.today) }
+  claim keeps_returns(old ledger, ledger, facts.today)
 
   var steps = List<Step>()
   for bundle in replace(edit ledger.bundles, []) {
@@ -174,6 +182,11 @@ fn is_abandoned(file: File, ledger: Ledger, facts: Facts) -> Bool {
 }
 
 fn open_abandoned_bundles(edit ledger: Ledger, survey: Survey, facts: Facts) -> List<Bundle> {
+  claim identical(ledger.stamp_returned_on, old ledger.stamp_returned_on)
+  claim every bundle in result {
+    every file in bundle.files { not is_spared(file.stamp, ledger, facts) }
+  }
+
   var opened = List<Bundle>()
   for group in survey.groups {
     if group.any(at => survey.is_tracked[at]) { continue }
@@ -194,11 +207,28 @@ fn open_abandoned_bundles(edit ledger: Ledger, survey: Survey, facts: Facts) -> 
   opened
 }
 
+// A file with this stamp has returned to use, and the idle period that began then isn't over.
+spec fn is_spared(stamp: Stamp, ledger: Ledger, facts: Facts) -> Bool {
+  ledger.stamp_returned_on.get(stamp) is some(day)
+    and time.days_between(day, facts.today) <= facts.policy.idle_days
+}
+
 // Leaves the ledger as it has to be saved before any file is touched. So it doesn't yet count a
 // bundle as held or as gone.
 pub fn review(edit ledger: Ledger, facts: Facts) -> Plan {
   claim every step in result.steps { is_timely(step, ledger.absences, facts.today) }
   claim identical(ledger.absences, old ledger.absences)
+  claim every step in result.steps { is_recorded(step, ledger, facts.today) }
+
+  // No return is forgotten before its idle period is over.
+  claim every stamp: Stamp {
+    if is_spared(stamp, old ledger, facts) { is_spared(stamp, ledger, facts) }
+  }
+
+  // Until then, no file with that stamp goes on notice, whatever its path.
+  claim every bundle in result.opened {
+    every file in bundle.files { not is_spared(file.stamp, ledger, facts) }
+  }
 
   survey = Survey(ledger.bundles, facts.sightings)
   steps = judge_open_bundles(edit ledger, survey, facts)
@@ -206,6 +236,9 @@ pub fn review(edit ledger: Ledger, facts: Facts) -> Plan {
   departed = departed_stamps(steps, survey)
   var strays = List<Sighting>()
   for at, seen in facts.sightings {
+    invariant every step in steps { is_recorded(step, ledger, facts.today) }
+    invariant keeps_returns(old ledger, ledger, facts.today)
+
     if survey.is_tracked[at] { continue }
     if seen.held_in is not none { strays.push(seen) }
     if seen.held_in is not none or departed.has(seen.file.stamp) {
