@@ -1,163 +1,268 @@
 // Compares the whole program with a day-by-day model of SPEC.md, which shares none of its code.
 import io
 import system { FileTime }
-import server/scenarios { main_host, move_clock, read_file, write_file }
+import server/scenarios { main_host, move_clock, write_file }
 import ./main
 import ./scene { copy_with_time, date_in, files_in, leave_file, move_on_drive, output_of }
 
-const idle = 2
-const notice = 2
-const holding = 3
+table Person | title: Str {
+  ann        | "ann"
+  bob        | "bob"
+  desk       | "the front desk"
+}
 
-type Person = ann | bob | desk
-
-// Bundle 0 has files of Ann's and Bob's. Bundle 1 has one of Ann's and one that isn't listed.
-table Item | path: Str            | bundle: Int | owner: Person {
-  pitch    | "talks/pitch.odp"    | 0           | :ann
-  slides   | "talks/pitch v2.pdf" | 0           | :bob
-  menu     | "menu.odt"           | 1           | :ann
-  printout | "menu.pdf"           | 1           | :desk
+// All the names in a folder have one stem, so to the model a bundle is just a folder's files.
+table Item | path: Str            | owner: Person {
+  pitch    | "talks/pitch.odp"    | :ann
+  slides   | "talks/pitch v2.pdf" | :bob
+  menu     | "menu.odt"           | :ann
+  printout | "menu.pdf"           | :desk
 }
 
 type Few = Int where 0 <= it <= 5
 
+// `file` counts round and round the files that there are.
 type Event =
-  | keep(Item)
-  | touch(Item)
-  | tidy(Item)  // its whole bundle moves to a folder that the upload list lacks, or back
+  | keep(file: Few)
+  | touch(file: Few)
+  | tidy(file: Few)  // its whole bundle moves to a folder that the upload list lacks, or back
   | bounce(Person)
   | leave(is_ann: Bool, after: Few, days: Few)
 
 // Some days pass, something may happen, and then the command may be run and notices delivered.
 data Round { days: Few, event: Event?, is_quiet: Bool, skips_run: Bool, undelivered: Person? }
 
-type Stage = in_use | on_notice | held(since: Int) | gone
+data Periods { idle: Int = 2, notice: Int = 2, holding: Int = 3 }
 
-// What a file can be recognized by.
+// What a file can be recognized by. `path` is where it belongs, even while it's in holding.
 data Marks { path: Text, size_and_time: (Int, FileTime) }
 
+data Document { marks: Marks, contents: Text, saved_on: Int, held_in: Int? = none }
+data Upload { path: Text, person: Person, day: Int }
+
+// A bundle that's on notice or in holding.
 data Pile {
-  stage: Stage = :in_use,
-  last_edited: Int = -100,
-  was_used: Bool = false,
-  is_tidied: Bool = false,
-  noticed_as: Map<Item, Marks> = Map(),
+  number: Int,
+  folder: Text,
+  periods: Periods,
+  noticed: List<Marks>,
+  owned: Map<Person, Set<Text>>,
+  held_since: Int? = none,
+  is_claimed: Bool = false,
   deliveries: Map<Person, (Text, Int)> = Map(),  // the notice's label, and the day
 }
 
 data Model {
   today: Int = 0,
-  piles: List<Pile>,
+  periods: Periods = Periods {},
+  documents: List<Document> = [],
+  uploads: List<Upload> = [],
+  piles: List<Pile> = [],
+  pile_count: Int = 0,
   days_away: Set<(Person, Int)> = Set(),
   returns: List<(Marks, Int)> = [],  // every file that has returned to use, and the day
 }
 
-fn items_of(bundle: Int) -> List<Item> { Item.all.filter(item => item.bundle == bundle) }
-
-fn Model.path(self, item: Item) -> Text {
-  if @piles[item.bundle].is_tidied { "tidied/{item.path}" } else { item.path }
+fn folder_of(path: Str) -> Text {
+  (folder, name) = path.cut_last('/')
+  if name is none { "" } else { folder }
 }
 
-fn Model.owner(self, item: Item) -> Person {
-  if @piles[item.bundle].is_tidied { :desk } else { item.owner }
+fn Document.place(self) -> Text {
+  if @held_in is some(number) { "Lost property/B{number}/{@marks.path}" } else { @marks.path }
 }
 
-fn Model.marks(self, item: Item) -> Marks {
-  place = place_of(item) else panic("{item.name} has gone")
-  stat = main_host().run_function(() => io.stat(system.any_path("drive/{place}")))
-    else panic("{place} was just listed")
-  Marks { path: @path(item), size_and_time: (stat.size, stat.modified) }
-}
+fn Document.folder(self) -> Text { folder_of(@marks.path) }
 
 fn Marks.matches(self, other: Marks) -> Bool {
   @path == other.path or @size_and_time == other.size_and_time
 }
 
-fn Model.is_spared(self, item: Item) -> Bool {
-  marks = @marks(item)
-  @returns.any(((returned, day)) => returned.matches(marks) and @today - day <= idle)
+fn Pile.place_of(self, path: Str) -> Text {
+  if @held_since is none { path } else { "Lost property/B{@number}/{path}" }
 }
 
-fn Model.has_had(self, days: Int, person: Person, since: Int) -> Bool {
+fn Model.find(self, place: Str) -> Int? {
+  @documents.find_where(document => document.place() == place)
+}
+
+fn Model.documents_in(self, folder: Str) -> List<Document> {
+  @documents.filter(document => document.folder() == folder)
+}
+
+// What a run should do.
+
+// What's said of each bundle: the heading that it's under, and what it's waiting for.
+type Report = Map<Int, (Text, Set<Text>)>
+
+fn Model.divide(self, noticed: [Marks]) -> Map<Person, Set<Text>> {
+  var owned = Map<Person, Set<Text>>()
+  for marks in noticed {
+    var owners = @uploads.filter(row => row.path == marks.path).map(row => row.person)
+    if owners.is_empty() { owners.push(:desk) }
+    for person in owners { owned.get_or_insert(person, Set()).add(marks.path) }
+  }
+
+  owned
+}
+
+fn Model.is_used(self, pile: Pile) -> Bool {
+  found = @documents_in(pile.folder).map(file => (file.place(), file.marks.size_and_time))
+  expected = pile.noticed.map(marks => (pile.place_of(marks.path), marks.size_and_time))
+  pile.is_claimed or Set.of(found) != Set.of(expected)
+}
+
+fn Model.return_to_use(edit self, pile: Pile) {
+  for noticed in pile.noticed {
+    @returns.push((noticed, @today))
+    if (@find(pile.place_of(noticed.path)) else @find(noticed.path)) is some(at) {
+      @returns.push((@documents[at].marks, @today))
+    }
+  }
+
+  for edit document in @documents {
+    if document.held_in == pile.number { document.held_in = none }
+  }
+}
+
+fn Model.days_here(self, person: Person, since: Int) -> Int {
   var counted = 0
   for day in since + 1..@today {
     if not @days_away.has((person, day)) { counted += 1 }
   }
 
-  counted >= days and not @days_away.has((person, @today))
+  counted
 }
 
-fn Model.next_stage(self, bundle: Int) -> Stage {
-  pile = @piles[bundle]
-  if pile.stage is :gone { return :gone }
-  if pile.stage is :in_use {
-    is_spared = items_of(bundle).any(item => @is_spared(item))
-    return if @today - pile.last_edited > idle and not is_spared { :on_notice } else { :in_use }
+fn Model.wait_for(self, person: Person, pile: Pile) -> Text? {
+  (_, told) = pile.deliveries.get(person) else return "the notice to {person.title} isn't delivered"
+  if @days_away.has((person, @today)) { return "{person.title} is away" }
+
+  var left = pile.periods.notice - @days_here(person, told)
+  if pile.held_since is some(since) {
+    left = pile.periods.holding + max(left, -@days_here(person, since))
   }
 
-  for item in items_of(bundle) {
-    owner = @owner(item)
-    (_, told) = pile.deliveries.get(owner) else return pile.stage
-    is_over = if pile.stage is :held(since) {
-      @has_had(notice + holding, owner, told) and @has_had(holding, owner, since)
+  if left > 0 {
+    "{person.title} has {left.with_noun("more day", "more days")}"
+  } else {
+    none
+  }
+}
+
+fn Model.is_idle(self, document: Document) -> Bool {
+  var uses: List<Int> = [document.saved_on]
+  uses += @uploads.filter(row => row.path == document.marks.path).map(row => row.day)
+  uses += @returns.filter(((marks, _)) => marks.matches(document.marks)).map(((_, day)) => day)
+  uses.all(day => @today - day > @periods.idle)
+}
+
+fn Model.run(edit self) -> Report {
+  var report = Report()
+  for pile in copy @piles {
+    if not @is_used(pile) { continue }
+    @return_to_use(pile)
+    report[pile.number] = ("Return to use", Set())
+  }
+
+  for pile in replace(edit @piles, []) {
+    if report.has(pile.number) { continue }
+    waits = Set.of(pile.owned.filter_map((person, _) => @wait_for(person, pile)))
+    if not waits.is_empty() {
+      report[pile.number] = ("Wait", waits)
+      @piles.push(pile)
+    } else if pile.held_since is none {
+      report[pile.number] = ("Enter holding", Set())
+      @piles.push(Pile { ..pile, held_since: @today })
+      for edit document in @documents {
+        if document.folder() == pile.folder { document.held_in = pile.number }
+      }
     } else {
-      @has_had(notice, owner, told)
+      report[pile.number] = ("Remove for good", Set())
+      @documents.retain(document => document.held_in != pile.number)
     }
-
-    if not is_over { return pile.stage }
   }
 
-  if pile.stage is :on_notice { :held(@today) } else { :gone }
-}
+  for path in @documents.map(document => document.marks.path).sorted() {
+    folder = folder_of(path)
+    documents = @documents_in(folder)
+    if @piles.any(pile => pile.folder == folder) { continue }
+    if not documents.all(document => @is_idle(document)) { continue }
 
-fn Model.return_if_used(edit self, bundle: Int) {
-  pile = copy @piles[bundle]
-  has_moved = pile.noticed_as.any((item, noticed) => noticed.path != @path(item))
-  if not pile.was_used and not has_moved { return }
-
-  for item, noticed in pile.noticed_as {
-    @returns.push((noticed, @today))
-    now = @marks(item)
-    if now.matches(noticed) { @returns.push((now, @today)) }
+    @pile_count += 1
+    report[@pile_count] = ("Go on notice", Set())
+    noticed = documents.map(document => document.marks)
+    owned = @divide(noticed)
+    @piles.push(Pile { number: @pile_count, folder, periods: @periods, noticed, owned })
   }
 
-  @piles[bundle] = Pile { last_edited: pile.last_edited, is_tidied: pile.is_tidied }
+  report
 }
 
-fn Model.run(edit self) {
-  for bundle in 0..@piles.size { @return_if_used(bundle) }
-  for bundle in 0..@piles.size {
-    stage = @next_stage(bundle)
-    if stage is :on_notice {
-      for item in items_of(bundle) { @piles[bundle].noticed_as[item] = @marks(item) }
-    }
+// What people do, both to the real drive and office and to the model.
 
-    @piles[bundle].stage = stage
-  }
+fn marks_at(place: Str, path: Str) -> Marks {
+  stat = main_host().run_function(() => io.stat(system.any_path("drive/{place}")))
+    else panic("{place} was just saved")
+  Marks { path, size_and_time: (stat.size, stat.modified) }
 }
 
-fn Pile.is_open(self) -> Bool { @stage is :on_notice | :held(_) }
+fn Model.add_document(edit self, path: Str, contents: Str, days_ago: Int) {
+  leave_file(path, contents, days_ago)
+  @documents.push(Document { marks: marks_at(path, path), contents, saved_on: @today - days_ago })
+}
 
-fn place_of(item: Item) -> Text? {
-  files_in("drive").keys().first_where(path => path.ends_with(item.path))
+fn Model.write_office(self) {
+  rows = @uploads.map(row => "{row.path},{row.person.name},{date_in(row.day - @today)}\n")
+  write_file("office/uploads.csv", "path,member,date\n" + rows.join(""))
+  Periods { idle, notice, holding } = @periods
+  write_file(
+    "office/policy.json",
+    "\{\"idle_days\":{idle},\"notice_days\":{notice},\"holding_days\":{holding}}",
+  )
+}
+
+fn Model.pick(self, file: Few) -> Int? {
+  if @documents.is_empty() { none } else { file % @documents.size }
+}
+
+fn tidied(path: Str) -> Text {
+  if path.strip_prefix("tidied/") is some(original) { original } else { "tidied/{path}" }
+}
+
+// Does nothing if the new path is taken.
+fn Model.move(edit self, at: Int, path: Str) {
+  if @find(path) is not none { return }
+  edit document = @documents[at]
+  move_on_drive(document.place(), path)
+  (document.marks.path, document.held_in) = (path, none)
 }
 
 fn Model.happen(edit self, event: Event) {
   match event {
-    :keep(item) => if @piles[item.bundle].is_open() {
-      noticed = @piles[item.bundle].noticed_as.get(item) else panic("an open pile was noticed")
-      _ = output_of("claim '{noticed.path}'")
-      @piles[item.bundle].was_used = true
+    :keep(file) => {
+      paths = @piles.flat_map(pile => pile.noticed.map(marks => marks.path))
+      if paths.is_empty() { return }
+      path = paths[file % paths.size]
+      _ = output_of("claim '{path}'")
+      for edit pile in @piles {
+        if pile.noticed.any(marks => marks.path == path) { pile.is_claimed = true }
+      }
     }
-    :touch(item) => if place_of(item) is some(path) {
-      leave_file(path, "{read_file("drive/{path}") else ""}+", 0)
-      edit pile = @piles[item.bundle]
-      (pile.last_edited, pile.was_used) = (@today, pile.is_open())
+    :touch(file) => if @pick(file) is some(at) {
+      edit document = @documents[at]
+      document.contents.add("+")
+      leave_file(document.place(), document.contents, 0)
+      (document.marks, document.saved_on) =
+        (marks_at(document.place(), document.marks.path), @today)
     }
-    :tidy(chosen) => if @piles[chosen.bundle].stage is :in_use | :on_notice {
-      places = items_of(chosen.bundle).map(item => (item, @path(item)))
-      @piles[chosen.bundle].is_tidied = not @piles[chosen.bundle].is_tidied
-      for (item, place) in places { move_on_drive(place, @path(item)) }
+    :tidy(file) => if @pick(file) is some(chosen) {
+      folder = @documents[chosen].folder()
+      for at, document in copy @documents {
+        if document.folder() == folder and document.held_in is none {
+          @move(at, tidied(document.marks.path))
+        }
+      }
     }
     :bounce(person) => for edit pile in @piles {
       if pile.deliveries.swap_remove(person) is some((label, _)) {
@@ -172,75 +277,103 @@ fn Model.happen(edit self, event: Event) {
   }
 }
 
-fn Model.is_untold(self, item: Item) -> Bool {
-  pile = @piles[item.bundle]
-  pile.is_open() and not pile.deliveries.has(@owner(item))
+// What the program did.
+
+fn read_report(printed: Str) -> Report {
+  var report = Report(), heading = ""
+  for line in printed.lines() {
+    if not line.starts_with(" ") { heading = line.trim_suffix(":") }
+    rest = line.strip_prefix("  B") else continue
+    number = rest.cut(' ').0.to_int() else panic("a label has a number")
+    waits = if heading == "Wait" { rest.cut_text(": ").1 } else { none }
+    report[number] = (heading, Set.of(waits?.split_text("; ").map(wait => Text(wait)) else []))
+  }
+
+  report
+}
+
+// The paths that a notice lists, by bundle.
+fn read_notice(text: Str) -> Map<Int, Set<Text>> {
+  var listed = Map<Int, Set<Text>>(), number = 0
+  for line in text.lines() {
+    if line.strip_prefix("Bundle B") is some(rest) {
+      number = rest.cut(' ').0.to_int() else panic("a label has a number")
+    } else if line.strip_prefix("  ") is some(path) and not path.ends_with("not listed here") {
+      listed.get_or_insert(number, Set()).add(path)
+    }
+  }
+
+  listed
 }
 
 // Checks that a person's notice lists exactly what they haven't been told, and may deliver it.
 fn Model.check_notice(edit self, person: Person, delivers: Bool) {
-  untold = Item.all.filter(item => @owner(item) == person and @is_untold(item))
+  untold = Map.of_pairs(@piles.filter_map(pile => {
+    if pile.deliveries.has(person) { none } else { (pile.number, copy try pile.owned.get(person)) }
+  }))
+
   letters = files_in("office/outbox").filter((name, _) => name.ends_with("-{person.name}.txt"))
   expect letters.size == min(untold.size, 1)
-
   for name, text in letters {
-    expect Item.all.filter(item => text.contains(item.path)) == untold
+    expect text.starts_with("To: {person.title}\n") and read_notice(text) == untold
+    for document in @documents {
+      path = document.marks.path
+      if text.contains(path) {
+        expect untold.any((_, own) => own.any(it => it.contains(path)))
+      }
+    }
+
     if not delivers { continue }
     (label, _) = name.cut('-')
     _ = output_of("delivered {label}")
-    for item in untold { @piles[item.bundle].deliveries[person] = (label, @today) }
+    for edit pile in @piles {
+      if untold.has(pile.number) { pile.deliveries[person] = (label, @today) }
+    }
   }
 }
 
-fn Model.check_places(self) {
-  for item in Item.all {
-    match @piles[item.bundle].stage {
-      :in_use | :on_notice => expect place_of(item) == @path(item)
-      :held(_) => expect place_of(item) is some(path) and path.starts_with("Lost property/B")
-      :gone => expect place_of(item) is none
-    }
-  }
+fn Model.check_drive(self) {
+  expect files_in("drive") == Map.of(@documents, document => (document.place(), document.contents))
 }
 
 // With twins, the printout has the size and time of the pitch, which is in the other bundle.
-fn set_up(has_twins: Bool) {
-  var rows = "path,member,date\n"
+fn set_up(has_twins: Bool) -> Model {
+  var model = Model {}
   for item in Item.all {
     if has_twins and item is :printout {
       copy_with_time(Item.pitch.path, item.path)
+      model.documents.push(Document { ..model.documents[0], marks: marks_at(item.path, item.path) })
     } else {
-      leave_file(item.path, item.name, 100)
+      model.add_document(item.path, item.name, 100)
     }
 
-    if item.owner is not :desk { rows.add("{item.path},{item.owner.name},{date_in(-100)}\n") }
+    if item.owner is not :desk {
+      model.uploads.push(Upload { path: item.path, person: item.owner, day: -100 })
+    }
   }
 
-  write_file("office/uploads.csv", rows)
-  write_file(
-    "office/policy.json",
-    "\{\"idle_days\":{idle},\"notice_days\":{notice},\"holding_days\":{holding}}",
-  )
+  model.write_office()
+  model
+}
+
+fn Model.play(edit self, round: Round) {
+  move_clock(24h * round.days)
+  @today += round.days
+  if not round.is_quiet and round.event is some(event) { @happen(event) }
+  if round.skips_run and not round.is_quiet { return }
+
+  foretold = output_of("preview drive")
+  @check_drive()
+  expect output_of("apply drive").cut_text("Notices to deliver").0 == foretold
+  expect read_report(foretold) == @run()
+  @check_drive()
+  for person in Person.all { @check_notice(person, delivers: round.undelivered != person) }
 }
 
 test "any history ends as the model says" (rounds: [Round; 9], has_twins: Bool) with scenarios {
   set_time_limit(120s)
   scenarios.run(main.main, autostart: false, () => {
-    set_up(has_twins)
-    var model = Model { piles: [Pile {}, Pile {}] }
-    for round in rounds {
-      move_clock(24h * round.days)
-      model.today += round.days
-      if not round.is_quiet and round.event is some(event) { model.happen(event) }
-      if round.skips_run and not round.is_quiet { continue }
-
-      foretold = output_of("preview drive")
-      model.check_places()
-      expect output_of("apply drive").cut_text("Notices to deliver").0 == foretold
-      model.run()
-      model.check_places()
-      for person in Person.all {
-        model.check_notice(person, delivers: round.undelivered != person)
-      }
-    }
+    var model = set_up(has_twins)
+    for round in rounds { model.play(round) }
   })
 }
