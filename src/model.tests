@@ -1,7 +1,7 @@
 // Compares the whole program with a day-by-day model of SPEC.md, which shares none of its code.
 import io
 import system { FileTime }
-import server/scenarios { main_host, move_clock, write_file }
+import server/scenarios { main_host, move_clock, remove_file, run_command, write_file }
 import ./main
 import ./scene { copy_with_time, date_in, files_in, leave_file, move_on_drive, output_of }
 
@@ -19,6 +19,13 @@ table Item | path: Str            | owner: Person {
   printout | "menu.pdf"           | :desk
 }
 
+table Newcomer | path: Str {
+  same_name    | "talks/pitch.odp"
+  version      | "talks/pitch v3.odp"
+  format       | "menu.txt"
+  unrelated    | "work/budget.ods"
+}
+
 type Few = Int where 0 <= it <= 5
 
 // `file` counts round and round the files that there are.
@@ -26,6 +33,10 @@ type Event =
   | keep(file: Few)
   | touch(file: Few)
   | tidy(file: Few)  // its whole bundle moves to a folder that the upload list lacks, or back
+  | move(file: Few)  // it alone moves in that way
+  | fetch(file: Few, is_edited: Bool)  // it's taken out of holding, and put where it belongs
+  | delete(file: Few)
+  | add(Newcomer, days_ago: Few)  // it replaces any file that has that path
   | bounce(Person)
   | leave(is_ann: Bool, after: Few, days: Few)
 
@@ -112,17 +123,48 @@ fn Model.is_used(self, pile: Pile) -> Bool {
   pile.is_claimed or Set.of(found) != Set.of(expected)
 }
 
-fn Model.return_to_use(edit self, pile: Pile) {
+fn Model.is_in_pile(self, document: Document) -> Bool {
+  @piles.any(pile => pile.noticed.any(marks => pile.place_of(marks.path) == document.place()))
+}
+
+fn Model.record_return(edit self, pile: Pile) {
   for noticed in pile.noticed {
     @returns.push((noticed, @today))
     if (@find(pile.place_of(noticed.path)) else @find(noticed.path)) is some(at) {
       @returns.push((@documents[at].marks, @today))
     }
+
+    // A file that has left returns under the path that it has now, too.
+    if @find(pile.place_of(noticed.path)) is not none { continue }
+    for document in @documents {
+      if document.marks.size_and_time == noticed.size_and_time and not @is_in_pile(document) {
+        @returns.push((document.marks, @today))
+      }
+    }
+  }
+}
+
+// Returns the warning for each file whose name had been taken.
+fn Model.put_back(edit self, number: Int) -> List<Text> {
+  var warnings = List<Text>()
+  for at, document in copy @documents {
+    if document.held_in != number { continue }
+    own = document.marks.path
+    (base, some(extension)) = own.cut_last('.') else panic("every name has an extension")
+    var path = copy own, attempt = 0
+    while @find(path) is not none {
+      attempt += 1
+      path = "{base} (returned{if attempt > 1 { " {attempt}" } else { "" }}).{extension}"
+    }
+
+    if path != own {
+      warnings.push("lost-property: {own} is taken, so the held file is now {path}")
+    }
+
+    (@documents[at].marks.path, @documents[at].held_in) = (path, none)
   }
 
-  for edit document in @documents {
-    if document.held_in == pile.number { document.held_in = none }
-  }
+  warnings
 }
 
 fn Model.days_here(self, person: Person, since: Int) -> Int {
@@ -157,16 +199,21 @@ fn Model.is_idle(self, document: Document) -> Bool {
   uses.all(day => @today - day > @periods.idle)
 }
 
-fn Model.run(edit self) -> Report {
-  var report = Report()
+// Returns what's printed, and the warnings.
+fn Model.run(edit self) -> (Report, List<Text>) {
+  var report = Report(), warnings = List<Text>()
   for pile in copy @piles {
     if not @is_used(pile) { continue }
-    @return_to_use(pile)
+    @record_return(pile)
     report[pile.number] = ("Return to use", Set())
   }
 
   for pile in replace(edit @piles, []) {
-    if report.has(pile.number) { continue }
+    if report.has(pile.number) {
+      warnings += @put_back(pile.number)
+      continue
+    }
+
     waits = Set.of(pile.owned.filter_map((person, _) => @wait_for(person, pile)))
     if not waits.is_empty() {
       report[pile.number] = ("Wait", waits)
@@ -196,7 +243,7 @@ fn Model.run(edit self) -> Report {
     @piles.push(Pile { number: @pile_count, folder, periods: @periods, noticed, owned })
   }
 
-  report
+  (report, warnings.sorted())
 }
 
 // What people do, both to the real drive and office and to the model.
@@ -209,6 +256,7 @@ fn marks_at(place: Str, path: Str) -> Marks {
 
 fn Model.add_document(edit self, path: Str, contents: Str, days_ago: Int) {
   leave_file(path, contents, days_ago)
+  @documents.retain(document => document.place() != path)
   @documents.push(Document { marks: marks_at(path, path), contents, saved_on: @today - days_ago })
 }
 
@@ -238,6 +286,14 @@ fn Model.move(edit self, at: Int, path: Str) {
   (document.marks.path, document.held_in) = (path, none)
 }
 
+fn Model.touch(edit self, at: Int) {
+  edit document = @documents[at]
+  document.contents.add("+")
+  leave_file(document.place(), document.contents, 0)
+  document.marks = marks_at(document.place(), document.marks.path)
+  document.saved_on = @today
+}
+
 fn Model.happen(edit self, event: Event) {
   match event {
     :keep(file) => {
@@ -249,13 +305,7 @@ fn Model.happen(edit self, event: Event) {
         if pile.noticed.any(marks => marks.path == path) { pile.is_claimed = true }
       }
     }
-    :touch(file) => if @pick(file) is some(at) {
-      edit document = @documents[at]
-      document.contents.add("+")
-      leave_file(document.place(), document.contents, 0)
-      (document.marks, document.saved_on) =
-        (marks_at(document.place(), document.marks.path), @today)
-    }
+    :touch(file) => if @pick(file) is some(at) { @touch(at) }
     :tidy(file) => if @pick(file) is some(chosen) {
       folder = @documents[chosen].folder()
       for at, document in copy @documents {
@@ -264,6 +314,15 @@ fn Model.happen(edit self, event: Event) {
         }
       }
     }
+    :move(file) => if @pick(file) is some(at) { @move(at, tidied(@documents[at].marks.path)) }
+    :fetch(file, is_edited) => if @pick(file) is some(at) {
+      @move(at, @documents[at].marks.path)
+      if is_edited { @touch(at) }
+    }
+    :delete(file) => if @pick(file) is some(at) {
+      remove_file("drive/{@documents.remove(at).place()}")
+    }
+    :add(newcomer, days_ago) => @add_document(newcomer.path, "added on day {@today}", days_ago)
     :bounce(person) => for edit pile in @piles {
       if pile.deliveries.swap_remove(person) is some((label, _)) {
         _ = output_of("bounced {label}")
@@ -356,24 +415,52 @@ fn set_up(has_twins: Bool) -> Model {
   model
 }
 
+fn Model.wait(edit self, days: Int) {
+  move_clock(24h * days)
+  @today += days
+}
+
+fn quiet_round(days: Few) -> Round {
+  Round { days, event: none, is_quiet: true, skips_run: false, undelivered: none }
+}
+
 fn Model.play(edit self, round: Round) {
-  move_clock(24h * round.days)
-  @today += round.days
+  @wait(round.days)
   if not round.is_quiet and round.event is some(event) { @happen(event) }
   if round.skips_run and not round.is_quiet { return }
 
   foretold = output_of("preview drive")
   @check_drive()
-  expect output_of("apply drive").cut_text("Notices to deliver").0 == foretold
-  expect read_report(foretold) == @run()
+  outcome = run_command("apply drive")
+  expect outcome.exit_code == 0 and outcome.stdout.cut_text("Notices to deliver").0 == foretold
+  (report, warnings) = @run()
+  expect read_report(foretold) == report
+  expect outcome.stderr.lines().map(line => Text(line)).sorted() == warnings
   @check_drive()
   for person in Person.all { @check_notice(person, delivers: round.undelivered != person) }
 }
 
-test "any history ends as the model says" (rounds: [Round; 9], has_twins: Bool) with scenarios {
+// Few histories would get far on their own, so some begin with a few quiet runs.
+table Start  | gaps: List<Few> {
+  in_use     | []
+  on_notice  | [0]
+  in_holding | [0, 3]
+}
+
+test "any history ends as the model says" (start: Start, rounds: [Round; 9], has_twins: Bool)
+    with scenarios {
   set_time_limit(120s)
   scenarios.run(main.main, autostart: false, () => {
     var model = set_up(has_twins)
+    for days in start.gaps { model.play(quiet_round(days)) }
     for round in rounds { model.play(round) }
+
+    // Left alone for long enough, every file goes.
+    for _ in 0..4 {
+      model.wait(20)
+      model.play(quiet_round(0))
+    }
+
+    expect files_in("drive").is_empty()
   })
 }
