@@ -27,6 +27,7 @@ table Newcomer | path: Str {
 }
 
 type Few = Int where 0 <= it <= 5
+type Period = Int where 1 <= it <= 4
 
 // `file` counts round and round the files that there are.
 type Event =
@@ -39,6 +40,10 @@ type Event =
   | add(Newcomer, days_ago: Few)  // it replaces any file that has that path
   | bounce(Person)
   | leave(is_ann: Bool, after: Few, days: Few)
+  | come_back(is_ann: Bool)
+  | list(file: Few, is_ann: Bool, days_ago: Few?)  // a new row, which is ancient if it has no age
+  | unlist(row: Few)
+  | set_policy(idle: Period, notice: Period, holding: Period)
 
 // Some days pass, something may happen, and then the command may be run and notices delivered.
 data Round { days: Few, event: Event?, is_quiet: Bool, skips_run: Bool, undelivered: Person? }
@@ -55,6 +60,7 @@ data Upload { path: Text, person: Person, day: Int }
 data Pile {
   number: Int,
   folder: Text,
+  opened_on: Int,
   periods: Periods,
   noticed: List<Marks>,
   owned: Map<Person, Set<Text>>,
@@ -120,7 +126,21 @@ fn Model.divide(self, noticed: [Marks]) -> Map<Person, Set<Text>> {
 fn Model.is_used(self, pile: Pile) -> Bool {
   found = @documents_in(pile.folder).map(file => (file.place(), file.marks.size_and_time))
   expected = pile.noticed.map(marks => (pile.place_of(marks.path), marks.size_and_time))
-  pile.is_claimed or Set.of(found) != Set.of(expected)
+  has_fresh_upload = @uploads.any(row => {
+    pile.noticed.any(marks => marks.path == row.path)
+      and row.day >= pile.opened_on - pile.periods.idle
+  })
+
+  pile.is_claimed or has_fresh_upload or Set.of(found) != Set.of(expected)
+}
+
+// Whoever has gained a file, or has none left, no longer counts as told.
+fn Pile.change_owners(edit self, owned: Map<Person, Set<Text>>) {
+  for person, had in replace(edit @owned, owned) {
+    if not (owned.get(person) is some(has) and had.has_all(has)) {
+      _ = @deliveries.swap_remove(person)
+    }
+  }
 }
 
 fn Model.is_in_pile(self, document: Document) -> Bool {
@@ -208,7 +228,9 @@ fn Model.run(edit self) -> (Report, List<Text>) {
     report[pile.number] = ("Return to use", Set())
   }
 
-  for pile in replace(edit @piles, []) {
+  for earlier in replace(edit @piles, []) {
+    var pile = copy earlier
+    pile.change_owners(@divide(pile.noticed))
     if report.has(pile.number) {
       warnings += @put_back(pile.number)
       continue
@@ -240,9 +262,18 @@ fn Model.run(edit self) -> (Report, List<Text>) {
     report[@pile_count] = ("Go on notice", Set())
     noticed = documents.map(document => document.marks)
     owned = @divide(noticed)
-    @piles.push(Pile { number: @pile_count, folder, periods: @periods, noticed, owned })
+    @piles.push(Pile {
+      number: @pile_count,
+      folder,
+      opened_on: @today,
+      periods: @periods,
+      noticed,
+      owned,
+    })
   }
 
+  // A longer policy doesn't bring back an idle period that was over.
+  @returns.retain(((_, day)) => @today - day <= @periods.idle)
   (report, warnings.sorted())
 }
 
@@ -284,6 +315,10 @@ fn Model.move(edit self, at: Int, path: Str) {
   edit document = @documents[at]
   move_on_drive(document.place(), path)
   (document.marks.path, document.held_in) = (path, none)
+}
+
+fn member(is_ann: Bool) -> Person {
+  if is_ann { :ann } else { :bob }
 }
 
 fn Model.touch(edit self, at: Int) {
@@ -329,9 +364,28 @@ fn Model.happen(edit self, event: Event) {
       }
     }
     :leave(is_ann, after, days) => {
-      person: Person = if is_ann { :ann } else { :bob }
+      person = member(is_ann)
       _ = output_of("away {person.name} {date_in(after - 2)} {date_in(after - 2 + days)}")
       for day in 0..=days { @days_away.add((person, @today + after - 2 + day)) }
+    }
+    :come_back(is_ann) => {
+      person = member(is_ann)
+      withdrawn = @days_away.filter(((who, day)) => who == person and day > @today)
+      expect run_command("back {person.name}").exit_code == if withdrawn.is_empty() { 1 } else { 0 }
+      @days_away = @days_away.difference(withdrawn)
+    }
+    :list(file, is_ann, days_ago) => if @pick(file) is some(at) {
+      day = @today - (days_ago else 200)
+      @uploads.push(Upload { path: @documents[at].marks.path, person: member(is_ann), day })
+      @write_office()
+    }
+    :unlist(row) => if not @uploads.is_empty() {
+      _ = @uploads.remove(row % @uploads.size)
+      @write_office()
+    }
+    :set_policy(idle, notice, holding) => {
+      @periods = Periods { idle, notice, holding }
+      @write_office()
     }
   }
 }
