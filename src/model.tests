@@ -38,7 +38,8 @@ type Event =
   | fetch(file: Few, is_edited: Bool)  // it's taken out of holding, and put where it belongs
   | delete(file: Few)
   | add(Newcomer, days_ago: Few)  // it replaces any file that has that path
-  | bounce(Person)
+  | deliver(Person, back: Few)    // `back` counts from their latest notice, even to a replaced one
+  | bounce(Person, back: Few)
   | leave(is_ann: Bool, after: Few, days: Few)
   | come_back(is_ann: Bool)
   | list(file: Few, is_ann: Bool, days_ago: Few?)  // a new row, which is ancient if it has no age
@@ -46,7 +47,7 @@ type Event =
   | set_policy(idle: Period, notice: Period, holding: Period)
 
 // Some days pass, something may happen, and then the command may be run and notices delivered.
-data Round { days: Few, event: Event?, is_quiet: Bool, skips_run: Bool, undelivered: Person? }
+data Round { days: Few, event: Event?, is_quiet: Bool, skips_run: Bool, undelivered: Set<Person> }
 
 data Periods { idle: Int = 2, notice: Int = 2, holding: Int = 3 }
 
@@ -69,6 +70,9 @@ data Pile {
   deliveries: Map<Person, (Text, Int)> = Map(),  // the notice's label, and the day
 }
 
+// A notice as it was first seen in the outbox, and the bundles that delivering it would count for.
+data Letter { label: Text, person: Person, listed: Map<Int, Set<Text>>, counts_for: Set<Int> }
+
 data Model {
   today: Int = 0,
   periods: Periods = Periods {},
@@ -76,6 +80,7 @@ data Model {
   uploads: List<Upload> = [],
   piles: List<Pile> = [],
   pile_count: Int = 0,
+  letters: List<Letter> = [],
   days_away: Set<(Person, Int)> = Set(),
   returns: List<(Marks, Int)> = [],  // every file that has returned to use, and the day
 }
@@ -134,12 +139,19 @@ fn Model.is_used(self, pile: Pile) -> Bool {
   pile.is_claimed or has_fresh_upload or Set.of(found) != Set.of(expected)
 }
 
+// From here on, only a new notice can start this person's clock for the bundle.
+fn Model.start_again(edit self, person: Person, edit pile: Pile) {
+  _ = pile.deliveries.swap_remove(person)
+  for edit letter in @letters {
+    if letter.person == person { _ = letter.counts_for.swap_remove(pile.number) }
+  }
+}
+
 // Whoever has gained a file, or has none left, no longer counts as told.
-fn Pile.change_owners(edit self, owned: Map<Person, Set<Text>>) {
-  for person, had in replace(edit @owned, owned) {
-    if not (owned.get(person) is some(has) and had.has_all(has)) {
-      _ = @deliveries.swap_remove(person)
-    }
+fn Model.update_owners(edit self, edit pile: Pile) {
+  owned = @divide(pile.noticed)
+  for person, had in replace(edit pile.owned, owned) {
+    if not (owned.get(person) is some(has) and had.has_all(has)) { @start_again(person, edit pile) }
   }
 }
 
@@ -230,7 +242,7 @@ fn Model.run(edit self) -> (Report, List<Text>) {
 
   for earlier in replace(edit @piles, []) {
     var pile = copy earlier
-    pile.change_owners(@divide(pile.noticed))
+    @update_owners(edit pile)
     if report.has(pile.number) {
       warnings += @put_back(pile.number)
       continue
@@ -329,6 +341,35 @@ fn Model.touch(edit self, at: Int) {
   document.saved_on = @today
 }
 
+fn Model.pick_letter(self, person: Person, back: Few) -> Letter? {
+  latest_first = @letters.filter(letter => letter.person == person).reversed()
+  if latest_first.is_empty() { none } else { latest_first[back % latest_first.size] }
+}
+
+fn Model.deliver(edit self, letter: Letter) {
+  _ = output_of("delivered {letter.label}")
+  for edit pile in @piles {
+    if letter.counts_for.has(pile.number) and not pile.deliveries.has(letter.person) {
+      pile.deliveries[letter.person] = (letter.label, @today)
+    }
+  }
+}
+
+fn Model.bounce(edit self, letter: Letter) {
+  _ = output_of("bounced {letter.label}")
+  for earlier in replace(edit @piles, []) {
+    var pile = copy earlier
+    relied_on_it = if pile.deliveries.get(letter.person) is some((label, _)) {
+      label == letter.label
+    } else {
+      letter.counts_for.has(pile.number)
+    }
+
+    if relied_on_it { @start_again(letter.person, edit pile) }
+    @piles.push(pile)
+  }
+}
+
 fn Model.happen(edit self, event: Event) {
   match event {
     :keep(file) => {
@@ -358,11 +399,8 @@ fn Model.happen(edit self, event: Event) {
       remove_file("drive/{@documents.remove(at).place()}")
     }
     :add(newcomer, days_ago) => @add_document(newcomer.path, "added on day {@today}", days_ago)
-    :bounce(person) => for edit pile in @piles {
-      if pile.deliveries.swap_remove(person) is some((label, _)) {
-        _ = output_of("bounced {label}")
-      }
-    }
+    :deliver(person, back) => if @pick_letter(person, back) is some(letter) { @deliver(letter) }
+    :bounce(person, back) => if @pick_letter(person, back) is some(letter) { @bounce(letter) }
     :leave(is_ann, after, days) => {
       person = member(is_ann)
       _ = output_of("away {person.name} {date_in(after - 2)} {date_in(after - 2 + days)}")
@@ -419,8 +457,8 @@ fn read_notice(text: Str) -> Map<Int, Set<Text>> {
   listed
 }
 
-// Checks that a person's notice lists exactly what they haven't been told, and may deliver it.
-fn Model.check_notice(edit self, person: Person, delivers: Bool) {
+// Checks that a person's notice lists exactly what they haven't been told.
+fn Model.check_notice(edit self, person: Person) {
   untold = Map.of_pairs(@piles.filter_map(pile => {
     if pile.deliveries.has(person) { none } else { (pile.number, copy try pile.owned.get(person)) }
   }))
@@ -436,11 +474,13 @@ fn Model.check_notice(edit self, person: Person, delivers: Bool) {
       }
     }
 
-    if not delivers { continue }
+    // A notice may be rewritten with less, but what's new needs a new number.
     (label, _) = name.cut('-')
-    _ = output_of("delivered {label}")
-    for edit pile in @piles {
-      if untold.has(pile.number) { pile.deliveries[person] = (label, @today) }
+    if @letters.first_where(letter => letter.label == label) is some(first) {
+      expect first.person == person and first.counts_for.has_all(Set.of(untold.keys()))
+      expect untold.all((number, paths) => first.listed[number].has_all(paths))
+    } else {
+      @letters.push(Letter { label, person, listed: untold, counts_for: Set.of(untold.keys()) })
     }
   }
 }
@@ -475,12 +515,13 @@ fn Model.wait(edit self, days: Int) {
 }
 
 fn quiet_round(days: Few) -> Round {
-  Round { days, event: none, is_quiet: true, skips_run: false, undelivered: none }
+  Round { days, event: none, is_quiet: true, skips_run: false, undelivered: Set() }
 }
 
 fn Model.play(edit self, round: Round) {
   @wait(round.days)
   if not round.is_quiet and round.event is some(event) { @happen(event) }
+  for person in Person.all { @check_notice(person) }
   if round.skips_run and not round.is_quiet { return }
 
   foretold = output_of("preview drive")
@@ -491,7 +532,11 @@ fn Model.play(edit self, round: Round) {
   expect read_report(foretold) == report
   expect outcome.stderr.lines().map(line => Text(line)).sorted() == warnings
   @check_drive()
-  for person in Person.all { @check_notice(person, delivers: round.undelivered != person) }
+  for person in Person.all { @check_notice(person) }
+  for person in Person.all {
+    if round.undelivered.has(person) { continue }
+    if @pick_letter(person, 0) is some(letter) { @deliver(letter) }
+  }
 }
 
 // Few histories would get far on their own, so some begin with a few quiet runs.
@@ -516,5 +561,25 @@ test "any history ends as the model says" (start: Start, rounds: [Round; 9], has
     }
 
     expect files_in("drive").is_empty()
+  })
+}
+
+fn round_with(days: Few, event: Event, undelivered: [Person] = []) -> Round {
+  Round { days, event, is_quiet: false, skips_run: false, undelivered: Set.of(undelivered) }
+}
+
+// Few drawn histories have all the steps that this takes.
+test "a replaced notice that's delivered late counts only for what it listed" with scenarios {
+  scenarios.run(main.main, autostart: false, () => {
+    var model = set_up(has_twins: false)
+    model.play(round_with(0, :add(:unrelated, days_ago: 2), undelivered: Person.all))
+    model.play(round_with(1, :list(4, is_ann: true, days_ago: none), undelivered: Person.all))
+    expect model.letters.count(letter => letter.person == :ann) == 2
+
+    change = each(Event.keep(0), :unlist(0), :list(1, true, none), :bounce(:ann, each(0, 1)))
+    model.play(round_with(0, change, undelivered: Person.all))
+    model.play(round_with(1, :deliver(:ann, each(0, 1, 2)), undelivered: [:ann]))
+    model.play(round_with(3, :bounce(:ann, each(0, 1, 2)), undelivered: [:ann]))
+    for days in [0, 3, 4] { model.play(quiet_round(days)) }
   })
 }
