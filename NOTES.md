@@ -50,6 +50,9 @@ files longer.
   same goes for a file that a power cut left both in holding and in its own place.
 - A file under `Lost property/B7/` that no held bundle accounts for goes back to the drive. So if
   the ledger is lost, everything returns and starts again.
+- A removal that was cut short goes on with what's left, unless a file that's in no bundle has the
+  path, or the size and time, of one that's missing. That one may have been rescued, so what's left
+  returns to use.
 - A return that the ledger recorded without a size and time, as earlier versions did, spares only
   its path.
 - Files only move within one file system. A bundle that can't be moved whole stays where it was, on

@@ -65,8 +65,8 @@ the next `apply`, and its idle period starts again.
 Once a file returns to use, for any reason, every file with the same size and modification time
 counts as having returned on that day, whatever its name or folder. So it can be renamed, moved or
 copied with its time, and that neither cuts its idle period short nor starts it again. A file at the
-path that returned is spared too, whatever its size and time. A match has no effect on a bundle
-that's already on notice or in holding.
+path that returned is spared too, whatever its size and time. These returns have no effect on
+a bundle that's already on notice or in holding.
 
 Owners don't follow a move, since the upload list goes by path. When a moved file goes on notice,
 the front desk gets the notice, unless the list has the new path.

@@ -40,7 +40,7 @@ pub data Bundle {
   shares: Shares,
   held_on: Date? = none,  // when the last of its files reached the holding folder
   claimed_on: Date? = none,
-  is_being_removed: Bool = false,  // if so, a file that has gone isn't a sign of use
+  is_being_removed: Bool = false,  // if so, a file that has gone without trace isn't a sign of use
 }
 
 pub Bundle is Json

@@ -1,11 +1,13 @@
 // What happens when a run is cut short, or somebody acts in the middle of it.
+import file_details
 import sim
+import system
 import server/scenarios {
   check_all_or_nothing, check_concurrent, main_host, move_clock, read_file, run_command,
 }
 import ./scene {
-  apply_after, deliver_all, files_in, leave_file, output_of, paths_on_drive, reach_holding,
-  with_drive,
+  apply_after, deliver_all, files_in, leave_file, move_on_drive, output_of, paths_on_drive,
+  reach_holding, with_drive,
 }
 
 // A power cut in the middle of a move may leave a file under both its names, so repeats are
@@ -79,6 +81,25 @@ test "whatever fails, the next run finishes a removal" with scenarios {
     apply_with_faults()
     _ = apply_after(0)
     expect paths_on_drive() == ["rota.txt"]
+  })
+}
+
+fn set_mode(path: Str, mode: u32) {
+  main_host().run_function(() => file_details.chmod(system.any_path("drive/{path}"), mode))
+}
+
+test "a file that's rescued after a failed removal saves the rest of its bundle" with scenarios {
+  with_drive(() => {
+    reach_holding()
+    move_clock(24h * 31)
+    set_mode("Lost property/B2/talks", 0o555)
+    expect run_command("apply drive").stderr.contains("couldn't remove B2")
+    set_mode("Lost property/B2/talks", 0o755)
+
+    move_on_drive("Lost property/B2/talks/pitch.odp", "ann keep/slides.odp")
+    expect apply_after(0).starts_with("Return to use:\n  B2 (2 files; bob, ann): edited\n")
+    expect paths_on_drive() == ["ann keep/slides.odp", "rota.txt", "talks/pitch v2.pdf"]
+    expect apply_after(90) == "Nothing is abandoned.\n"
   })
 }
 

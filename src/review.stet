@@ -35,6 +35,7 @@ type Survey {
   groups: List<List<Int>>,
   is_tracked: List<Bool>,    // the file is in an open bundle
   has_newcomer: List<Bool>,  // the file's group has one that isn't
+  untracked_stamps: Set<Stamp> = Set(),
 }
 
 // A file that's on notice may be in holding already, if a run was cut short as it moved them.
@@ -60,12 +61,24 @@ fn Survey.new(open: [Bundle], sightings: [Sighting]) -> Survey {
     }
   }
 
+  for at, seen in sightings {
+    if not survey.is_tracked[at] { survey.untracked_stamps.add(seen.file.stamp) }
+  }
+
   for group in survey.groups {
     has_newcomer = group.any(at => not survey.is_tracked[at])
     for at in group { survey.has_newcomer[at] = has_newcomer }
   }
 
   survey
+}
+
+// A file that's missing from a removal that was cut short may have been rescued instead. It only
+// counts as removed if nothing has turned up with its path or its stamp.
+fn Survey.has_trace_of(self, bundle: Bundle, file: File) -> Bool {
+  @locate(bundle, file) is not none
+    or @positions.has((none, file.path))
+    or @untracked_stamps.has(file.stamp)
 }
 
 fn is_idle(last_used: Date?, policy: Policy, today: Date) -> Bool {
@@ -142,7 +155,7 @@ fn judge_open_bundles(edit ledger: Ledger, survey: Survey, facts: Facts) -> List
   for bundle in replace(edit ledger.bundles, []) {
     var current = copy bundle
     if bundle.is_being_removed {
-      remaining = bundle.files.filter(file => survey.locate(bundle, file) is not none)
+      remaining = bundle.files.filter(file => survey.has_trace_of(bundle, file))
       current.files = Files.of(remaining) else continue
     }
 

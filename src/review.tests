@@ -156,6 +156,15 @@ test "a removal that was cut short goes on with what's left" {
   expect review(edit ledger, facts_on(48, [])).steps.is_empty() and ledger.bundles.is_empty()
 }
 
+test "a removal that was cut short ends if a missing file has turned up" {
+  var ledger = holding_ledger()
+  _ = review(edit ledger, facts_on(46, [held("a"), held("b")]))
+  left = each(List<Sighting>(), [held("b")])
+  rescued = each(seen("a"), seen("a", -500), seen("elsewhere/renamed"))
+  plan = review(edit ledger, facts_on(47, left + [rescued]))
+  expect plan.verdicts() == [:return_to_use(:edited)] and plan.opened.is_empty()
+}
+
 test "a file in holding that the ledger doesn't know goes back to use" {
   var ledger = Ledger {}
   plan = review(edit ledger, facts_on(0, [held("a")]))
