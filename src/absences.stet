@@ -10,11 +10,22 @@ pub data Absences { by_member: Map<Member, List<Absence>> = Map() }
 pub Absences is Json
 
 pub fn Absences.add(edit self, member: Member, absence: Absence) {
+  claim @of(:member(member)).has(absence)
+  claim every recipient: Recipient {
+    every known in (old self).of(recipient) { @of(recipient).has(known) }
+  }
+
   @by_member.get_or_insert(member, []).push_unique(absence)
 }
 
 // Withdraws a member's announced days after today. Those that have passed still don't count.
 pub fn Absences.end(edit self, member: Member, today: Date) {
+  claim every recipient: Recipient, day: Int {
+    is_present(@of(recipient), day)
+      == (is_present((old self).of(recipient), day)
+        or (recipient == :member(member) and day > today.day_number()))
+  }
+
   edit announced = @by_member.get(member) else return
   announced = announced.filter(absence => absence.from <= today).map(absence => {
     if absence.until > today { Absence { from: absence.from, until: today } } else { absence }

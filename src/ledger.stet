@@ -2,7 +2,7 @@
 import json { Json }
 import time { Date }
 import ./absences { Absences }
-import ./bundles { Bundle, Delivery, File, Stamp }
+import ./bundles { Bundle, Delivery, File, Share, Stamp }
 import ./owners { Recipient }
 
 pub data Ledger {
@@ -19,6 +19,19 @@ pub data Ledger {
 }
 
 pub Ledger is Json { is_saved = true }
+
+// Each bundle has the same recipients with the same files, and only their notices and deliveries
+// may differ.
+pub spec fn has_same_portions(earlier: [Bundle], later: [Bundle]) -> Bool {
+  later.size == earlier.size and every at, bundle in earlier {
+    later[at] == Bundle { ..bundle, shares: later[at].shares }
+      and later[at].shares.size == bundle.shares.size
+      and every i, share in bundle.shares {
+        later[at].shares[i].recipient == share.recipient
+          and later[at].shares[i].paths == share.paths
+      }
+  }
+}
 
 // Sees that one notice covers all that each recipient has yet to be told. It keeps its number until
 // there's something to add, so that nobody is sent the same news twice.
@@ -47,12 +60,38 @@ pub fn Ledger.issue_notices(edit self) {
   }
 }
 
+spec fn after_delivery(share: Share, notice: Int, today: Date) -> Share {
+  if share.delivery is not none or not share.notices.has(notice) { return share }
+  Share { ..share, delivery: Delivery { notice, day: today } }
+}
+
 // Starts the clock for whatever the notice listed, unless it's running already. Returns how many
 // clocks it started.
 pub fn Ledger.record_delivery(edit self, notice: Int, today: Date) -> Int {
+  claim identical(self, Ledger { ..old self, bundles: @bundles })
+  claim has_same_portions(old @bundles, @bundles)
+  claim every at, bundle in old @bundles {
+    every i, share in bundle.shares {
+      @bundles[at].shares[i] == after_delivery(share, notice, today)
+    }
+  }
+
   var started = 0
-  for edit bundle in @bundles {
-    for edit share in bundle.shares {
+  for at, edit bundle in @bundles {
+    invariant @bundles.size == old @bundles.size
+    invariant has_same_portions(old @bundles, @bundles)
+    invariant every k in at..@bundles.size { @bundles[k] == (old @bundles)[k] }
+    invariant every k in 0..at {
+      every j, was in (old @bundles)[k].shares {
+        @bundles[k].shares[j] == after_delivery(was, notice, today)
+      }
+    }
+
+    spec before = bundle.shares
+    for i, edit share in bundle.shares {
+      invariant every j in 0..i { bundle.shares[j] == after_delivery(before[j], notice, today) }
+      invariant every j in i..before.size { bundle.shares[j] == before[j] }
+
       if share.delivery is none and share.notices.has(notice) {
         share.delivery = Delivery { notice, day: today }
         started += 1
@@ -63,11 +102,36 @@ pub fn Ledger.record_delivery(edit self, notice: Int, today: Date) -> Int {
   started
 }
 
+spec fn after_bounce(share: Share, notice: Int) -> Share {
+  is_awaited = share.delivery is none and share.notices.has(notice)
+  if share.delivery?.notice != notice and not is_awaited { return share }
+  Share { ..share, notices: [], delivery: none }
+}
+
 // Has whatever relied on the notice wait for a new one. Returns how many bundles that is.
 pub fn Ledger.record_bounce(edit self, notice: Int) -> Int {
+  claim identical(self, Ledger { ..old self, bundles: @bundles })
+  claim has_same_portions(old @bundles, @bundles)
+  claim every at, bundle in old @bundles {
+    every i, share in bundle.shares { @bundles[at].shares[i] == after_bounce(share, notice) }
+  }
+
   var stopped = 0
-  for edit bundle in @bundles {
-    for edit share in bundle.shares {
+  for at, edit bundle in @bundles {
+    invariant @bundles.size == old @bundles.size
+    invariant has_same_portions(old @bundles, @bundles)
+    invariant every k in at..@bundles.size { @bundles[k] == (old @bundles)[k] }
+    invariant every k in 0..at {
+      every j, was in (old @bundles)[k].shares {
+        @bundles[k].shares[j] == after_bounce(was, notice)
+      }
+    }
+
+    spec before = bundle.shares
+    for i, edit share in bundle.shares {
+      invariant every j in 0..i { bundle.shares[j] == after_bounce(before[j], notice) }
+      invariant every j in i..before.size { bundle.shares[j] == before[j] }
+
       relied_on_it = if share.delivery is some(delivery) {
         delivery.notice == notice
       } else {
@@ -84,8 +148,20 @@ pub fn Ledger.record_bounce(edit self, notice: Int) -> Int {
   stopped
 }
 
+spec fn is_named(bundle: Bundle, name: Str) -> Bool {
+  bundle.label().equals_no_case_ascii(name)
+    or any file in bundle.files { owners.path_key(file.path) == owners.path_key(name) }
+}
+
 // Claims the bundles that have `name` as their label or as a file's path, and returns their labels.
 pub fn Ledger.record_claim(edit self, name: Str, today: Date) -> List<Text> {
+  claim identical(self, Ledger { ..old self, bundles: @bundles })
+  claim @bundles.size == old @bundles.size
+  claim every at, bundle in old @bundles {
+    @bundles[at]
+      == if is_named(bundle, name) { Bundle { ..bundle, claimed_on: today } } else { bundle }
+  }
+
   path = owners.path_key(name)
   var claimed = List<Text>()
   for edit bundle in @bundles {
