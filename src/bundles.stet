@@ -47,6 +47,37 @@ pub Bundle is Json
 
 pub fn Bundle.label(self) -> Text { "B{@number}" }
 
+// The share has no notice yet, or has those of a share that listed all its files to its recipient.
+pub spec fn is_carried_over(share: Share, earlier: [Share]) -> Bool {
+  (share.notices.is_empty() and share.delivery is none) or any told in earlier {
+    told.recipient == share.recipient
+      and told.notices == share.notices
+      and told.delivery == share.delivery
+      and every path in share.paths { told.paths.has(path) }
+  }
+}
+
+// It's the same bundle, with the same dates, terms and claim. It has gained no file and no
+// delivery, and has lost no file unless its removal had begun.
+pub spec fn continues(earlier: Bundle, later: Bundle) -> Bool {
+  later.number == earlier.number
+    and later.opened_on == earlier.opened_on
+    and later.terms == earlier.terms
+    and later.held_on == earlier.held_on
+    and later.claimed_on == earlier.claimed_on
+    and (earlier.is_being_removed or later.files == earlier.files)
+    and (every file in later.files { earlier.files.has(file) })
+    and every share in later.shares { is_carried_over(share, earlier.shares) }
+}
+
+// No clock has started for it.
+pub spec fn is_new(bundle: Bundle) -> Bool {
+  bundle.held_on is none
+    and bundle.claimed_on is none
+    and not bundle.is_being_removed
+    and every share in bundle.shares { share.notices.is_empty() and share.delivery is none }
+}
+
 pub type Delay = undelivered | away | days_left(Int)
 pub data Wait { recipient: Recipient, delay: Delay }
 pub type Use = claimed | edited

@@ -186,6 +186,11 @@ pub spec fn keeps_returns(earlier: Ledger, later: Ledger, today: Date) -> Bool {
 pub fn Ledger.restart_idle_period(edit self, files: [File], today: Date) {
   claim every file in files { @stamp_returned_on.get(file.stamp) == today }
   claim keeps_returns(old self, self, today)
+  claim identical(self, Ledger {
+    ..old self,
+    returned_on: @returned_on,
+    stamp_returned_on: @stamp_returned_on,
+  })
 
   for file in files {
     @returned_on[file.path] = today

@@ -1,7 +1,10 @@
 // Compares the ledger with what's on the drive, and decides what a run should do.
 import time { Date }
 import ./absences { Absences }
-import ./bundles { Bundle, File, Files, Policy, Share, Shares, Stamp, Verdict, is_due }
+import ./bundles {
+  Bundle, File, Files, Policy, Share, Shares, Stamp, Verdict, continues, is_carried_over, is_due,
+  is_new,
+}
 import ./grouping
 import ./ledger { Ledger, keeps_returns }
 import ./owners { Attribution, Uploads }
@@ -21,6 +24,42 @@ pub spec fn is_timely(step: Step, absences: Absences, today: Date) -> Bool {
     :remove => step.bundle.held_on is not none and is_due(step.bundle, absences, today)
     :return_to_use(_) | :wait(_) => true
   }
+}
+
+// A bundle that's claimed returns to use.
+spec fn heeds_use(step: Step) -> Bool {
+  step.verdict is :return_to_use(_) or step.bundle.claimed_on is none
+}
+
+// Each step is about one of these bundles, and each has a step unless its removal had begun.
+spec fn are_steps_for(open: [Bundle], steps: [Step]) -> Bool {
+  (every step in steps {
+    any bundle in open { continues(bundle, step.bundle) }
+  })
+    and every bundle in open {
+      bundle.is_being_removed or any step in steps { continues(bundle, step.bundle) }
+    }
+}
+
+spec fn keeps(step: Step, bundle: Bundle) -> Bool {
+  step.verdict is not :return_to_use(_)
+    and bundle == Bundle { ..step.bundle, is_being_removed: step.verdict is :remove }
+}
+
+// The bundles that the ledger keeps after these steps.
+fn still_open(steps: [Step]) -> List<Bundle> {
+  claim every bundle in result {
+    any step in steps { keeps(step, bundle) }
+  }
+
+  claim every step in steps {
+    step.verdict is :return_to_use(_) or any bundle in result { keeps(step, bundle) }
+  }
+
+  steps.filter_map(step => {
+    if step.verdict is :return_to_use(_) { return none }
+    Bundle { ..step.bundle, is_being_removed: step.verdict is :remove }
+  })
 }
 
 pub data Plan {
@@ -122,6 +161,8 @@ fn divide(files: Files, uploads: Uploads, earlier: [Share]) -> Shares {
     }
   }
 
+  claim every share in result { is_carried_over(share, earlier) }
+
   attributions = files.map(file => {
     Attribution { path: file.path, uploaders: uploads.uploaders(file.path) }
   })
@@ -145,30 +186,40 @@ spec fn is_recorded(step: Step, ledger: Ledger, today: Date) -> Bool {
     or every file in step.bundle.files { ledger.stamp_returned_on.get(file.stamp) == today }
 }
 
+// Returns none for a bundle whose removal has left nothing.
+fn judge(bundle: Bundle, absences: Absences, survey: Survey, facts: Facts) -> Step? {
+  claim result is not none or bundle.is_being_removed
+  claim if result is some(step) {
+    continues(bundle, step.bundle) and is_timely(step, absences, facts.today) and heeds_use(step)
+  }
+
+  var current = copy bundle
+  if bundle.is_being_removed {
+    current.files = try Files.of(bundle.files.filter(file => survey.has_trace_of(bundle, file)))
+  }
+
+  current.shares = divide(current.files, facts.uploads, bundle.shares)
+  verdict = current.verdict(is_edited(current, survey, facts), absences, facts.today)
+  Step { bundle: current, verdict }
+}
+
 fn judge_open_bundles(edit ledger: Ledger, survey: Survey, facts: Facts) -> List<Step> {
   claim every step in result { is_timely(step, ledger.absences, facts.today) }
   claim identical(ledger.absences, old ledger.absences)
   claim every step in result { is_recorded(step, ledger, facts.today) }
   claim keeps_returns(old ledger, ledger, facts.today)
+  claim every step in result { heeds_use(step) }
+  claim are_steps_for(old ledger.bundles, result)
+  claim ledger.bundles == still_open(result)
 
-  var steps = List<Step>()
-  for bundle in replace(edit ledger.bundles, []) {
-    var current = copy bundle
-    if bundle.is_being_removed {
-      remaining = bundle.files.filter(file => survey.has_trace_of(bundle, file))
-      current.files = Files.of(remaining) else continue
-    }
+  steps = ledger.bundles.filter_map(bundle => judge(bundle, ledger.absences, survey, facts))
+  ledger.bundles = still_open(steps)
+  for step in steps {
+    if step.verdict is not :return_to_use(_) { continue }
 
-    current.shares = divide(current.files, facts.uploads, bundle.shares)
-    verdict = current.verdict(is_edited(current, survey, facts), ledger.absences, facts.today)
-    if verdict is :return_to_use(_) {
-      // A file with a new stamp was either edited, or moved away and replaced, so both count.
-      ledger.restart_idle_period(current.files + files_now(current, survey, facts), facts.today)
-    } else {
-      ledger.bundles.push(Bundle { ..current, is_being_removed: verdict is :remove })
-    }
-
-    steps.push(Step { bundle: current, verdict })
+    // A file with a new stamp was either edited, or moved away and replaced, so both count.
+    files = step.bundle.files + files_now(step.bundle, survey, facts)
+    ledger.restart_idle_period(files, facts.today)
   }
 
   steps
@@ -194,8 +245,14 @@ fn is_abandoned(file: File, ledger: Ledger, facts: Facts) -> Bool {
     and is_idle(ledger.stamp_returned_on.get(file.stamp), facts.policy, facts.today)
 }
 
+spec fn starts_today(bundle: Bundle, facts: Facts) -> Bool {
+  is_new(bundle) and bundle.opened_on == facts.today and bundle.terms == facts.policy
+}
+
 fn open_abandoned_bundles(edit ledger: Ledger, survey: Survey, facts: Facts) -> List<Bundle> {
   claim identical(ledger.stamp_returned_on, old ledger.stamp_returned_on)
+  claim ledger.bundles == old ledger.bundles + result
+  claim every bundle in result { starts_today(bundle, facts) }
   claim every bundle in result {
     every file in bundle.files { not is_spared(file.stamp, ledger, facts) }
   }
@@ -232,6 +289,14 @@ pub fn review(edit ledger: Ledger, facts: Facts) -> Plan {
   claim every step in result.steps { is_timely(step, ledger.absences, facts.today) }
   claim identical(ledger.absences, old ledger.absences)
   claim every step in result.steps { is_recorded(step, ledger, facts.today) }
+
+  // The steps are about the ledger's own bundles, and no claim is passed over.
+  claim are_steps_for(old ledger.bundles, result.steps)
+  claim every step in result.steps { heeds_use(step) }
+
+  // A bundle that returns leaves the ledger, and one that goes on notice starts from nothing.
+  claim ledger.bundles == still_open(result.steps) + result.opened
+  claim every bundle in result.opened { starts_today(bundle, facts) }
 
   // No return is forgotten before its idle period is over.
   claim every stamp: Stamp {
