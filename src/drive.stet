@@ -4,7 +4,7 @@ import time { Date }
 import ./absences { Absences }
 import ./bundles { Bundle, File, Stamp, is_due }
 import ./grouping { split_path }
-import ./review { Sighting }
+import ./surveys { Sighting }
 
 // The file a/b of bundle 7 is held at "Lost property/B7/a/b". So its place says where it belongs,
 // even if the ledger is lost.

@@ -5,12 +5,9 @@ import ./bundles {
   Bundle, File, Files, Policy, Share, Shares, Stamp, Verdict, continues, is_carried_over, is_due,
   is_new,
 }
-import ./grouping
 import ./ledger { Ledger, keeps_returns }
 import ./owners { Attribution, Uploads }
-
-// A file that was found on the drive, or in the holding folder under the bundle `held_in`.
-pub data Sighting { file: File, held_in: Int? = none }
+import ./surveys { Sighting, Survey }
 
 // All that a run has learned from outside the ledger.
 pub data Facts { sightings: List<Sighting>, uploads: Uploads, policy: Policy, today: Date }
@@ -68,58 +65,6 @@ pub data Plan {
   strays: List<Sighting>,  // files in holding that no bundle accounts for, which go back
 }
 
-// The sightings, matched with the open bundles. Its numbers are positions among the sightings.
-type Survey {
-  positions: Map<(Int?, Text), Int>,
-  groups: List<List<Int>>,
-  is_tracked: List<Bool>,    // the file is in an open bundle
-  has_newcomer: List<Bool>,  // the file's group has one that isn't
-  untracked_stamps: Set<Stamp> = Set(),
-}
-
-// A file that's on notice may be in holding already, if a run was cut short as it moved them.
-fn Survey.locate(self, bundle: Bundle, file: File) -> Int? {
-  if @positions.get((bundle.number, file.path)) is some(at) { return at }
-  if bundle.held_on is none { @positions.get((none, file.path)) } else { none }
-}
-
-fn Survey.new(open: [Bundle], sightings: [Sighting]) -> Survey {
-  var survey = Survey {
-    positions: Map(),
-    groups: grouping.group(sightings.map(seen => {
-      grouping.Candidate { path: seen.file.path, modified: seen.file.stamp.modified.moment() }
-    })),
-    is_tracked: List.filled(sightings.size, false),
-    has_newcomer: List.filled(sightings.size, false),
-  }
-
-  for at, seen in sightings { survey.positions[(seen.held_in, seen.file.path)] = at }
-  for bundle in open {
-    for file in bundle.files {
-      if survey.locate(bundle, file) is some(at) { survey.is_tracked[at] = true }
-    }
-  }
-
-  for at, seen in sightings {
-    if not survey.is_tracked[at] { survey.untracked_stamps.add(seen.file.stamp) }
-  }
-
-  for group in survey.groups {
-    has_newcomer = group.any(at => not survey.is_tracked[at])
-    for at in group { survey.has_newcomer[at] = has_newcomer }
-  }
-
-  survey
-}
-
-// A file that's missing from a removal that was cut short may have been rescued instead. It only
-// counts as removed if nothing has turned up with its path or its stamp.
-fn Survey.has_trace_of(self, bundle: Bundle, file: File) -> Bool {
-  @locate(bundle, file) is not none
-    or @positions.has((none, file.path))
-    or @untracked_stamps.has(file.stamp)
-}
-
 fn is_idle(last_used: Date?, policy: Policy, today: Date) -> Bool {
   day = last_used else return true
   time.days_between(day, today) > policy.idle_days
@@ -131,14 +76,6 @@ fn is_edited(bundle: Bundle, survey: Survey, facts: Facts) -> Bool {
     facts.sightings[at].file.stamp != file.stamp
       or survey.has_newcomer[at]
       or not is_idle(facts.uploads.latest(file.path), bundle.terms, bundle.opened_on)
-  })
-}
-
-// Returns a bundle's files as they are now, in holding or else in their own places.
-fn files_now(bundle: Bundle, survey: Survey, facts: Facts) -> List<File> {
-  bundle.files.filter_map(file => {
-    at = survey.locate(bundle, file) else survey.positions.get((none, file.path))
-    facts.sightings[try at].file
   })
 }
 
@@ -218,7 +155,7 @@ fn judge_open_bundles(edit ledger: Ledger, survey: Survey, facts: Facts) -> List
     if step.verdict is not :return_to_use(_) { continue }
 
     // A file with a new stamp was either edited, or moved away and replaced, so both count.
-    files = step.bundle.files + files_now(step.bundle, survey, facts)
+    files = step.bundle.files + survey.files_now(step.bundle)
     ledger.restart_idle_period(files, facts.today)
   }
 
