@@ -7,7 +7,7 @@ import ./bundles {
 }
 import ./ledger { Ledger, keeps_returns }
 import ./owners { Attribution, Uploads }
-import ./surveys { Sighting, Survey }
+import ./surveys { Sighting, Survey, is_at_place_of, is_missing }
 
 // All that a run has learned from outside the ledger.
 pub data Facts { sightings: List<Sighting>, uploads: Uploads, policy: Policy, today: Date }
@@ -23,18 +23,44 @@ pub spec fn is_timely(step: Step, absences: Absences, today: Date) -> Bool {
   }
 }
 
-// A bundle that's claimed returns to use.
-spec fn heeds_use(step: Step) -> Bool {
-  step.verdict is :return_to_use(_) or step.bundle.claimed_on is none
+// The period that began on `day`, if there's such a day, has had all of its whole days by `today`.
+spec fn has_passed(period: Int, day: Date?, today: Date) -> Bool {
+  start = day else return true
+  today.day_number() - start.day_number() > period
 }
 
-// Each step is about one of these bundles, and each has a step unless its removal had begun.
-spec fn are_steps_for(open: [Bundle], steps: [Step]) -> Bool {
+// Each file is in its place with the stamp that it went on notice with, and has no fresh upload.
+spec fn is_untouched(bundle: Bundle, facts: Facts) -> Bool {
+  every file in bundle.files {
+    has_passed(bundle.terms.idle_days, facts.uploads.latest(file.path), bundle.opened_on)
+      and any seen in facts.sightings {
+        is_at_place_of(seen, bundle, file) and seen.file.stamp == file.stamp
+      }
+  }
+}
+
+// A bundle returns to use if it's claimed, or if any of its files has been touched.
+spec fn heeds_use(step: Step, facts: Facts) -> Bool {
+  step.verdict is :return_to_use(_)
+    or (step.bundle.claimed_on is none and is_untouched(step.bundle, facts))
+}
+
+spec fn was_removed(bundle: Bundle, file: File, facts: Facts) -> Bool {
+  bundle.is_being_removed and is_missing(bundle, file, facts.sightings)
+}
+
+// Each step is about one of these bundles, and each of their files has a step unless it was
+// removed.
+spec fn are_steps_for(open: [Bundle], steps: [Step], facts: Facts) -> Bool {
   (every step in steps {
     any bundle in open { continues(bundle, step.bundle) }
   })
     and every bundle in open {
-      bundle.is_being_removed or any step in steps { continues(bundle, step.bundle) }
+      every file in bundle.files {
+        was_removed(bundle, file, facts) or any step in steps {
+          continues(bundle, step.bundle) and step.bundle.files.has(file)
+        }
+      }
     }
 }
 
@@ -125,9 +151,15 @@ spec fn is_recorded(step: Step, ledger: Ledger, today: Date) -> Bool {
 
 // Returns none for a bundle whose removal has left nothing.
 fn judge(bundle: Bundle, absences: Absences, survey: Survey, facts: Facts) -> Step? {
-  claim result is not none or bundle.is_being_removed
+  proved require survey.sightings == facts.sightings
+  claim every file in bundle.files {
+    was_removed(bundle, file, facts) or (result is some(step) and step.bundle.files.has(file))
+  }
+
   claim if result is some(step) {
-    continues(bundle, step.bundle) and is_timely(step, absences, facts.today) and heeds_use(step)
+    continues(bundle, step.bundle)
+      and is_timely(step, absences, facts.today)
+      and heeds_use(step, facts)
   }
 
   var current = copy bundle
@@ -141,12 +173,13 @@ fn judge(bundle: Bundle, absences: Absences, survey: Survey, facts: Facts) -> St
 }
 
 fn judge_open_bundles(edit ledger: Ledger, survey: Survey, facts: Facts) -> List<Step> {
+  proved require survey.sightings == facts.sightings
   claim every step in result { is_timely(step, ledger.absences, facts.today) }
   claim identical(ledger.absences, old ledger.absences)
   claim every step in result { is_recorded(step, ledger, facts.today) }
   claim keeps_returns(old ledger, ledger, facts.today)
-  claim every step in result { heeds_use(step) }
-  claim are_steps_for(old ledger.bundles, result)
+  claim every step in result { heeds_use(step, facts) }
+  claim are_steps_for(old ledger.bundles, result, facts)
   claim ledger.bundles == still_open(result)
 
   steps = ledger.bundles.filter_map(bundle => judge(bundle, ledger.absences, survey, facts))
@@ -227,9 +260,9 @@ pub fn review(edit ledger: Ledger, facts: Facts) -> Plan {
   claim identical(ledger.absences, old ledger.absences)
   claim every step in result.steps { is_recorded(step, ledger, facts.today) }
 
-  // The steps are about the ledger's own bundles, and no claim is passed over.
-  claim are_steps_for(old ledger.bundles, result.steps)
-  claim every step in result.steps { heeds_use(step) }
+  // The steps are about the ledger's own bundles, and no claim or edit is passed over.
+  claim are_steps_for(old ledger.bundles, result.steps, facts)
+  claim every step in result.steps { heeds_use(step, facts) }
 
   // A bundle that returns leaves the ledger, and one that goes on notice starts from nothing.
   claim ledger.bundles == still_open(result.steps) + result.opened

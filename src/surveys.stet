@@ -73,9 +73,18 @@ pub fn Survey.new(open: [Bundle], sightings: [Sighting]) -> Survey {
   survey
 }
 
+// The scan found that file of the bundle neither in holding nor at its own path.
+pub spec fn is_missing(bundle: Bundle, file: File, sightings: [Sighting]) -> Bool {
+  every seen in sightings {
+    seen.file.path != file.path or (seen.held_in is some(number) and number != bundle.number)
+  }
+}
+
 // A file that's missing from a removal that was cut short may have been rescued instead. It only
 // counts as removed if nothing has turned up with its path or its stamp.
 pub fn Survey.has_trace_of(self, bundle: Bundle, file: File) -> Bool {
+  claim result or is_missing(bundle, file, @sightings)
+
   @locate(bundle, file) is not none
     or @positions.has((none, file.path))
     or @untracked_stamps.has(file.stamp)
