@@ -175,17 +175,22 @@ pub fn Ledger.record_claim(edit self, name: Str, today: Date) -> List<Text> {
   claimed
 }
 
-// Each stamp's day of return is what it was, or else today.
-pub spec fn keeps_returns(earlier: Ledger, later: Ledger, today: Date) -> Bool {
-  every stamp: Stamp {
-    later.stamp_returned_on.get(stamp) == earlier.stamp_returned_on.get(stamp)
-      or later.stamp_returned_on.get(stamp) == today
-  }
+pub spec fn Ledger.has_returned(self, file: File, day: Date) -> Bool {
+  @returned_on.get(file.path) == day and @stamp_returned_on.get(file.stamp) == day
 }
 
 pub fn Ledger.restart_idle_period(edit self, files: [File], today: Date) {
-  claim every file in files { @stamp_returned_on.get(file.stamp) == today }
-  claim keeps_returns(old self, self, today)
+  claim every file in files { @has_returned(file, today) }
+  claim every path: Text {
+    @returned_on.get(path) == (old @returned_on).get(path)
+      or any file in files { file.path == path }
+  }
+
+  claim every stamp: Stamp {
+    @stamp_returned_on.get(stamp) == (old @stamp_returned_on).get(stamp)
+      or any file in files { file.stamp == stamp }
+  }
+
   claim identical(self, Ledger {
     ..old self,
     returned_on: @returned_on,

@@ -5,9 +5,9 @@ import ./bundles {
   Bundle, File, Files, Policy, Share, Shares, Stamp, Verdict, continues, is_carried_over, is_due,
   is_new,
 }
-import ./ledger { Ledger, keeps_returns }
+import ./ledger { Ledger }
 import ./owners { Attribution, Uploads }
-import ./surveys { Sighting, Survey, is_at_place_of, is_missing }
+import ./surveys { Sighting, Survey, is_at_place_of, is_in_bundle, is_missing, is_now }
 
 // All that a run has learned from outside the ledger.
 pub data Facts { sightings: List<Sighting>, uploads: Uploads, policy: Policy, today: Date }
@@ -143,12 +143,6 @@ fn divide(files: Files, uploads: Uploads, earlier: [Share]) -> Shares {
   Shares.of(shares) else panic("a bundle has a file, and every file has a recipient")
 }
 
-// If the step returns its bundle to use, the ledger has the bundle's stamps as returning today.
-spec fn is_recorded(step: Step, ledger: Ledger, today: Date) -> Bool {
-  step.verdict is not :return_to_use(_)
-    or every file in step.bundle.files { ledger.stamp_returned_on.get(file.stamp) == today }
-}
-
 // Returns none for a bundle whose removal has left nothing.
 fn judge(bundle: Bundle, absences: Absences, survey: Survey, facts: Facts) -> Step? {
   proved require survey.sightings == facts.sightings
@@ -172,27 +166,13 @@ fn judge(bundle: Bundle, absences: Absences, survey: Survey, facts: Facts) -> St
   Step { bundle: current, verdict }
 }
 
-fn judge_open_bundles(edit ledger: Ledger, survey: Survey, facts: Facts) -> List<Step> {
+fn judge_open_bundles(ledger: Ledger, survey: Survey, facts: Facts) -> List<Step> {
   proved require survey.sightings == facts.sightings
   claim every step in result { is_timely(step, ledger.absences, facts.today) }
-  claim identical(ledger.absences, old ledger.absences)
-  claim every step in result { is_recorded(step, ledger, facts.today) }
-  claim keeps_returns(old ledger, ledger, facts.today)
   claim every step in result { heeds_use(step, facts) }
-  claim are_steps_for(old ledger.bundles, result, facts)
-  claim ledger.bundles == still_open(result)
+  claim are_steps_for(ledger.bundles, result, facts)
 
-  steps = ledger.bundles.filter_map(bundle => judge(bundle, ledger.absences, survey, facts))
-  ledger.bundles = still_open(steps)
-  for step in steps {
-    if step.verdict is not :return_to_use(_) { continue }
-
-    // A file with a new stamp was either edited, or moved away and replaced, so both count.
-    files = step.bundle.files + survey.files_now(step.bundle)
-    ledger.restart_idle_period(files, facts.today)
-  }
-
-  steps
+  ledger.bundles.filter_map(bundle => judge(bundle, ledger.absences, survey, facts))
 }
 
 // Returns the stamps of the files that have left their bundles. A file that has one was probably
@@ -208,7 +188,58 @@ fn departed_stamps(steps: [Step], survey: Survey) -> Set<Stamp> {
   stamps
 }
 
+// If the step returns its bundle to use, the ledger has each file as returning today, both as it
+// went on notice and as it is now.
+spec fn is_recorded(step: Step, ledger: Ledger, facts: Facts) -> Bool {
+  step.verdict is not :return_to_use(_) or every file in step.bundle.files {
+    ledger.has_returned(file, facts.today)
+      and (is_missing(step.bundle, file, facts.sightings) or any seen in facts.sightings {
+        is_now(seen, step.bundle, file, facts.sightings)
+          and ledger.has_returned(seen.file, facts.today)
+      })
+  }
+}
+
+// Returns the files whose idle periods start again.
+fn returning_files(steps: [Step], survey: Survey) -> List<File> {
+  claim every step in steps {
+    step.verdict is not :return_to_use(_) or every file in step.bundle.files {
+      result.has(file)
+        and (is_missing(step.bundle, file, survey.sightings) or any seen in survey.sightings {
+          is_now(seen, step.bundle, file, survey.sightings) and result.has(seen.file)
+        })
+    }
+  }
+
+  var files = List<File>()
+  for step in steps {
+    if step.verdict is not :return_to_use(_) { continue }
+
+    // A file with a new stamp was either edited, or moved away and replaced, so both count.
+    files.extend(step.bundle.files)
+    files.append(survey.files_now(step.bundle))
+  }
+
+  departed = departed_stamps(steps, survey)
+  for at, seen in survey.sightings {
+    if not survey.is_tracked[at] and departed.has(seen.file.stamp) { files.push(seen.file) }
+  }
+
+  files
+}
+
+// Neither its path nor its stamp has returned to use within the idle period, and it has been
+// neither saved nor uploaded in that time.
+spec fn is_unused(file: File, ledger: Ledger, facts: Facts) -> Bool {
+  has_passed(facts.policy.idle_days, ledger.returned_on.get(file.path), facts.today)
+    and has_passed(facts.policy.idle_days, ledger.stamp_returned_on.get(file.stamp), facts.today)
+    and has_passed(facts.policy.idle_days, time.date(file.stamp.modified.moment()), facts.today)
+    and has_passed(facts.policy.idle_days, facts.uploads.latest(file.path), facts.today)
+}
+
 fn is_abandoned(file: File, ledger: Ledger, facts: Facts) -> Bool {
+  claim result == is_unused(file, ledger, facts)
+
   is_idle(time.date(file.stamp.modified.moment()), facts.policy, facts.today)
     and is_idle(facts.uploads.latest(file.path), facts.policy, facts.today)
     and is_idle(ledger.returned_on.get(file.path), facts.policy, facts.today)
@@ -220,11 +251,16 @@ spec fn starts_today(bundle: Bundle, facts: Facts) -> Bool {
 }
 
 fn open_abandoned_bundles(edit ledger: Ledger, survey: Survey, facts: Facts) -> List<Bundle> {
-  claim identical(ledger.stamp_returned_on, old ledger.stamp_returned_on)
+  claim identical(ledger, Ledger {
+    ..old ledger,
+    bundles: ledger.bundles,
+    bundle_count: ledger.bundle_count,
+  })
+
   claim ledger.bundles == old ledger.bundles + result
   claim every bundle in result { starts_today(bundle, facts) }
   claim every bundle in result {
-    every file in bundle.files { not is_spared(file.stamp, ledger, facts) }
+    every file in bundle.files { is_unused(file, ledger, facts) }
   }
 
   var opened = List<Bundle>()
@@ -247,10 +283,45 @@ fn open_abandoned_bundles(edit ledger: Ledger, survey: Survey, facts: Facts) -> 
   opened
 }
 
-// A file with this stamp has returned to use, and the idle period that began then isn't over.
-spec fn is_spared(stamp: Stamp, ledger: Ledger, facts: Facts) -> Bool {
-  ledger.stamp_returned_on.get(stamp) is some(day)
-    and time.days_between(day, facts.today) <= facts.policy.idle_days
+// A day of return is kept, or becomes today, until the idle period that it began is over.
+spec fn is_remembered(earlier: Date?, later: Date?, facts: Facts) -> Bool {
+  later == earlier
+    or later == facts.today
+    or (later is none and has_passed(facts.policy.idle_days, earlier, facts.today))
+}
+
+fn forget_old_returns(edit ledger: Ledger, facts: Facts) {
+  ledger.returned_on.retain((_, day) => not is_idle(day, facts.policy, facts.today))
+  ledger.stamp_returned_on.retain((_, day) => not is_idle(day, facts.policy, facts.today))
+}
+
+fn record_returns(
+  edit ledger: Ledger,
+  steps: [Step],
+  strays: [Sighting],
+  survey: Survey,
+  facts: Facts,
+) {
+  proved require survey.sightings == facts.sightings
+  claim every step in steps { is_recorded(step, ledger, facts) }
+  claim every seen in strays { ledger.has_returned(seen.file, facts.today) }
+  claim every path: Text {
+    is_remembered((old ledger).returned_on.get(path), ledger.returned_on.get(path), facts)
+  }
+
+  claim every stamp: Stamp {
+    is_remembered(
+      (old ledger).stamp_returned_on.get(stamp),
+      ledger.stamp_returned_on.get(stamp),
+      facts,
+    )
+  }
+
+  forget_old_returns(edit ledger, facts)
+  ledger.restart_idle_period(
+    returning_files(steps, survey) + strays.map(seen => seen.file),
+    facts.today,
+  )
 }
 
 // Leaves the ledger as it has to be saved before any file is touched. So it doesn't yet count a
@@ -258,7 +329,6 @@ spec fn is_spared(stamp: Stamp, ledger: Ledger, facts: Facts) -> Bool {
 pub fn review(edit ledger: Ledger, facts: Facts) -> Plan {
   claim every step in result.steps { is_timely(step, ledger.absences, facts.today) }
   claim identical(ledger.absences, old ledger.absences)
-  claim every step in result.steps { is_recorded(step, ledger, facts.today) }
 
   // The steps are about the ledger's own bundles, and no claim or edit is passed over.
   claim are_steps_for(old ledger.bundles, result.steps, facts)
@@ -268,34 +338,37 @@ pub fn review(edit ledger: Ledger, facts: Facts) -> Plan {
   claim ledger.bundles == still_open(result.steps) + result.opened
   claim every bundle in result.opened { starts_today(bundle, facts) }
 
-  // No return is forgotten before its idle period is over.
-  claim every stamp: Stamp {
-    if is_spared(stamp, old ledger, facts) { is_spared(stamp, ledger, facts) }
+  // Each return is recorded, and so is each file that's in holding but in no bundle.
+  claim every step in result.steps { is_recorded(step, ledger, facts) }
+  claim every seen in facts.sightings {
+    seen.held_in is none
+      or is_in_bundle(seen, old ledger.bundles)
+      or ledger.has_returned(seen.file, facts.today)
   }
 
-  // Until then, no file with that stamp goes on notice, whatever its path.
+  // No return is forgotten before its idle period is over.
+  claim every path: Text {
+    is_remembered((old ledger).returned_on.get(path), ledger.returned_on.get(path), facts)
+  }
+
+  claim every stamp: Stamp {
+    is_remembered(
+      (old ledger).stamp_returned_on.get(stamp),
+      ledger.stamp_returned_on.get(stamp),
+      facts,
+    )
+  }
+
+  // Until then, no file with that path or that stamp goes on notice.
   claim every bundle in result.opened {
-    every file in bundle.files { not is_spared(file.stamp, ledger, facts) }
+    every file in bundle.files { is_unused(file, ledger, facts) }
   }
 
   survey = Survey(ledger.bundles, facts.sightings)
-  steps = judge_open_bundles(edit ledger, survey, facts)
-
-  departed = departed_stamps(steps, survey)
-  var strays = List<Sighting>()
-  for at, seen in facts.sightings {
-    invariant every step in steps { is_recorded(step, ledger, facts.today) }
-    invariant keeps_returns(old ledger, ledger, facts.today)
-
-    if survey.is_tracked[at] { continue }
-    if seen.held_in is not none { strays.push(seen) }
-    if seen.held_in is not none or departed.has(seen.file.stamp) {
-      ledger.restart_idle_period([seen.file], facts.today)
-    }
-  }
-
+  steps = judge_open_bundles(ledger, survey, facts)
+  ledger.bundles = still_open(steps)
+  strays = survey.strays()
+  record_returns(edit ledger, steps, strays, survey, facts)
   opened = open_abandoned_bundles(edit ledger, survey, facts)
-  ledger.returned_on.retain((_, day) => not is_idle(day, facts.policy, facts.today))
-  ledger.stamp_returned_on.retain((_, day) => not is_idle(day, facts.policy, facts.today))
   Plan { steps, opened, strays }
 }

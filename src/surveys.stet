@@ -38,9 +38,18 @@ pub fn Survey.locate(self, bundle: Bundle, file: File) -> Int? {
   if bundle.held_on is none { @positions.get((none, file.path)) } else { none }
 }
 
+pub spec fn is_in_bundle(seen: Sighting, open: [Bundle]) -> Bool {
+  any bundle in open {
+    any file in bundle.files { is_at_place_of(seen, bundle, file) }
+  }
+}
+
 pub fn Survey.new(open: [Bundle], sightings: [Sighting]) -> Survey {
   from sightings
   claim result.sightings == sightings
+  claim every at, seen in sightings {
+    result.is_tracked.get(at) == false or is_in_bundle(seen, open)
+  }
 
   var positions = Map<(Int?, Text), Int>()
   for at, seen in sightings { positions[(seen.held_in, seen.file.path)] = at }
@@ -90,10 +99,47 @@ pub fn Survey.has_trace_of(self, bundle: Bundle, file: File) -> Bool {
     or @untracked_stamps.has(file.stamp)
 }
 
+// The sighting is that file as it is now: in holding, or else at its own path.
+pub spec fn is_now(seen: Sighting, bundle: Bundle, file: File, sightings: [Sighting]) -> Bool {
+  seen.file.path == file.path
+    and (seen.held_in == bundle.number
+      or (seen.held_in is none and every other in sightings {
+        other.file.path != file.path or other.held_in != bundle.number
+      }))
+}
+
 // Returns a bundle's files as they are now, in holding or else in their own places.
 pub fn Survey.files_now(self, bundle: Bundle) -> List<File> {
+  claim every file in bundle.files {
+    is_missing(bundle, file, @sightings) or any seen in @sightings {
+      is_now(seen, bundle, file, @sightings) and result.has(seen.file)
+    }
+  }
+
+  claim every found in result {
+    any file in bundle.files {
+      any seen in @sightings {
+        seen.file == found and is_now(seen, bundle, file, @sightings)
+      }
+    }
+  }
+
   bundle.files.filter_map(file => {
     at = @locate(bundle, file) else @positions.get((none, file.path))
     @sightings[try at].file
   })
+}
+
+// Returns the files in holding that no bundle accounts for.
+pub fn Survey.strays(self) -> List<Sighting> {
+  claim every at, seen in @sightings {
+    if seen.held_in is not none and @is_tracked.get(at) == false { result.has(seen) }
+  }
+
+  var strays = List<Sighting>()
+  for at, seen in @sightings {
+    if seen.held_in is not none and not @is_tracked[at] { strays.push(seen) }
+  }
+
+  strays
 }
