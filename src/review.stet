@@ -7,7 +7,9 @@ import ./bundles {
 }
 import ./ledger { Ledger }
 import ./owners { Attribution, Uploads }
-import ./surveys { Sighting, Survey, is_at_place_of, is_in_bundle, is_missing, is_now }
+import ./surveys {
+  Sighting, Survey, is_at_place_of, is_in_bundle, is_missing, is_now, related_groups,
+}
 
 // All that a run has learned from outside the ledger.
 pub data Facts { sightings: List<Sighting>, uploads: Uploads, policy: Policy, today: Date }
@@ -178,8 +180,15 @@ fn judge_open_bundles(ledger: Ledger, survey: Survey, facts: Facts) -> List<Step
 // Returns the stamps of the files that have left their bundles. A file that has one was probably
 // renamed or moved by its owner, and so is in use, however old it looks.
 fn departed_stamps(steps: [Step], survey: Survey) -> Set<Stamp> {
+  claim every stamp in result {
+    any step in steps {
+      step.verdict is :return_to_use(_) and any file in step.bundle.files { file.stamp == stamp }
+    }
+  }
+
   var stamps = Set<Stamp>()
   for step in steps {
+    if step.verdict is not :return_to_use(_) { continue }
     for file in step.bundle.files {
       if survey.locate(step.bundle, file) is none { stamps.add(file.stamp) }
     }
@@ -200,6 +209,41 @@ spec fn is_recorded(step: Step, ledger: Ledger, facts: Facts) -> Bool {
   }
 }
 
+// The step returns its bundle, and this is one of its files as it was, or as it is now, or a file
+// on the drive that has the stamp of one.
+spec fn brings_back(step: Step, file: File, sightings: [Sighting]) -> Bool {
+  step.verdict is :return_to_use(_) and any own in step.bundle.files {
+    own == file or any seen in sightings {
+      seen.file == file and (own.stamp == file.stamp or is_now(seen, step.bundle, own, sightings))
+    }
+  }
+}
+
+spec fn is_returning(file: File, steps: [Step], strays: [Sighting], facts: Facts) -> Bool {
+  (any step in steps { brings_back(step, file, facts.sightings) })
+    or any seen in strays { seen.file == file }
+}
+
+// Each day of return is what it was, unless a file with that path or stamp is returning.
+spec fn renews_only(
+  earlier: Ledger,
+  later: Ledger,
+  steps: [Step],
+  strays: [Sighting],
+  facts: Facts,
+) -> Bool {
+  (every path, day in later.returned_on {
+    earlier.returned_on.get(path) == day or any file: File {
+      file.path == path and is_returning(file, steps, strays, facts)
+    }
+  })
+    and every stamp, day in later.stamp_returned_on {
+      earlier.stamp_returned_on.get(stamp) == day or any file: File {
+        file.stamp == stamp and is_returning(file, steps, strays, facts)
+      }
+    }
+}
+
 // Returns the files whose idle periods start again.
 fn returning_files(steps: [Step], survey: Survey) -> List<File> {
   claim every step in steps {
@@ -209,6 +253,10 @@ fn returning_files(steps: [Step], survey: Survey) -> List<File> {
           is_now(seen, step.bundle, file, survey.sightings) and result.has(seen.file)
         })
     }
+  }
+
+  claim every file in result {
+    any step in steps { brings_back(step, file, survey.sightings) }
   }
 
   var files = List<File>()
@@ -250,6 +298,14 @@ spec fn starts_today(bundle: Bundle, facts: Facts) -> Bool {
   is_new(bundle) and bundle.opened_on == facts.today and bundle.terms == facts.policy
 }
 
+spec fn is_opened(group: [Int], opened: [Bundle], facts: Facts) -> Bool {
+  any bundle in opened {
+    every at in group {
+      facts.sightings.get(at) is some(seen) and bundle.files.has(seen.file)
+    }
+  }
+}
+
 fn open_abandoned_bundles(edit ledger: Ledger, survey: Survey, facts: Facts) -> List<Bundle> {
   claim identical(ledger, Ledger {
     ..old ledger,
@@ -261,6 +317,16 @@ fn open_abandoned_bundles(edit ledger: Ledger, survey: Survey, facts: Facts) -> 
   claim every bundle in result { starts_today(bundle, facts) }
   claim every bundle in result {
     every file in bundle.files { is_unused(file, ledger, facts) }
+  }
+
+  claim every group in survey.groups {
+    if every at in group {
+      survey.is_tracked.get(at) == false
+        and facts.sightings.get(at) is some(seen)
+        and is_unused(seen.file, ledger, facts)
+    } {
+      is_opened(group, result, facts)
+    }
   }
 
   var opened = List<Bundle>()
@@ -304,6 +370,7 @@ fn record_returns(
 ) {
   proved require survey.sightings == facts.sightings
   claim every step in steps { is_recorded(step, ledger, facts) }
+  claim renews_only(old ledger, ledger, steps, strays, facts)
   claim every seen in strays { ledger.has_returned(seen.file, facts.today) }
   claim every path: Text {
     is_remembered((old ledger).returned_on.get(path), ledger.returned_on.get(path), facts)
@@ -362,6 +429,19 @@ pub fn review(edit ledger: Ledger, facts: Facts) -> Plan {
   // Until then, no file with that path or that stamp goes on notice.
   claim every bundle in result.opened {
     every file in bundle.files { is_unused(file, ledger, facts) }
+  }
+
+  // The period ends on time. Only a return starts it again, and once it's over for a group of files
+  // that are in no bundle, they go on notice.
+  claim renews_only(old ledger, ledger, result.steps, result.strays, facts)
+  claim every group in related_groups(facts.sightings) {
+    if every at in group {
+      facts.sightings.get(at) is some(seen)
+        and not is_in_bundle(seen, old ledger.bundles)
+        and is_unused(seen.file, ledger, facts)
+    } {
+      is_opened(group, result.opened, facts)
+    }
   }
 
   survey = Survey(ledger.bundles, facts.sightings)

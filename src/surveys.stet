@@ -44,9 +44,15 @@ pub spec fn is_in_bundle(seen: Sighting, open: [Bundle]) -> Bool {
   }
 }
 
+pub fn related_groups(sightings: [Sighting]) -> List<List<Int>> {
+  grouping.group(sightings.map(seen => {
+    grouping.Candidate { path: seen.file.path, modified: seen.file.stamp.modified.moment() }
+  }))
+}
+
 pub fn Survey.new(open: [Bundle], sightings: [Sighting]) -> Survey {
   from sightings
-  claim result.sightings == sightings
+  claim result.sightings == sightings and result.groups == related_groups(sightings)
   claim every at, seen in sightings {
     result.is_tracked.get(at) == false or is_in_bundle(seen, open)
   }
@@ -57,9 +63,7 @@ pub fn Survey.new(open: [Bundle], sightings: [Sighting]) -> Survey {
   var survey = Survey {
     sightings,
     positions,
-    groups: grouping.group(sightings.map(seen => {
-      grouping.Candidate { path: seen.file.path, modified: seen.file.stamp.modified.moment() }
-    })),
+    groups: related_groups(sightings),
     is_tracked: List.filled(sightings.size, false),
     has_newcomer: List.filled(sightings.size, false),
   }
@@ -135,6 +139,8 @@ pub fn Survey.strays(self) -> List<Sighting> {
   claim every at, seen in @sightings {
     if seen.held_in is not none and @is_tracked.get(at) == false { result.has(seen) }
   }
+
+  claim every seen in result { seen.held_in is not none and @sightings.has(seen) }
 
   var strays = List<Sighting>()
   for at, seen in @sightings {
