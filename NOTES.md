@@ -59,4 +59,5 @@ files longer.
   notice, and `apply` does the rest and exits with 1.
 - An office serves one drive, at one path. If the drive moves, change `drive` in ledger.json.
 - Every command refuses to run while the clock is earlier than the day the ledger was last saved. A
-  clock that runs ahead can't be told from time passing.
+  run dates its moves by the day that it began or ended, whichever is later. A clock that runs ahead
+  can't be told from time passing.

@@ -136,6 +136,30 @@ test "an edit between the scan and the removal saves the whole bundle" with scen
   })
 }
 
+test "holding counts from the end of the run, and never from before its start" with scenarios {
+  with_drive(() => {
+    _ = apply_after(0)
+    deliver_all()
+    move_clock(24h * 15)
+    jump = each(-10, 1)
+    (_, has_jumped) = sim.pause_at_file_operation(
+      each(1..=120),
+      1m,
+      () => run_command("apply drive"),
+      _ => {
+        if files_in("drive/Lost property").size != 1 { return false }
+        move_clock(24h * jump)
+        true
+      },
+    )
+
+    if has_jumped != true { return }
+    if jump < 0 { move_clock(24h * -jump) }  // The clock is put right.
+    expect apply_after(30).contains("bob has 1 more day")
+    expect apply_after(1).starts_with("Remove for good:")
+  })
+}
+
 test "two commands at once act as if one ran after the other" with scenarios {
   with_drive(() => {
     reach_holding()

@@ -202,3 +202,19 @@ pub fn Ledger.restart_idle_period(edit self, files: [File], today: Date) {
     @stamp_returned_on[file.stamp] = today
   }
 }
+
+// What came of holding and removing bundles, by their numbers.
+pub data Moves {
+  held: Set<Int> = Set(),
+  closed: Set<Int> = Set(),    // removed, or found edited at the last moment
+  returning: List<File> = [],  // the files of those that were edited
+}
+
+pub fn Ledger.record_moves(edit self, moves: Moves, today: Date) {
+  @bundles.retain(bundle => not moves.closed.has(bundle.number))
+  for edit bundle in @bundles {
+    if moves.held.has(bundle.number) { bundle.held_on = today }
+  }
+
+  @restart_idle_period(moves.returning, today)
+}

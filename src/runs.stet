@@ -4,7 +4,7 @@ import printf
 import time { Date }
 import ./absences { Absences }
 import ./drive
-import ./ledger { Ledger }
+import ./ledger { Ledger, Moves }
 import ./notices
 import ./office { Refusal }
 import ./report
@@ -71,20 +71,20 @@ fn advance(
   true
 }
 
-// Holds and removes what's due, and notes that in the ledger. Returns what couldn't be done.
+// Holds and removes what's due. Returns what came of that, and what couldn't be done.
 fn advance_due_bundles(
-  edit ledger: Ledger,
   folder: io.Folder,
   plan: Plan,
+  absences: ProofOnly<Absences>,
   day: ProofOnly<Date>,
-) -> Set<Text> {
-  proved require every step in plan.steps { is_timely(step, ledger.absences, day) }
+) -> (Moves, Set<Text>) {
+  proved require every step in plan.steps { is_timely(step, absences, day) }
 
-  var held = Set<Int>(), closed = Set<Int>(), problems = Set<Text>()
+  var moves = Moves {}, problems = Set<Text>()
   for step in plan.steps {
     if step.verdict is not (:hold | :remove) { continue }
     bundle = step.bundle
-    has_advanced = advance(folder, step, proof_only(ledger.absences), day) catch e {
+    has_advanced = advance(folder, step, absences, day) catch e {
       problems.add(
         "couldn't {if step.verdict is :hold { "hold" } else { "remove" }} {bundle.label()}: {e}"
       )
@@ -98,24 +98,17 @@ fn advance_due_bundles(
         []
       }
 
-      ledger.restart_idle_period(bundle.files + edited, office.today())
+      moves.returning.append(bundle.files + edited)
     }
 
     if has_advanced and step.verdict is :hold {
-      held.add(bundle.number)
+      moves.held.add(bundle.number)
     } else {
-      closed.add(bundle.number)
+      moves.closed.add(bundle.number)
     }
   }
 
-  // The clock is read again, since moving the files may have taken until another day.
-  today = office.today()
-  ledger.bundles.retain(bundle => not closed.has(bundle.number))
-  for edit bundle in ledger.bundles {
-    if held.has(bundle.number) { bundle.held_on = today }
-  }
-
-  problems
+  (moves, problems)
 }
 
 // Empties holding of all that the ledger doesn't keep there: bundles that return to use, strays,
@@ -157,8 +150,15 @@ pub fn apply(drive_path: Path, office_path: Path) {
 
   // This also undoes a killed run's moves to holding, which it may not have synced.
   var problems = put_back_the_rest(ledger, folder)
-  problems.add_all(advance_due_bundles(edit ledger, folder, plan, proof_only(today)))
-  office.save(office_path, edit ledger, office.today())
+  (moves, failures) =
+    advance_due_bundles(folder, plan, proof_only(ledger.absences), proof_only(today))
+  problems.add_all(failures)
+
+  // The moves may have taken until another day. If the clock went back instead, that mustn't start
+  // a period early.
+  finished_on = max(office.today(), today)
+  ledger.record_moves(moves, finished_on)
+  office.save(office_path, edit ledger, finished_on)
   problems.add_all(put_back_the_rest(ledger, folder))
   drive.tidy_holding(folder)
   for problem in problems { warn(problem) }
