@@ -78,6 +78,26 @@ pub spec fn is_new(bundle: Bundle) -> Bool {
     and every share in bundle.shares { share.notices.is_empty() and share.delivery is none }
 }
 
+// All of the recipient's shares that are still to be delivered have this as their latest notice.
+pub spec fn is_latest_notice(number: Int?, recipient: Recipient, bundles: [Bundle]) -> Bool {
+  every bundle in bundles {
+    every share in bundle.shares {
+      share.recipient != recipient or share.delivery is not none or share.notices.last() == number
+    }
+  }
+}
+
+// One notice covers all that each recipient has yet to be told.
+pub spec fn are_notices_issued(bundles: [Bundle]) -> Bool {
+  every bundle in bundles {
+    every share in bundle.shares {
+      share.delivery is not none
+        or (not share.notices.is_empty()
+          and is_latest_notice(share.notices.last(), share.recipient, bundles))
+    }
+  }
+}
+
 pub type Delay = undelivered | away | days_left(Int)
 pub data Wait { recipient: Recipient, delay: Delay }
 pub type Use = claimed | edited

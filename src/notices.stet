@@ -1,7 +1,7 @@
 // Writes each recipient's notice.
 import printf
 import unicode
-import ./bundles { Bundle, Policy }
+import ./bundles { Bundle, Policy, Share, are_notices_issued, is_latest_notice }
 import ./owners { Recipient }
 
 // A bundle as one recipient may see it. The files that aren't theirs are only counted.
@@ -10,11 +10,46 @@ data Item { label: Text, paths: List<Text>, other_files: Int, terms: Policy, is_
 // A notice's text is made from this alone, so it can't name a file that isn't here.
 pub type Notice { pub readonly number: Int, pub readonly recipient: Recipient, items: List<Item> }
 
+// Every name in the notice comes from its addressee's own share of a bundle.
+pub spec fn Notice.is_private(self, bundles: [Bundle]) -> Bool {
+  every item in @items {
+    any bundle in bundles {
+      any share in bundle.shares { share.recipient == @recipient and share.paths == item.paths }
+    }
+  }
+}
+
+spec fn describes(item: Item, bundle: Bundle, share: Share) -> Bool {
+  item.label == bundle.label() and item.paths == share.paths and item.terms == bundle.terms
+}
+
+// Each share that's still to be delivered is in a notice to its recipient, with all of its files.
+// That notice has the number whose delivery the share is waiting for.
+pub spec fn tell_everyone(notices: [Notice], bundles: [Bundle]) -> Bool {
+  every bundle in bundles {
+    every share in bundle.shares {
+      share.delivery is not none or any notice in notices {
+        notice.recipient == share.recipient
+          and share.notices.last() == notice.number
+          and any item in notice.items { describes(item, bundle, share) }
+      }
+    }
+  }
+}
+
 fn items_for(recipient: Recipient, bundles: [Bundle]) -> List<Item> {
   // Every name comes from this recipient's own share of a bundle.
   claim every item in result {
     any bundle in bundles {
       any share in bundle.shares { share.recipient == recipient and share.paths == item.paths }
+    }
+  }
+
+  claim every bundle in bundles {
+    every share in bundle.shares {
+      share.recipient != recipient
+        or share.delivery is not none
+        or any item in result { describes(item, bundle, share) }
     }
   }
 
@@ -35,12 +70,30 @@ fn items_for(recipient: Recipient, bundles: [Bundle]) -> List<Item> {
   items
 }
 
+spec fn are_numbered(shares: [Share], numbers: Map<Recipient, Int>) -> Bool {
+  every share in shares { share.delivery is not none or numbers.has(share.recipient) }
+}
+
 // Returns the notices that are still to be delivered, which is at most one for each recipient.
 // The ledger has to have issued them first.
 pub fn undelivered(bundles: [Bundle]) -> List<Notice> {
+  claim every notice in result { notice.is_private(bundles) }
+  claim if are_notices_issued(bundles) { tell_everyone(result, bundles) }
+
   var numbers = Map<Recipient, Int>()
-  for bundle in bundles {
-    for share in bundle.shares {
+  for at, bundle in bundles {
+    invariant every done in bundles[..at] { are_numbered(done.shares, numbers) }
+    invariant if are_notices_issued(bundles) {
+      every recipient, number in numbers { is_latest_notice(number, recipient, bundles) }
+    }
+
+    for i, share in bundle.shares {
+      invariant every done in bundles[..at] { are_numbered(done.shares, numbers) }
+      invariant are_numbered(bundle.shares[..i], numbers)
+      invariant if are_notices_issued(bundles) {
+        every recipient, number in numbers { is_latest_notice(number, recipient, bundles) }
+      }
+
       if share.delivery is not none { continue }
       numbers[share.recipient] = share.notices.last() else panic("its notice has been issued")
     }

@@ -2,8 +2,8 @@
 import io
 import json
 import time { Date }
-import ./bundles { Policy }
-import ./ledger { Ledger }
+import ./bundles { Policy, are_notices_issued }
+import ./ledger { Ledger, has_only_new_notices }
 import ./notices { Notice }
 import ./owners { Uploads }
 
@@ -43,8 +43,17 @@ pub fn load_ledger(office: Path, day: Date) -> Ledger {
   ledger
 }
 
+fn place_of(outbox: Path, notice: Notice) -> Path { "{outbox}/{notice.file_name()}" }
+
 // Makes the outbox hold exactly these notices.
 fn fill_outbox(outbox: Path, pending: [Notice]) {
+  // A file has the text of the very notice whose name it has.
+  claim before io.save(path, contents, _) {
+    any notice in pending {
+      path == place_of(outbox, notice) and contents == notice.text().bytes
+    }
+  }
+
   io.make_private_folders(outbox)
   wanted = Set.of(pending.map(notice => notice.file_name()))
   for name in io.list_names(outbox) {
@@ -52,21 +61,37 @@ fn fill_outbox(outbox: Path, pending: [Notice]) {
   }
 
   for notice in pending {
-    (name, text) = (notice.file_name(), notice.text())
-    written = io.read("{outbox}/{name}") catch io.Error { reason: :missing, .. } { [] }
-    if written != text.bytes { io.save("{outbox}/{name}", text) }
+    (path, text) = (place_of(outbox, notice), notice.text())
+    written = io.read(path) catch io.Error { reason: :missing, .. } { [] }
+    if written != text.bytes { io.save(path, text) }
   }
 
   io.sync(outbox)  // A run that was killed may have written a notice without syncing its name.
 }
 
 // The ledger is saved first, so that no notice goes out under a number that it doesn't know.
+fn write(office: Path, ledger: Ledger) {
+  proved require are_notices_issued(ledger.bundles)
+  claim never uses files except [io.save_private, fill_outbox]
+  claim before fill_outbox(_, pending) {
+    io.save_private returned _
+      and notices.tell_everyone(pending, ledger.bundles)
+      and every notice in pending { notice.is_private(ledger.bundles) }
+  }
+
+  io.save_private("{office}/ledger.json", json.pretty(json.encode(ledger)) + "\n")
+  fill_outbox("{office}/outbox", notices.undelivered(ledger.bundles))
+}
+
 pub fn save(office: Path, edit ledger: Ledger, day: Date) {
+  claim never uses files except [write]
+  claim identical(ledger.absences, old ledger.absences)
+  claim has_only_new_notices(old ledger, ledger)
+
   ledger.issue_notices()
   if ledger.latest_day is none or (ledger.latest_day is some(latest) and latest < day) {
     ledger.latest_day = day
   }
 
-  io.save_private("{office}/ledger.json", json.pretty(json.encode(ledger)) + "\n")
-  fill_outbox("{office}/outbox", notices.undelivered(ledger.bundles))
+  write(office, ledger)
 }
