@@ -3,7 +3,7 @@ import json { Json }
 import system { FileTime }
 import time { Date }
 import ./absences { Absence, Absences, days_left, days_present, is_away, is_present }
-import ./owners { Recipient }
+import ./owners { Attribution, Recipient, Uploads, belongs_to }
 
 // The upper limit is all the days that a Date can name.
 pub type Days = Int where 1 <= it <= 3_652_425
@@ -46,6 +46,30 @@ pub data Bundle {
 pub Bundle is Json
 
 pub fn Bundle.label(self) -> Text { "B{@number}" }
+
+spec fn is_told_of(recipient: Recipient, file: File, shares: [Share]) -> Bool {
+  any share in shares { share.recipient == recipient and share.paths.has(file.path) }
+}
+
+// A member's share has only what they uploaded, and the front desk's only what nobody did. No file
+// is left out, and nor is any of its uploaders.
+pub spec fn is_divided(files: [File], shares: [Share], uploads: Uploads) -> Bool {
+  (every share in shares {
+    every path in share.paths {
+      belongs_to(Attribution { path, uploaders: uploads.uploaders(path) }, share.recipient)
+    }
+  })
+    and every file in files {
+      (every name in uploads.uploaders(file.path) { is_told_of(:member(name), file, shares) })
+        and (not uploads.uploaders(file.path).is_empty() or is_told_of(:front_desk, file, shares))
+    }
+}
+
+pub spec fn are_divided(bundles: [Bundle], uploads: Uploads) -> Bool {
+  opaque
+
+  every bundle in bundles { is_divided(bundle.files, bundle.shares, uploads) }
+}
 
 // The share has no notice yet, or has those of a share that listed all its files to its recipient.
 pub spec fn is_carried_over(share: Share, earlier: [Share]) -> Bool {

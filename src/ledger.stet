@@ -2,8 +2,10 @@
 import json { Json }
 import time { Date }
 import ./absences { Absences }
-import ./bundles { Bundle, Delivery, File, Share, Stamp, are_notices_issued, is_latest_notice }
-import ./owners { Recipient }
+import ./bundles {
+  Bundle, Delivery, File, Share, Stamp, are_divided, are_notices_issued, is_latest_notice,
+}
+import ./owners { Recipient, Uploads }
 
 pub data Ledger {
   drive: Text? = none,       // the full path of the drive that the bundles are on
@@ -294,6 +296,23 @@ pub data Moves {
 }
 
 pub fn Ledger.record_moves(edit self, moves: Moves, today: Date) {
+  claim identical(@absences, old @absences) and @notice_count == old @notice_count
+  claim every uploads: Uploads {
+    if are_divided(old @bundles, uploads) { are_divided(@bundles, uploads) }
+  }
+
+  claim every file in moves.returning { @has_returned(file, today) }
+  claim every bundle in @bundles {
+    not moves.closed.has(bundle.number) and any earlier in old @bundles {
+      bundle
+        == if moves.held.has(earlier.number) {
+          Bundle { ..earlier, held_on: today }
+        } else {
+          earlier
+        }
+    }
+  }
+
   @bundles.retain(bundle => not moves.closed.has(bundle.number))
   for edit bundle in @bundles {
     if moves.held.has(bundle.number) { bundle.held_on = today }

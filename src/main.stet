@@ -3,9 +3,11 @@ import cli
 import io
 import printf
 import time { Date }
+import ./changes { has_same_owners }
 import ./desk
 import ./drive
 import ./office { Refusal }
+import ./review
 import ./runs
 
 // Only `remove_bundle` removes a file from the drive, and nothing overwrites one there.
@@ -23,6 +25,12 @@ claim never uses files except [
 // A bundle is removed only if its files were all found unchanged in holding just before.
 claim before drive.remove_bundle(_, removed) {
   last drive.is_held_unchanged(_, removed) returned true
+}
+
+// Only a review changes who has which files.
+claim before office.save(_, saved, _) {
+  review.review called
+    or (last office.load_ledger returned loaded and has_same_owners(loaded.bundles, saved.bundles))
 }
 
 // Takes abandoned files on a shared drive through notice, holding and removal.

@@ -2,7 +2,7 @@
 import io
 import json
 import time { Date }
-import ./bundles { Policy, are_notices_issued }
+import ./bundles { Policy, are_divided, are_notices_issued }
 import ./ledger { Ledger, has_only_new_notices }
 import ./notices { Notice }
 import ./owners { Uploads }
@@ -87,6 +87,9 @@ pub fn save(office: Path, edit ledger: Ledger, day: Date) {
   claim never uses files except [write]
   claim identical(ledger.absences, old ledger.absences)
   claim has_only_new_notices(old ledger, ledger)
+  claim every uploads: Uploads {
+    if are_divided(old ledger.bundles, uploads) { are_divided(ledger.bundles, uploads) }
+  }
 
   ledger.issue_notices()
   if ledger.latest_day is none or (ledger.latest_day is some(latest) and latest < day) {

@@ -2,8 +2,8 @@
 import time { Date }
 import ./absences { Absences }
 import ./bundles {
-  Bundle, File, Files, Policy, Share, Shares, Stamp, Verdict, continues, is_carried_over, is_due,
-  is_new,
+  Bundle, File, Files, Policy, Share, Shares, Stamp, Verdict, are_divided, continues,
+  is_carried_over, is_divided, is_due, is_new,
 }
 import ./ledger { Ledger }
 import ./owners { Attribution, Uploads }
@@ -110,22 +110,7 @@ fn is_edited(bundle: Bundle, survey: Survey, facts: Facts) -> Bool {
 // Divides files by today's upload list. Anyone who has a file that they haven't been told about
 // starts again with a new notice.
 fn divide(files: Files, uploads: Uploads, earlier: [Share]) -> Shares {
-  // A member's share has only what they uploaded, and the front desk's only what nobody did.
-  claim every share in result {
-    every path in share.paths {
-      owners.belongs_to(Attribution { path, uploaders: uploads.uploaders(path) }, share.recipient)
-    }
-  }
-
-  // No uploader is left out.
-  claim every file in files {
-    every name in uploads.uploaders(file.path) {
-      any share in result {
-        share.recipient == :member(name) and share.paths.has(file.path)
-      }
-    }
-  }
-
+  claim is_divided(files, result, uploads)
   claim every share in result { is_carried_over(share, earlier) }
 
   attributions = files.map(file => {
@@ -158,6 +143,10 @@ fn judge(bundle: Bundle, absences: Absences, survey: Survey, facts: Facts) -> St
       and heeds_use(step, facts)
   }
 
+  claim if result is some(step) {
+    is_divided(step.bundle.files, step.bundle.shares, facts.uploads)
+  }
+
   var current = copy bundle
   if bundle.is_being_removed {
     current.files = try Files.of(bundle.files.filter(file => survey.has_trace_of(bundle, file)))
@@ -173,6 +162,9 @@ fn judge_open_bundles(ledger: Ledger, survey: Survey, facts: Facts) -> List<Step
   claim every step in result { is_timely(step, ledger.absences, facts.today) }
   claim every step in result { heeds_use(step, facts) }
   claim are_steps_for(ledger.bundles, result, facts)
+  claim every step in result {
+    is_divided(step.bundle.files, step.bundle.shares, facts.uploads)
+  }
 
   ledger.bundles.filter_map(bundle => judge(bundle, ledger.absences, survey, facts))
 }
@@ -315,6 +307,7 @@ fn open_abandoned_bundles(edit ledger: Ledger, survey: Survey, facts: Facts) -> 
 
   claim ledger.bundles == old ledger.bundles + result
   claim every bundle in result { starts_today(bundle, facts) }
+  claim every bundle in result { is_divided(bundle.files, bundle.shares, facts.uploads) }
   claim every bundle in result {
     every file in bundle.files { is_unused(file, ledger, facts) }
   }
@@ -404,6 +397,13 @@ pub fn review(edit ledger: Ledger, facts: Facts) -> Plan {
   // A bundle that returns leaves the ledger, and one that goes on notice starts from nothing.
   claim ledger.bundles == still_open(result.steps) + result.opened
   claim every bundle in result.opened { starts_today(bundle, facts) }
+
+  // Every share follows today's upload list.
+  claim every step in result.steps {
+    is_divided(step.bundle.files, step.bundle.shares, facts.uploads)
+  }
+
+  claim are_divided(ledger.bundles, facts.uploads)
 
   // Each return is recorded, and so is each file that's in holding but in no bundle.
   claim every step in result.steps { is_recorded(step, ledger, facts) }

@@ -3,6 +3,7 @@ import io
 import printf
 import time { Date }
 import ./absences { Absences }
+import ./bundles { are_divided }
 import ./drive
 import ./ledger { Ledger, Moves }
 import ./notices
@@ -134,6 +135,11 @@ fn put_back_the_rest(ledger: Ledger, folder: io.Folder) -> Set<Text> {
 }
 
 pub fn apply(drive_path: Path, office_path: Path) {
+  // The shares that are saved follow the upload list that this run has read.
+  claim before office.save(_, saved, _) {
+    last office.load_uploads returned uploads and are_divided(saved.bundles, uploads)
+  }
+
   _lock = io.lock("{office_path}/")
   today = office.today()
   var ledger = office.load_ledger(office_path, today)
