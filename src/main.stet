@@ -3,6 +3,7 @@ import cli
 import io
 import printf
 import time { Date }
+import ./bundles { continues, is_divided, is_due }
 import ./changes { has_same_owners }
 import ./desk
 import ./drive
@@ -25,6 +26,18 @@ claim never uses files except [
 // A bundle is removed only if its files were all found unchanged in holding just before.
 claim before drive.remove_bundle(_, removed) {
   last drive.is_held_unchanged(_, removed) returned true
+}
+
+// It's one of the ledger's bundles, with a share for each uploader. It's due by the ledger's own
+// dates and absences, on the day that the clock gave.
+claim before drive.remove_bundle(_, removed) {
+  last office.load_ledger returned loaded
+    and last office.load_uploads returned uploads
+    and last office.today returned today
+    and (any bundle in loaded.bundles { continues(bundle, removed) })
+    and is_divided(removed.files, removed.shares, uploads)
+    and removed.held_on is not none
+    and is_due(removed, loaded.absences, today)
 }
 
 // Only a review changes who has which files.

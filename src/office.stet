@@ -10,7 +10,11 @@ import ./owners { Uploads }
 // Why a command can't go ahead, in words for the person who ran it.
 pub data Refusal { message: Text }
 
-pub fn today() -> Date { time.date(Clock.now()) }
+pub fn today() -> Date {
+  claim last Clock.now returned now and result == time.date(now)
+
+  time.date(Clock.now())
+}
 
 pub fn load_uploads(office: Path) -> Uploads {
   text = io.read_text("{office}/uploads.csv")
