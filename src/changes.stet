@@ -1,6 +1,10 @@
 // How the ledger that a command saves may differ from the one that it loaded. main.stet claims
 // these of every command, so one that's added later has to keep them too.
-import ./bundles { Bundle }
+import time { Date }
+import ./absences { Absences, is_present }
+import ./bundles { Bundle, Share, continues, is_new }
+import ./ledger { Ledger }
+import ./owners { Recipient }
 
 // Each bundle has the same files, and each of its shares the same recipient and paths.
 pub spec fn has_same_owners(loaded: [Bundle], saved: [Bundle]) -> Bool {
@@ -11,5 +15,72 @@ pub spec fn has_same_owners(loaded: [Bundle], saved: [Bundle]) -> Bool {
         share.recipient == loaded[at].shares[i].recipient
           and share.paths == loaded[at].shares[i].paths
       }
+  }
+}
+
+spec fn covers(told: Share, share: Share) -> Bool {
+  told.recipient == share.recipient and every path in share.paths { told.paths.has(path) }
+}
+
+// The share's delivery was there already, or is dated today and is of a notice that it had. Either
+// way, its recipient's share had all these files. And it has gained no notice that's an old one.
+spec fn is_told_truly(share: Share, earlier: [Share], notice_count: Int, today: Date) -> Bool {
+  (share.delivery is none and every number in share.notices { number > notice_count })
+    or any told in earlier {
+      covers(told, share)
+        and (every number in share.notices { number > notice_count or told.notices.has(number) })
+        and (share.delivery is none
+          or share.delivery == told.delivery
+          or (share.delivery is some(delivery)
+            and delivery.day == today
+            and told.notices.has(delivery.notice)))
+    }
+}
+
+spec fn is_dated_truly(bundle: Bundle, loaded: [Bundle], notice_count: Int, today: Date) -> Bool {
+  ((bundle.held_on is none or bundle.held_on == today)
+      and every share in bundle.shares { is_told_truly(share, [], notice_count, today) })
+    or any earlier in loaded {
+      bundle.number == earlier.number
+        and bundle.terms == earlier.terms
+        and (earlier.claimed_on is none or bundle.claimed_on is not none)
+        and (bundle.held_on == earlier.held_on or bundle.held_on == today)
+        and every share in bundle.shares {
+          is_told_truly(share, earlier.shares, notice_count, today)
+        }
+    }
+}
+
+// No bundle has a new date but today's, and one with a clock that was running keeps its terms and
+// its claim.
+pub spec fn has_true_dates(loaded: Ledger, saved: Ledger, today: Date) -> Bool {
+  opaque
+
+  saved.notice_count >= loaded.notice_count and every bundle in saved.bundles {
+    is_dated_truly(bundle, loaded.bundles, loaded.notice_count, today)
+  }
+}
+
+// Every bundle goes on from one that was there, or has no clock running.
+pub spec fn has_no_new_dates(earlier: [Bundle], later: [Bundle]) -> Bool {
+  every bundle in later {
+    is_new(bundle) or any open in earlier { continues(open, bundle) }
+  }
+}
+
+pub proof fn no_new_dates_are_true(loaded: Ledger, saved: Ledger, today: Date) {
+  about has_true_dates
+  claim if has_no_new_dates(loaded.bundles, saved.bundles)
+      and saved.notice_count == loaded.notice_count {
+    has_true_dates(loaded, saved, today)
+  }
+}
+
+// Whoever was away on a day up to today still was.
+pub spec fn keeps_days_away(loaded: Absences, saved: Absences, today: Date) -> Bool {
+  every recipient: Recipient, day: Int {
+    day > today.day_number()
+      or is_present(loaded.of(recipient), day)
+      or not is_present(saved.of(recipient), day)
   }
 }

@@ -5,6 +5,7 @@ import ./absences { Absences }
 import ./bundles {
   Bundle, Delivery, File, Share, Stamp, are_divided, are_notices_issued, is_latest_notice,
 }
+import ./changes { has_true_dates }
 import ./owners { Recipient, Uploads }
 
 pub data Ledger {
@@ -299,6 +300,10 @@ pub fn Ledger.record_moves(edit self, moves: Moves, today: Date) {
   claim identical(@absences, old @absences) and @notice_count == old @notice_count
   claim every uploads: Uploads {
     if are_divided(old @bundles, uploads) { are_divided(@bundles, uploads) }
+  }
+
+  claim every loaded: Ledger {
+    if has_true_dates(loaded, old self, today) { has_true_dates(loaded, self, today) }
   }
 
   claim every file in moves.returning { @has_returned(file, today) }

@@ -4,7 +4,7 @@ import io
 import printf
 import time { Date }
 import ./bundles { continues, is_divided, is_due }
-import ./changes { has_same_owners }
+import ./changes { has_same_owners, has_true_dates, keeps_days_away }
 import ./desk
 import ./drive
 import ./office { Refusal }
@@ -38,6 +38,17 @@ claim before drive.remove_bundle(_, removed) {
     and is_divided(removed.files, removed.shares, uploads)
     and removed.held_on is not none
     and is_due(removed, loaded.absences, today)
+}
+
+// No command backdates anything, or forgets a claim or a day away.
+claim before office.save(_, _, day) { last office.today returned today and day >= today }
+
+claim before office.save(_, saved, day) {
+  last office.load_ledger returned loaded and has_true_dates(loaded, saved, day)
+}
+
+claim before office.save(_, saved, day) {
+  last office.load_ledger returned loaded and keeps_days_away(loaded.absences, saved.absences, day)
 }
 
 // Only a review changes who has which files.

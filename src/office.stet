@@ -3,6 +3,7 @@ import io
 import json
 import time { Date }
 import ./bundles { Policy, are_divided, are_notices_issued }
+import ./changes { has_true_dates }
 import ./ledger { Ledger, has_only_new_notices }
 import ./notices { Notice }
 import ./owners { Uploads }
@@ -91,6 +92,10 @@ pub fn save(office: Path, edit ledger: Ledger, day: Date) {
   claim never uses files except [write]
   claim identical(ledger.absences, old ledger.absences)
   claim has_only_new_notices(old ledger, ledger)
+  claim every loaded: Ledger, on: Date {
+    if has_true_dates(loaded, old ledger, on) { has_true_dates(loaded, ledger, on) }
+  }
+
   claim every uploads: Uploads {
     if are_divided(old ledger.bundles, uploads) { are_divided(ledger.bundles, uploads) }
   }

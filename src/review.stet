@@ -5,6 +5,7 @@ import ./bundles {
   Bundle, File, Files, Policy, Share, Shares, Stamp, Verdict, are_divided, continues,
   is_carried_over, is_divided, is_due, is_new,
 }
+import ./changes { has_no_new_dates }
 import ./ledger { Ledger }
 import ./owners { Attribution, Uploads }
 import ./surveys {
@@ -389,6 +390,7 @@ fn record_returns(
 pub fn review(edit ledger: Ledger, facts: Facts) -> Plan {
   claim every step in result.steps { is_timely(step, ledger.absences, facts.today) }
   claim identical(ledger.absences, old ledger.absences)
+    and ledger.notice_count == old ledger.notice_count
 
   // The steps are about the ledger's own bundles, and no claim or edit is passed over.
   claim are_steps_for(old ledger.bundles, result.steps, facts)
@@ -397,6 +399,8 @@ pub fn review(edit ledger: Ledger, facts: Facts) -> Plan {
   // A bundle that returns leaves the ledger, and one that goes on notice starts from nothing.
   claim ledger.bundles == still_open(result.steps) + result.opened
   claim every bundle in result.opened { starts_today(bundle, facts) }
+
+  claim has_no_new_dates(old ledger.bundles, ledger.bundles)
 
   // Every share follows today's upload list.
   claim every step in result.steps {
