@@ -70,7 +70,7 @@ pub spec fn has_no_new_dates(earlier: [Bundle], later: [Bundle]) -> Bool {
 
 pub proof fn no_new_dates_are_true(loaded: Ledger, saved: Ledger, today: Date) {
   about has_true_dates
-  claim if has_no_new_dates(loaded.bundles, saved.bundles)
+  claim if (saved.bundles == loaded.bundles or has_no_new_dates(loaded.bundles, saved.bundles))
       and saved.notice_count == loaded.notice_count {
     has_true_dates(loaded, saved, today)
   }

@@ -2,7 +2,7 @@
 import io
 import time { Date }
 import ./absences { Absence }
-import ./ledger { Ledger }
+import ./ledger { Ledger, is_named }
 import ./office { Refusal }
 import ./owners { Member }
 
@@ -43,6 +43,12 @@ pub fn bounced(office_path: Path, label: Str) -> Text {
 }
 
 pub fn claim_bundle(office_path: Path, name: Str) -> Text {
+  // A claim is only confirmed once it's saved.
+  claim if succeeds { office.save returned _ }
+  claim before office.save(_, saved, _) {
+    every bundle in saved.bundles { bundle.claimed_on is not none or not is_named(bundle, name) }
+  }
+
   record(office_path, (edit ledger, today) => {
     labels = ledger.record_claim(name, today)
     if labels.is_empty() {
@@ -61,6 +67,14 @@ fn member_named(name: Str) -> Member {
 }
 
 pub fn away(office_path: Path, name: Str, from: Date, until: Date) -> Text {
+  // An absence is only confirmed once it's saved.
+  claim if succeeds { office.save returned _ }
+  claim before office.save(_, saved, _) {
+    owners.member_named(name) is some(who) and any absence in saved.absences.of(:member(who)) {
+      absence.from == from and absence.until == until
+    }
+  }
+
   member = member_named(name)
   if until < from {
     fail Refusal { message: "the absence ends before it starts" }

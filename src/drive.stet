@@ -95,6 +95,15 @@ pub fn remove_bundle(
   // Every caller has to show that both periods have passed.
   proved require bundle.held_on is not none and is_due(bundle, absences, today)
 
+  // It removes only the bundle's own files, from holding, and each was just seen unchanged.
+  claim never uses files except [files.read, io.Folder.remove]
+  claim before io.Folder.remove(_, removed) {
+    any file in bundle.files {
+      removed == held_path(bundle.number, file.path)
+        and last has_stamp(_, removed, file.stamp) returned true
+    }
+  }
+
   for file in bundle.files {
     // A large bundle takes a while, so each file gets a last look of its own.
     path = held_path(bundle.number, file.path)

@@ -234,7 +234,7 @@ pub fn Ledger.record_bounce(edit self, notice: Int) -> Int {
   stopped
 }
 
-spec fn is_named(bundle: Bundle, name: Str) -> Bool {
+pub spec fn is_named(bundle: Bundle, name: Str) -> Bool {
   bundle.label().equals_no_case_ascii(name)
     or any file in bundle.files { owners.path_key(file.path) == owners.path_key(name) }
 }

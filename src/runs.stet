@@ -81,6 +81,17 @@ fn advance_due_bundles(
 ) -> (Moves, Set<Text>) {
   proved require every step in plan.steps { is_timely(step, absences, day) }
 
+  // A bundle counts as held only if all of it was seen in holding. If it wasn't, it returns to use.
+  claim every number in result.0.held {
+    any drive.is_held_unchanged(_, bundle) returned is_held { is_held and bundle.number == number }
+  }
+
+  claim every drive.is_held_unchanged(_, bundle) returned is_held {
+    is_held
+      or (result.0.closed.has(bundle.number)
+        and every file in bundle.files { result.0.returning.has(file) })
+  }
+
   var moves = Moves {}, problems = Set<Text>()
   for step in plan.steps {
     if step.verdict is not (:hold | :remove) { continue }
@@ -138,6 +149,15 @@ pub fn apply(drive_path: Path, office_path: Path) {
   // The shares that are saved follow the upload list that this run has read.
   claim before office.save(_, saved, _) {
     last office.load_uploads returned uploads and are_divided(saved.bundles, uploads)
+  }
+
+  // The moves that are recorded are those that were made, and the clock was read after them.
+  claim before Ledger.record_moves(_, moves, day) {
+    last advance_due_bundles returned made
+      and identical(made.0, moves)
+      and last office.today returned now
+      and day >= now
+      and after advance_due_bundles returned _ { office.today called }
   }
 
   _lock = io.lock("{office_path}/")
