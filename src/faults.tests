@@ -88,14 +88,26 @@ fn set_mode(path: Str, mode: u32) {
   main_host().run_function(() => file_details.chmod(system.any_path("drive/{path}"), mode))
 }
 
+fn fail_to_remove_b2() {
+  reach_holding()
+  move_clock(24h * 31)
+  set_mode("Lost property/B2/talks", 0o555)
+  expect run_command("apply drive").stderr.contains("couldn't remove B2")
+  set_mode("Lost property/B2/talks", 0o755)
+}
+
+test "a claim after a failed removal brings back what's left" with scenarios {
+  with_drive(() => {
+    fail_to_remove_b2()
+    expect output_of("claim B2").ends_with(" Its removal had begun, so some of it may be gone.\n")
+    expect apply_after(0).starts_with("Return to use:\n  B2 (2 files; bob, ann): claimed\n")
+    expect paths_on_drive() == ["rota.txt", "talks/pitch v2.pdf", "talks/pitch.odp"]
+  })
+}
+
 test "a file that's rescued after a failed removal saves the rest of its bundle" with scenarios {
   with_drive(() => {
-    reach_holding()
-    move_clock(24h * 31)
-    set_mode("Lost property/B2/talks", 0o555)
-    expect run_command("apply drive").stderr.contains("couldn't remove B2")
-    set_mode("Lost property/B2/talks", 0o755)
-
+    fail_to_remove_b2()
     move_on_drive("Lost property/B2/talks/pitch.odp", "ann keep/slides.odp")
     expect apply_after(0).starts_with("Return to use:\n  B2 (2 files; bob, ann): edited\n")
     expect paths_on_drive() == ["ann keep/slides.odp", "rota.txt", "talks/pitch v2.pdf"]
@@ -107,6 +119,17 @@ test "whatever fails, a claim that was confirmed is kept" with scenarios {
   with_drive(() => {
     reach_holding()
     check_all_or_nothing("claim B2", reads: ["preview drive"])
+  })
+}
+
+test "whatever fails, a delivery, a bounce or an absence is recorded whole or not at all"
+    with scenarios {
+  set_time_limit(120s)
+  with_drive(() => {
+    _ = apply_after(0)
+    for label in ["N1", "N2"] { _ = output_of("delivered {label}") }
+    command = each("delivered N3", "bounced N2", "away bob 2020-01-01 2099-01-01")
+    check_all_or_nothing(command, reads: ["preview drive"])
   })
 }
 
@@ -133,6 +156,38 @@ test "an edit between the scan and the removal saves the whole bundle" with scen
     if was_edited == true {
       expect files_in("drive/talks").values().sorted() == ["by bob", "edited"]
     }
+  })
+}
+
+test "a file that's taken between the scan and its move or removal saves its bundle"
+    with scenarios {
+  with_drive(() => {
+    _ = apply_after(0)
+    deliver_all()
+    is_held = each(false, true)
+    if is_held { _ = apply_after(15) }
+    move_clock(24h * 31)
+    ledger_before = read_file("office/ledger.json")
+
+    // The first save of the ledger comes after the scan, and before any file is touched.
+    operation = each(1..=80)
+    (_, was_taken) = sim.pause_at_file_operation(
+      operation,
+      1m,
+      () => run_command("apply drive"),
+      _ => {
+        if read_file("office/ledger.json") != ledger_before { return false }
+        move_on_drive("{if is_held { "Lost property/B2/" } else { "" }}talks/pitch.odp", "ann/mine")
+        true
+      },
+    )
+
+    if operation == 80 { expect was_taken != true }  // So no earlier point was left out.
+    if was_taken != true { return }
+    expect files_in("drive/talks").values() == ["by bob"]
+      and read_file("drive/ann/mine") == "by ann"
+    plan = apply_after(90)
+    expect not plan.contains("talks/") and not plan.contains("ann/mine")
   })
 }
 

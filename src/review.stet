@@ -8,10 +8,10 @@ import ./bundles {
 import ./changes { has_no_new_dates }
 import ./ledger { Ledger }
 import ./owners { Attribution, Uploads }
+import ./returns { is_recorded, is_remembered, record_returns, renews_only }
 import ./surveys {
   Sighting, Survey, is_at_place_of, is_in_bundle, is_missing, is_now, related_groups,
 }
-import ./returns { is_recorded, is_remembered, record_returns, renews_only }
 
 // All that a run has learned from outside the ledger.
 pub data Facts { sightings: List<Sighting>, uploads: Uploads, policy: Policy, today: Date }
