@@ -40,6 +40,9 @@ claim before drive.remove_bundle(_, removed) {
     and is_due(removed, loaded.absences, today)
 }
 
+// Waiting for the lock can take until another day, so the clock is only read after that.
+claim before office.today() { io.lock returned _ }
+
 // No command backdates anything, or forgets a claim or a day away.
 claim before office.save(_, _, day) { last office.today returned today and day >= today }
 
