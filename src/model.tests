@@ -568,6 +568,25 @@ fn round_with(days: Few, event: Event, undelivered: [Person] = []) -> Round {
   Round { days, event, is_quiet: false, skips_run: false, undelivered: Set.of(undelivered) }
 }
 
+// Most of those rounds are quiet, so that bundles get far. Here something happens in every one.
+data BusyRound { days: Period, event: Event, skips_run: Bool, undelivered: Set<Person> }
+
+test "any busy history ends as the model says" (start: Start, rounds: [BusyRound; 16])
+    with scenarios {
+  set_time_limit(120s)
+  scenarios.run(main.main, autostart: false, () => {
+    var model = set_up(has_twins: false)
+    for days in start.gaps { model.play(quiet_round(days)) }
+    for round in rounds {
+      model.play(Round {
+        ..round_with(round.days, round.event),
+        skips_run: round.skips_run,
+        undelivered: round.undelivered,
+      })
+    }
+  })
+}
+
 // Few drawn histories have all the steps that this takes.
 test "a replaced notice that's delivered late counts only for what it listed" with scenarios {
   scenarios.run(main.main, autostart: false, () => {
@@ -579,7 +598,7 @@ test "a replaced notice that's delivered late counts only for what it listed" wi
     change = each(Event.keep(0), :unlist(0), :list(1, true, none), :bounce(:ann, each(0, 1)))
     model.play(round_with(0, change, undelivered: Person.all))
     model.play(round_with(1, :deliver(:ann, each(0, 1, 2)), undelivered: [:ann]))
-    model.play(round_with(3, :bounce(:ann, each(0, 1, 2)), undelivered: [:ann]))
+    model.play(round_with(each(1, 3), :bounce(:ann, each(0, 1, 2)), undelivered: [:ann]))
     for days in [0, 3, 4] { model.play(quiet_round(days)) }
   })
 }
