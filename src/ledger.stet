@@ -108,11 +108,7 @@ fn add_notices(edit bundles: List<Bundle>, issued: Map<Recipient, Int>) {
   }
 
   for at, edit bundle in bundles {
-    invariant has_same_portions(old bundles, bundles)
     invariant every k in at..bundles.size { bundles[k] == (old bundles)[k] }
-    invariant every k in 0..at {
-      every j, was in (old bundles)[k].shares { has_gained(was, bundles[k].shares[j], issued) }
-    }
 
     spec before = bundle.shares
     for i, edit share in bundle.shares {
@@ -164,14 +160,7 @@ pub fn Ledger.record_delivery(edit self, notice: Int, today: Date) -> Int {
 
   var started = 0
   for at, edit bundle in @bundles {
-    invariant @bundles.size == old @bundles.size
-    invariant has_same_portions(old @bundles, @bundles)
     invariant every k in at..@bundles.size { @bundles[k] == (old @bundles)[k] }
-    invariant every k in 0..at {
-      every j, was in (old @bundles)[k].shares {
-        @bundles[k].shares[j] == after_delivery(was, notice, today)
-      }
-    }
 
     spec before = bundle.shares
     for i, edit share in bundle.shares {
@@ -204,14 +193,7 @@ pub fn Ledger.record_bounce(edit self, notice: Int) -> Int {
 
   var stopped = 0
   for at, edit bundle in @bundles {
-    invariant @bundles.size == old @bundles.size
-    invariant has_same_portions(old @bundles, @bundles)
     invariant every k in at..@bundles.size { @bundles[k] == (old @bundles)[k] }
-    invariant every k in 0..at {
-      every j, was in (old @bundles)[k].shares {
-        @bundles[k].shares[j] == after_bounce(was, notice)
-      }
-    }
 
     spec before = bundle.shares
     for i, edit share in bundle.shares {

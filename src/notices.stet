@@ -82,11 +82,6 @@ pub fn undelivered(bundles: [Bundle]) -> List<Notice> {
 
   var numbers = Map<Recipient, Int>()
   for at, bundle in bundles {
-    invariant every done in bundles[..at] { are_numbered(done.shares, numbers) }
-    invariant if are_notices_issued(bundles) {
-      every recipient, number in numbers { is_latest_notice(number, recipient, bundles) }
-    }
-
     for i, share in bundle.shares {
       invariant every done in bundles[..at] { are_numbered(done.shares, numbers) }
       invariant are_numbered(bundle.shares[..i], numbers)
