@@ -52,6 +52,8 @@ fn place_of(outbox: Path, notice: Notice) -> Path { "{outbox}/{notice.file_name(
 
 // Makes the outbox hold exactly these notices.
 fn fill_outbox(outbox: Path, pending: [Notice]) {
+  claim never uses files except [files.read, io.make_private_folders, io.remove, io.save, io.sync]
+
   // A file has the text of the very notice whose name it has.
   claim before io.save(path, contents, _) {
     any notice in pending {
