@@ -18,6 +18,9 @@ files longer.
 - **Which size and time count as returned, if the file was edited?** Both those that it went on
   notice with and those that it has as it returns, in holding or else at its own path. A file that
   was both edited and moved before then can't be recognized, so its idle period runs from the edit.
+- **Is a file that's missing after a removal was cut short removed, or rescued?** Rescued, if a file
+  that's in no bundle has its path, or its size and time, and then what's left returns to use. So an
+  unrelated copy can keep a half-removed bundle. Otherwise the removal goes on.
 
 ## Rules that must always hold
 1. Nothing of mine is removed until I've had the full notice period and the full holding period,
@@ -33,6 +36,10 @@ files longer.
 
 ## Other rules
 - A bundle keeps the periods that were in force when it went on notice.
+- The idle period is the one in force at each run, even for a file that returned under another. But
+  a longer one doesn't revive a return whose period was already over at an `apply`.
+- A change to the upload list takes effect at the next `apply`. Until then, notices go by the list
+  as it was, even one that `bounced` writes anew.
 - A bundle moves on by at most one stage in a run, and `preview --on` shows just that one run.
 - An upload counts as use, even if the file's own time is old. A file or an upload that's dated in
   the future counts as in use until then.
@@ -49,10 +56,8 @@ files longer.
 - If a returning file's name has been taken, it comes back beside it, as `name (returned).ext`. The
   same goes for a file that a power cut left both in holding and in its own place.
 - A file under `Lost property/B7/` that no held bundle accounts for goes back to the drive. So if
-  the ledger is lost, everything returns and starts again.
-- A removal that was cut short goes on with what's left, unless a file that's in no bundle has the
-  path, or the size and time, of one that's missing. That one may have been rescued, so what's left
-  returns to use.
+  the ledger is lost, everything returns and starts again. So do the numbers, so a notice from
+  before then mustn't be recorded as delivered.
 - A return that the ledger recorded without a size and time, as earlier versions did, spares only
   its path.
 - Files only move within one file system. A bundle that can't be moved whole stays where it was, on

@@ -73,28 +73,71 @@ the front desk gets the notice, unless the list has the new path.
 
 ## What's proved, and what's tested
 
-Proved, for whatever the ledger holds:
-- A bundle is removed only if it's in holding and unclaimed, everyone with a share in it has had
-  both full periods since their notice was delivered and the full holding period since it was moved,
-  not counting their days away, and none of them is away that day.
+The proofs hold for whatever the ledger holds. They take as given what was read: the ledger, the
+upload list, the policy, the clock and the scan of the drive.
+
+**Removal.** Proved:
+- A bundle is removed only if the ledger has it in holding and unclaimed, and everyone with a share
+  in it has had both full periods since their notice was delivered and the full holding period since
+  it was moved, not counting their days away, and none of them is away that day. That's by the
+  ledger's own dates, periods and absences, and the day that the clock gave.
+- Each uploader of its files has such a share, and so does the front desk if a file has no uploader.
 - The rule that judges a bundle says to hold or remove it exactly when that's due, and to return it
-  exactly when it's claimed or was found edited.
-- When a plan returns a bundle to use, it records the sizes and times that its files went on notice
-  with. Until the idle period is over, no plan forgets a recorded size and time, or puts a file that
-  has them on notice, whatever its path.
-- When a bundle is divided into shares, a member's has exactly the files that were found under their
-  name in the upload list, and the front desk's only those under nobody's. The filenames gathered
-  for a notice all come from its recipient's own shares.
+  exactly when it's claimed or was found edited. That `apply` then does so is only tested.
 
-Checked by the compiler: a preview writes nothing, and the drive's files are only ever moved
-without overwriting, or removed by the one function that the first proof covers.
+**Dates.** Proved, of every command:
+- A delivery or a move to holding is never recorded with a day before the clock's, which is read
+  once the office is locked. A day away that has already come is never withdrawn.
+- A delivery only counts for a share that was waiting for that notice, and is only carried over to
+  files that the share had. A share never gains an old notice's number, and the notice that's
+  gathered under its latest one has all of its files.
+- `apply` counts a bundle as held only after seeing all of it in holding, and reads the clock after
+  that.
+- A bounce clears each delivery that relied on that notice. A claim or an absence is only confirmed
+  once it's saved.
 
-Checked on every removal: the bundle's files are all in holding, with the sizes and times that they
-had when it went on notice.
+Reading a notice's or a bundle's name, as in N2, B1 or a path, is only tested.
 
-Only tested: grouping, noticing edits, reading the upload list, recording dates and shares in the
-ledger and saving it, the text of notices and previews, and putting files back. So is the rest of
-restarting the idle period: sparing a path, recording an edited file's new size and time, a file in
-holding that's in no bundle or a bundle that's edited during a run, and ending the period on time.
-The tests compare generated histories with a day-by-day model, move and copy files that have
-returned, run two commands at once, and try kills, power cuts and a failing disk during a run.
+**Claims and edits.** Proved:
+- A plan returns a bundle to use, and drops it from the ledger, if it's claimed, or if any of its
+  files is out of its place, has another size or time, or has a fresh upload. The exception is a
+  file that's found neither in holding nor at its own path after a removal has begun.
+- A bundle that goes on notice starts with no delivery and today's periods.
+
+Only tested: noticing a related file that has appeared, or a rescued one under a new path, leaving
+an untouched bundle alone, and moving files back.
+
+**The idle period.** Proved:
+- When a plan returns a bundle, it records its files' paths, and their sizes and times both as they
+  went on notice and as they are now. It does the same for a file in holding that's in no bundle.
+- Until the idle period is over, no plan forgets those, or puts a file that has such a path, or such
+  a size and time, on notice. Nor does it if the file was saved or uploaded in that period.
+- Only a return starts the period again. Once it's over for all of a group's files, and none is in
+  a bundle, they go on notice. Finding the groups is only tested.
+- A bundle that fails its last look during a run has the paths, sizes and times that it went on
+  notice with recorded too. Recording its new ones is only tested.
+
+**Notices.** Proved:
+- In the shares that `apply` saves, a member has only the files that were found under their name in
+  the upload list, and the front desk only those under nobody's. No other command changes who has
+  which files.
+- Whatever is written to the outbox is a notice's text under that same notice's name, and the
+  filenames gathered for it all come from its addressee's own shares.
+
+Only tested: reading the upload list and finding a path in it, turning a notice into its text and
+its name, and that the outbox ends up with just the notices that are due.
+
+**The drive.** Checked by the compiler: a preview writes nothing, and the drive's files are only
+ever moved without overwriting, or removed by the one function that the first proof covers. Checked
+on every removal: the bundle's files are all in holding, with the sizes and times that they had when
+it went on notice, and each is looked at again just before it goes.
+
+Only tested: the scan, saving and loading the ledger, that a preview shows what `apply` does, and
+that a run which is cut short loses nothing.
+
+**The tests** compare generated histories with a day-by-day model, which checks the drive, the days
+left and each notice. The histories have claims, edits, moves, deletions, new files, files taken out
+of holding, absences, changes to the upload list and the policy, and late deliveries and bounces. In
+the model a bundle is a folder's files, so grouping has tests of its own. Other tests move and copy
+files that have returned, run two commands at once, change files and the clock during a run, and try
+kills, power cuts and a failing disk.
