@@ -93,10 +93,11 @@ upload list, the policy, the clock and the scan of the drive.
   gathered under its latest one has all of its files.
 - `apply` counts a bundle as held only after seeing all of it in holding, and reads the clock after
   that.
-- A bounce clears each delivery that relied on that notice. A claim or an absence is only confirmed
-  once it's saved.
+- A claim or an absence is only confirmed once it's saved.
 
-Reading a notice's or a bundle's name, as in N2, B1 or a path, is only tested.
+It's also proved that recording a bounce clears each delivery that relied on that notice. Only
+tested: that `delivered` and `bounced` save what they're told, that no two recipients get the same
+number, and reading a notice's or a bundle's name, as in N2, B1 or a path.
 
 **Claims and edits.** Proved:
 - A plan returns a bundle to use, and drops it from the ledger, if it's claimed, or if any of its
@@ -105,7 +106,7 @@ Reading a notice's or a bundle's name, as in N2, B1 or a path, is only tested.
 - A bundle that goes on notice starts with no delivery and today's periods.
 
 Only tested: noticing a related file that has appeared, or a rescued one under a new path, leaving
-an untouched bundle alone, and moving files back.
+an untouched bundle alone, and that `apply` saves the plan and moves the files back.
 
 **The idle period.** Proved:
 - When a plan returns a bundle, it records its files' paths, and their sizes and times both as they

@@ -76,6 +76,13 @@ pub proof fn no_new_dates_are_true(loaded: Ledger, saved: Ledger, today: Date) {
   }
 }
 
+// The bundle isn't in holding, or has been since the day that the loaded ledger gave.
+pub spec fn has_no_new_holding(bundle: Bundle, loaded: [Bundle]) -> Bool {
+  bundle.held_on is none or any earlier in loaded {
+    earlier.number == bundle.number and earlier.held_on == bundle.held_on
+  }
+}
+
 // Whoever was away on a day up to today still was.
 pub spec fn keeps_days_away(loaded: Absences, saved: Absences, today: Date) -> Bool {
   every recipient: Recipient, day: Int {

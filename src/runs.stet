@@ -4,6 +4,7 @@ import printf
 import time { Date }
 import ./absences { Absences }
 import ./bundles { are_divided }
+import ./changes { has_no_new_holding }
 import ./drive
 import ./ledger { Ledger, Moves }
 import ./notices
@@ -158,6 +159,24 @@ pub fn apply(drive_path: Path, office_path: Path) {
       and last office.today returned now
       and day >= now
       and after advance_due_bundles returned _ { office.today called }
+  }
+
+  // Nothing else is saved as newly held, and what was edited in mid-run is saved as returning.
+  claim before office.save(_, saved, _) {
+    last office.load_ledger returned loaded and every bundle in saved.bundles {
+      has_no_new_holding(bundle, loaded.bundles)
+        or any advance_due_bundles returned made { made.0.held.has(bundle.number) }
+    }
+  }
+
+  claim before office.save(_, saved, day) {
+    every advance_due_bundles returned made {
+      every file in made.0.returning { saved.has_returned(file, day) }
+    }
+  }
+
+  claim if succeeds {
+    after advance_due_bundles returned _ { office.save returned _ }
   }
 
   _lock = io.lock("{office_path}/")
