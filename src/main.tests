@@ -286,3 +286,15 @@ test "the desk is told of its mistakes" with scenarios {
     expect output_of("away anne 2027-02-01 2027-02-01").contains("Check the name")
   })
 }
+
+test "no part of a repository that's in use goes on notice" with scenarios {
+  with_drive(() => {
+    (own_file, old_file, new_file) = each(
+      ("worktree/.git", "worktree/src/old.c", "worktree/README"),
+      ("bare.git/HEAD", "bare.git/objects/aa/bb", "bare.git/refs/heads/main"),
+    )
+    for path in [own_file, old_file] { leave_file(path, "", 200) }
+    leave_file(new_file, "", 0)
+    expect output_of("preview drive") == first_plan
+  })
+}
