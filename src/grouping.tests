@@ -65,3 +65,30 @@ test "groups are what chains of related files reach" (samples: List<Sample>) {
     expect reached.sorted() == positions
   }
 }
+
+// A project's folder, and a file that its tool keeps there.
+table Layout | folder: Str | own_file: Str {
+  clone      | "site"      | ".git/HEAD"
+  worktree   | "site"      | ".git"
+  bare       | "site.git"  | "HEAD"
+  mercurial  | "site"      | ".hg/store/data"
+  subversion | "site"      | ".svn/wc.db"
+  package    | "site.app"  | "Contents/Info.plist"
+}
+
+test "any project is one group, with nothing from outside it" (
+  layout: Layout,
+  depth: Small,
+  samples: List<Sample>,
+) {
+  above = "up/".repeat(depth)
+  root = "{above}{layout.folder}"
+  var inside = samples.map(s => "{root}/{"in/".repeat(s.folder)}{"x".repeat(s.stem + 1)}")
+  inside.push("{root}/{layout.own_file}")
+  outside: List<Text> = ["{above}x", "{root}s/x"]
+
+  paths = inside + outside
+  var expected: List<Text> = [inside.join(" + ")]
+  expected += outside
+  expect grouped(List.filled_by(paths.size, at => (paths[at][..], at * 100))) == expected
+}
