@@ -9,12 +9,12 @@ const version_words: List<Text> = [
   "v", "ver", "version", "rev", "copy", "of", "draft", "final", "old", "new", "backup", "returned",
 ]
 
-// A folder is useless with some of its files missing if it holds one of these folders, or if its
-// name ends in one of these extensions.
-const repository_folders: List<Text> = [".git", ".hg", ".svn"]
+// A folder is useless with some of its files missing if it holds one of these names, or if its own
+// ends in one of these extensions. A git worktree's .git is a file, and not a folder.
+const repository_marks: List<Text> = [".git", ".hg", ".svn"]
 
 const package_extensions: List<Text> = [
-  ".app", ".band", ".fcpbundle", ".key", ".logicx", ".numbers", ".pages", ".photoslibrary",
+  ".app", ".band", ".fcpbundle", ".git", ".key", ".logicx", ".numbers", ".pages", ".photoslibrary",
   ".rtfd", ".scriv", ".sparsebundle",
 ]
 
@@ -45,11 +45,11 @@ fn name_stem(name: Str) -> Text {
 fn repositories(files: [Candidate]) -> Set<Text> {
   var found = Set<Text>()
   for file in files {
-    var (folder, _) = split_path(file.path)
-    while not folder.is_empty() {
-      (parent, name) = split_path(folder)
-      if repository_folders.any(known => known == name) { found.add(parent) }
-      folder = parent
+    var path = file.path
+    while not path.is_empty() {
+      (parent, name) = split_path(path)
+      if repository_marks.any(known => known == name) { found.add(parent) }
+      path = parent
     }
   }
 
