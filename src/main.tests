@@ -298,3 +298,17 @@ test "no part of a repository that's in use goes on notice" with scenarios {
     expect output_of("preview drive") == first_plan
   })
 }
+
+test "a new version saves a held file, even if its name has dots or is a number" with scenarios {
+  with_drive(() => {
+    (held, fresh) = each(
+      ("x/01.02.2020 minutes.odt", "x/05.01.2027 minutes.odt"),
+      ("x/2024.xls", "x/2024 final.xls"),
+    )
+    leave_file(held, "old", 200)
+    reach_holding()
+    leave_file(fresh, "new", 0)
+    _ = apply_after(31)
+    expect files_in("drive/x").values().sorted() == ["new", "old"]
+  })
+}
