@@ -92,3 +92,45 @@ test "any project is one group, with nothing from outside it" (
   expected += outside
   expect grouped(List.filled_by(paths.size, at => (paths[at][..], at * 100))) == expected
 }
+
+table Title | first: Str | second: Str {
+  words     | "board"    | "minutes"
+  year      | "2024"     | ""
+  generic   | "Draft"    | ""
+}
+
+table Mark | text: Str {
+  copy_of  | "Copy of"
+  final    | "FINAL"
+  count    | "(2)"
+  release  | "v1.2"
+  ordinal  | "1. "
+  date     | "2024-01-15"
+  dotted   | "15.01.2024"
+}
+
+table Format | extension: Str {
+  bare       | ""
+  document   | ".odt"
+  archive    | ".tar.gz"
+  digit      | ".7z"
+  backup     | ".odt.bak"
+}
+
+data Version { before: Mark?, between: Mark?, after: Mark?, format: Format, has_spaces: Bool }
+
+fn Version.name(self, first: Str, second: Str) -> Text {
+  parts = [@before?.text else "", first, @between?.text else "", second, @after?.text else ""]
+  parts.filter(part => not part.is_empty()).join(if @has_spaces { " " } else { "_" })
+    + @format.extension
+}
+
+test "any two versions of a name are together, and apart from another name" (
+  title: Title,
+  one: Version,
+  other: Version,
+) {
+  (a, b) = (one.name(title.first, title.second), other.name(title.first, title.second))
+  unrelated = one.name("party", "photos")
+  expect grouped([(a[..], 0), (b[..], 100), (unrelated[..], 200)]) == ["{a} + {b}", unrelated]
+}
