@@ -41,6 +41,8 @@ files longer.
 - A change to the upload list takes effect at the next `apply`. Until then, notices go by the list
   as it was, even one that `bounced` writes anew.
 - A bundle moves on by at most one stage in a run, and `preview --on` shows just that one run.
+- Names with no words of their own, such as 2023.pdf, 2024.pdf and Draft.txt, all count as versions
+  of one name. A dot only begins an extension if a letter follows it, perhaps after digits.
 - An upload counts as use, even if the file's own time is old. A file or an upload that's dated in
   the future counts as in use until then.
 - Members' names are compared without regard to case. Paths have to match in case, and a row for a

@@ -27,18 +27,28 @@ pub fn split_path(path: Str) -> (Str, Str) {
   if after is some(name) { (before, name) } else { ("", path) }
 }
 
+// Whether what follows a dot is an extension, as in .odt or .7z, and not more of the name, as in
+// "15.01.2024 minutes" or "1. Intro".
+fn is_extension(part: Str) -> Bool {
+  for c in part.chars {
+    if not c.is_digit() { return unicode.is_letter(c) }
+  }
+
+  false
+}
+
 // Returns what a file's name has in common with its other versions and formats.
 fn name_stem(name: Str) -> Text {
   key = unicode.name_key(name)
-  (base, _) = key.trim_chars(".").cut('.')
-
   var letters = ""
-  for c in base.chars {
-    letters.push_char(if unicode.is_letter(c) { c } else { ' ' })
+  for at, part in key.trim_chars(".").split('.').list() {
+    if at > 0 and is_extension(part) { break }
+    for c in part.chars {
+      letters.push_char(if unicode.is_letter(c) { c } else { ' ' })
+    }
   }
 
-  words = letters.words().filter(word => not version_words.any(known => known == word))
-  if words.is_empty() { base } else { words.join(" ") }
+  letters.words().filter(word => not version_words.any(known => known == word)).join(" ")
 }
 
 // Returns the folders that have a repository directly inside them.

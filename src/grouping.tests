@@ -10,9 +10,9 @@ test "versions and formats of a name share a stem" {
   expect name_stem(name) == "pitch"
 }
 
-test "a name with no words of its own is its own stem" {
-  expect name_stem("2024.pdf") == "2024"
-  expect name_stem("Draft 2.txt") == "draft 2"
+test "names with no words of their own share a stem" {
+  expect name_stem("2024.pdf") == ""
+  expect name_stem("Draft 2.txt") == ""
   expect name_stem("...") == ""
 }
 
