@@ -229,3 +229,17 @@ test "two commands at once act as if one ran after the other" with scenarios {
     check_concurrent(first, second)
   })
 }
+
+test "a held bundle isn't removed while its folder can't be read" with scenarios {
+  with_drive(() => {
+    reach_holding()
+    leave_file("talks/pitch v3.odp", "new", 0)
+    set_mode("talks", 0)
+    move_clock(24h * 31)
+    _ = run_command("apply drive")
+
+    set_mode("talks", 0o755)
+    _ = apply_after(0)
+    expect files_in("drive/talks").values().sorted() == ["by ann", "by bob", "new"]
+  })
+}
