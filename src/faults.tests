@@ -243,3 +243,28 @@ test "a held bundle isn't removed while its folder can't be read" with scenarios
     expect files_in("drive/talks").values().sorted() == ["by ann", "by bob", "new"]
   })
 }
+
+test "whichever folder hides an edit, at any stage, its project is left whole" with scenarios {
+  set_time_limit(120s)
+  with_drive(() => {
+    root = each("work/site", "work/site.app")
+    for path in [".git/HEAD", "README", "src/old"] { leave_file("{root}/{path}", path, 200) }
+    for days in [0, 15][..each(0..=2)] {
+      _ = apply_after(days)
+      deliver_all()
+    }
+
+    hidden = each(Text("work"), Text(root), "{root}/.git", "{root}/src", "{root}/new/deep")
+    leave_file("{if hidden == "work" { root } else { hidden[..] }}/fresh", "fresh", 0)
+    set_mode(hidden, each(0, 0o300, 0o400))
+    for _ in 0..3 {
+      move_clock(24h * 31)
+      _ = run_command("apply drive")
+      deliver_all()
+    }
+
+    set_mode(hidden, 0o755)
+    _ = apply_after(0)
+    expect contents_in("drive/work") == Set.of([".git/HEAD", "README", "src/old", "fresh"])
+  })
+}
