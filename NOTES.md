@@ -54,7 +54,10 @@ files longer.
 - An absence may be recorded after the fact, and is made up for if the bundle is still there.
 - Only regular files are bundled. Links, folders outside holding (even emptied ones), lost+found
   and hidden names at the top of the drive are left alone. A folder that can't be read is skipped
-  with a warning, and a bundle that's on notice there returns to use.
+  with a warning, and so is all of a checkout or a package that has one. A bundle that belongs there
+  counts as edited, even if it's in holding.
+- A returning file stays in holding while its folder can't be entered, or has been replaced by a
+  file or a link. It's never removed, and each `apply` tries again and exits with 1.
 - If a returning file's name has been taken, it comes back beside it, as `name (returned).ext`. The
   same goes for a file that a power cut left both in holding and in its own place.
 - A file under `Lost property/B7/` that no held bundle accounts for goes back to the drive. So if

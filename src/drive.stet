@@ -3,14 +3,18 @@ import io
 import time { Date }
 import ./absences { Absences }
 import ./bundles { Bundle, File, Stamp, is_due }
-import ./grouping { split_path }
+import ./grouping { is_below, split_path }
 import ./surveys { Sighting }
 
 // The file a/b of bundle 7 is held at "Lost property/B7/a/b". So its place says where it belongs,
 // even if the ledger is lost.
 pub const holding_folder = "Lost property"
 
-pub data Scan { sightings: List<Sighting>, unreadable_folders: List<Text> }
+pub data Scan {
+  sightings: List<Sighting>,
+  unreadable_folders: List<Text>,
+  skipped_folders: List<Text>,  // for each of those, itself or the project that it's part of
+}
 
 fn stamp_of(stat: io.Stat) -> Stamp { Stamp { size: stat.size, modified: stat.modified } }
 
@@ -43,11 +47,17 @@ pub fn scan(drive: io.Folder) -> Scan {
     },
   )
 
-  sightings = entries.filter_map(entry => {
+  var sightings = entries.filter_map(entry => {
     if entry.stat.kind is :file { sighting(entry.name, stamp_of(entry.stat)) } else { none }
   })
 
-  Scan { sightings, unreadable_folders }
+  skipped_folders =
+    grouping.widen_to_projects(unreadable_folders, sightings.map(seen => seen.file.path[..]))
+  sightings.retain(seen => {
+    seen.held_in is not none or not skipped_folders.any(folder => is_below(seen.file.path, folder))
+  })
+
+  Scan { sightings, unreadable_folders, skipped_folders }
 }
 
 fn held_path(number: Int, path: Str) -> Text { "{holding_folder}/B{number}/{path}" }

@@ -27,6 +27,10 @@ pub fn split_path(path: Str) -> (Str, Str) {
   if after is some(name) { (before, name) } else { ("", path) }
 }
 
+pub fn is_below(path: Str, folder: Str) -> Bool {
+  path.strip_prefix(folder) is some(rest) and rest.starts_with("/")
+}
+
 // Whether what follows a dot is an extension, as in .odt or .7z, and not more of the name, as in
 // "15.01.2024 minutes" or "1. Intro".
 fn is_extension(part: Str) -> Bool {
@@ -52,10 +56,10 @@ fn name_stem(name: Str) -> Text {
 }
 
 // Returns the folders that have a repository directly inside them.
-fn repositories(files: [Candidate]) -> Set<Text> {
+fn repositories(paths: [Str]) -> Set<Text> {
   var found = Set<Text>()
-  for file in files {
-    var path = file.path
+  for whole_path in paths {
+    var path = whole_path
     while not path.is_empty() {
       (parent, name) = split_path(path)
       if repository_marks.any(known => known == name) { found.add(parent) }
@@ -77,6 +81,13 @@ fn enclosing_project(path: Str, repository_roots: Set<Text>) -> Str? {
   }
 
   outermost
+}
+
+// Returns these folders, with the whole project in place of any that's part of one. `files` are the
+// paths that are known outside them.
+pub fn widen_to_projects(folders: [Text], files: [Str]) -> List<Text> {
+  repository_roots = repositories(files).union(repositories(folders.map(folder => folder[..])))
+  folders.map(folder => Text(enclosing_project(folder, repository_roots) else folder))
 }
 
 // Disjoint sets of positions. Each set is led by its lowest position.
@@ -101,7 +112,7 @@ fn Links.join(edit self, first: Int, second: Int) {
 // in one project, or if they're in one folder and have the same stem or come from the same sitting.
 // A group has all the files that a chain of such relations reaches.
 pub fn group(files: [Candidate]) -> List<List<Int>> {
-  repository_roots = repositories(files)
+  repository_roots = repositories(files.map(file => file.path))
   var links = Links { parents: List.filled_by(files.size, at => at) }
   var first_in_project = Map<Text, Int>(), first_with_stem = Map<(Text, Text), Int>()
   var by_folder = Map<Text, List<Int>>()

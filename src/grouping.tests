@@ -134,3 +134,12 @@ test "any two versions of a name are together, and apart from another name" (
   unrelated = one.name("party", "photos")
   expect grouped([(a[..], 0), (b[..], 100), (unrelated[..], 200)]) == ["{a} + {b}", unrelated]
 }
+
+test "only a folder that's part of a project is widened" {
+  expect widen_to_projects(
+    ["own/tax", "site/src/a", "lib/.git", "x.app/b"],
+    ["site/.git/HEAD", "own/a"],
+  ) == ["own/tax", "site", "lib", "x.app"]
+}
+
+expect is_below("a/b/c", "a") and not is_below("ab/c", "a") and not is_below("a", "a")

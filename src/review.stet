@@ -6,6 +6,7 @@ import ./bundles {
   is_carried_over, is_divided, is_due, is_new,
 }
 import ./changes { has_no_new_dates }
+import ./grouping { is_below }
 import ./ledger { Ledger }
 import ./owners { Attribution, Uploads }
 import ./returns { is_recorded, is_remembered, record_returns, renews_only }
@@ -14,7 +15,13 @@ import ./surveys {
 }
 
 // All that a run has learned from outside the ledger.
-pub data Facts { sightings: List<Sighting>, uploads: Uploads, policy: Policy, today: Date }
+pub data Facts {
+  sightings: List<Sighting>,
+  skipped_folders: List<Text>,  // the scan says nothing of what's in these
+  uploads: Uploads,
+  policy: Policy,
+  today: Date,
+}
 
 pub data Step { bundle: Bundle, verdict: Verdict }
 
@@ -34,9 +41,11 @@ pub spec fn has_passed(period: Int, day: Date?, today: Date) -> Bool {
 }
 
 // Each file is in its place with the stamp that it went on notice with, and has no fresh upload.
+// Nor does it belong in a folder where a new version would have gone unseen.
 spec fn is_untouched(bundle: Bundle, facts: Facts) -> Bool {
   every file in bundle.files {
     has_passed(bundle.terms.idle_days, facts.uploads.latest(file.path), bundle.opened_on)
+      and (every folder in facts.skipped_folders { not is_below(file.path, folder) })
       and any seen in facts.sightings {
         is_at_place_of(seen, bundle, file) and seen.file.stamp == file.stamp
       }
@@ -105,6 +114,7 @@ fn is_edited(bundle: Bundle, survey: Survey, facts: Facts) -> Bool {
     at = survey.locate(bundle, file) else return true
     facts.sightings[at].file.stamp != file.stamp
       or survey.has_newcomer[at]
+      or facts.skipped_folders.any(folder => is_below(file.path, folder))
       or not is_idle(facts.uploads.latest(file.path), bundle.terms, bundle.opened_on)
   })
 }

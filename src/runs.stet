@@ -34,10 +34,20 @@ fn check_drive(edit ledger: Ledger, drive_path: Path, office_path: Path) {
 fn make_plan(edit ledger: Ledger, folder: io.Folder, office_path: Path, day: Date) -> Plan {
   (uploads, policy) = (office.load_uploads(office_path), office.load_policy(office_path))
   scan = drive.scan(folder)
-  for name in scan.unreadable_folders { warn("skipped {name}, which can't be read") }
+  for at, name in scan.skipped_folders {
+    cause = scan.unreadable_folders[at]
+    warn("skipped {name}, {if cause == name { "which" } else { "since {cause}" }} can't be read")
+  }
 
-  plan =
-    review.review(edit ledger, Facts { sightings: scan.sightings, uploads, policy, today: day })
+  facts = Facts {
+    sightings: scan.sightings,
+    skipped_folders: scan.skipped_folders,
+    uploads,
+    policy,
+    today: day,
+  }
+
+  plan = review.review(edit ledger, facts)
   io.write_stdout(report.describe(plan))
   plan
 }
