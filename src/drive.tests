@@ -96,3 +96,10 @@ test "removal takes only the bundle's own files and folders" {
     "x/y",
   ]
 }
+
+test "a held file is private, even if somebody else made the holding folder" {
+  (drive, bundle) = drive_with(["team/secret"])
+  drive.make_folders(holding_folder, mode: 0o755)
+  hold_bundle(drive, bundle)
+  expect file_details.metadata("d/Lost property/B7", false)?.mode == 0o700
+}
