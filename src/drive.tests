@@ -103,3 +103,15 @@ test "a held file is private, even if somebody else made the holding folder" {
   hold_bundle(drive, bundle)
   expect file_details.metadata("d/Lost property/B7", false)?.mode == 0o700
 }
+
+test "whatever folders were there, a held file is behind a private one" {
+  (drive, bundle) = drive_with(["team/secret"])
+  folders = [holding_folder, "Lost property/B7", "Lost property/B7/team"]
+  for folder in folders[..each(0..=3)] {
+    drive.make_folders(folder, mode: each(0o700, 0o750, 0o755))
+  }
+
+  hold_bundle(drive, bundle)
+  expect is_held_unchanged(drive, bundle)
+  expect folders.any(folder => file_details.metadata_in(drive, folder)?.mode == 0o700)
+}
