@@ -56,7 +56,7 @@ The office is the folder ./office, or the one that `--office` names. It can't be
    as a .app, is kept whole.
 2. **Notice.** Once all of its files have been idle for the idle period, its uploaders get notices.
 3. **Holding.** Once each of them has had the notice period, it moves to `Lost property` on the
-   drive. That folder is made private to the user who runs the command.
+   drive, into a folder that's made private to the user who runs the command.
 4. **Removal.** Once each has had the holding period too, it's removed for good.
 
 A period counts whole days in UTC, after the notice was delivered or the files were moved, and

@@ -1,4 +1,5 @@
 // The shared drive. Members fill it, so it's only reached through a Folder, which follows no link.
+import file_details
 import io
 import time { Date }
 import ./absences { Absences }
@@ -60,13 +61,23 @@ pub fn scan(drive: io.Folder) -> Scan {
   Scan { sightings, unreadable_folders, skipped_folders }
 }
 
-fn held_path(number: Int, path: Str) -> Text { "{holding_folder}/B{number}/{path}" }
+fn bundle_folder(number: Int) -> Text { "{holding_folder}/B{number}" }
+
+fn held_path(number: Int, path: Str) -> Text { "{bundle_folder(number)}/{path}" }
+
+// It's private, since a file in it is no longer behind its own folders' permissions. The holding
+// folder isn't enough for that, since somebody else may have made it.
+fn make_bundle_folder(drive: io.Folder, number: Int) {
+  drive.make_folders(holding_folder, mode: 0o700)
+  folder = bundle_folder(number)
+  if drive.stat(folder)?.kind == :folder { file_details.set_metadata(drive, folder, mode: 0o700) }
+  drive.make_folders(folder, mode: 0o700)
+}
 
 // Moves a bundle's files to holding, apart from any that have gone since the scan.
 // `is_held_unchanged` then says whether they all arrived.
 pub fn hold_bundle(drive: io.Folder, bundle: Bundle) {
-  // It's private, since a file in it is no longer behind its own folders' permissions.
-  drive.make_folders(holding_folder, mode: 0o700)
+  make_bundle_folder(drive, bundle.number)
 
   var made = Set<Text>()
   for file in bundle.files {

@@ -1,5 +1,6 @@
 // Reads the command line, runs the command and reports its failure.
 import cli
+import file_details
 import io
 import printf
 import time { Date }
@@ -17,6 +18,7 @@ claim never uses files except [
   io.lock,
   io.Folder.open_to_edit,
   io.Folder.make_folders,
+  file_details.set_metadata,
   io.Folder.rename_new,
   io.Folder.remove_folder_if_empty,
   drive.remove_bundle,
