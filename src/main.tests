@@ -312,3 +312,11 @@ test "a new version saves a held file, even if its name has dots or is a number"
     expect files_in("drive/x").values().sorted() == ["new", "old"]
   })
 }
+
+test "a file that's planted in holding isn't moved among the server's own" with scenarios {
+  with_drive(() => {
+    leave_file("Lost property/B9/.ssh/authorized_keys", "planted", 0)
+    _ = apply_after(0)
+    expect files_in("drive/.ssh").is_empty()
+  })
+}
