@@ -115,3 +115,25 @@ test "whatever folders were there, a held file is behind a private one" {
   expect is_held_unchanged(drive, bundle)
   expect folders.any(folder => file_details.metadata_in(drive, folder)?.mode == 0o700)
 }
+
+table Name | text: Str {
+  plain    | "a"
+  hidden   | ".a"
+  salvage  | "lost+found"
+  holding  | "Lost property"
+  label    | "B1"
+}
+
+test "a file only goes back to a place that it could have been taken from" (
+  folders: [Name?; 3],
+  name: Name,
+) {
+  path = folders.filter_map(folder => "{(try folder).text}/").join("") + name.text
+  (drive, _) = drive_with(["kept"])
+  Fs.files["d/{path}"] = []
+  can_be_taken = scan(drive).sightings.any(seen => seen.held_in is none and seen.file.path == path)
+
+  drive.remove(path)
+  Fs.files["d/Lost property/B7/{path}"] = []
+  expect held_files(drive).has((7, path)) == can_be_taken
+}
