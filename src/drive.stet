@@ -20,7 +20,7 @@ pub data Scan {
 fn stamp_of(stat: io.Stat) -> Stamp { Stamp { size: stat.size, modified: stat.modified } }
 
 // A file server keeps its snapshots, trash and settings at the top of the drive.
-fn is_servers_own(path: Str) -> Bool { path.starts_with(".") or path == "lost+found" }
+fn is_servers_own(path: Str) -> Bool { path.starts_with(".") or path.cut('/').0 == "lost+found" }
 
 // Returns the number of the bundle whose folder has this name.
 fn bundle_number(name: Str) -> Int? {
@@ -32,8 +32,11 @@ fn bundle_number(name: Str) -> Int? {
 fn sighting(path: Str, stamp: Stamp) -> Sighting? {
   if is_servers_own(path) { return none }
   below = path.strip_prefix("{holding_folder}/") else return Sighting { file: File { path, stamp } }
-  (name, rest) = below.cut('/')
-  Sighting { file: File { path: try rest, stamp }, held_in: try bundle_number(name) }
+  (name, some(home)) = below.cut('/') else return none
+
+  // Nothing is ever taken from these places, so somebody else has put this file in holding.
+  if is_servers_own(home) or is_below(home, holding_folder) { return none }
+  Sighting { file: File { path: home, stamp }, held_in: try bundle_number(name) }
 }
 
 // Finds the regular files, on the drive and in holding.
