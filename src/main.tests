@@ -320,3 +320,12 @@ test "a file that's planted in holding isn't moved among the server's own" with 
     expect files_in("drive/.ssh").is_empty()
   })
 }
+
+test "a notice from before the ledger was lost starts nobody's clock" with scenarios {
+  with_drive(() => {
+    _ = apply_after(0)
+    for path in ["office/ledger.json", "drive/scan.png"] { scenarios.remove_file(path) }
+    _ = apply_after(0)
+    expect output_of("delivered N2") == "No bundle was waiting for N2.\n"
+  })
+}
