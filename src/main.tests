@@ -329,3 +329,32 @@ test "a notice from before the ledger was lost starts nobody's clock" with scena
     expect output_of("delivered N2") == "No bundle was waiting for N2.\n"
   })
 }
+
+test "whichever older ledger comes back, no number in the outbox goes to another notice"
+    with scenarios {
+  with_drive(() => {
+    var backups = List<Text?>()
+    for folder in ["a", "b", "c"] {
+      backups.push(scenarios.read_file("office/ledger.json"))
+      leave_file("{folder}/memo", folder, 100)
+      _ = apply_after(0)
+    }
+
+    sent =
+      Map.of_pairs(files_in("office/outbox").map((name, text) => (Text(name.cut('-').0), text)))
+    if backups[each(0..3)] is some(backup) {
+      write_file("office/ledger.json", backup)
+    } else {
+      scenarios.remove_file("office/ledger.json")
+    }
+
+    if each(false, true) { _ = output_of("away ann 2020-01-01 2020-01-01") }
+    for folder in ["d", "e", "f"] {
+      leave_file("{folder}/memo", folder, 100)
+      _ = apply_after(0)
+      for name, text in files_in("office/outbox") {
+        if sent.get(name.cut('-').0) is some(earlier) { expect text == earlier }
+      }
+    }
+  })
+}
