@@ -61,8 +61,9 @@ files longer.
 - If a returning file's name has been taken, it comes back beside it, as `name (returned).ext`. The
   same goes for a file that a power cut left both in holding and in its own place.
 - A file under `Lost property/B7/` that no held bundle accounts for goes back to the drive. So if
-  the ledger is lost, everything returns and starts again. So do the numbers, so a notice from
-  before then mustn't be recorded as delivered.
+  the ledger is lost, everything returns and starts again, and so do the bundles' numbers. Notices
+  are numbered on from the highest in the outbox, so only if the outbox no longer has that one can an
+  old notice be mistaken for a new one.
 - A return that the ledger recorded without a size and time, as earlier versions did, spares only
   its path.
 - Files only move within one file system. A bundle that can't be moved whole stays where it was, on

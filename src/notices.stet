@@ -111,11 +111,12 @@ pub fn Notice.file_name(self) -> Text {
   "N{@number}-for-{name}.txt"
 }
 
-// Whether a file in the outbox is named as a notice would be.
-pub fn is_file_name(name: Str) -> Bool {
-  (label, some(rest)) = name.cut('-') else return false
-  label.strip_prefix("N")?.to_u64() is not none
-    and (rest == "front-desk.txt" or (rest.starts_with("for-") and rest.ends_with(".txt")))
+// Returns none unless a file in the outbox is named as a notice would be.
+pub fn number_in_file_name(name: Str) -> Size? {
+  (label, some(rest)) = name.cut('-') else return none
+  is_for_member = rest.starts_with("for-") and rest.ends_with(".txt")
+  if not is_for_member and rest != "front-desk.txt" { return none }
+  Size.of(try label.strip_prefix("N")?.to_u64())
 }
 
 const for_member = """

@@ -38,7 +38,8 @@ test "a notice that has been delivered isn't written again" {
 
 test "any member's notice has a plain file name" (member: owners.Member) {
   name = Notice { number: 7, recipient: :member(member), items: [] }.file_name()
-  expect is_file_name(name) and not name.has('/') and name.size < 200
+  expect number_in_file_name(name) == 7 and not name.has('/') and name.size < 200
 }
 
-expect not is_file_name("Notes-for-me.txt") and not is_file_name("N1-for-ann.txt.sent")
+expect number_in_file_name("Notes-for-me.txt") is none
+expect number_in_file_name("N1-for-ann.txt.sent") is none

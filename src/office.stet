@@ -30,12 +30,25 @@ pub fn load_policy(office: Path) -> Policy {
   json.decode_strict<Policy>(saved) catch e { fail Refusal { message: "policy.json: {e}" } }
 }
 
-pub fn load_ledger(office: Path, day: Date) -> Ledger {
+fn read_ledger(office: Path) -> Ledger {
   saved = io.read("{office}/ledger.json") catch io.Error { reason: :missing, .. } {
     return Ledger {}
   }
 
-  ledger = json.decode_saved<Ledger>(saved) catch e { fail Refusal { message: "ledger.json: {e}" } }
+  json.decode_saved<Ledger>(saved) catch e { fail Refusal { message: "ledger.json: {e}" } }
+}
+
+fn latest_notice_in_outbox(office: Path) -> Size {
+  names = io.list_names("{office}/outbox") catch io.Error { reason: :missing, .. } { return 0 }
+  names.filter_map(name => notices.number_in_file_name(name)).max() else 0
+}
+
+pub fn load_ledger(office: Path, day: Date) -> Ledger {
+  var ledger = read_ledger(office)
+
+  // The ledger may have been lost, or restored from a backup. If a notice that's under way had its
+  // number used again, its delivery would start the clock of somebody who hasn't been told.
+  ledger.notice_count = max(ledger.notice_count, latest_notice_in_outbox(office))
 
   // A period that was started on too early a date would end too soon.
   if ledger.latest_day is some(latest) and day < latest {
@@ -64,7 +77,9 @@ fn fill_outbox(outbox: Path, pending: [Notice]) {
   io.make_private_folders(outbox)
   wanted = Set.of(pending.map(notice => notice.file_name()))
   for name in io.list_names(outbox) {
-    if notices.is_file_name(name) and not wanted.has(name) { io.remove("{outbox}/{name}") }
+    if notices.number_in_file_name(name) is not none and not wanted.has(name) {
+      io.remove("{outbox}/{name}")
+    }
   }
 
   for notice in pending {
