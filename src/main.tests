@@ -358,3 +358,13 @@ test "whichever older ledger comes back, no number in the outbox goes to another
     }
   })
 }
+
+test "the notice that follows a bounce goes by the corrected upload list" with scenarios {
+  with_drive(() => {
+    _ = apply_after(0)
+    write_file("office/uploads.csv", "path,member,date\ntalks/pitch.odp,Anna,{date_in(-200)}\n")
+    _ = output_of("bounced N3")
+    told = files_in("office/outbox").filter((_, text) => text.contains("pitch.odp"))
+    expect told.map((_, text) => Text(text.cut('\n').0)) == ["To: anna"]
+  })
+}
