@@ -2,6 +2,7 @@
 import io
 import time { Date }
 import ./absences { Absence }
+import ./bundles { are_divided }
 import ./ledger { Ledger, is_named }
 import ./office { Refusal }
 import ./owners { Member }
@@ -34,6 +35,12 @@ pub fn delivered(office_path: Path, label: Str) -> Text {
 }
 
 pub fn bounced(office_path: Path, label: Str) -> Text {
+  // The new notices follow today's upload list, if that can be read.
+  claim before office.save(_, saved, _) {
+    office.load_uploads called
+      and every office.load_uploads returned uploads { are_divided(saved.bundles, uploads) }
+  }
+
   record(office_path, (edit ledger, _) => {
     number = notice_number(ledger, label)
     stopped = ledger.record_bounce(number)
