@@ -38,8 +38,8 @@ files longer.
 - A bundle keeps the periods that were in force when it went on notice.
 - The idle period is the one in force at each run, even for a file that returned under another. But
   a longer one doesn't revive a return whose period was already over at an `apply`.
-- A change to the upload list takes effect at the next `apply`. Until then, notices go by the list
-  as it was, even one that `bounced` writes anew.
+- A change to the upload list takes effect at the next `apply` or `bounced`. If the list can't be
+  read, `bounced` still stops the clocks, and says that its notice shouldn't be sent yet.
 - A bundle moves on by at most one stage in a run, and `preview --on` shows just that one run.
 - Names with no words of their own, such as 2023.pdf, 2024.pdf and Draft.txt, all count as versions
   of one name. A dot only begins an extension if a letter follows it, perhaps after digits.

@@ -41,7 +41,8 @@ command line. After a failure or a crash, just run it again.
 The office is the folder ./office, or the one that `--office` names. It can't be on the drive.
 
 - **uploads.csv** is yours. It has the columns `path` (from the top of the drive), `member` and
-  `date` (as in 2027-01-08), with a row for each upload.
+  `date` (as in 2027-01-08), with a row for each upload. If you correct it, run `apply` before you
+  send what's in the outbox.
 - **policy.json** is yours, and optional. The default is
   `{"idle_days": 90, "notice_days": 14, "holding_days": 30}`.
 - **outbox/** has the notices that are still to be delivered: at most one for each member, and one
@@ -121,8 +122,8 @@ an untouched bundle alone, and that `apply` saves the plan and moves the files b
 
 **Notices.** Proved:
 - In the shares that `apply` saves, a member has only the files that were found under their name in
-  the upload list, and the front desk only those under nobody's. No other command changes who has
-  which files.
+  the upload list, and the front desk only those under nobody's. The same goes for `bounced`, if it
+  can read the list. No command changes who has which files in any other way.
 - Whatever is written to the outbox is a notice's text under that same notice's name, and the
   filenames gathered for it all come from its addressee's own shares.
 

@@ -3,9 +3,11 @@ import io
 import time { Date }
 import ./absences { Absence }
 import ./bundles { are_divided }
+import ./changes { has_true_dates }
 import ./ledger { Ledger, is_named }
 import ./office { Refusal }
 import ./owners { Member }
+import ./review
 
 fn record<E>(office_path: Path, change: fn(edit Ledger, Date) -> Text fails E) -> Text {
   _lock = io.lock("{office_path}/")
@@ -41,11 +43,26 @@ pub fn bounced(office_path: Path, label: Str) -> Text {
       and every office.load_uploads returned uploads { are_divided(saved.bundles, uploads) }
   }
 
-  record(office_path, (edit ledger, _) => {
+  record(office_path, (edit ledger, today) => {
+    spec loaded = ledger
     number = notice_number(ledger, label)
     stopped = ledger.record_bounce(number)
-    if stopped == 0 { return "No bundle relied on N{number}." }
-    "N{number} didn't arrive, so the outbox has a new notice for {stopped.with_noun("bundle", "bundles")}."
+    prove has_true_dates(loaded, ledger, today)
+
+    reply = if stopped == 0 {
+      "No bundle relied on N{number}."
+    } else {
+      "N{number} didn't arrive, so the outbox has a new notice for "
+        + "{stopped.with_noun("bundle", "bundles")}."
+    }
+
+    // A wrong name may be why it bounced. But a damaged list mustn't keep a clock from stopping.
+    uploads = office.load_uploads(office_path) catch _ {
+      return "{reply} The upload list can't be read, so mend it and apply before sending anything."
+    }
+
+    review.divide_again(edit ledger, uploads)
+    reply
   })
 }
 

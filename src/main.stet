@@ -4,7 +4,7 @@ import file_details
 import io
 import printf
 import time { Date }
-import ./bundles { continues, is_divided, is_due }
+import ./bundles { are_divided, continues, is_divided, is_due }
 import ./changes { has_same_owners, has_true_dates, keeps_days_away }
 import ./desk
 import ./drive
@@ -56,9 +56,9 @@ claim before office.save(_, saved, day) {
   last office.load_ledger returned loaded and keeps_days_away(loaded.absences, saved.absences, day)
 }
 
-// Only a review changes who has which files.
+// Who has which files only ever changes to follow the upload list.
 claim before office.save(_, saved, _) {
-  review.review called
+  (last office.load_uploads returned uploads and are_divided(saved.bundles, uploads))
     or (last office.load_ledger returned loaded and has_same_owners(loaded.bundles, saved.bundles))
 }
 

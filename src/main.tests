@@ -368,3 +368,12 @@ test "the notice that follows a bounce goes by the corrected upload list" with s
     expect told.map((_, text) => Text(text.cut('\n').0)) == ["To: anna"]
   })
 }
+
+test "a bounce stops the clock even if the upload list can't be read" with scenarios {
+  with_drive(() => {
+    reach_holding()
+    write_file("office/uploads.csv", "path,member\n")
+    expect output_of("bounced N3").contains("The upload list can't be read")
+    expect files_in("office/outbox").keys() == ["N4-for-ann.txt"]
+  })
+}

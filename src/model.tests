@@ -366,6 +366,7 @@ fn Model.bounce(edit self, letter: Letter) {
     }
 
     if relied_on_it { @start_again(letter.person, edit pile) }
+    @update_owners(edit pile)
     @piles.push(pile)
   }
 }

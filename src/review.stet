@@ -5,7 +5,7 @@ import ./bundles {
   Bundle, File, Files, Policy, Share, Shares, Stamp, Verdict, are_divided, continues,
   is_carried_over, is_divided, is_due, is_new,
 }
-import ./changes { has_no_new_dates }
+import ./changes { has_no_new_dates, has_true_dates }
 import ./grouping { is_below }
 import ./ledger { Ledger }
 import ./owners { Attribution, Uploads }
@@ -140,6 +140,19 @@ fn divide(files: Files, uploads: Uploads, earlier: [Share]) -> Shares {
   })
 
   Shares.of(shares) else panic("a bundle has a file, and every file has a recipient")
+}
+
+pub fn divide_again(edit ledger: Ledger, uploads: Uploads) {
+  claim identical(ledger, Ledger { ..old ledger, bundles: ledger.bundles })
+  claim are_divided(ledger.bundles, uploads)
+  claim every loaded: Ledger, on: Date {
+    if has_true_dates(loaded, old ledger, on) { has_true_dates(loaded, ledger, on) }
+  } by {
+    changes.dates_stay_true(loaded, old ledger, ledger, on)
+  }
+
+  for edit bundle in ledger.bundles { bundle.shares = divide(bundle.files, uploads, bundle.shares) }
+  prove has_no_new_dates(old ledger.bundles, ledger.bundles)
 }
 
 // Returns none for a bundle whose removal has left nothing.
