@@ -37,6 +37,14 @@ pub fn delivered(office_path: Path, label: Str) -> Text {
 }
 
 pub fn bounced(office_path: Path, label: Str) -> Text {
+  // A bounce is only confirmed once it's saved, and then no clock runs from that notice.
+  claim if succeeds { office.save returned _ }
+  claim before office.save(_, saved, _) {
+    last notice_number returned number and every bundle in saved.bundles {
+      every share in bundle.shares { share.delivery?.notice != number }
+    }
+  }
+
   // The new notices follow today's upload list, if that can be read.
   claim before office.save(_, saved, _) {
     office.load_uploads called

@@ -93,12 +93,28 @@ pub fn hold_bundle(drive: io.Folder, bundle: Bundle) {
 }
 
 fn has_stamp(drive: io.Folder, path: Str, stamp: Stamp) -> Bool {
+  claim if succeeds {
+    last io.Folder.stat(_, looked_at) returned found
+      and looked_at == path
+      and result
+        == (found is some(seen)
+          and seen.kind is :file
+          and seen.size == stamp.size
+          and seen.modified == stamp.modified)
+  }
+
   stat = drive.stat(path) else return false
   stat.kind is :file and stamp_of(stat) == stamp
 }
 
 // Whether all of a bundle's files are in holding right now, as they were when it was opened.
 pub fn is_held_unchanged(drive: io.Folder, bundle: Bundle) -> Bool {
+  claim if succeeds and result {
+    every file in bundle.files {
+      has_stamp(_, held_path(bundle.number, file.path), file.stamp) returned true
+    }
+  }
+
   bundle.files.all(file => has_stamp(drive, held_path(bundle.number, file.path), file.stamp))
 }
 

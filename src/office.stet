@@ -95,6 +95,7 @@ fn fill_outbox(outbox: Path, pending: [Notice]) {
 fn write(office: Path, ledger: Ledger) {
   proved require are_notices_issued(ledger.bundles)
   claim never uses files except [io.save_private, fill_outbox]
+  claim if succeeds { io.save_private returned _ }
   claim before fill_outbox(_, pending) {
     io.save_private returned _
       and notices.tell_everyone(pending, ledger.bundles)
@@ -107,6 +108,10 @@ fn write(office: Path, ledger: Ledger) {
 
 pub fn save(office: Path, edit ledger: Ledger, day: Date) {
   claim never uses files except [write]
+  claim if succeeds {
+    last write(_, written) returned _ and identical(written, ledger)
+  }
+
   claim identical(ledger.absences, old ledger.absences)
   claim has_only_new_notices(old ledger, ledger)
   claim every loaded: Ledger, on: Date {

@@ -145,6 +145,7 @@ fn divide(files: Files, uploads: Uploads, earlier: [Share]) -> Shares {
 pub fn divide_again(edit ledger: Ledger, uploads: Uploads) {
   claim identical(ledger, Ledger { ..old ledger, bundles: ledger.bundles })
   claim are_divided(ledger.bundles, uploads)
+  claim has_no_new_dates(old ledger.bundles, ledger.bundles)
   claim every loaded: Ledger, on: Date {
     if has_true_dates(loaded, old ledger, on) { has_true_dates(loaded, ledger, on) }
   } by {
@@ -152,7 +153,6 @@ pub fn divide_again(edit ledger: Ledger, uploads: Uploads) {
   }
 
   for edit bundle in ledger.bundles { bundle.shares = divide(bundle.files, uploads, bundle.shares) }
-  prove has_no_new_dates(old ledger.bundles, ledger.bundles)
 }
 
 // Returns none for a bundle whose removal has left nothing.
