@@ -18,6 +18,12 @@ pub spec fn has_same_owners(loaded: [Bundle], saved: [Bundle]) -> Bool {
   }
 }
 
+pub spec fn keeps_claims(loaded: [Bundle], saved: [Bundle]) -> Bool {
+  saved.size == loaded.size and every at, bundle in loaded {
+    bundle.claimed_on is none or saved[at].claimed_on is not none
+  }
+}
+
 spec fn covers(told: Share, share: Share) -> Bool {
   told.recipient == share.recipient and every path in share.paths { told.paths.has(path) }
 }

@@ -5,7 +5,7 @@ import io
 import printf
 import time { Date }
 import ./bundles { are_divided, continues, is_divided, is_due }
-import ./changes { has_same_owners, has_true_dates, keeps_days_away }
+import ./changes { has_same_owners, has_true_dates, keeps_claims, keeps_days_away }
 import ./desk
 import ./drive
 import ./office { Refusal }
@@ -45,7 +45,7 @@ claim before drive.remove_bundle(_, removed) {
 // Waiting for the lock can take until another day, so the clock is only read after that.
 claim before office.today() { io.lock returned _ }
 
-// No command backdates anything, or forgets a claim or a day away.
+// No command backdates anything, or forgets a day away.
 claim before office.save(_, _, day) { last office.today returned today and day >= today }
 
 claim before office.save(_, saved, day) {
@@ -54,6 +54,12 @@ claim before office.save(_, saved, day) {
 
 claim before office.save(_, saved, day) {
   last office.load_ledger returned loaded and keeps_days_away(loaded.absences, saved.absences, day)
+}
+
+// A claim stays until a review has dealt with it.
+claim before office.save(_, saved, _) {
+  review.review called
+    or (last office.load_ledger returned loaded and keeps_claims(loaded.bundles, saved.bundles))
 }
 
 // Who has which files only ever changes to follow the upload list.

@@ -5,7 +5,7 @@ import ./bundles {
   Bundle, File, Files, Policy, Share, Shares, Stamp, Verdict, are_divided, continues,
   is_carried_over, is_divided, is_due, is_new,
 }
-import ./changes { has_no_new_dates, has_true_dates }
+import ./changes { has_no_new_dates, has_true_dates, keeps_claims }
 import ./grouping { is_below }
 import ./ledger { Ledger }
 import ./owners { Attribution, Uploads }
@@ -145,6 +145,7 @@ fn divide(files: Files, uploads: Uploads, earlier: [Share]) -> Shares {
 pub fn divide_again(edit ledger: Ledger, uploads: Uploads) {
   claim identical(ledger, Ledger { ..old ledger, bundles: ledger.bundles })
   claim are_divided(ledger.bundles, uploads)
+  claim keeps_claims(old ledger.bundles, ledger.bundles)
   claim has_no_new_dates(old ledger.bundles, ledger.bundles)
   claim every loaded: Ledger, on: Date {
     if has_true_dates(loaded, old ledger, on) { has_true_dates(loaded, ledger, on) }
