@@ -2,7 +2,7 @@
 // these of every command, so one that's added later has to keep them too.
 import time { Date }
 import ./absences { Absences, is_present }
-import ./bundles { Bundle, Share, continues, is_carried_over, is_new }
+import ./bundles { Bundle, Share, continues, is_new }
 import ./ledger { Ledger }
 import ./owners { Recipient }
 
@@ -82,37 +82,6 @@ pub proof fn no_new_dates_are_true(loaded: Ledger, saved: Ledger, today: Date) {
   }
 }
 
-proof fn share_stays_told_truly(
-  share: Share,
-  between: [Share],
-  earlier: [Share],
-  notice_count: Int,
-  today: Date,
-) {
-  claim if is_carried_over(share, between)
-      and (every told in between { is_told_truly(told, earlier, notice_count, today) }) {
-    is_told_truly(share, earlier, notice_count, today)
-  }
-}
-
-proof fn bundle_stays_dated_truly(between: Bundle, saved: Bundle, loaded: Ledger, today: Date) {
-  claim if continues(between, saved)
-      and is_dated_truly(between, loaded.bundles, loaded.notice_count, today) {
-    is_dated_truly(saved, loaded.bundles, loaded.notice_count, today)
-  }
-
-  prove every earlier: List<Share>, share: Share {
-    if is_carried_over(share, between.shares)
-        and (every told in between.shares {
-          is_told_truly(told, earlier, loaded.notice_count, today)
-        }) {
-      is_told_truly(share, earlier, loaded.notice_count, today)
-    }
-  } by {
-    share_stays_told_truly(share, between.shares, earlier, loaded.notice_count, today)
-  }
-}
-
 pub proof fn dates_stay_true(loaded: Ledger, between: Ledger, saved: Ledger, today: Date) {
   claim if has_true_dates(loaded, between, today)
       and has_no_new_dates(between.bundles, saved.bundles)
@@ -125,8 +94,6 @@ pub proof fn dates_stay_true(loaded: Ledger, between: Ledger, saved: Ledger, tod
         and is_dated_truly(open, loaded.bundles, loaded.notice_count, today) {
       is_dated_truly(bundle, loaded.bundles, loaded.notice_count, today)
     }
-  } by {
-    bundle_stays_dated_truly(open, bundle, loaded, today)
   }
 }
 
