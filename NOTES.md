@@ -21,6 +21,18 @@ files longer.
 - **Is a file that's missing after a removal was cut short removed, or rescued?** Rescued, if a file
   that's in no bundle has its path, or its size and time, and then what's left returns to use. So an
   unrelated copy can keep a half-removed bundle. Otherwise the removal goes on.
+- **Does a new version count if it's saved while `apply` runs?** Not once the drive has been
+  scanned, just as a claim is then too late. Only the bundle's own files get a last look. Scanning
+  again before each removal would narrow that window, but not close it.
+- **What if a held file's emptied folder is deleted or renamed?** The file comes back to a new
+  folder of the old name, with the owner and default permissions of whoever runs the command, so it
+  may no longer be private. A new version in the renamed folder doesn't keep it. The alternative is
+  to remember each folder's owner and mode, and to count a folder that has gone as an edit.
+- **Whose is `name (returned).ext`?** The front desk's, until the upload list has that path. The
+  alternative is to remember its uploader across the renaming.
+- **Who may own `Lost property`?** That isn't checked, since many network drives report no true
+  owners. A member who made it first can plant files there, which `apply` puts back into any
+  ordinary folder that it can write to. The alternative is to refuse to run.
 
 ## Rules that must always hold
 1. Nothing of mine is removed until I've had the full notice period and the full holding period,
@@ -45,8 +57,8 @@ files longer.
   of one name. A dot only begins an extension if a letter follows it, perhaps after digits.
 - An upload counts as use, even if the file's own time is old. A file or an upload that's dated in
   the future counts as in use until then.
-- Members' names are compared without regard to case. Paths have to match in case, and a row for a
-  folder doesn't cover the files in it.
+- Members' names are compared without regard to case, so Weiß and Weiss are one member. Paths have
+  to match in case, and a row for a folder doesn't cover the files in it.
 - If the upload list gives someone a file of an open bundle that they haven't been told about, they
   get a new notice and both periods from its delivery, even if the bundle is in holding already.
 - A new notice takes the place of one that's still in the outbox. If the old one had been sent,
@@ -62,8 +74,8 @@ files longer.
   same goes for a file that a power cut left both in holding and in its own place.
 - A file under `Lost property/B7/` that no held bundle accounts for goes back to the drive. So if
   the ledger is lost, everything returns and starts again, and so do the bundles' numbers. Notices
-  are numbered on from the highest in the outbox, so only if the outbox no longer has that one can an
-  old notice be mistaken for a new one.
+  are numbered on from the highest in the outbox, so only if the outbox no longer has that one can
+  an old notice be mistaken for a new one.
 - A return that the ledger recorded without a size and time, as earlier versions did, spares only
   its path.
 - Files only move within one file system. A bundle that can't be moved whole stays where it was, on

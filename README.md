@@ -95,16 +95,18 @@ upload list, the policy, the clock and the scan of the drive.
   gathered under its latest one has all of its files.
 - `apply` counts a bundle as held only after seeing all of it in holding, and reads the clock after
   that.
-- A claim or an absence is only confirmed once it's saved.
+- A claim, a bounce or an absence is only confirmed once it's saved, and no command but `apply`
+  drops a claim. After a bounce, no clock runs from that notice.
 
-It's also proved that recording a bounce clears each delivery that relied on that notice. Only
-tested: that `delivered` and `bounced` save what they're told, that no two recipients get the same
-number, and reading a notice's or a bundle's name, as in N2, B1 or a path.
+Only tested: that `delivered` saves what it's told and no other command records a delivery, that no
+two recipients get the same number, and reading a notice's or a bundle's name, as in N2, B1 or a
+path.
 
 **Claims and edits.** Proved:
 - A plan returns a bundle to use, and drops it from the ledger, if it's claimed, or if any of its
-  files is out of its place, has another size or time, or has a fresh upload. The exception is a
-  file that's found neither in holding nor at its own path after a removal has begun.
+  files is out of its place, has another size or time, has a fresh upload, or belongs in a folder
+  that the scan skipped. The exception is a file that's found neither in holding nor at its own path
+  after a removal has begun.
 - A bundle that goes on notice starts with no delivery and today's periods.
 
 Only tested: noticing a related file that has appeared, or a rescued one under a new path, leaving
@@ -135,12 +137,13 @@ ever moved without overwriting, or removed by the one function that the first pr
 on every removal: the bundle's files are all in holding, with the sizes and times that they had when
 it went on notice, and each is looked at again just before it goes.
 
-Only tested: the scan, saving and loading the ledger, that a preview shows what `apply` does, and
-that a run which is cut short loses nothing.
+Only tested: the scan, that holding is private, turning the ledger into text and back, that a
+preview shows what `apply` does, and that a run which is cut short loses nothing.
 
 **The tests** compare generated histories with a day-by-day model, which checks the drive, the days
 left and each notice. The histories have claims, edits, moves, deletions, new files, files taken out
 of holding, absences, changes to the upload list and the policy, and late deliveries and bounces. In
 the model a bundle is a folder's files, so grouping has tests of its own. Other tests move and copy
-files that have returned, run two commands at once, change files and the clock during a run, and try
-kills, power cuts and a failing disk.
+files that have returned, hide edits in folders that can't be read, restore older ledgers, run two
+commands at once, change files and the clock during a run, and try kills, power cuts and a failing
+disk.
