@@ -34,6 +34,13 @@ pub fn copy_with_time(from: Str, to: Str) {
   })
 }
 
+// Gives a folder on the drive to a user. "" is the drive's top folder.
+pub fn give_to(user: u16, folder: Str) {
+  main_host().run_function(() => {
+    file_details.set_metadata(io.Folder.open_to_edit("drive"), folder, user: user)
+  })
+}
+
 // Ann has a pitch in two files, one of them with Bob's edits. A scan has no known owner, and the
 // rota's date keeps it in use throughout.
 fn set_up() {
