@@ -34,6 +34,10 @@ pub fn copy_with_time(from: Str, to: Str) {
   })
 }
 
+pub fn make_on_drive(folder: Str) {
+  main_host().run_function(() => io.make_folders(system.any_path("drive/{folder}")))
+}
+
 // Gives a folder on the drive to a user. "" is the drive's top folder.
 pub fn give_to(user: u16, folder: Str) {
   main_host().run_function(() => {
