@@ -30,9 +30,6 @@ files longer.
   to remember each folder's owner and mode, and to count a folder that has gone as an edit.
 - **Whose is `name (returned).ext`?** The front desk's, until the upload list has that path. The
   alternative is to remember its uploader across the renaming.
-- **Who may own `Lost property`?** That isn't checked, since many network drives report no true
-  owners. A member who made it first can plant files there, which `apply` puts back into any
-  ordinary folder that it can write to. The alternative is to refuse to run.
 
 ## Rules that must always hold
 1. Nothing of mine is removed until I've had the full notice period and the full holding period,
@@ -45,6 +42,8 @@ files longer.
 6. A preview changes nothing, and shows what applying it would do.
 7. A file that returned to use gets its whole idle period, even if it's renamed or moved on the
    drive. Once that period is over, it can go on notice like any other file.
+8. No file enters or leaves a holding folder that belongs to anyone but the drive's owner or whoever
+   runs the command.
 
 ## Other rules
 - A bundle keeps the periods that were in force when it went on notice.
@@ -76,6 +75,8 @@ files longer.
   the ledger is lost, everything returns and starts again, and so do the bundles' numbers. Notices
   are numbered on from the highest in the outbox, so only if the outbox no longer has that one can
   an old notice be mistaken for a new one.
+- If a holding folder becomes somebody else's in the middle of a run, the bundles that need it stay
+  as they are, and `apply` does the rest and exits with 1.
 - A return that the ledger recorded without a size and time, as earlier versions did, spares only
   its path.
 - Files only move within one file system. A bundle that can't be moved whole stays where it was, on

@@ -73,6 +73,23 @@ a bundle that's already on notice or in holding.
 Owners don't follow a move, since the upload list goes by path. When a moved file goes on notice,
 the front desk gets the notice, unless the list has the new path.
 
+## Who may own holding
+
+`preview` and `apply` refuse to run if `Lost property`, or a bundle's folder in it such as B7,
+belongs to neither the user who runs the command nor the owner of the drive's top folder. They name
+the folder, exit with 1 and change nothing. The other commands still work. To get going again:
+
+1. Look through the folder, and move out whatever its owner planted there, since `apply` would put
+   that on the drive. The files that are really held are in ledger.json, under their bundles.
+   Assume that the folder's owner has read them.
+2. If nothing is left in it, delete it. Otherwise, as root, give it to the user who runs the command
+   and make it private, as in `chown desk FOLDER` and `chmod 700 FOLDER`. Don't use `-R`, or the
+   held files would lose their owners.
+3. Run `preview`, and check what it lists under "Return to use".
+
+This is no protection on a drive that reports no true owners, such as an exFAT disk or a network
+share that shows every file as one user's.
+
 ## What's proved, and what's tested
 
 The proofs hold for whatever the ledger holds. They take as given what was read: the ledger, the
@@ -137,8 +154,13 @@ ever moved without overwriting, or removed by the one function that the first pr
 on every removal: the bundle's files are all in holding, with the sizes and times that they had when
 it went on notice, and each is looked at again just before it goes.
 
-Only tested: the scan, that holding is private, turning the ledger into text and back, that a
-preview shows what `apply` does, and that a run which is cut short loses nothing.
+Proved: a file is only moved into, moved out of or removed from a bundle's folder once that folder
+and `Lost property` have been opened, and found to belong to the drive's owner or whoever runs the
+command.
+
+Only tested: the scan, refusing to run over somebody else's folder, that holding is private,
+turning the ledger into text and back, that a preview shows what `apply` does, and that a run which
+is cut short loses nothing.
 
 **The tests** compare generated histories with a day-by-day model, which checks the drive, the days
 left and each notice. The histories have claims, edits, moves, deletions, new files, files taken out

@@ -2,6 +2,7 @@
 import file_details
 import io
 import time { Date }
+import unix { Process }
 import ./absences { Absences }
 import ./bundles { Bundle, File, Stamp, is_due }
 import ./grouping { is_below, split_path }
@@ -68,27 +69,89 @@ fn bundle_folder(number: Int) -> Text { "{holding_folder}/B{number}" }
 
 fn held_path(number: Int, path: Str) -> Text { "{bundle_folder(number)}/{path}" }
 
+// A folder's owner can read what's in it and plant files there, whatever its mode.
+fn may_own_holding(drive: io.Folder, user: Int) -> Bool {
+  claim if succeeds and result {
+    Process.user returned user or any file_details.metadata_of<io.Folder>(top) returned seen {
+      identical(top, drive) and seen.user == user
+    }
+  }
+
+  user == Process.user() or user == file_details.metadata_of(drive).user
+}
+
+// Returns the holding folder if it's somebody else's, and otherwise the bundles' folders that are.
+pub fn foreign_holding_folders(drive: io.Folder) -> List<Text> {
+  holding = file_details.metadata_in(drive, holding_folder) else return []
+  if not may_own_holding(drive, holding.user) { return [holding_folder] }
+  if holding.kind is not :folder { return [] }
+
+  drive.list_names(holding_folder).filter_map(name => {
+    folder = bundle_folder(try bundle_number(name))
+    seen = try file_details.metadata_in(drive, folder)
+    if seen.kind is :folder and not may_own_holding(drive, seen.user) { folder } else { none }
+  })
+}
+
+fn open_trusted(drive: io.Folder, parent: io.Folder, name: Str) -> io.Folder {
+  claim if succeeds {
+    any file_details.metadata_of<io.Folder>(opened) returned seen {
+      identical(opened, result) and may_own_holding(drive, seen.user) returned true
+    }
+  }
+
+  folder = parent.subfolder(name)
+  if not may_own_holding(drive, file_details.metadata_of(folder).user) {
+    fail parent.error(name, :denied)
+  }
+
+  folder
+}
+
+// Files only enter and leave holding through this, and not by their paths, since a member may swap
+// in a folder of their own at any point of a run.
+fn open_bundle_folder(drive: io.Folder, number: Int) -> io.Folder {
+  claim if succeeds {
+    any open_trusted(_, _, name) returned holding {
+      name == holding_folder and any open_trusted(_, parent, label) returned opened {
+        identical(parent, holding) and label == "B{number}" and identical(opened, result)
+      }
+    }
+  }
+
+  open_trusted(drive, open_trusted(drive, drive, holding_folder), "B{number}")
+}
+
+spec fn is_folder_of(number: Int, folder: io.Folder) -> Bool {
+  any open_bundle_folder(_, asked) returned held { asked == number and identical(held, folder) }
+}
+
 // It's private, since a file in it is no longer behind its own folders' permissions. The holding
-// folder isn't enough for that, since somebody else may have made it.
-fn make_bundle_folder(drive: io.Folder, number: Int) {
+// folder isn't enough for that, since the drive's owner may have made it.
+fn make_bundle_folder(drive: io.Folder, number: Int) -> io.Folder {
   drive.make_folders(holding_folder, mode: 0o700)
-  folder = bundle_folder(number)
-  if drive.stat(folder)?.kind == :folder { file_details.set_metadata(drive, folder, mode: 0o700) }
-  drive.make_folders(folder, mode: 0o700)
+  was_there = drive.exists(bundle_folder(number))
+  open_trusted(drive, drive, holding_folder).make_folders("B{number}", mode: 0o700)
+  held = open_bundle_folder(drive, number)
+  if was_there { file_details.set_metadata(held, mode: 0o700) }
+  held
 }
 
 // Moves a bundle's files to holding, apart from any that have gone since the scan.
 // `is_held_unchanged` then says whether they all arrived.
 pub fn hold_bundle(drive: io.Folder, bundle: Bundle) {
-  make_bundle_folder(drive, bundle.number)
+  claim before io.Folder.rename_new(_, _, _, _, into) {
+    into is some(target) and is_folder_of(bundle.number, target)
+  }
+
+  held = make_bundle_folder(drive, bundle.number)
 
   var made = Set<Text>()
   for file in bundle.files {
     if not drive.exists(file.path) { continue }
-    target = held_path(bundle.number, file.path)
-    (folder, _) = split_path(target)
-    if made.add(folder) { drive.make_folders(folder) }
-    drive.rename_new(file.path, target)
+    (folder, _) = split_path(file.path)
+    if not folder.is_empty() and made.add(folder) { held.make_folders(folder) }
+    drive.rename_new(file.path, file.path, into: held)
   }
 }
 
@@ -137,18 +200,17 @@ pub fn remove_bundle(
 
   // It removes only the bundle's own files, from holding, and each was just seen unchanged.
   claim never uses files except [files.read, io.Folder.remove]
-  claim before io.Folder.remove(_, removed) {
-    any file in bundle.files {
-      removed == held_path(bundle.number, file.path)
-        and last has_stamp(_, removed, file.stamp) returned true
+  claim before io.Folder.remove(folder, removed) {
+    is_folder_of(bundle.number, folder) and any file in bundle.files {
+      removed == file.path and last has_stamp(folder, removed, file.stamp) returned true
     }
   }
 
+  held = open_bundle_folder(drive, bundle.number)
   for file in bundle.files {
     // A large bundle takes a while, so each file gets a last look of its own.
-    path = held_path(bundle.number, file.path)
-    if not has_stamp(drive, path, file.stamp) { fail drive.error(path, :changed) }
-    drive.remove(path)
+    if not has_stamp(held, file.path, file.stamp) { fail held.error(file.path, :changed) }
+    held.remove(file.path)
   }
 }
 
@@ -166,6 +228,9 @@ fn spare_path(path: Str, attempt: Int) -> Text {
 
 // Moves a file from holding to where it belongs, or beside that if it's taken. Returns its path.
 pub fn put_back(drive: io.Folder, number: Int, path: Str) -> Text {
+  claim before io.Folder.rename_new(source) { is_folder_of(number, source) }
+
+  held = open_bundle_folder(drive, number)
   (folder, _) = split_path(path)
   if not folder.is_empty() { drive.make_folders(folder) }
 
@@ -175,7 +240,7 @@ pub fn put_back(drive: io.Folder, number: Int, path: Str) -> Text {
     target = spare_path(path, attempt)
   }
 
-  drive.rename_new(held_path(number, path), target)
+  held.rename_new(path, target, into: drive)
   target
 }
 

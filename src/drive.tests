@@ -1,8 +1,9 @@
 import file_details
 import system { FakeDisk }
+import unix { FakeProcess }
 import ./samples
 
-with Fs, Disk, FileInfo, FileControl = FakeDisk.new()
+with Fs, Disk, FileInfo, FileControl = FakeDisk.new(), Process = FakeProcess.new()
 
 // Returns the drive, and a bundle of all that's on it.
 fn drive_with(paths: [Str]) -> (io.Folder, Bundle) {

@@ -25,6 +25,9 @@ claim never uses files except [
   office.save,
 ]
 
+// Only these two move anything, and each checks who owns the holding folders that it uses.
+claim never uses io.Folder.rename_new except [drive.hold_bundle, drive.put_back]
+
 // A bundle is removed only if its files were all found unchanged in holding just before.
 claim before drive.remove_bundle(_, removed) {
   last drive.is_held_unchanged(_, removed) returned true

@@ -30,6 +30,15 @@ fn check_drive(edit ledger: Ledger, drive_path: Path, office_path: Path) {
   ledger.drive = full_path
 }
 
+fn check_holding(folder: io.Folder) {
+  foreign = drive.foreign_holding_folders(folder)
+  if foreign.is_empty() { return }
+  fail Refusal {
+    message: "{foreign.join(" and ")} {if foreign.size == 1 { "belongs" } else { "belong" }} "
+      + "to neither you nor the drive's owner. Look for planted files there, and change the owner",
+  }
+}
+
 // Decides what's to be done on `day`, and prints it.
 fn make_plan(edit ledger: Ledger, folder: io.Folder, office_path: Path, day: Date) -> Plan {
   (uploads, policy) = (office.load_uploads(office_path), office.load_policy(office_path))
@@ -64,6 +73,7 @@ pub fn preview(drive_path: Path, office_path: Path, later_day: Date?) {
   var ledger = office.load_ledger(office_path, today)
   folder = io.Folder.open_to_read(drive_path)
   check_drive(edit ledger, drive_path, office_path)
+  check_holding(folder)
   _ = make_plan(edit ledger, folder, office_path, day)
 }
 
@@ -194,6 +204,7 @@ pub fn apply(drive_path: Path, office_path: Path) {
   var ledger = office.load_ledger(office_path, today)
   folder = io.Folder.open_to_edit(drive_path)
   check_drive(edit ledger, drive_path, office_path)
+  check_holding(folder)
 
   // A killed run may not have synced its last removal. With the folder gone too, a power cut can't
   // bring back a file that the ledger is about to forget.
