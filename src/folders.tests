@@ -1,9 +1,10 @@
 // A folder that's made again for a returning file is as private as the old one was.
 import file_details
 import io
-import server/scenarios { main_host, write_file }
+import sim
+import server/scenarios { main_host, remove_file, run_command, write_file }
 import ./main
-import ./scene { apply_after, leave_file, output_of, paths_on_drive, reach_holding }
+import ./scene { apply_after, give_to, leave_file, output_of, paths_on_drive, reach_holding }
 
 data Rights { user: u16, group: u16, mode: Int }
 
@@ -35,6 +36,7 @@ fn delete(folder: Str) {
 
 fn with_files(paths: [Str], story: fn()) {
   scenarios.run(main.main, autostart: false, () => {
+    act_as(:root)
     for path in paths { leave_file(path, path, 200) }
     write_file("office/uploads.csv", "path,member,date\n")
     story()
@@ -49,5 +51,161 @@ test "a private folder that was deleted comes back private, and its owner's" wit
     _ = output_of("claim B1")
     _ = apply_after(0)
     expect paths_on_drive() == ["ann/tax.pdf"] and rights_of("ann") == anns
+  })
+}
+
+table Person | user: u16 | group: u16 {
+  root       | 0         | 0
+  desk       | 500       | 600
+  ann        | 1001      | 2001
+  bob        | 1002      | 2002
+}
+
+// From now on, the disk takes every command to be this person's.
+fn act_as(person: Person) {
+  main_host().edit_disk(disk => {
+    disk.user = person.user
+    disk.group = person.group
+    disk.ignores_modes = person is :root
+  })
+}
+
+// The bits of the mode that apply to someone. `groups` has a bit for each Person's group.
+fn Rights.given_to(self, person: Person, groups: Int) -> Int {
+  is_in_group = Person.all.any(other => other.group == @group and ((groups >> Int(other)) & 1) == 1)
+  digit = if person.user == @user { 64 } else if is_in_group { 8 } else { 1 }
+  @mode / digit % 8
+}
+
+// Tries everybody but the runner, in every set of groups.
+fn Rights.lets_in_more_than(self, earlier: Rights, runner: Person) -> Bool {
+  for person in Person.all {
+    for groups in 0..16 {
+      gained = @given_to(person, groups) & ~earlier.given_to(person, groups)
+      if person != runner and gained != 0 { return true }
+    }
+  }
+
+  false
+}
+
+fn warns_of(stderr: Str, folder: Str) -> Bool {
+  stderr.lines().any(line => line.contains(" {folder} ") and line.contains("check who may use"))
+}
+
+type Mode = Int where 0 <= it <= 0o7777
+data Sample { owner: Person, group_of: Person, mode: Mode }
+
+// `needed` is what the runner has to have in a folder of their own, or nothing would be held.
+fn Sample.rights(self, runner: Person, needed: Int) -> Rights {
+  mode = if @owner == runner { @mode | needed } else { @mode }
+  Rights { user: @owner.user, group: @group_of.group, mode }
+}
+
+test "any folder comes back as it was, or else as open as it can be, with a warning" (
+  outer: Sample,
+  inner: Sample,
+  is_root: Bool,
+  is_outer_deleted: Bool,
+) with scenarios {
+  paths: List<Text> = ["top/a.app/x/1", "top/a.app/y/2"]
+  with_files(paths.map(path => path[..]), () => {
+    runner = if is_root { Person.root } else { Person.desk }
+    folders = [
+      ("top/a.app", outer.rights(runner, if is_outer_deleted { 0o500 } else { 0o700 })),
+      ("top/a.app/x", inner.rights(runner, 0o700)),
+      ("top/a.app/y", inner.rights(runner, 0o700)),
+    ]
+
+    for (folder, rights) in folders { set_rights(folder, rights) }
+    give_to(runner.user, "")
+    act_as(runner)
+    reach_holding()
+
+    act_as(:root)
+    set_rights("top/a.app", anns)
+    for (folder, _) in folders[1..] { delete(folder) }
+    if is_outer_deleted { delete("top") }
+    act_as(runner)
+    _ = output_of("claim B1")
+    outcome = run_command("apply drive")
+    expect outcome.exit_code == 0 and paths_on_drive() == paths
+
+    for (folder, earlier) in folders {
+      rights = rights_of(folder) else panic("the files are back")
+      is_settable = is_root or (earlier.user, earlier.group) == (runner.user, runner.group)
+      if folder == "top/a.app" and not is_outer_deleted {
+        expect rights == anns and not warns_of(outcome.stderr, folder)
+      } else if is_settable {
+        expect rights == earlier and not warns_of(outcome.stderr, folder)
+      } else {
+        expect warns_of(outcome.stderr, folder) and not rights.lets_in_more_than(earlier, runner)
+        expect (rights.mode & 0o1000) == (earlier.mode & 0o1000)
+        for bit in [0o1, 0o2, 0o4, 0o10, 0o20, 0o40] {
+          wider = Rights { ..rights, mode: rights.mode | bit }
+          expect wider == rights or wider.lets_in_more_than(earlier, runner)
+        }
+      }
+    }
+  })
+}
+
+const teams = Rights { user: 1001, group: 2002, mode: 0o2750 }
+
+// Ann's file is in holding and claimed, and both of its folders have been deleted.
+fn with_deleted_folders(story: fn()) {
+  with_files(["ann/tax/2020.pdf"], () => {
+    set_rights("ann", teams)
+    set_rights("ann/tax", anns)
+    reach_holding()
+    delete("ann")
+    _ = output_of("claim B1")
+    story()
+  })
+}
+
+fn expect_nobody_let_in() {
+  for (folder, earlier) in [("ann", teams), ("ann/tax", anns)] {
+    if rights_of(folder) is some(rights) { expect not rights.lets_in_more_than(earlier, :root) }
+  }
+}
+
+test "at no point of a run does a folder let in somebody new" with scenarios {
+  with_deleted_folders(() => {
+    operation = each(1..=300)
+    (_, has_looked) = sim.pause_at_file_operation(
+      operation,
+      1m,
+      () => run_command("apply drive"),
+      _ => expect_nobody_let_in(),
+    )
+
+    if operation == 300 { expect has_looked is none }  // So no earlier point was left out.
+  })
+}
+
+test "whatever fails, nobody new is let in, and the folders come back or are warned of"
+    with scenarios {
+  with_deleted_folders(() => {
+    stderr = simulate(() => run_command("apply drive")).stderr
+    expect_nobody_let_in()
+
+    expect run_command("apply drive").exit_code == 0
+    expect paths_on_drive().has("ann/tax/2020.pdf")
+    expect rights_of("ann") == teams or warns_of(stderr, "ann")
+    expect rights_of("ann/tax") == anns or warns_of(stderr, "ann/tax")
+    expect_nobody_let_in()
+  })
+}
+
+test "folders that aren't known come back private to the runner, with a warning" with scenarios {
+  with_deleted_folders(() => {
+    remove_file("office/ledger.json")
+    outcome = run_command("apply drive")
+    expect outcome.exit_code == 0 and paths_on_drive() == ["ann/tax/2020.pdf"]
+    for folder in ["ann", "ann/tax"] {
+      expect rights_of(folder) == Rights { user: 0, group: 0, mode: 0o700 }
+      expect warns_of(outcome.stderr, folder)
+    }
   })
 }
