@@ -25,9 +25,11 @@ files longer.
   scanned, just as a claim is then too late. Only the bundle's own files get a last look. Scanning
   again before each removal would narrow that window, but not close it.
 - **What if a held file's emptied folder is deleted or renamed?** The file comes back to a new
-  folder of the old name, with the owner and default permissions of whoever runs the command, so it
-  may no longer be private. A new version in the renamed folder doesn't keep it. The alternative is
-  to remember each folder's owner and mode, and to count a folder that has gone as an edit.
+  folder of the old name. A new version in the renamed folder doesn't keep it. The alternative is to
+  count a folder that has gone as an edit.
+- **What if bundles that return in one run knew a missing folder differently?** It lets in nobody
+  whom any of them knew it to keep out, and keeps only the owner or the group that they agree on. If
+  one of them doesn't know it, it's private. `apply` warns either way.
 - **Whose is `name (returned).ext`?** The front desk's, until the upload list has that path. The
   alternative is to remember its uploader across the renaming.
 
@@ -44,6 +46,8 @@ files longer.
    drive. Once that period is over, it can go on notice like any other file.
 8. No file enters or leaves a holding folder that belongs to anyone but the drive's owner or whoever
    runs the command.
+9. A folder that's made again for my file lets in nobody whom the old one kept out, apart from
+   whoever runs the command, even if the run is cut short.
 
 ## Other rules
 - A bundle keeps the periods that were in force when it went on notice.
@@ -69,6 +73,9 @@ files longer.
   counts as edited, even if it's in holding.
 - A returning file stays in holding while its folder can't be entered, or has been replaced by a
   file or a link. It's never removed, and each `apply` tries again and exits with 1.
+- A folder that's made again without its old group loses its set-group-ID bit. It keeps a sticky bit
+  whoever has it. If it's the runner's and its mode denies them something, as 0555 does, a run that's
+  cut short may leave them their full rights.
 - If a returning file's name has been taken, it comes back beside it, as `name (returned).ext`. The
   same goes for a file that a power cut left both in holding and in its own place.
 - A file under `Lost property/B7/` that no held bundle accounts for goes back to the drive. So if

@@ -73,6 +73,17 @@ a bundle that's already on notice or in holding.
 Owners don't follow a move, since the upload list goes by path. When a moved file goes on notice,
 the front desk gets the notice, unless the list has the new path.
 
+## Folders that have gone
+
+A folder that has to be made again for a returning file, at any level, gets the owner, group and
+mode that it had when the bundle entered holding. One that exists is used as it is, whoever made it.
+
+Only root can give a folder to somebody else. If those three can't all be set, the file still
+returns, and the folder is as open as it can be without letting in anybody whom the old one kept
+out, apart from whoever runs the command. If they aren't known, because an earlier version held the
+file or the ledger was lost, the folder is private to whoever runs the command. In both cases
+`apply` names the folder and says to "check who may use" it, and the exit code isn't affected.
+
 ## Who may own holding
 
 `preview` and `apply` refuse to run if `Lost property`, or a bundle's folder in it such as B7,
@@ -161,6 +172,13 @@ command.
 Only tested: the scan, refusing to run over somebody else's folder, that holding is private,
 turning the ledger into text and back, that a preview shows what `apply` does, and that a run which
 is cut short loses nothing.
+
+**Folders that are made again.** Proved: the mode that's chosen for one gives nobody but a new owner
+a right that the old folder denied them, whoever is in which groups. It's the old mode if the owner
+and the group are the old ones, and private if the old folder isn't known.
+
+Only tested: remembering the old folder, that the mode is as open as it can be, setting it and the
+owner and group, the warnings, and that a run which is cut short lets nobody in.
 
 **The tests** compare generated histories with a day-by-day model, which checks the drive, the days
 left and each notice. The histories have claims, edits, moves, deletions, new files, files taken out

@@ -110,7 +110,7 @@ fn open_trusted(drive: io.Folder, parent: io.Folder, name: Str) -> io.Folder {
 
 // Files only enter and leave holding through this, and not by their paths, since a member may swap
 // in a folder of their own at any point of a run.
-fn open_bundle_folder(drive: io.Folder, number: Int) -> io.Folder {
+pub fn open_bundle_folder(drive: io.Folder, number: Int) -> io.Folder {
   claim if succeeds {
     any open_trusted(_, _, name) returned holding {
       name == holding_folder and any open_trusted(_, parent, label) returned opened {
@@ -226,13 +226,19 @@ fn spare_path(path: Str, attempt: Int) -> Text {
   if folder.is_empty() { spare } else { "{folder}/{spare}" }
 }
 
+// A killed run may have made the folder that `path` is in without syncing it. If it has gone just
+// now, nothing is known of it, so it's made private.
+pub fn sync_folder_of(drive: io.Folder, path: Str) {
+  (folder, _) = split_path(path)
+  if not folder.is_empty() { drive.make_folders(folder, mode: 0o700) }
+}
+
 // Moves a file from holding to where it belongs, or beside that if it's taken. Returns its path.
 pub fn put_back(drive: io.Folder, number: Int, path: Str) -> Text {
   claim before io.Folder.rename_new(source) { is_folder_of(number, source) }
 
   held = open_bundle_folder(drive, number)
-  (folder, _) = split_path(path)
-  if not folder.is_empty() { drive.make_folders(folder) }
+  sync_folder_of(drive, path)
 
   var target = Text(path), attempt = 0
   while drive.exists(target) {

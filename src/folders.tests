@@ -2,9 +2,12 @@
 import file_details
 import io
 import sim
-import server/scenarios { main_host, remove_file, run_command, write_file }
+import server/scenarios { main_host, move_clock, read_file, remove_file, run_command, write_file }
 import ./main
-import ./scene { apply_after, give_to, leave_file, output_of, paths_on_drive, reach_holding }
+import ./scene {
+  apply_after, deliver_all, files_in, give_to, leave_file, make_on_drive, output_of, paths_on_drive,
+  reach_holding,
+}
 
 data Rights { user: u16, group: u16, mode: Int }
 
@@ -20,6 +23,7 @@ fn set_rights(folder: Str, rights: Rights) {
       user: rights.user,
       group: rights.group,
     )
+    top.sync(folder)  // Otherwise a power cut would undo that.
   })
 }
 
@@ -93,7 +97,6 @@ fn warns_of(stderr: Str, folder: Str) -> Bool {
   stderr.lines().any(line => line.contains(" {folder} ") and line.contains("check who may use"))
 }
 
-type Mode = Int where 0 <= it <= 0o7777
 data Sample { owner: Person, group_of: Person, mode: Mode }
 
 // `needed` is what the runner has to have in a folder of their own, or nothing would be held.
@@ -200,12 +203,115 @@ test "whatever fails, nobody new is let in, and the folders come back or are war
 
 test "folders that aren't known come back private to the runner, with a warning" with scenarios {
   with_deleted_folders(() => {
-    remove_file("office/ledger.json")
+    if each(true, false) {
+      remove_file("office/ledger.json")
+    } else {
+      // This is the ledger as an earlier version wrote it.
+      ledger = read_file("office/ledger.json") else panic("it was saved")
+      write_file("office/ledger.json", ledger.cut_text(",\n  \"held_folders\"").0 + "}")
+    }
+
     outcome = run_command("apply drive")
     expect outcome.exit_code == 0 and paths_on_drive() == ["ann/tax/2020.pdf"]
     for folder in ["ann", "ann/tax"] {
       expect rights_of(folder) == Rights { user: 0, group: 0, mode: 0o700 }
       expect warns_of(outcome.stderr, folder)
     }
+  })
+}
+
+test "a folder is remembered until its file is back, and no longer" with scenarios {
+  with_deleted_folders(() => {
+    leave_file("ann", "in the way", 0)
+    for _ in 0..2 { expect run_command("apply drive").exit_code == 1 }
+    remove_file("drive/ann")
+    _ = apply_after(0)
+    expect rights_of("ann") == teams and rights_of("ann/tax") == anns
+
+    _ = apply_after(0)
+    expect read_file("office/ledger.json") is some(ledger) and not ledger.contains("\"ann/tax\"")
+  })
+}
+
+test "whatever fails on the way to holding, the folder is remembered" with scenarios {
+  with_files(["ann/tax.pdf"], () => {
+    _ = apply_after(0)
+    deliver_all()
+    set_rights("ann", anns)
+    move_clock(24h * 15)
+    simulate(() => { _ = run_command("apply drive") })
+    if files_in("drive/ann").is_empty() { delete("ann") }
+
+    _ = output_of("claim B1")
+    expect run_command("apply drive").exit_code == 0 and rights_of("ann") == anns
+  })
+}
+
+test "a folder that's closed while earlier bundles are being held comes back closed"
+    with scenarios {
+  with_files(["a/first", "z/last"], () => {
+    _ = apply_after(0)
+    deliver_all()
+    move_clock(24h * 15)
+    (_, was_closed) = sim.pause_at_file_operation(
+      each(1..=120),
+      1m,
+      () => run_command("apply drive"),
+      _ => {
+        if files_in("drive/a").is_empty() { return false }
+        set_rights("z", anns)
+        true
+      },
+    )
+
+    if was_closed != true { return }
+    delete("z")
+    _ = output_of("claim B2")
+    _ = apply_after(0)
+    expect rights_of("z") == anns
+  })
+}
+
+test "a folder that's made for two bundles lets in nobody whom either knew it to keep out" (
+  first: Sample,
+  second: Sample,
+) with scenarios {
+  with_files(["x/old"], () => {
+    views = [first.rights(:root, 0), second.rights(:root, 0)]
+    set_rights("x", views[0])
+    reach_holding()
+    leave_file("x/other", "", 300)
+    set_rights("x", views[1])
+    reach_holding()
+
+    delete("x")
+    for label in ["B1", "B2"] { _ = output_of("claim {label}") }
+    outcome = run_command("apply drive")
+    expect outcome.exit_code == 0 and paths_on_drive() == ["x/old", "x/other"]
+    rights = rights_of("x") else panic("the files are back")
+    expect views.all(view => not rights.lets_in_more_than(view, :root))
+    expect warns_of(outcome.stderr, "x") == (views[0] != views[1])
+    if first.owner == second.owner { expect rights.user == first.owner.user }
+  })
+}
+
+test "a folder that somebody makes during the run is used as it is" with scenarios {
+  with_deleted_folders(() => {
+    bobs = Rights { user: 1002, group: 2002, mode: 0o755 }
+    (outcome, was_made) = sim.pause_at_file_operation(
+      each(1..=150),
+      1m,
+      () => run_command("apply drive"),
+      _ => {
+        if rights_of("ann") is not none { return false }
+        make_on_drive("ann")
+        set_rights("ann", bobs)
+        true
+      },
+    )
+
+    expect outcome.exit_code == 0 and outcome.stderr == ""
+    expect rights_of("ann") == if was_made == true { bobs } else { teams }
+    expect rights_of("ann/tax") == anns
   })
 }

@@ -6,6 +6,7 @@ import ./bundles {
   Bundle, Delivery, File, Share, Stamp, are_divided, are_notices_issued, is_latest_notice,
 }
 import ./changes { has_true_dates }
+import ./folders { HeldFolders }
 import ./owners { Recipient, Uploads }
 
 pub data Ledger {
@@ -19,6 +20,9 @@ pub data Ledger {
   // The files that recently returned to use: by path, and by stamp, which a move doesn't change.
   returned_on: Map<Text, Date> = Map(),
   stamp_returned_on: Map<Stamp, Date> = Map(),
+
+  // A bundle leaves the ledger before its files go back, so these are kept apart from it.
+  held_folders: HeldFolders = Map(),
 }
 
 pub Ledger is Json { is_saved = true }

@@ -8,6 +8,7 @@ import ./bundles { are_divided, continues, is_divided, is_due }
 import ./changes { has_same_owners, has_true_dates, keeps_claims, keeps_days_away }
 import ./desk
 import ./drive
+import ./folders
 import ./office { Refusal }
 import ./review
 import ./runs
@@ -21,12 +22,17 @@ claim never uses files except [
   file_details.set_metadata,
   io.Folder.rename_new,
   io.Folder.remove_folder_if_empty,
+  io.Folder.sync,
   drive.remove_bundle,
   office.save,
 ]
 
-// Only these two move anything, and each checks who owns the holding folders that it uses.
-claim never uses io.Folder.rename_new except [drive.hold_bundle, drive.put_back]
+// Only these move anything, and each checks who owns the holding folders that it uses.
+claim never uses io.Folder.rename_new except [
+  drive.hold_bundle,
+  drive.put_back,
+  folders.Remaker.remake,
+]
 
 // A bundle is removed only if its files were all found unchanged in holding just before.
 claim before drive.remove_bundle(_, removed) {

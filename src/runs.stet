@@ -4,8 +4,9 @@ import printf
 import time { Date }
 import ./absences { Absences }
 import ./bundles { are_divided }
-import ./changes { has_no_new_holding }
+import ./changes { has_no_new_holding, has_true_dates }
 import ./drive
+import ./folders { HeldFolders, Remaker }
 import ./ledger { Ledger, Moves }
 import ./notices
 import ./office { Refusal }
@@ -77,17 +78,35 @@ pub fn preview(drive_path: Path, office_path: Path, later_day: Date?) {
   _ = make_plan(edit ledger, folder, office_path, day)
 }
 
+// Remembers the folders of the bundles that enter holding, before any file is moved. A bundle's are
+// forgotten once it's closed and has nothing left in holding.
+fn update_held_folders(edit held: HeldFolders, folder: io.Folder, plan: Plan) {
+  wanted = Set.of(
+    plan.steps.map(step => step.bundle.number) + plan.strays.filter_map(seen => seen.held_in)
+  )
+  held.retain((number, _) => wanted.has(number))
+  for step in plan.steps {
+    if step.verdict is :hold { folders.remember(edit held, folder, step.bundle) }
+  }
+}
+
 // Holds or removes a bundle. Returns false, having removed nothing, if somebody has touched it
 // since the scan.
 fn advance(
   folder: io.Folder,
   step: Step,
+  edit held_folders: HeldFolders,
   absences: ProofOnly<Absences>,
   day: ProofOnly<Date>,
 ) -> Bool {
   proved require is_timely(step, absences, day)
 
-  if step.verdict is :hold { drive.hold_bundle(folder, step.bundle) }
+  if step.verdict is :hold {
+    // They may have changed in a long run.
+    folders.remember(edit held_folders, folder, step.bundle)
+    drive.hold_bundle(folder, step.bundle)
+  }
+
   if not drive.is_held_unchanged(folder, step.bundle) { return false }
   if step.verdict is :remove { drive.remove_bundle(folder, step.bundle, absences, day) }
   true
@@ -97,6 +116,7 @@ fn advance(
 fn advance_due_bundles(
   folder: io.Folder,
   plan: Plan,
+  edit held_folders: HeldFolders,
   absences: ProofOnly<Absences>,
   day: ProofOnly<Date>,
 ) -> (Moves, Set<Text>) {
@@ -117,7 +137,7 @@ fn advance_due_bundles(
   for step in plan.steps {
     if step.verdict is not (:hold | :remove) { continue }
     bundle = step.bundle
-    has_advanced = advance(folder, step, absences, day) catch e {
+    has_advanced = advance(folder, step, edit held_folders, absences, day) catch e {
       problems.add(
         "couldn't {if step.verdict is :hold { "hold" } else { "remove" }} {bundle.label()}: {e}"
       )
@@ -144,6 +164,19 @@ fn advance_due_bundles(
   (moves, problems)
 }
 
+fn warn_of_access(path: Str) {
+  warn("{path} had to be made again, and may not be as it was, so check who may use it")
+}
+
+fn put_back(folder: io.Folder, number: Int, path: Str, edit remaker: Remaker) {
+  for missing in folders.missing_above(folder, path) {
+    if not remaker.remake(folder, number, missing) { warn_of_access(missing) }
+  }
+
+  target = drive.put_back(folder, number, path)
+  if target != path { warn("{path} is taken, so the held file is now {target}") }
+}
+
 // Empties holding of all that the ledger doesn't keep there: bundles that return to use, strays,
 // and the moved part of a bundle that couldn't be held. Returns what couldn't be done.
 fn put_back_the_rest(ledger: Ledger, folder: io.Folder) -> Set<Text> {
@@ -153,16 +186,15 @@ fn put_back_the_rest(ledger: Ledger, folder: io.Folder) -> Set<Text> {
     for file in bundle.files { kept.add((bundle.number, file.path)) }
   }
 
-  for (number, path) in drive.held_files(folder) {
-    if kept.has((number, path)) { continue }
-    target = drive.put_back(folder, number, path) catch e {
+  returning = drive.held_files(folder).filter(place => not kept.has(place))
+  var remaker = Remaker(ledger.held_folders, returning)
+  for (number, path) in returning {
+    put_back(folder, number, path, edit remaker) catch e {
       problems.add("couldn't put back {path}, which stays in holding: {e}")
-      continue
     }
-
-    if target != path { warn("{path} is taken, so the held file is now {target}") }
   }
 
+  for path in remaker.finish() { warn_of_access(path) }
   problems
 }
 
@@ -210,15 +242,27 @@ pub fn apply(drive_path: Path, office_path: Path) {
   // bring back a file that the ledger is about to forget.
   if ledger.bundles.any(bundle => bundle.is_being_removed) { drive.tidy_holding(folder) }
   plan = make_plan(edit ledger, folder, office_path, today)
+  update_held_folders(edit ledger.held_folders, folder, plan)
 
   // The ledger is saved on both sides of the moves, so the next run can go on from any point.
   office.save(office_path, edit ledger, today)
 
   // This also undoes a killed run's moves to holding, which it may not have synced.
   var problems = put_back_the_rest(ledger, folder)
-  (moves, failures) =
-    advance_due_bundles(folder, plan, proof_only(ledger.absences), proof_only(today))
+  spec planned = ledger
+  (moves, failures) = advance_due_bundles(
+    folder,
+    plan,
+    edit ledger.held_folders,
+    proof_only(ledger.absences),
+    proof_only(today),
+  )
   problems.add_all(failures)
+  prove every loaded: Ledger, on: Date {
+    if has_true_dates(loaded, planned, on) { has_true_dates(loaded, ledger, on) }
+  } by {
+    changes.dates_stay_true(loaded, planned, ledger, on)
+  }
 
   // The moves may have taken until another day. If the clock went back instead, that mustn't start
   // a period early.

@@ -1,0 +1,137 @@
+// Remembers who may use the folders of held files, and makes those that have gone again.
+import file_details
+import io
+import ./bundles { Bundle }
+import ./drive
+import ./grouping { split_path }
+import ./permissions { Access, Mode, mode_in_place_of, private_mode }
+
+// For each bundle's number, the folders above its files as they were when it entered holding.
+pub type HeldFolders = Map<Int, Map<Text, Access>>
+
+// Returns the folders that a path is in, outermost first.
+fn folders_above(path: Str) -> List<Str> {
+  var folders = List<Str>(), folder = split_path(path).0
+  while not folder.is_empty() {
+    folders.push(folder)
+    folder = split_path(folder).0
+  }
+
+  folders.reversed()
+}
+
+fn access_of(folder: io.Folder) -> Access {
+  seen = file_details.metadata_of(folder)
+  Access { user: seen.user, group: seen.group, mode: seen.mode }
+}
+
+// What's known of a folder that has gone is kept, since a killed run may have emptied it.
+pub fn remember(edit held: HeldFolders, top: io.Folder, bundle: Bundle) {
+  edit known = held.get_or_insert(bundle.number, Map())
+  var is_there = Map<Text, Bool>()
+  for file in bundle.files {
+    for folder in folders_above(file.path) {
+      if not is_there.has(folder) {
+        is_there[folder] = top.stat(folder)?.kind == :folder
+        if is_there.get(folder) == true { known[folder] = access_of(top.subfolder(folder)) }
+      }
+
+      if is_there.get(folder) == false { break }
+    }
+  }
+}
+
+// No held file has this path, since hidden names at the top of the drive are left alone.
+const draft_name = ".draft"
+
+fn new_draft(held: io.Folder) -> io.Folder {
+  if held.exists(draft_name) and not held.remove_folder_if_empty(draft_name) {
+    fail held.error(draft_name, :exists)
+  }
+
+  held.make_folders(draft_name, mode: private_mode)
+  held.subfolder(draft_name)
+}
+
+// Gives a draft the owner and the group that all of `earlier` had, as far as this user may.
+fn hand_over(draft: io.Folder, earlier: [Access]) {
+  first = earlier.first() else return
+  if earlier.all(known => known.group == first.group) {
+    file_details.set_metadata(draft, group: first.group) catch _ {}
+  }
+
+  if earlier.all(known => known.user == first.user) {
+    file_details.set_metadata(draft, user: first.user) catch _ {}
+  }
+}
+
+// A folder that the runner couldn't fill with the mode that it's to have.
+type Unfinished { path: Text, folder: io.Folder, mode: Mode }
+
+// Makes the missing folders of some returning files.
+pub type Remaker {
+  earlier: Map<Text, List<Access?>>,  // each folder, as each bundle with a file below it knew it
+  unfinished: List<Unfinished> = [],
+}
+
+// `returning` has the bundle's number and the path of each file.
+pub fn Remaker.new(held: HeldFolders, returning: [(Int, Text)]) -> Remaker {
+  var earlier = Map<Text, List<Access?>>()
+  for (number, path) in returning {
+    for folder in folders_above(path) {
+      earlier.get_or_insert(folder, []).push_unique(held.get(number)?.get(folder))
+    }
+  }
+
+  Remaker { earlier }
+}
+
+// Returns the folders that have to be made for a file, outermost first.
+pub fn missing_above(top: io.Folder, path: Str) -> List<Str> {
+  from path
+
+  folders = folders_above(path)
+  var present = folders.size
+  while present > 0 and not top.exists(folders[present - 1]) { present -= 1 }
+  copy folders[present..]
+}
+
+// Makes a folder for a file of the bundle `number`. Returns false if it isn't known to be as it
+// was.
+//
+// It's made in holding and then moved, so no member can swap it for another, and a run that's cut
+// short can't leave it on the drive with the wrong owner.
+pub fn Remaker.remake(edit self, top: io.Folder, number: Int, path: Str) -> Bool {
+  views = @earlier.get(path) else panic("it's above a returning file")
+  earlier = if views.has(none) { [] } else { views.filter_map(view => view) }
+
+  held = drive.open_bundle_folder(top, number)
+  draft = new_draft(held)
+  runner = access_of(draft).user
+  hand_over(draft, earlier)
+
+  // What couldn't be set shows when it's read back, as does what the disk ignored.
+  made = access_of(draft)
+  mode = mode_in_place_of(earlier, made)
+  working_mode = if made.user == runner { mode | private_mode } else { mode }
+  file_details.set_metadata(draft, mode: working_mode) catch _ {}
+  is_as_it_was = access_of(draft).mode == working_mode and earlier == [Access { ..made, mode }]
+
+  draft.sync()
+  drive.sync_folder_of(top, path)
+  held.rename_new(draft_name, path, into: top) catch io.Error { reason: :exists, .. } {
+    return true  // Somebody has just made it, so it's used as it is.
+  }
+
+  if working_mode != mode { @unfinished.push(Unfinished { path, folder: draft, mode }) }
+  is_as_it_was
+}
+
+// Once the files are back, sets the modes that would have kept them out. Returns the folders that
+// it couldn't set.
+pub fn Remaker.finish(take self) -> List<Text> {
+  @unfinished.filter_map(last => {
+    file_details.set_metadata(last.folder, mode: last.mode) catch _ { return last.path }
+    none
+  })
+}
