@@ -3,7 +3,9 @@
 pub type Id = Int where 0 <= it < 0xffff_ffff
 pub type Mode = Int where 0 <= it <= 0o7777
 
-pub data Access { user: Id, group: Id, mode: Mode }
+// An access control list may give anybody but the owner anything from no rights up to those that
+// the mode shows for the group or for others.
+pub data Access { user: Id, group: Id, mode: Mode, has_acl: Bool = false }
 
 pub const private_mode = 0o700
 const set_user_bit = 0o4000
@@ -16,15 +18,31 @@ spec fn rights(access: Access, user: Id, is_in_group: Bool) -> Int {
   if is_in_group { (access.mode >> 3) & 7 } else { access.mode & 7 }
 }
 
+spec fn least_rights(access: Access, user: Id, is_in_group: Bool) -> Int {
+  if access.has_acl and user != access.user { 0 } else { rights(access, user, is_in_group) }
+}
+
+spec fn most_rights(access: Access, user: Id, is_in_group: Bool) -> Int {
+  if not access.has_acl { return rights(access, user, is_in_group) }
+  rights(access, user, true) | rights(access, user, false)
+}
+
 // Somebody who's in the old group or not, and in the new one or not.
 data Person { user: Id, is_in_old_group: Bool, is_in_new_group: Bool }
 
 // The person gains no right, unless they're the new owner, or can't exist.
 spec fn gains_nothing(person: Person, earlier: Access, later: Access) -> Bool {
-  had = rights(earlier, person.user, person.is_in_old_group)
-  (rights(later, person.user, person.is_in_new_group) & ~had) == 0
+  had = least_rights(earlier, person.user, person.is_in_old_group)
+  (most_rights(later, person.user, person.is_in_new_group) & ~had) == 0
     or (person.user == later.user and person.user != earlier.user)
     or (later.group == earlier.group and person.is_in_old_group != person.is_in_new_group)
+}
+
+spec fn can_be_exact(earlier: Access, made: Access) -> Bool {
+  made.user == earlier.user
+    and made.group == earlier.group
+    and not made.has_acl
+    and not earlier.has_acl
 }
 
 spec fn is_within(mode: Mode, widest: Mode) -> Bool { (mode & ~widest & 0o777) == 0 }
@@ -36,7 +54,7 @@ fn widest_mode(earlier: Access, made: Access) -> Mode {
     if is_within(mode, result) { gains_nothing(person, earlier, Access { ..made, mode }) }
   } by bits
 
-  claim if made.user == earlier.user and made.group == earlier.group { result == earlier.mode }
+  claim if can_be_exact(earlier, made) { result == earlier.mode }
 
   var mode = earlier.mode
   if made.user != earlier.user {
@@ -62,10 +80,7 @@ pub fn mode_in_place_of(earlier: [Access], made: Access) -> Mode {
     }
   }
 
-  claim if earlier is [known] and made.user == known.user and made.group == known.group {
-    result == known.mode
-  }
-
+  claim if earlier is [known] and can_be_exact(known, made) { result == known.mode }
   claim if earlier.is_empty() { result == 0o700 }
 
   if earlier.is_empty() { return private_mode }
