@@ -30,6 +30,11 @@ files longer.
 - **What if bundles that return in one run knew a missing folder differently?** It lets in nobody
   whom any of them knew it to keep out, and keeps only the owner or the group that they agree on. If
   one of them doesn't know it, it's private. `apply` warns either way.
+- **What if a folder that's made again had an access control list, or inherits one?** Its old mode
+  could then let in somebody new, so rule 9 wins. If it had a POSIX list, it's open to its owner
+  alone. If it only inherits one, the group and others get just the rights that they both had.
+  `apply` warns if the mode differs. The alternative is to remember and restore the lists. Other
+  kinds, such as NFSv4's, Windows's or a Mac's, aren't seen.
 - **Whose is `name (returned).ext`?** The front desk's, until the upload list has that path. The
   alternative is to remember its uploader across the renaming.
 

@@ -84,6 +84,10 @@ out, apart from whoever runs the command. If they aren't known, because an earli
 file or the ledger was lost, the folder is private to whoever runs the command. In both cases
 `apply` names the folder and says to "check who may use" it, and the exit code isn't affected.
 
+Access control lists aren't restored. A folder that had a POSIX list comes back open to its owner
+alone, and one that inherits a list may come back with a narrower mode, with the same warning. Other
+kinds of list aren't seen, so on a drive that relies on them, check such folders yourself.
+
 ## Who may own holding
 
 `preview` and `apply` refuse to run if `Lost property`, or a bundle's folder in it such as B7,
@@ -175,7 +179,8 @@ is cut short loses nothing.
 
 **Folders that are made again.** Proved: the mode that's chosen for one gives nobody but a new owner
 a right that the old folder denied them, whoever is in which groups. It's the old mode if the owner
-and the group are the old ones, and private if the old folder isn't known.
+and the group are the old ones and there's no access control list, and private if the old folder
+isn't known.
 
 Only tested: remembering the old folder, that the mode is as open as it can be, setting it and the
 owner and group, the warnings, and that a run which is cut short lets nobody in.

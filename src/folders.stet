@@ -22,7 +22,9 @@ fn folders_above(path: Str) -> List<Str> {
 
 fn access_of(folder: io.Folder) -> Access {
   seen = file_details.metadata_of(folder)
-  Access { user: seen.user, group: seen.group, mode: seen.mode }
+  attributes = file_details.attributes(folder) catch io.Error { reason: :unsupported, .. } { [] }
+  has_acl = attributes.any(name => name == "system.posix_acl_access".bytes)
+  Access { user: seen.user, group: seen.group, mode: seen.mode, has_acl }
 }
 
 // What's known of a folder that has gone is kept, since a killed run may have emptied it.
@@ -115,7 +117,9 @@ pub fn Remaker.remake(edit self, top: io.Folder, number: Int, path: Str) -> Bool
   mode = mode_in_place_of(earlier, made)
   working_mode = if made.user == runner { mode | private_mode } else { mode }
   file_details.set_metadata(draft, mode: working_mode) catch _ {}
-  is_as_it_was = access_of(draft).mode == working_mode and earlier == [Access { ..made, mode }]
+  is_as_it_was = access_of(draft).mode == working_mode
+    and earlier is [known]
+    and (known.user, known.group, known.mode) == (made.user, made.group, mode)
 
   draft.sync()
   drive.sync_folder_of(top, path)

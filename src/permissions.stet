@@ -8,7 +8,6 @@ pub type Mode = Int where 0 <= it <= 0o7777
 pub data Access { user: Id, group: Id, mode: Mode, has_acl: Bool = false }
 
 pub const private_mode = 0o700
-const set_user_bit = 0o4000
 const set_group_bit = 0o2000
 const sticky_bit = 0o1000
 
@@ -63,13 +62,13 @@ fn widest_mode(earlier: Access, made: Access) -> Mode {
     mode = (mode & (set_group_bit | sticky_bit | (owners << 3) | owners)) | private_mode
   }
 
-  if made.group != earlier.group {
-    // Anybody may have been in the old group or not, whether or not they're in the new one.
-    everyones = (mode >> 3) & mode & 7
-    mode = (mode & (set_user_bit | sticky_bit | private_mode)) | (everyones << 3) | everyones
+  if made.group != earlier.group or made.has_acl or earlier.has_acl {
+    // Anybody may now get the group's rights or the others', whichever they had.
+    everyones = if earlier.has_acl { 0 } else { (mode >> 3) & mode & 7 }
+    mode = (mode & ~0o077) | (everyones << 3) | everyones
   }
 
-  mode
+  if made.group == earlier.group { mode } else { mode & ~set_group_bit }
 }
 
 // The same, for files that knew the folder at different times. With no `earlier`, it's private.
