@@ -377,3 +377,11 @@ test "a bounce stops the clock even if the upload list can't be read" with scena
     expect files_in("office/outbox").keys() == ["N4-for-ann.txt"]
   })
 }
+
+test "no part of a package that's in use goes on notice, even in capitals" with scenarios {
+  with_drive(() => {
+    leave_file("Talk.KEY/Data/a.png", "", 200)
+    leave_file("Talk.KEY/Index.zip", "", 1)
+    expect output_of("preview drive") == first_plan
+  })
+}
