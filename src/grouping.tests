@@ -93,6 +93,19 @@ test "any project is one group, with nothing from outside it" (
   expect grouped(List.filled_by(paths.size, at => (paths[at][..], at * 100))) == expected
 }
 
+test "every ending counts in any mix of upper and lower case" (is_upper: [Bool; 16]) {
+  for extension in package_extensions {
+    var root = "up/Talk"
+    for at, byte in extension.bytes {
+      root.push(if is_upper[at] { byte.upper_ascii() } else { byte })
+    }
+
+    expect grouped([("{root}/Data/a", 0), ("{root}/Index", 900), ("{root}s/b", 0)])
+      == ["{root}/Data/a + {root}/Index", "{root}s/b"]
+    expect widen_to_projects(["{root}/Data"], []) == [root]
+  }
+}
+
 table Title | first: Str | second: Str {
   words     | "board"    | "minutes"
   year      | "2024"     | ""
