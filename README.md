@@ -54,7 +54,7 @@ The office is the folder ./office, or the one that `--office` names. It can't be
 1. **Grouping.** Files in one folder belong together if their names differ only in extension,
    numbers or words like "copy" and "final", or if they were saved within an hour of each other. A
    git, Mercurial or Subversion checkout, a bare repository such as site.git, or a Mac package such
-   as a .app, is kept whole.
+   as a .app, is kept whole. Those endings count in any mix of upper and lower case.
 2. **Notice.** Once all of its files have been idle for the idle period, its uploaders get notices.
 3. **Holding.** Once each of them has had the notice period, it moves to `Lost property` on the
    drive, into a folder that's made private to the user who runs the command.

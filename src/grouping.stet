@@ -10,7 +10,7 @@ const version_words: List<Text> = [
 ]
 
 // A folder is useless with some of its files missing if it holds one of these names, or if its own
-// ends in one of these extensions. A git worktree's .git is a file, and not a folder.
+// ends in one of these extensions, in any case. A git worktree's .git is a file, and not a folder.
 const repository_marks: List<Text> = [".git", ".hg", ".svn"]
 
 const package_extensions: List<Text> = [
@@ -75,7 +75,10 @@ fn enclosing_project(path: Str, repository_roots: Set<Text>) -> Str? {
   var (folder, _) = split_path(path)
   var outermost: Str? = none
   while not folder.is_empty() {
-    is_package = package_extensions.any(extension => folder.ends_with(extension))
+    is_package = package_extensions.any(extension => {
+      folder.last_bytes(extension.size).equals_no_case_ascii(extension)
+    })
+
     if is_package or repository_roots.has(folder) { outermost = folder }
     folder = split_path(folder).0
   }
