@@ -1,8 +1,8 @@
 import file_details
 import server/scenarios { main_host, move_clock, run_command, write_file }
 import ./scene {
-  apply_after, date_in, deliver_all, files_in, leave_file, output_of, paths_on_drive, reach_holding,
-  refusal, with_drive,
+  apply_after, date_in, deliver_all, files_in, leave_file, move_on_drive, output_of, paths_on_drive,
+  reach_holding, refusal, with_drive,
 }
 
 const first_plan = """
@@ -383,5 +383,25 @@ test "no part of a package that's in use goes on notice, even in capitals" with 
     leave_file("Talk.KEY/Data/a.png", "", 200)
     leave_file("Talk.KEY/Index.zip", "", 1)
     expect output_of("preview drive") == first_plan
+  })
+}
+
+test "a package that an earlier version split into bundles comes back whole" with scenarios {
+  with_drive(() => {
+    // Under this name, it's split as the earlier version split Talk.KEY.
+    for path in ["Talk.K_Y/Data/a.png", "Talk.K_Y/Index.zip"] { leave_file(path, path, 200) }
+    reach_holding()
+    for label in ["B1", "B2"] {
+      move_on_drive("Lost property/{label}/Talk.K_Y", "Lost property/{label}/Talk.KEY")
+    }
+
+    move_on_drive("Talk.K_Y", "Talk.KEY")
+    ledger = scenarios.read_file("office/ledger.json") else panic("it was saved")
+    write_file("office/ledger.json", ledger.replace("Talk.K_Y", "Talk.KEY"))
+
+    if each(true, false) { _ = output_of("claim Talk.KEY/Index.zip") }
+    _ = apply_after(31)
+    expect paths_on_drive() == ["Talk.KEY/Data/a.png", "Talk.KEY/Index.zip", "rota.txt"]
+    expect apply_after(91).starts_with("Go on notice:\n  B5 (2 files; the front desk)\n")
   })
 }
