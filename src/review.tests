@@ -1,4 +1,5 @@
 import system { FileTime }
+import ./owners { Recipient }
 import ./samples { day, stamp_on }
 
 fn seen(path: Str, modified: Int = -100, held_in: Int? = none) -> Sighting {
@@ -68,6 +69,20 @@ test "any kind of edit returns the whole bundle" {
   plan = review(edit ledger, facts)
   expect plan.verdicts() == [:return_to_use(:edited)]
   expect ledger.bundles.is_empty()
+}
+
+test "however bundles divide a package, they only go on if one has all of it" {
+  numbers = [each(1..=3), each(1..=3), each(1..=3)]
+  paths = ["x.app/a/1", "x.app/b/2", "x.app/3"]
+  var ledger = Ledger { bundle_count: 3 }
+  for number in Set.of(numbers) {
+    owned =
+      [0, 1, 2].filter(at => numbers[at] == number).map(at => (Recipient.front_desk, paths[at]))
+    ledger.bundles.push(samples.new_bundle(number, owned))
+  }
+
+  verdicts = review(edit ledger, facts_on(1, paths.map(path => seen(path)))).verdicts()
+  expect verdicts.all(verdict => (verdict == :return_to_use(:edited)) == (verdicts.size > 1))
 }
 
 test "after a claim, the idle period starts again" {
