@@ -63,6 +63,8 @@ files longer.
 - A bundle moves on by at most one stage in a run, and `preview --on` shows just that one run.
 - Names with no words of their own, such as 2023.pdf, 2024.pdf and Draft.txt, all count as versions
   of one name. A dot only begins an extension if a letter follows it, perhaps after digits.
+- Bundles whose files turn out to belong together, as when an earlier version split a package, all
+  count as edited.
 - An upload counts as use, even if the file's own time is old. A file or an upload that's dated in
   the future counts as in use until then.
 - Members' names are compared without regard to case, so Weiß and Weiss are one member. Paths have

@@ -11,7 +11,7 @@ pub type Survey {
   positions: Map<(Int?, Text), Int>,
   pub readonly groups: List<List<Int>>,
   pub readonly is_tracked: List<Bool>,    // the file is in an open bundle
-  pub readonly has_newcomer: List<Bool>,  // the file's group has one that isn't
+  pub readonly has_newcomer: List<Bool>,  // the file's group has one that isn't, or is in another
   untracked_stamps: Set<Stamp> = Set(),
 }
   // Each sighting can be looked up by its place, and no place gives a sighting from elsewhere.
@@ -68,9 +68,12 @@ pub fn Survey.new(open: [Bundle], sightings: [Sighting]) -> Survey {
     has_newcomer: List.filled(sightings.size, false),
   }
 
+  var numbers = List<Int?>.filled(sightings.size, none)
   for bundle in open {
     for file in bundle.files {
-      if survey.locate(bundle, file) is some(at) { survey.is_tracked[at] = true }
+      at = survey.locate(bundle, file) else continue
+      survey.is_tracked[at] = true
+      numbers[at] = bundle.number
     }
   }
 
@@ -79,7 +82,7 @@ pub fn Survey.new(open: [Bundle], sightings: [Sighting]) -> Survey {
   }
 
   for group in survey.groups {
-    has_newcomer = group.any(at => not survey.is_tracked[at])
+    has_newcomer = group.any(at => numbers[at] is none or numbers[at] != numbers[group[0]])
     for at in group { survey.has_newcomer[at] = has_newcomer }
   }
 
