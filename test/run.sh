@@ -47,3 +47,9 @@ diff -r talks-before drive/talks
 expect_files 3 drive
 [ -L drive/shortcut ]
 [ -z "$(ls -A 'drive/Lost property')" ]
+
+# A runaway folder doesn't stall the run.
+mkdir -p "drive/$(printf 'd/%.0s' $(seq 2400))"
+timeout 30 "$PROGRAM" apply drive > out 2> warnings
+grep -qF 'too deep' warnings
+rm -r drive/d
