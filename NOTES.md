@@ -75,9 +75,9 @@ files longer.
   recording its delivery still counts for the bundles that it listed.
 - An absence may be recorded after the fact, and is made up for if the bundle is still there.
 - Only regular files are bundled. Links, folders outside holding (even emptied ones), lost+found
-  and hidden names at the top of the drive are left alone. A folder that can't be read is skipped
-  with a warning, and so is all of a checkout or a package that has one. A bundle that belongs there
-  counts as edited, even if it's in holding.
+  and hidden names at the top of the drive are left alone.
+- A bundle that belongs in a skipped folder counts as edited, even if it's in holding. So does one
+  with a file that's too deep, even if its folder has gone.
 - A returning file stays in holding while its folder can't be entered, or has been replaced by a
   file or a link. It's never removed, and each `apply` tries again and exits with 1.
 - A folder that's made again without its old group loses its set-group-ID bit. It keeps a sticky bit

@@ -73,6 +73,15 @@ a bundle that's already on notice or in holding.
 Owners don't follow a move, since the upload list goes by path. When a moved file goes on notice,
 the front desk gets the notice, unless the list has the new path.
 
+## Folders that are skipped
+
+A folder that can't be read is skipped with a warning, and so is one that's "too deep": one whose
+path from the top of the drive has more than 100 names. If it's part of a checkout or a package, all
+of that is skipped. A bundle that belongs there returns to use, and the exit code isn't affected.
+
+The depth limit doesn't apply inside holding. So a file at the limit can be held, removed or
+returned, and a deeper one that's already there comes back.
+
 ## Folders that have gone
 
 A folder that has to be made again for a returning file, at any level, gets the owner, group and
@@ -137,12 +146,13 @@ path.
 **Claims and edits.** Proved:
 - A plan returns a bundle to use, and drops it from the ledger, if it's claimed, or if any of its
   files is out of its place, has another size or time, has a fresh upload, or belongs in a folder
-  that the scan skipped. The exception is a file that's found neither in holding nor at its own path
-  after a removal has begun.
+  that the scan skipped or that's too deep. The exception is a file that's found neither in holding
+  nor at its own path after a removal has begun.
 - A bundle that goes on notice starts with no delivery and today's periods.
 
-Only tested: noticing a related file that has appeared, or a rescued one under a new path, leaving
-an untouched bundle alone, and that `apply` saves the plan and moves the files back.
+Only tested: noticing a related file that has appeared, or a rescued one under a new path, counting
+a folder's depth, leaving an untouched bundle alone, and that `apply` saves the plan and moves the
+files back.
 
 **The idle period.** Proved:
 - When a plan returns a bundle, it records its files' paths, and their sizes and times both as they

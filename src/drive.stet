@@ -5,7 +5,7 @@ import time { Date }
 import unix { Process }
 import ./absences { Absences }
 import ./bundles { Bundle, File, Stamp, is_due }
-import ./grouping { is_below, split_path }
+import ./grouping { is_below, is_too_deep, split_path }
 import ./surveys { Sighting }
 
 // The file a/b of bundle 7 is held at "Lost property/B7/a/b". So its place says where it belongs,
@@ -14,7 +14,7 @@ pub const holding_folder = "Lost property"
 
 pub data Scan {
   sightings: List<Sighting>,
-  unreadable_folders: List<Text>,
+  unread_folders: List<Text>,   // those that can't be read, or are too deep
   skipped_folders: List<Text>,  // for each of those, itself or the project that it's part of
 }
 
@@ -40,29 +40,39 @@ fn sighting(path: Str, stamp: Stamp) -> Sighting? {
   Sighting { file: File { path: home, stamp }, held_in: try bundle_number(name) }
 }
 
+fn is_in_holding(folder: Str) -> Bool { folder.cut('/').0 == holding_folder }
+
+fn is_past_depth_limit(folder: Str) -> Bool { is_too_deep(folder) and not is_in_holding(folder) }
+
 // Finds the regular files, on the drive and in holding.
 pub fn scan(drive: io.Folder) -> Scan {
-  var unreadable_folders = List<Text>()
+  var unread_folders = List<Text>()
   entries = drive.walk(
-    enter: folder => not is_servers_own(folder),
+    enter: folder => not is_servers_own(folder) and not is_past_depth_limit(folder),
     on_failure: (folder, failure) => {
       // One member's private folder shouldn't stop the whole run.
-      if failure.reason is not :denied or folder.cut('/').0 == holding_folder { fail failure }
-      unreadable_folders.push(folder)
+      if failure.reason is not :denied or is_in_holding(folder) { fail failure }
+      unread_folders.push(folder)
     },
   )
+
+  for entry in entries {
+    if entry.stat.kind is :folder and is_past_depth_limit(entry.name) {
+      unread_folders.push(entry.name)
+    }
+  }
 
   var sightings = entries.filter_map(entry => {
     if entry.stat.kind is :file { sighting(entry.name, stamp_of(entry.stat)) } else { none }
   })
 
   skipped_folders =
-    grouping.widen_to_projects(unreadable_folders, sightings.map(seen => seen.file.path[..]))
+    grouping.widen_to_projects(unread_folders, sightings.map(seen => seen.file.path[..]))
   sightings.retain(seen => {
     seen.held_in is not none or not skipped_folders.any(folder => is_below(seen.file.path, folder))
   })
 
-  Scan { sightings, unreadable_folders, skipped_folders }
+  Scan { sightings, unread_folders, skipped_folders }
 }
 
 fn bundle_folder(number: Int) -> Text { "{holding_folder}/B{number}" }

@@ -31,6 +31,11 @@ pub fn is_below(path: Str, folder: Str) -> Bool {
   path.strip_prefix(folder) is some(rest) and rest.starts_with("/")
 }
 
+// The most names that a folder's path may have. Reading a runaway tree would stall the run.
+const max_depth = 100
+
+pub fn is_too_deep(folder: Str) -> Bool { folder.count("/") >= max_depth }
+
 // Whether what follows a dot is an extension, as in .odt or .7z, and not more of the name, as in
 // "15.01.2024 minutes" or "1. Intro".
 fn is_extension(part: Str) -> Bool {

@@ -6,7 +6,7 @@ import ./bundles {
   is_carried_over, is_divided, is_due, is_new,
 }
 import ./changes { has_no_new_dates, has_true_dates, keeps_claims }
-import ./grouping { is_below }
+import ./grouping { is_below, is_too_deep, split_path }
 import ./ledger { Ledger }
 import ./owners { Attribution, Uploads }
 import ./returns { is_recorded, is_remembered, record_returns, renews_only }
@@ -46,6 +46,7 @@ spec fn is_untouched(bundle: Bundle, facts: Facts) -> Bool {
   every file in bundle.files {
     has_passed(bundle.terms.idle_days, facts.uploads.latest(file.path), bundle.opened_on)
       and (every folder in facts.skipped_folders { not is_below(file.path, folder) })
+      and not is_too_deep(split_path(file.path).0)
       and any seen in facts.sightings {
         is_at_place_of(seen, bundle, file) and seen.file.stamp == file.stamp
       }
@@ -115,6 +116,7 @@ fn is_edited(bundle: Bundle, survey: Survey, facts: Facts) -> Bool {
     facts.sightings[at].file.stamp != file.stamp
       or survey.has_newcomer[at]
       or facts.skipped_folders.any(folder => is_below(file.path, folder))
+      or is_too_deep(split_path(file.path).0)  // Even if that folder has gone.
       or not is_idle(facts.uploads.latest(file.path), bundle.terms, bundle.opened_on)
   })
 }

@@ -7,6 +7,7 @@ import ./bundles { are_divided }
 import ./changes { has_no_new_holding, has_true_dates }
 import ./drive
 import ./folders { HeldFolders, Remaker }
+import ./grouping { is_too_deep }
 import ./ledger { Ledger, Moves }
 import ./notices
 import ./office { Refusal }
@@ -45,8 +46,9 @@ fn make_plan(edit ledger: Ledger, folder: io.Folder, office_path: Path, day: Dat
   (uploads, policy) = (office.load_uploads(office_path), office.load_policy(office_path))
   scan = drive.scan(folder)
   for at, name in scan.skipped_folders {
-    cause = scan.unreadable_folders[at]
-    warn("skipped {name}, {if cause == name { "which" } else { "since {cause}" }} can't be read")
+    cause = scan.unread_folders[at]
+    fault = if is_too_deep(cause) { "is too deep" } else { "can't be read" }
+    warn("skipped {name}, {if cause == name { "which" } else { "since {cause}" }} {fault}")
   }
 
   facts = Facts {
