@@ -1,7 +1,9 @@
 // A folder that's more than 100 names from the top of the drive is skipped, except in holding.
-import server/scenarios { move_clock, read_file, remove_file, run_command, write_file }
+import server/scenarios {
+  CommandResult, move_clock, read_file, remove_file, run_command, write_file,
+}
 import ./scene {
-  deliver_all, files_in, leave_file, make_on_drive, move_on_drive, output_of, reach_holding,
+  deliver_all, files_in, leave_file, make_on_drive, move_on_drive, output_of, reach_holding, run_on,
   with_drive,
 }
 
@@ -68,4 +70,31 @@ test "a deeper file that's in holding already comes back, even if it's due" with
     _ = advance()
     expect read_file("drive/{folder}/x.txt") == "deep"
   })
+}
+
+test "a preview shows a file at the limit, and only warns of a deeper one" with scenarios {
+  deep = nested(101)
+  (paths, stdout, warning): (List<Text>, Text, Text) = each(
+    (
+      ["{nested(100)}/x.txt"],
+      "Go on notice:\n  B1 (1 file; the front desk)\n    {nested(100)}/x.txt\n",
+      "",
+    ),
+    (
+      ["{deep}/x.txt", "d/y.txt"],
+      "Go on notice:\n  B1 (1 file; the front desk)\n    d/y.txt\n",
+      "lost-property: skipped {deep}, which is too deep\n",
+    ),
+    (
+      ["site/.git/HEAD", "site/index.html", "site/{nested(100)}/x.txt"],
+      "Nothing is abandoned.\n",
+      "lost-property: skipped site, since site/{nested(100)} is too deep\n",
+    ),
+    (
+      ["Lost property/B9/{deep}/x.txt"],
+      "Return to use:\n  {deep}/x.txt: in holding, but in no bundle\n",
+      "",
+    ),
+  )
+  expect run_on(paths, "preview drive --on 2099-01-01") == CommandResult { stdout, stderr: warning }
 }

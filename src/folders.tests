@@ -6,7 +6,7 @@ import server/scenarios { main_host, move_clock, read_file, remove_file, run_com
 import ./main
 import ./scene {
   apply_after, deliver_all, files_in, give_to, leave_file, make_on_drive, output_of, paths_on_drive,
-  reach_holding,
+  reach_holding, run_on,
 }
 
 data Rights { user: u16, group: u16, mode: Int }
@@ -314,4 +314,10 @@ test "a folder that somebody makes during the run is used as it is" with scenari
     expect rights_of("ann") == if was_made == true { bobs } else { teams }
     expect rights_of("ann/tax") == anns
   })
+}
+
+test "a stray's missing folder is warned of, and the run succeeds" with scenarios {
+  outcome = run_on(["Lost property/B9/ann/tax.pdf"], "apply drive")
+  expect outcome.exit_code == 0 and warns_of(outcome.stderr, "ann")
+  expect outcome.stdout == "Return to use:\n  ann/tax.pdf: in holding, but in no bundle\n"
 }

@@ -1,8 +1,8 @@
 import file_details
-import server/scenarios { main_host, move_clock, run_command, write_file }
+import server/scenarios { CommandResult, main_host, move_clock, run_command, write_file }
 import ./scene {
   apply_after, date_in, deliver_all, files_in, leave_file, move_on_drive, output_of, paths_on_drive,
-  reach_holding, refusal, with_drive,
+  reach_holding, refusal, run_on, with_drive,
 }
 
 const first_plan = """
@@ -404,4 +404,20 @@ test "a package that an earlier version split into bundles comes back whole" wit
     expect paths_on_drive() == ["Talk.KEY/Data/a.png", "Talk.KEY/Index.zip", "rota.txt"]
     expect apply_after(91).starts_with("Go on notice:\n  B5 (2 files; the front desk)\n")
   })
+}
+
+test "a package in capitals goes on notice whole" with scenarios {
+  rows = "Talk.KEY/Data/a.png,Ann,2020-01-01\nTalk.KEY/Index.zip,Ann,2020-01-01\n"
+  outcome =
+    run_on(["Talk.KEY/Data/a.png", "Talk.KEY/Index.zip"], "preview drive --on 2099-01-01", rows)
+  expect outcome == CommandResult {
+    stdout: "Go on notice:\n  B1 (2 files; ann)\n    Talk.KEY/Data/a.png\n    Talk.KEY/Index.zip\n",
+  }
+}
+
+test "an upload keeps all of a bare repository whose ending has a capital" with scenarios {
+  rows = "site.Git/HEAD,Bob,2098-12-31\n"
+  outcome =
+    run_on(["site.Git/HEAD", "site.Git/objects/ab/cd"], "preview drive --on 2099-01-01", rows)
+  expect outcome == CommandResult { stdout: "Nothing is abandoned.\n" }
 }

@@ -69,6 +69,18 @@ pub fn with_drive(story: fn()) {
   })
 }
 
+// Runs a command on a drive that has just these files, saved today, and these rows of uploads.
+pub fn run_on(paths: [Text], arguments: Str, rows: Str = "") -> CommandResult {
+  var outcome = CommandResult {}
+  scenarios.run(main.main, autostart: false, () => {
+    for path in paths { write_file("drive/{path}", path) }
+    write_file("office/uploads.csv", "path,member,date\n{rows}")
+    outcome = run_command(arguments)
+  })
+
+  outcome
+}
+
 // Runs a command that has to succeed quietly, and returns what it printed.
 pub fn output_of(arguments: Str) -> Text {
   outcome = run_command(arguments)

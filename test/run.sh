@@ -21,6 +21,8 @@ echo odd > "drive/talks/$(printf 'two\nlines \377\033[2J')"
 find drive -type f -exec touch -t 202001011200 {} +
 echo fresh > drive/rota.txt
 ln -s ../office drive/shortcut
+if [ "$(id -u)" -eq 0 ]; then chown 1001:2001 drive/talks; fi
+chmod 2750 drive/talks
 cp -a drive/talks talks-before
 printf 'path,member,date\ntalks/pitch.odp,Ann,2020-01-01\n' > office/uploads.csv
 
@@ -41,9 +43,11 @@ let_years_pass
 expect_files 5002 'drive/Lost property'
 
 let_years_pass
+rmdir drive/talks
 "$PROGRAM" claim talks/pitch.odp
 "$PROGRAM" apply drive > out
 diff -r talks-before drive/talks
+[ "$(stat -c '%u %g %a' drive/talks)" = "$(stat -c '%u %g %a' talks-before)" ]
 expect_files 3 drive
 [ -L drive/shortcut ]
 [ -z "$(ls -A 'drive/Lost property')" ]
