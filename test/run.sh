@@ -57,3 +57,20 @@ mkdir -p "drive/$(printf 'd/%.0s' $(seq 2400))"
 timeout 30 "$PROGRAM" apply drive > out 2> warnings
 grep -qF 'too deep' warnings
 rm -r drive/d
+
+# More read-only folders come back than the program may have open at once.
+for n in $(seq 300); do mkdir -p "drive/old.app/$n/x" && : > "drive/old.app/$n/x/file"; done
+find drive/old.app -type f -exec touch -t 202001011300 {} +
+chmod 555 drive/old.app/*
+"$PROGRAM" apply drive > out
+for notice in office/outbox/*; do "$PROGRAM" delivered "$(basename "${notice%%-*}")"; done
+let_years_pass
+"$PROGRAM" apply drive > out
+expect_files 0 drive/old.app
+chmod 755 drive/old.app/*
+rm -r drive/old.app
+"$PROGRAM" claim old.app/1/x/file
+(ulimit -n 200 && "$PROGRAM" apply drive > out)
+expect_files 300 drive/old.app
+[ "$(stat -c %a drive/old.app/* | sort -u)" = 555 ]
+chmod 755 drive/old.app/*
