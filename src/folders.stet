@@ -1,6 +1,7 @@
 // Remembers who may use the folders of held files, and makes those that have gone again.
 import file_details
 import io
+import unix { Metadata }
 import ./bundles { Bundle }
 import ./drive
 import ./grouping { split_path }
@@ -68,7 +69,7 @@ fn hand_over(draft: io.Folder, earlier: [Access]) {
 }
 
 // A folder that the runner couldn't fill with the mode that it's to have.
-type Unfinished { path: Text, folder: io.Folder, mode: Mode }
+type Unfinished { path: Text, made: Metadata, mode: Mode }
 
 // Makes the missing folders of some returning files.
 pub type Remaker {
@@ -98,8 +99,7 @@ pub fn missing_above(top: io.Folder, path: Str) -> List<Str> {
   copy folders[present..]
 }
 
-// Makes a folder for a file of the bundle `number`. Returns false if it isn't known to be as it
-// was.
+// Makes a folder for a file of the bundle `number`. Returns false if it may not be as it was.
 //
 // It's made in holding and then moved, so no member can swap it for another, and a run that's cut
 // short can't leave it on the drive with the wrong owner.
@@ -117,7 +117,8 @@ pub fn Remaker.remake(edit self, top: io.Folder, number: Int, path: Str) -> Bool
   mode = mode_in_place_of(earlier, made)
   working_mode = if made.user == runner { mode | private_mode } else { mode }
   file_details.set_metadata(draft, mode: working_mode) catch _ {}
-  is_as_it_was = access_of(draft).mode == working_mode
+  seen = file_details.metadata_of(draft)
+  is_as_it_was = seen.mode == working_mode
     and earlier is [known]
     and (known.user, known.group, known.mode) == (made.user, made.group, mode)
 
@@ -127,15 +128,24 @@ pub fn Remaker.remake(edit self, top: io.Folder, number: Int, path: Str) -> Bool
     return true  // Somebody has just made it, so it's used as it is.
   }
 
-  if working_mode != mode { @unfinished.push(Unfinished { path, folder: draft, mode }) }
+  if working_mode != mode { @unfinished.push(Unfinished { path, made: seen, mode }) }
   is_as_it_was
 }
 
-// Once the files are back, sets the modes that would have kept them out. Returns the folders that
-// it couldn't set.
-pub fn Remaker.finish(take self) -> List<Text> {
-  @unfinished.filter_map(last => {
-    file_details.set_metadata(last.folder, mode: last.mode) catch _ { return last.path }
-    none
+// Returns false if somebody has swapped the folder for another.
+fn Unfinished.finish(self, top: io.Folder) -> Bool {
+  folder = top.subfolder(@path)
+  seen = file_details.metadata_of(folder)
+  if not seen.is_same_file(@made) or seen.user != @made.user { return false }
+  file_details.set_metadata(folder, mode: @mode)
+  true
+}
+
+// Once the files are back, sets the modes that would have kept them out, innermost first. Returns
+// the folders that it couldn't set.
+pub fn Remaker.finish(self, top: io.Folder) -> List<Text> {
+  @unfinished.reversed().filter_map(folder => {
+    is_finished = folder.finish(top) catch _ { false }
+    if is_finished { none } else { folder.path }
   })
 }

@@ -196,7 +196,7 @@ fn put_back_the_rest(ledger: Ledger, folder: io.Folder) -> Set<Text> {
     }
   }
 
-  for path in remaker.finish() { warn_of_access(path) }
+  for path in remaker.finish(folder) { warn_of_access(path) }
   problems
 }
 
