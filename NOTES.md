@@ -1,8 +1,20 @@
 # Notes
 
 ## Open questions
-SPEC.md is a brief, so these were decided here. Where there was a choice, it's the one that keeps
-files longer.
+- **What if bundles that return in one run knew a missing folder differently?** It lets in nobody
+  whom any of them knew it to keep out, and keeps only the owner or the group that they agree on. If
+  one of them doesn't know it, it's private. `apply` warns either way.
+- **What if a folder that's made again had an access control list, or inherits one?** Its old mode
+  could then let in somebody new, so rule 9 wins. If it had a POSIX list, it's open to its owner
+  alone. If it only inherits one, the group and others get just the rights that they both had.
+  `apply` warns if the mode differs. The alternative is to remember and restore the lists. Other
+  kinds, such as NFSv4's, Windows's or a Mac's, aren't seen.
+- **What if a holding folder has the right owner, but members can write to it?** Only the owner is
+  checked, so they could still plant files in a bundle's folder that was opened up by hand. The
+  alternative is to refuse that too.
+
+### Decided
+SPEC.md is a brief, and left these open. The owner has decided that they stand as built.
 
 - **How long are the periods?** 90 idle days, 14 days of notice and 30 of holding, unless the
   office's policy says otherwise.
@@ -22,21 +34,12 @@ files longer.
   that's in no bundle has its path, or its size and time, and then what's left returns to use. So an
   unrelated copy can keep a half-removed bundle. Otherwise the removal goes on.
 - **Does a new version count if it's saved while `apply` runs?** Not once the drive has been
-  scanned, just as a claim is then too late. Only the bundle's own files get a last look. Scanning
-  again before each removal would narrow that window, but not close it.
-- **What if a held file's emptied folder is deleted or renamed?** The file comes back to a new
-  folder of the old name. A new version in the renamed folder doesn't keep it. The alternative is to
-  count a folder that has gone as an edit.
-- **What if bundles that return in one run knew a missing folder differently?** It lets in nobody
-  whom any of them knew it to keep out, and keeps only the owner or the group that they agree on. If
-  one of them doesn't know it, it's private. `apply` warns either way.
-- **What if a folder that's made again had an access control list, or inherits one?** Its old mode
-  could then let in somebody new, so rule 9 wins. If it had a POSIX list, it's open to its owner
-  alone. If it only inherits one, the group and others get just the rights that they both had.
-  `apply` warns if the mode differs. The alternative is to remember and restore the lists. Other
-  kinds, such as NFSv4's, Windows's or a Mac's, aren't seen.
-- **Whose is `name (returned).ext`?** The front desk's, until the upload list has that path. The
-  alternative is to remember its uploader across the renaming.
+  scanned, just as a claim is then too late. Only the bundle's own files get a last look.
+- **What if a held file's emptied folder is deleted or renamed?** That isn't an edit, and a new
+  version in the renamed folder doesn't keep the file. If it returns, its folder is made again.
+- **Whose is `name (returned).ext`?** The front desk's, until the upload list has that path.
+- **Are Weiß and Weiss one member?** Yes, since names are compared without regard to case.
+- **What if the clock runs ahead?** It's believed, since that can't be told from time passing.
 
 ## Rules that must always hold
 1. Nothing of mine is removed until I've had the full notice period and the full holding period,
@@ -67,8 +70,7 @@ files longer.
   count as edited.
 - An upload counts as use, even if the file's own time is old. A file or an upload that's dated in
   the future counts as in use until then.
-- Members' names are compared without regard to case, so Weiß and Weiss are one member. Paths have
-  to match in case, and a row for a folder doesn't cover the files in it.
+- Paths in the upload list have to match in case, and a row for a folder doesn't cover its files.
 - If the upload list gives someone a file of an open bundle that they haven't been told about, they
   get a new notice and both periods from its delivery, even if the bundle is in holding already.
 - A new notice takes the place of one that's still in the outbox. If the old one had been sent,
@@ -80,8 +82,8 @@ files longer.
   with a file that's too deep, even if its folder has gone.
 - A returning file stays in holding while its folder can't be entered, or has been replaced by a
   file or a link. It's never removed, and each `apply` tries again and exits with 1.
-- A folder that's made again without its old group loses its set-group-ID bit. It keeps a sticky bit
-  whoever has it. If it's the runner's and its mode denies them something, as 0555 does, a run that's
+- A folder that's made again without its old group loses its set-group-ID bit. It always keeps a
+  sticky bit. If it's the runner's and its mode denies them something, as 0555 does, a run that's
   cut short may leave them their full rights.
 - If a returning file's name has been taken, it comes back beside it, as `name (returned).ext`. The
   same goes for a file that a power cut left both in holding and in its own place.
@@ -97,5 +99,4 @@ files longer.
   notice, and `apply` does the rest and exits with 1.
 - An office serves one drive, at one path. If the drive moves, change `drive` in ledger.json.
 - Every command refuses to run while the clock is earlier than the day the ledger was last saved. A
-  run dates its moves by the day that it began or ended, whichever is later. A clock that runs ahead
-  can't be told from time passing.
+  run dates its moves by the day that it began or ended, whichever is later.

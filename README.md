@@ -47,7 +47,7 @@ The office is the folder ./office, or the one that `--office` names. It can't be
   `{"idle_days": 90, "notice_days": 14, "holding_days": 30}`.
 - **outbox/** has the notices that are still to be delivered: at most one for each member, and one
   for the front desk, about the files that aren't in the upload list.
-- **ledger.json** is the program's memory.
+- **ledger.json** is the program's memory. An earlier version's still opens.
 
 ## A bundle's life
 
@@ -72,6 +72,20 @@ a bundle that's already on notice or in holding.
 
 Owners don't follow a move, since the upload list goes by path. When a moved file goes on notice,
 the front desk gets the notice, unless the list has the new path.
+
+## What may surprise you
+
+- Deleting or renaming a held file's emptied folder isn't an edit, and a new version in the renamed
+  folder doesn't keep the file. Claim it instead.
+- A version that's saved after `apply` has scanned the drive is too late.
+- Contents aren't read, so an edit that keeps both a file's size and its time goes unseen.
+- If a returning file's name is taken, it comes back as `name (returned).ext`. That's the front
+  desk's until the upload list has it.
+- When an edited file returns, its old size and time and its new ones both count as returned.
+- If a removal was cut short, an unrelated copy with a removed file's size and time can keep the
+  rest of the bundle.
+- Members' names are compared without regard to case, so Weiß and Weiss are one member.
+- A clock that runs ahead is believed, so periods end early by it.
 
 ## Folders that are skipped
 
@@ -200,5 +214,5 @@ left and each notice. The histories have claims, edits, moves, deletions, new fi
 of holding, absences, changes to the upload list and the policy, and late deliveries and bounces. In
 the model a bundle is a folder's files, so grouping has tests of its own. Other tests move and copy
 files that have returned, hide edits in folders that can't be read, restore older ledgers, run two
-commands at once, change files and the clock during a run, and try kills, power cuts and a failing
-disk.
+commands at once, change files, folders and the clock during a run, and try kills, power cuts and a
+failing disk. Running as anybody but root is tested on a simulated disk.
