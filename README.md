@@ -91,7 +91,8 @@ the front desk gets the notice, unless the list has the new path.
 
 A folder that can't be read is skipped with a warning, and so is one that's "too deep": one whose
 path from the top of the drive has more than 100 names. If it's part of a checkout or a package, all
-of that is skipped. A bundle that belongs there returns to use, and the exit code isn't affected.
+of that is skipped. A bundle that belongs there returns to use. The warning doesn't affect the exit
+code.
 
 The depth limit doesn't apply inside holding. So a file at the limit can be held, removed or
 returned, and a deeper one that's already there comes back.
@@ -193,9 +194,9 @@ ever moved without overwriting, or removed by the one function that the first pr
 on every removal: the bundle's files are all in holding, with the sizes and times that they had when
 it went on notice, and each is looked at again just before it goes.
 
-Proved: a file is only moved into, moved out of or removed from a bundle's folder once that folder
-and `Lost property` have been opened, and found to belong to the drive's owner or whoever runs the
-command.
+Proved: holding a file only moves it into, and returning or removing one only takes it from, a
+folder that was opened inside `Lost property`, after both were found to belong to the drive's owner
+or whoever runs the command.
 
 Only tested: the scan, refusing to run over somebody else's folder, that holding is private,
 turning the ledger into text and back, that a preview shows what `apply` does, and that a run which

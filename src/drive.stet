@@ -132,7 +132,7 @@ pub fn open_bundle_folder(drive: io.Folder, number: Int) -> io.Folder {
   open_trusted(drive, open_trusted(drive, drive, holding_folder), "B{number}")
 }
 
-spec fn is_folder_of(number: Int, folder: io.Folder) -> Bool {
+pub spec fn is_folder_of(number: Int, folder: io.Folder) -> Bool {
   any open_bundle_folder(_, asked) returned held { asked == number and identical(held, folder) }
 }
 

@@ -104,6 +104,10 @@ pub fn missing_above(top: io.Folder, path: Str) -> List<Str> {
 // It's made in holding and then moved, so no member can swap it for another, and a run that's cut
 // short can't leave it on the drive with the wrong owner.
 pub fn Remaker.remake(edit self, top: io.Folder, number: Int, path: Str) -> Bool {
+  claim before io.Folder.rename_new(source, moved) {
+    drive.is_folder_of(number, source) and moved == draft_name
+  }
+
   views = @earlier.get(path) else panic("it's above a returning file")
   earlier = if views.has(none) { [] } else { views.filter_map(view => view) }
 
