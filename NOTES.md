@@ -1,17 +1,13 @@
 # Notes
 
 ## Open questions
-- **What if bundles that return in one run knew a missing folder differently?** It lets in nobody
-  whom any of them knew it to keep out, and keeps only the owner or the group that they agree on. If
-  one of them doesn't know it, it's private. `apply` warns either way.
-- **What if a folder that's made again had an access control list, or inherits one?** Its old mode
-  could then let in somebody new, so rule 9 wins. If it had a POSIX list, it's open to its owner
-  alone. If it only inherits one, the group and others get just the rights that they both had.
-  `apply` warns if the mode differs. The alternative is to remember and restore the lists. Other
-  kinds, such as NFSv4's, Windows's or a Mac's, aren't seen.
-- **What if a holding folder has the right owner, but members can write to it?** Only the owner is
-  checked, so they could still plant files in a bundle's folder that was opened up by hand. The
-  alternative is to refuse that too.
+- **What if the upload list changes around the end of a member's keep, with no run in between?**
+  Nothing says which came first. So the first `apply` after the last day still returns each bundle
+  in which the list then gives that member a file, as `kept`. The alternative is only to send them a
+  notice, which might have been delivered before the keep ended. A release has no such doubt, since
+  it reads the list.
+- **Does a keep count the files that the scan leaves alone?** No. So one on a folder that's skipped,
+  or on a hidden name at the top of the drive, is accepted but "covers no file".
 
 ### Decided
 SPEC.md is a brief, and left these open. The owner has decided that they stand as built.
@@ -40,6 +36,16 @@ SPEC.md is a brief, and left these open. The owner has decided that they stand a
 - **Whose is `name (returned).ext`?** The front desk's, until the upload list has that path.
 - **Are Weiß and Weiss one member?** Yes, since names are compared without regard to case.
 - **What if the clock runs ahead?** It's believed, since that can't be told from time passing.
+- **What if bundles that return in one run knew a missing folder differently?** It lets in nobody
+  whom any of them knew it to keep out, and keeps only the owner or the group that they agree on. If
+  one of them doesn't know it, it's private. `apply` warns either way.
+- **What if a folder that's made again had an access control list, or inherits one?** Its old mode
+  could then let in somebody new, so rule 9 wins. If it had a POSIX list, it's open to its owner
+  alone. If it only inherits one, the group and others get just the rights that they both had.
+  `apply` warns if the mode differs. Other kinds, such as NFSv4's, Windows's or a Mac's, aren't
+  seen.
+- **What if a holding folder has the right owner, but members can write to it?** Only the owner is
+  checked, so they could still plant files in a bundle's folder that was opened up by hand.
 
 ## Rules that must always hold
 1. Nothing of mine is removed until I've had the full notice period and the full holding period,
@@ -56,6 +62,10 @@ SPEC.md is a brief, and left these open. The owner has decided that they stand a
    runs the command.
 9. A folder that's made again for my file lets in nobody whom the old one kept out, apart from
    whoever runs the command, even if the run is cut short.
+10. While a keep is in force, no file that it covers, or that's grouped with one, goes on notice,
+    enters holding or is removed.
+11. After my keep ends, what it covered is removed only after a new notice and both full periods,
+    however seldom the command runs.
 
 ## Other rules
 - A bundle keeps the periods that were in force when it went on notice.
@@ -63,6 +73,15 @@ SPEC.md is a brief, and left these open. The owner has decided that they stand a
   a longer one doesn't revive a return whose period was already over at an `apply`.
 - A change to the upload list takes effect at the next `apply` or `bounced`. If the list can't be
   read, `bounced` still stops the clocks, and says that its notice shouldn't be sent yet.
+- A member's keep is matched with the open bundles whenever `apply`, `bounced`, `keep-member` or
+  `release-member` reads the upload list. A bundle that it has covered returns to use even if the
+  list changes again. Those last two commands refuse to run if the list can't be read, but `keep`
+  and `release` don't need it.
+- A bundle that has no covered file, but is grouped with one, returns as `edited`, since a related
+  file has appeared.
+- A link can't be kept, and nor can a path through one, or one with an empty name or `.` in it. For
+  `keep`, a held file is one that the ledger has in holding, or that's found there.
+- An office that has no drive yet takes the one that `keep` names, as it does with `apply`.
 - A bundle moves on by at most one stage in a run, and `preview --on` shows just that one run.
 - Names with no words of their own, such as 2023.pdf, 2024.pdf and Draft.txt, all count as versions
   of one name. A dot only begins an extension if a letter follows it, perhaps after digits.
