@@ -7,6 +7,7 @@ import ./bundles {
 }
 import ./changes { has_true_dates }
 import ./folders { HeldFolders }
+import ./keeps { Keeps }
 import ./owners { Recipient, Uploads }
 
 pub data Ledger {
@@ -23,6 +24,9 @@ pub data Ledger {
 
   // A bundle leaves the ledger before its files go back, so these are kept apart from it.
   held_folders: HeldFolders = Map(),
+
+  // One that's past its last day stays here until the next review.
+  keeps: Keeps = Map(),
 }
 
 pub Ledger is Json { is_saved = true }

@@ -7,6 +7,7 @@ import ./bundles {
 }
 import ./changes { has_no_new_dates, has_true_dates, keeps_claims }
 import ./grouping { is_below, is_too_deep, split_path }
+import ./keeps { has_covered_file }
 import ./ledger { Ledger }
 import ./owners { Attribution, Uploads }
 import ./returns { is_recorded, is_remembered, record_returns, renews_only }
@@ -256,6 +257,7 @@ fn open_abandoned_bundles(edit ledger: Ledger, survey: Survey, facts: Facts) -> 
     if group.any(at => survey.is_tracked[at]) { continue }
     files = Files.of(group.map(at => facts.sightings[at].file)) else panic("a group has a file")
     if not files.all(file => is_abandoned(file, ledger, facts)) { continue }
+    if has_covered_file(files, ledger.keeps, facts.uploads) { continue }
 
     ledger.bundle_count += 1
     opened.push(Bundle {
@@ -339,6 +341,7 @@ pub fn review(edit ledger: Ledger, facts: Facts) -> Plan {
   ledger.bundles = still_open(steps)
   strays = survey.strays()
   record_returns(edit ledger, steps, strays, survey, facts)
+  ledger.keeps.retain((_, term) => term.is_in_force(facts.today))
   opened = open_abandoned_bundles(edit ledger, survey, facts)
   Plan { steps, opened, strays }
 }

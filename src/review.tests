@@ -185,3 +185,13 @@ test "a file in holding that the ledger doesn't know goes back to use" {
   plan = review(edit ledger, facts_on(0, [held("a")]))
   expect plan.strays == [held("a")] and plan.opened.is_empty()
 }
+
+test "a kept file and those grouped with it stay off notice, through the keep's last day" {
+  var ledger = Ledger {}
+  ledger.keeps[each(keeps.Subject.path("x/a"), :member("ann"))] = :through(day(5))
+  files = [seen("x/a"), seen("x/a v2", -200), seen("x/b", -300)]
+  rows = "x/a,ann,{day(-100)}\nx/a v2,bob,{day(-100)}"
+  expect review(edit ledger, facts_on(5, files, rows)).opened_paths() == [["x/b"]]
+  expect review(edit ledger, facts_on(6, files, rows)).opened_paths() == [["x/a", "x/a v2"]]
+  expect ledger.keeps.is_empty()
+}

@@ -1,0 +1,59 @@
+// Keeps, which spare a folder, a file or a member's files for as long as they're in force.
+import json { Json }
+import time { Date }
+import ./bundles { File }
+import ./grouping { is_below }
+import ./owners { Member, Uploads, path_key }
+
+// A path is spelled as `path_named` gives it.
+pub type Subject = path(Text) | member(Member)
+pub Subject is Json
+
+pub type Term = for_good | through(Date)
+pub Term is Json
+
+pub type Keeps = Map<Subject, Term>
+
+pub fn path_named(typed: Str) -> Text { path_key(typed).trim_suffix("/") }
+
+pub fn Subject.title(self) -> Text {
+  match self {
+    :path(path) => path
+    :member(name) => "the files of {name}"
+  }
+}
+
+pub fn Term.title(self) -> Text {
+  match self {
+    :for_good => "for good"
+    :through(last_day) => "through {last_day}"
+  }
+}
+
+pub fn Term.is_in_force(self, day: Date) -> Bool {
+  match self {
+    :for_good => true
+    :through(last_day) => day <= last_day
+  }
+}
+
+// What decides whether a keep covers a file. It's worked out once, however many keeps there are.
+data Identity { key: Text, uploaders: List<Member> }
+
+fn identify(path: Str, uploads: Uploads) -> Identity {
+  Identity { key: path_key(path), uploaders: uploads.uploaders(path) }
+}
+
+fn Identity.falls_under(self, subject: Subject) -> Bool {
+  match subject {
+    :path(kept) => @key == kept or is_below(@key, kept)
+    :member(name) => @uploaders.has(name)
+  }
+}
+
+pub fn has_covered_file(files: [File], keeps: Keeps, uploads: Uploads) -> Bool {
+  not keeps.is_empty() and files.any(file => {
+    identity = identify(file.path, uploads)
+    keeps.any((subject, _) => identity.falls_under(subject))
+  })
+}
