@@ -40,6 +40,7 @@ pub data Bundle {
   shares: Shares,
   held_on: Date? = none,  // when the last of its files reached the holding folder
   claimed_on: Date? = none,
+  is_kept: Bool = false,  // a keep has covered one of its files, even if that keep has gone
   is_being_removed: Bool = false,  // if so, a file that has gone without trace isn't a sign of use
 }
 
@@ -81,14 +82,15 @@ pub spec fn is_carried_over(share: Share, earlier: [Share]) -> Bool {
   }
 }
 
-// It's the same bundle, with the same dates, terms and claim. It has gained no file and no
-// delivery, and has lost no file unless its removal had begun.
+// It's the same bundle, with the same dates, terms and claim, and is still kept if it was. It has
+// gained no file and no delivery, and has lost no file unless its removal had begun.
 pub spec fn continues(earlier: Bundle, later: Bundle) -> Bool {
   later.number == earlier.number
     and later.opened_on == earlier.opened_on
     and later.terms == earlier.terms
     and later.held_on == earlier.held_on
     and later.claimed_on == earlier.claimed_on
+    and (later.is_kept or not earlier.is_kept)
     and (earlier.is_being_removed or later.files == earlier.files)
     and (every file in later.files { earlier.files.has(file) })
     and every share in later.shares { is_carried_over(share, earlier.shares) }
@@ -124,7 +126,7 @@ pub spec fn are_notices_issued(bundles: [Bundle]) -> Bool {
 
 pub type Delay = undelivered | away | days_left(Int)
 pub data Wait { recipient: Recipient, delay: Delay }
-pub type Use = claimed | edited
+pub type Use = claimed | kept | edited
 pub type Verdict = return_to_use(Use) | wait(List<Wait>) | hold | remove
 
 // The recipient has had their notice for this many whole days, and is here today to act on it.
@@ -141,9 +143,9 @@ spec fn has_had_time(bundle: Bundle, share: Share, away: [Absence], today: Date)
     and days_present(away, held_on, today) >= terms.holding_days
 }
 
-// The bundle is unclaimed, and its present stage has run its course for every recipient.
+// The bundle is neither claimed nor kept, and its present stage has run its course for everyone.
 pub spec fn is_due(bundle: Bundle, absences: Absences, today: Date) -> Bool {
-  bundle.claimed_on is none and every share in bundle.shares {
+  bundle.claimed_on is none and not bundle.is_kept and every share in bundle.shares {
     has_had_time(bundle, share, absences.of(share.recipient), today)
   }
 }
@@ -171,7 +173,7 @@ fn Bundle.delay(self, share: Share, away: [Absence], today: Date) -> Delay? {
 }
 
 pub fn Bundle.verdict(self, is_edited: Bool, absences: Absences, today: Date) -> Verdict {
-  claim (result is :return_to_use(_)) == (is_edited or @claimed_on is not none)
+  claim (result is :return_to_use(_)) == (is_edited or @claimed_on is not none or @is_kept)
   claim (result is :hold) == (not is_edited and @held_on is none and is_due(self, absences, today))
   claim (result is :remove)
     == (not is_edited and @held_on is not none and is_due(self, absences, today))
@@ -189,6 +191,7 @@ pub fn Bundle.verdict(self, is_edited: Bool, absences: Absences, today: Date) ->
   }
 
   if @claimed_on is not none { return :return_to_use(:claimed) }
+  if @is_kept { return :return_to_use(:kept) }
   if is_edited { return :return_to_use(:edited) }
 
   waits = @shares.filter_map(share => {

@@ -59,3 +59,11 @@ test "a claim or an edit wins even when removal is overdue" {
   expect held.verdict(true, Absences {}, day(99)) == :return_to_use(:edited)
   expect claimed.verdict(false, Absences {}, day(99)) == :return_to_use(:claimed)
 }
+
+test "a keep wins when removal is overdue, yields to a claim and outranks an edit" {
+  kept = Bundle { ..bundle_of([share_of("ann", 0)], held: each(none, some(15))), is_kept: true }
+  claimed = Bundle { ..kept, claimed_on: day(99) }
+  is_edited = each(false, true)
+  expect kept.verdict(is_edited, Absences {}, day(99)) == :return_to_use(:kept)
+  expect claimed.verdict(is_edited, Absences {}, day(99)) == :return_to_use(:claimed)
+}

@@ -160,7 +160,7 @@ pub fn divide_again(edit ledger: Ledger, uploads: Uploads) {
 }
 
 // Returns none for a bundle whose removal has left nothing.
-fn judge(bundle: Bundle, absences: Absences, survey: Survey, facts: Facts) -> Step? {
+fn judge(bundle: Bundle, ledger: Ledger, survey: Survey, facts: Facts) -> Step? {
   proved require survey.sightings == facts.sightings
   claim every file in bundle.files {
     was_removed(bundle, file, facts) or (result is some(step) and step.bundle.files.has(file))
@@ -168,7 +168,7 @@ fn judge(bundle: Bundle, absences: Absences, survey: Survey, facts: Facts) -> St
 
   claim if result is some(step) {
     continues(bundle, step.bundle)
-      and is_timely(step, absences, facts.today)
+      and is_timely(step, ledger.absences, facts.today)
       and heeds_use(step, facts)
   }
 
@@ -182,7 +182,11 @@ fn judge(bundle: Bundle, absences: Absences, survey: Survey, facts: Facts) -> St
   }
 
   current.shares = divide(current.files, facts.uploads, bundle.shares)
-  verdict = current.verdict(is_edited(current, survey, facts), absences, facts.today)
+
+  // A keep that has ended since the last review counts too, as the upload list may have given its
+  // member the file before then.
+  if has_covered_file(bundle.files, ledger.keeps, facts.uploads) { current.is_kept = true }
+  verdict = current.verdict(is_edited(current, survey, facts), ledger.absences, facts.today)
   Step { bundle: current, verdict }
 }
 
@@ -195,7 +199,7 @@ fn judge_open_bundles(ledger: Ledger, survey: Survey, facts: Facts) -> List<Step
     is_divided(step.bundle.files, step.bundle.shares, facts.uploads)
   }
 
-  ledger.bundles.filter_map(bundle => judge(bundle, ledger.absences, survey, facts))
+  ledger.bundles.filter_map(bundle => judge(bundle, ledger, survey, facts))
 }
 
 // Neither its path nor its stamp has returned to use within the idle period, and it has been

@@ -195,3 +195,24 @@ test "a kept file and those grouped with it stay off notice, through the keep's 
   expect review(edit ledger, facts_on(6, files, rows)).opened_paths() == [["x/a", "x/a v2"]]
   expect ledger.keeps.is_empty()
 }
+
+test "a bundle with a covered file returns whole, even if the keep has ended by then" {
+  var ledger = holding_ledger()
+  subject = each(keeps.Subject.path("b"), :member("ann"))
+  ledger.keeps[subject] = each(keeps.Term.for_good, :through(day(20)))
+  rows = "b,ann,{day(-100)}"
+  plan = review(edit ledger, facts_on(46, [held("a"), held("b")], rows))
+  expect plan.verdicts() == [:return_to_use(:kept)] and ledger.bundles.is_empty()
+
+  ledger.keeps.clear()
+  expect review(edit ledger, facts_on(136, [seen("a"), seen("b")], rows)).opened.is_empty()
+  expect review(edit ledger, facts_on(137, [seen("a"), seen("b")], rows)).opened.size == 1
+}
+
+test "a bundle returns if a kept file is grouped with it, and not for any other" {
+  var ledger = holding_ledger()
+  (path, verdict) = each(("b v2", Verdict.return_to_use(:edited)), ("c", :remove))
+  ledger.keeps[:path(path)] = :for_good
+  expect review(edit ledger, facts_on(46, [held("a"), held("b"), seen(path, -500)])).verdicts()
+    == [verdict]
+}
