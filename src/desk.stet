@@ -4,9 +4,11 @@ import time { Date }
 import ./absences { Absence }
 import ./bundles { are_divided }
 import ./changes { has_true_dates }
+import ./drive
+import ./keeps { Subject, Term }
 import ./ledger { Ledger, is_named }
 import ./office { Refusal }
-import ./owners { Member }
+import ./owners { Member, Uploads }
 import ./review
 
 fn record<E>(office_path: Path, change: fn(edit Ledger, Date) -> Text fails E) -> Text {
@@ -74,6 +76,8 @@ pub fn bounced(office_path: Path, label: Str) -> Text {
   })
 }
 
+const removal_caveat = " Its removal had begun, so some of it may be gone."
+
 pub fn claim_bundle(office_path: Path, name: Str) -> Text {
   // A claim is only confirmed once it's saved.
   claim if succeeds { office.save returned _ }
@@ -89,7 +93,7 @@ pub fn claim_bundle(office_path: Path, name: Str) -> Text {
 
     is_partial =
       ledger.bundles.any(bundle => bundle.is_being_removed and labels.has(bundle.label()))
-    caveat = if is_partial { " Its removal had begun, so some of it may be gone." } else { "" }
+    caveat = if is_partial { removal_caveat } else { "" }
     "{labels.join(" and ")} is claimed, and returns to use at the next apply.{caveat}"
   })
 }
@@ -130,5 +134,76 @@ pub fn back(office_path: Path, name: Str) -> Text {
 
     ledger.absences.end(member, today)
     "{member} is no longer away on any day after today."
+  })
+}
+
+fn record_keep(
+  edit ledger: Ledger,
+  subject: Subject,
+  until: Date?,
+  uploads: Uploads,
+  today: Date,
+) -> Text {
+  term: Term = if until is some(last_day) { :through(last_day) } else { :for_good }
+  if until is some(last_day) and last_day < today {
+    fail Refusal { message: "{last_day} has passed" }
+  }
+
+  ledger.keeps[subject] = term
+  ledger.mark_kept_bundles(uploads)
+
+  is_partial = ledger.bundles.any(bundle => {
+    bundle.is_being_removed and bundle.files.any(file => subject.covers(file.path, uploads))
+  })
+
+  "Kept {subject.title()} {term.title()}.{if is_partial { removal_caveat } else { "" }}"
+}
+
+fn keepable_path(typed: Str) -> Text {
+  path = keeps.path_named(typed)
+  if path.is_empty() or path == "." {
+    fail Refusal { message: "the top of the drive can't be kept" }
+  }
+
+  if path.split('/').any(name => name == "..") {
+    fail Refusal { message: "{typed} can't be kept, since it goes through .." }
+  }
+
+  if drive.is_in_holding(path) {
+    fail Refusal { message: "{typed} can't be kept. Name a held file by its own path" }
+  }
+
+  path
+}
+
+// Whether the path is on the drive, or is a held file's own path or a folder above that.
+fn is_known_path(path: Str, ledger: Ledger, folder: io.Folder) -> Bool {
+  subject = Subject.path(path)
+  no_uploads = Uploads.empty()
+  is_held = ledger.bundles.any(bundle => {
+    bundle.held_on is not none and bundle.files.any(file => subject.covers(file.path, no_uploads))
+  })
+
+  // The ledger may not have all that's in holding, if it was lost or a run was cut short.
+  is_held
+    or drive.has_file_or_folder(folder, path)
+    or drive.held_files(folder).any(((_, own_path)) => subject.covers(own_path, no_uploads))
+}
+
+pub fn keep(office_path: Path, drive_path: Path, typed: Str, until: Date?) -> Text {
+  path = keepable_path(typed)
+  record(office_path, (edit ledger, today) => {
+    folder = io.Folder.open_to_read(drive_path)
+    office.check_drive(edit ledger, drive_path, office_path)
+    is_known = is_known_path(path, ledger, folder) catch e {
+      fail Refusal { message: "couldn't look for {typed}: {e.unquoted()}" }
+    }
+
+    if not is_known {
+      fail Refusal { message: "there's no file or folder {typed} on the drive" }
+    }
+
+    // The upload list has no say in what a path covers, so a damaged one mustn't get in the way.
+    record_keep(edit ledger, :path(path), until, Uploads.empty(), today)
   })
 }

@@ -2,6 +2,7 @@
 import file_details
 import io
 import time { Date }
+import unicode
 import unix { Process }
 import ./absences { Absences }
 import ./bundles { Bundle, File, Stamp, is_due }
@@ -40,7 +41,7 @@ fn sighting(path: Str, stamp: Stamp) -> Sighting? {
   Sighting { file: File { path: home, stamp }, held_in: try bundle_number(name) }
 }
 
-fn is_in_holding(folder: Str) -> Bool { folder.cut('/').0 == holding_folder }
+pub fn is_in_holding(folder: Str) -> Bool { folder.cut('/').0 == holding_folder }
 
 fn is_past_depth_limit(folder: Str) -> Bool { is_too_deep(folder) and not is_in_holding(folder) }
 
@@ -73,6 +74,19 @@ pub fn scan(drive: io.Folder) -> Scan {
   })
 
   Scan { sightings, unread_folders, skipped_folders }
+}
+
+// Whether there's a file or a folder at a path that's in NFC, however the disk spells its accents.
+pub fn has_file_or_folder(drive: io.Folder, path: Str) -> Bool {
+  var places: List<Text> = [""]
+  for wanted in path.split('/') {
+    places = places.filter(place => drive.stat(place)?.kind == :folder).flat_map(folder => {
+      names = drive.list_names(folder).filter(name => unicode.nfc(name) == wanted)
+      names.map(name => if folder.is_empty() { name } else { "{folder}/{name}" })
+    })
+  }
+
+  places.any(place => drive.stat(place)?.kind is some(:file | :folder))
 }
 
 fn bundle_folder(number: Int) -> Text { "{holding_folder}/B{number}" }

@@ -51,6 +51,10 @@ fn Identity.falls_under(self, subject: Subject) -> Bool {
   }
 }
 
+pub fn Subject.covers(self, path: Str, uploads: Uploads) -> Bool {
+  identify(path, uploads).falls_under(self)
+}
+
 pub fn has_covered_file(files: [File], keeps: Keeps, uploads: Uploads) -> Bool {
   not keeps.is_empty() and files.any(file => {
     identity = identify(file.path, uploads)

@@ -7,7 +7,7 @@ import ./bundles {
 }
 import ./changes { has_true_dates }
 import ./folders { HeldFolders }
-import ./keeps { Keeps }
+import ./keeps { Keeps, has_covered_file }
 import ./owners { Recipient, Uploads }
 
 pub data Ledger {
@@ -249,6 +249,13 @@ pub fn Ledger.record_claim(edit self, name: Str, today: Date) -> List<Text> {
   }
 
   claimed
+}
+
+// Marks the bundles that have a covered file, so that they return even if the keep is gone by then.
+pub fn Ledger.mark_kept_bundles(edit self, uploads: Uploads) {
+  for edit bundle in @bundles {
+    if has_covered_file(bundle.files, @keeps, uploads) { bundle.is_kept = true }
+  }
 }
 
 pub spec fn Ledger.has_returned(self, file: File, day: Date) -> Bool {

@@ -89,6 +89,7 @@ type Command =
   | delivered(notice: Text)  // record that a notice, such as N3, has reached its reader
   | bounced(notice: Text)  // record that a notice didn't arrive after all
   | claim_bundle(bundle: Text)  // keep a bundle, named as B7 or by the path of any of its files
+  | keep(drive: cli.File, path: Text, Keep)  // keep a file, or all that's below a folder
   | away(member: Text, from: Date, until: Date)  // stop a member's clocks for these days
   | back(member: Text)  // withdraw a member's absences after today
 
@@ -96,9 +97,14 @@ data Preview {
   on: Date?,  // look ahead to this day
 }
 
+data Keep {
+  until: Date?,  // the keep's last day (default: for good)
+}
+
 Options is cli.Cli { office as "--office FOLDER", command as "COMMAND" }
 Command is cli.Cli { claim_bundle as "claim" }
 Preview is cli.Cli { on as "--on DATE" }
+Keep is cli.Cli { until as "--until DATE" }
 
 fn reply(line: Str) { io.write_stdout("{printf.replace_control_chars(line)}\n") }
 
@@ -110,6 +116,7 @@ fn run(options: Options) {
     :delivered(notice) => reply(desk.delivered(office_path, notice))
     :bounced(notice) => reply(desk.bounced(office_path, notice))
     :claim_bundle(name) => reply(desk.claim_bundle(office_path, name))
+    :keep(folder, path, keep) => reply(desk.keep(office_path, folder.path(), path, keep.until))
     :away(member, from, until) => reply(desk.away(office_path, member, from, until))
     :back(member) => reply(desk.back(office_path, member))
   }

@@ -61,6 +61,20 @@ pub fn load_ledger(office: Path, day: Date) -> Ledger {
   ledger
 }
 
+// Refuses a drive that's not the ledger's, or that would let members into the office.
+pub fn check_drive(edit ledger: Ledger, drive_path: Path, office_path: Path) {
+  if io.is_within(office_path, drive_path) or io.is_within(drive_path, office_path) {
+    fail Refusal { message: "the office and the drive can't be inside one another" }
+  }
+
+  full_path = io.real_path(drive_path)
+  if ledger.drive is some(known) and known != full_path {
+    fail Refusal { message: "this office looks after {known}, and not {full_path}" }
+  }
+
+  ledger.drive = full_path
+}
+
 fn place_of(outbox: Path, notice: Notice) -> Path { "{outbox}/{notice.file_name()}" }
 
 // Makes the outbox hold exactly these notices.

@@ -32,6 +32,8 @@ pub type Uploads { by_path: Map<Text, History> = Map() }
 // An upload list and a disk may spell the same accent differently.
 pub fn path_key(path: Str) -> Text { unicode.nfc(path.trim_prefix("./").trim_prefix("/")) }
 
+pub fn Uploads.empty() -> Uploads { Uploads {} }
+
 pub fn Uploads.parse(text: Str) -> Uploads {
   var uploads = Uploads {}
   for row in csv.decode<Row>(text, ',') {

@@ -18,20 +18,6 @@ fn warn(message: Str) {
   io.print_error("lost-property: {printf.replace_control_chars(message)}")
 }
 
-// Refuses a drive that's not the ledger's, or that would let members into the office.
-fn check_drive(edit ledger: Ledger, drive_path: Path, office_path: Path) {
-  if io.is_within(office_path, drive_path) or io.is_within(drive_path, office_path) {
-    fail Refusal { message: "the office and the drive can't be inside one another" }
-  }
-
-  full_path = io.real_path(drive_path)
-  if ledger.drive is some(known) and known != full_path {
-    fail Refusal { message: "this office looks after {known}, and not {full_path}" }
-  }
-
-  ledger.drive = full_path
-}
-
 fn check_holding(folder: io.Folder) {
   foreign = drive.foreign_holding_folders(folder)
   if foreign.is_empty() { return }
@@ -75,7 +61,7 @@ pub fn preview(drive_path: Path, office_path: Path, later_day: Date?) {
 
   var ledger = office.load_ledger(office_path, today)
   folder = io.Folder.open_to_read(drive_path)
-  check_drive(edit ledger, drive_path, office_path)
+  office.check_drive(edit ledger, drive_path, office_path)
   check_holding(folder)
   _ = make_plan(edit ledger, folder, office_path, day)
 }
@@ -237,7 +223,7 @@ pub fn apply(drive_path: Path, office_path: Path) {
   today = office.today()
   var ledger = office.load_ledger(office_path, today)
   folder = io.Folder.open_to_edit(drive_path)
-  check_drive(edit ledger, drive_path, office_path)
+  office.check_drive(edit ledger, drive_path, office_path)
   check_holding(folder)
 
   // A killed run may not have synced its last removal. With the folder gone too, a power cut can't

@@ -1,0 +1,144 @@
+// The commands that make and release keeps.
+import file_details
+import server/scenarios { main_host, move_clock, remove_file, run_command, write_file }
+import ./scene {
+  apply_after, date_in, deliver_all, files_in, leave_file, make_on_drive, output_of, paths_on_drive,
+  reach_holding, refusal, with_drive,
+}
+
+fn expect_refusal(command: Str, message: Str) {
+  before = (files_in("drive"), files_in("office"))
+  expect run_command(command) == refusal(message)
+  expect (files_in("drive"), files_in("office")) == before
+}
+
+test "a kept folder stays off notice, with whatever arrives in it" with scenarios {
+  with_drive(() => {
+    expect output_of("keep drive {each("talks", "talks/", "/talks", "./talks")}")
+      == "Kept talks for good.\n"
+    for path in ["talks/old/memo", "talks2/memo"] { leave_file(path, "", 200) }
+    plan = apply_after(500)
+    expect not plan.contains("talks/") and plan.contains("talks2/memo")
+  })
+}
+
+test "keeping a path again replaces its last day, and overlapping keeps stand alone"
+    with scenarios {
+  with_drive(() => {
+    _ = output_of("keep drive talks{each("", " --until {date_in(0)}", " --until {date_in(50)}")}")
+    expect output_of("keep drive talks --until {date_in(10)}")
+      == "Kept talks through {date_in(10)}.\n"
+    inner = each(5, 20)
+    _ = output_of("keep drive talks/pitch.odp --until {date_in(inner)}")
+    _ = output_of("away ann {date_in(0)} {date_in(30)}")
+
+    expect not apply_after(max(inner, 10)).contains("pitch v2")
+    expect apply_after(1).starts_with("Go on notice:\n  B2 (2 files; bob, ann)\n")
+  })
+}
+
+test "what a keep covered needs a new notice and both periods, however late the next run is"
+    with scenarios {
+  with_drive(() => {
+    _ = apply_after(0)
+    deliver_all()
+    if each(false, true) { _ = apply_after(15) }
+    _ = output_of("keep drive {each("talks", "talks/pitch.odp")} --until {date_in(0)}")
+
+    expect apply_after(400).starts_with("Return to use:\n  B2 (2 files; bob, ann): kept\n")
+    expect files_in("drive/talks").size == 2
+    expect not apply_after(90).contains("talks/")
+    expect apply_after(1).starts_with("Go on notice:\n  B3 (2 files; bob, ann)\n")
+    expect apply_after(100).contains("on notice: the notice to bob isn't delivered")
+  })
+}
+
+test "a held file can be kept after its folder has gone, with or without the ledger"
+    with scenarios {
+  with_drive(() => {
+    reach_holding()
+    main_host().run_function(() => io.remove("drive/talks"))
+    if each(false, true) { remove_file("office/ledger.json") }
+    _ = output_of("keep drive {each("talks", "talks/pitch.odp")}")
+    expect run_command("apply drive").exit_code == 0 and files_in("drive/talks").size == 2
+    expect not apply_after(500).contains("pitch v2")
+  })
+}
+
+test "a path can be kept however its accents are spelled, and if it's an empty folder"
+    with scenarios {
+  with_drive(() => {
+    spellings = ["caf\u{e9}", "cafe\u{301}"]
+    folder = "{spellings[each(0, 1)]}/{spellings[each(0, 1)]}"
+    make_on_drive(folder)
+    expect output_of("keep drive {spellings[each(0, 1)]}/{spellings[0]}")
+      == "Kept caf\u{e9}/caf\u{e9} for good.\n"
+    leave_file("{folder}/menu", "", 200)
+    expect not apply_after(0).contains("menu")
+  })
+}
+
+test "a path can be kept while the upload list is damaged" with scenarios {
+  with_drive(() => {
+    write_file("office/uploads.csv", "path,member\n")
+    expect output_of("keep drive talks") == "Kept talks for good.\n"
+  })
+}
+
+test "a path that's neither on the drive nor held can't be kept" with scenarios {
+  with_drive(() => {
+    reach_holding()
+    main_host().run_function(() => file_details.make_symlink(".", "drive/link"))
+    path = each(
+      "talk",
+      "Talks",
+      "talks/pitch",
+      "talks/.",
+      "talks//pitch.odp",
+      "rota.txt/a",
+      "link",
+      "link/rota.txt",
+    )
+    expect_refusal("keep drive {path}", "there's no file or folder {path} on the drive")
+  })
+}
+
+test "the drive's top, what's above it and holding can't be kept" with scenarios {
+  with_drive(() => {
+    reach_holding()
+    for path in ["", "/", ".", "./", "/."] {
+      expect_refusal("keep drive '{path}'", "the top of the drive can't be kept")
+    }
+
+    for path in ["..", "../drive/talks", "talks/..", "talks/../rota.txt"] {
+      expect_refusal("keep drive {path}", "{path} can't be kept, since it goes through ..")
+    }
+
+    for path in ["Lost property", "/Lost property/", "Lost property/B1/scan.png"] {
+      expect_refusal(
+        "keep drive '{path}'",
+        "{path} can't be kept. Name a held file by its own path",
+      )
+    }
+  })
+}
+
+test "a keep on another drive, or with a last day that has passed, is refused" with scenarios {
+  with_drive(() => {
+    _ = output_of(each("apply drive", "keep drive talks"))
+    expect_refusal(
+      "keep drive/talks pitch.odp",
+      "this office looks after /here/drive, and not /here/drive/talks",
+    )
+    expect_refusal("keep drive talks --until {date_in(-1)}", "{date_in(-1)} has passed")
+  })
+}
+
+test "a folder that can't be read can be kept, but not what may be in it" with scenarios {
+  with_drive(() => {
+    main_host().run_function(() => file_details.chmod("drive/talks", 0))
+    outcome = run_command("keep drive talks/pitch.odp")
+    expect outcome.exit_code == 1 and outcome.stderr.contains("couldn't look for talks/pitch.odp")
+    expect output_of("keep drive talks") == "Kept talks for good.\n"
+  })
+}
