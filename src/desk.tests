@@ -2,8 +2,8 @@
 import file_details
 import server/scenarios { main_host, move_clock, remove_file, run_command, write_file }
 import ./scene {
-  apply_after, date_in, deliver_all, files_in, leave_file, make_on_drive, output_of, paths_on_drive,
-  reach_holding, refusal, with_drive,
+  apply_after, date_in, deliver_all, files_in, leave_file, make_on_drive, move_on_drive, output_of,
+  paths_on_drive, reach_holding, refusal, with_drive,
 }
 
 fn expect_refusal(command: Str, message: Str) {
@@ -19,6 +19,7 @@ test "a kept folder stays off notice, with whatever arrives in it" with scenario
     for path in ["talks/old/memo", "talks2/memo"] { leave_file(path, "", 200) }
     plan = apply_after(500)
     expect not plan.contains("talks/") and plan.contains("talks2/memo")
+    expect plan.contains("Kept:\n  talks (3 files): for good\nNotices to deliver")
   })
 }
 
@@ -140,5 +141,44 @@ test "a folder that can't be read can be kept, but not what may be in it" with s
     outcome = run_command("keep drive talks/pitch.odp")
     expect outcome.exit_code == 1 and outcome.stderr.contains("couldn't look for talks/pitch.odp")
     expect output_of("keep drive talks") == "Kept talks for good.\n"
+  })
+}
+
+test "the list has the keeps that are in force on its day, and counts held files" with scenarios {
+  with_drive(() => {
+    reach_holding()
+    leave_file("Zoo/two\nlines", "", -1000)
+    _ = output_of("keep drive talks/pitch.odp --until {date_in(1)}")
+    for path in ["talks", "'Zoo/two\nlines'"] { _ = output_of("keep drive {path}") }
+
+    expect output_of("preview drive --on {date_in(1)}") == """
+      Return to use:
+        B2 (2 files; bob, ann): kept
+          talks/pitch v2.pdf
+          talks/pitch.odp
+      Wait:
+        B1 (1 file; the front desk), in holding: the front desk has 30 more days
+      Kept:
+        Zoo/two\u{fffd}lines (1 file): for good
+        talks (2 files): for good
+        talks/pitch.odp (1 file): through {date_in(1)}
+
+      """
+    expect output_of("preview drive --on {date_in(2)}").ends_with("talks (2 files): for good\n")
+  })
+}
+
+test "a keep doesn't follow a move, and is warned of once it covers no file" with scenarios {
+  with_drive(() => {
+    for path in ["talks", "scan.png"] { _ = output_of("keep drive {path}") }
+    expect apply_after(0)
+      == "Nothing is abandoned.\nKept:\n  scan.png (1 file): for good\n  talks (2 files): for good\n"
+
+    move_on_drive("talks", "lectures")
+    outcome = run_command(each("preview drive", "apply drive"))
+    expect outcome.exit_code == 0
+    expect outcome.stderr == "lost-property: the keep on talks covers no file\n"
+    expect outcome.stdout.starts_with("Go on notice:\n  B1 (2 files; the front desk)\n")
+    expect outcome.stdout.contains("  talks (0 files): for good\n")
   })
 }

@@ -4,6 +4,7 @@ import time { Date }
 import ./bundles { File }
 import ./grouping { is_below }
 import ./owners { Member, Uploads, path_key }
+import ./surveys { Sighting }
 
 // A path is spelled as `path_named` gives it.
 pub type Subject = path(Text) | member(Member)
@@ -60,4 +61,17 @@ pub fn has_covered_file(files: [File], keeps: Keeps, uploads: Uploads) -> Bool {
     identity = identify(file.path, uploads)
     keeps.any((subject, _) => identity.falls_under(subject))
   })
+}
+
+pub data Tally { subject: Subject, term: Term, file_count: Int }
+
+// Counts the files that each keep covers. Paths come first and then members, each in byte order.
+pub fn tally(keeps: Keeps, sightings: [Sighting], uploads: Uploads) -> List<Tally> {
+  if keeps.is_empty() { return [] }
+  identities = sightings.map(seen => identify(seen.file.path, uploads))
+  tallies = keeps.map((subject, term) => {
+    Tally { subject, term, file_count: identities.count(identity => identity.falls_under(subject)) }
+  })
+
+  tallies.sorted_by(kept => (kept.subject is :member(_), kept.subject.title()))
 }

@@ -29,3 +29,17 @@ test "a keep is in force through its last day" {
   expect not Term.through(day(5)).is_in_force(day(6))
   expect Term.for_good.is_in_force(day(1_000_000))
 }
+
+test "paths are listed before members, and each in byte order" {
+  subjects: List<Subject> = [
+    :member("bob"),
+    :path("z"),
+    :path("a/b"),
+    :member("ann"),
+    :path("a b"),
+    :path("Z"),
+  ]
+  keeps: Keeps = Map.of(subjects, subject => (subject, Term.for_good))
+  expect tally(keeps, [], Uploads.empty()).map(kept => kept.subject.title())
+    == ["Z", "a b", "a/b", "z", "the files of ann", "the files of bob"]
+}

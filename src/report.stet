@@ -1,6 +1,7 @@
 // Describes a plan for the front desk. It names everyone's files, so it isn't for members.
 import printf { replace_control_chars }
 import ./bundles { Bundle, Wait }
+import ./keeps { Tally }
 import ./notices { Notice }
 import ./review { Plan }
 
@@ -22,6 +23,10 @@ fn wait_text(wait: Wait) -> Text {
     :away => "{who} is away"
     :days_left(days) => "{who} has {days.with_noun("more day", "more days")}"
   }
+}
+
+fn keep_text(kept: Tally) -> Text {
+  "{kept.subject.title()} ({kept.file_count.with_noun("file", "files")}): {kept.term.title()}"
 }
 
 fn section(heading: Str, lines: [Text]) -> Text {
@@ -56,7 +61,8 @@ pub fn describe(plan: Plan) -> Text {
     + section("Enter holding", holding)
     + section("Remove for good", removing)
     + section("Wait", waiting)
-  if text.is_empty() { "Nothing is abandoned.\n" } else { text }
+  (if text.is_empty() { "Nothing is abandoned.\n" } else { text })
+    + section("Kept", plan.kept.map(kept => keep_text(kept)))
 }
 
 pub fn describe_outbox(pending: [Notice]) -> Text {

@@ -7,7 +7,7 @@ import ./bundles {
 }
 import ./changes { has_no_new_dates, has_true_dates, keeps_claims }
 import ./grouping { is_below, is_too_deep, split_path }
-import ./keeps { has_covered_file }
+import ./keeps { Tally, has_covered_file }
 import ./ledger { Ledger }
 import ./owners { Attribution, Uploads }
 import ./returns { is_recorded, is_remembered, record_returns, renews_only }
@@ -104,6 +104,7 @@ pub data Plan {
   steps: List<Step>,       // one for each bundle that was open already
   opened: List<Bundle>,    // the bundles that go on notice now
   strays: List<Sighting>,  // files in holding that no bundle accounts for, which go back
+  kept: List<Tally>,       // the keeps that are in force
 }
 
 pub fn is_idle(last_used: Date?, policy: Policy, today: Date) -> Bool {
@@ -347,5 +348,5 @@ pub fn review(edit ledger: Ledger, facts: Facts) -> Plan {
   record_returns(edit ledger, steps, strays, survey, facts)
   ledger.keeps.retain((_, term) => term.is_in_force(facts.today))
   opened = open_abandoned_bundles(edit ledger, survey, facts)
-  Plan { steps, opened, strays }
+  Plan { steps, opened, strays, kept: keeps.tally(ledger.keeps, facts.sightings, facts.uploads) }
 }

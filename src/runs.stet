@@ -46,6 +46,10 @@ fn make_plan(edit ledger: Ledger, folder: io.Folder, office_path: Path, day: Dat
   }
 
   plan = review.review(edit ledger, facts)
+  for kept in plan.kept {
+    if kept.file_count == 0 { warn("the keep on {kept.subject.title()} covers no file") }
+  }
+
   io.write_stdout(report.describe(plan))
   plan
 }
