@@ -72,6 +72,7 @@ pub fn bounced(office_path: Path, label: Str) -> Text {
     }
 
     review.divide_again(edit ledger, uploads)
+    ledger.mark_kept_bundles(uploads)
     reply
   })
 }
@@ -205,5 +206,17 @@ pub fn keep(office_path: Path, drive_path: Path, typed: Str, until: Date?) -> Te
 
     // The upload list has no say in what a path covers, so a damaged one mustn't get in the way.
     record_keep(edit ledger, :path(path), until, Uploads.empty(), today)
+  })
+}
+
+pub fn keep_member(office_path: Path, name: Str, until: Date?) -> Text {
+  member = member_named(name)
+  record(office_path, (edit ledger, today) => {
+    uploads = office.load_uploads(office_path)
+    if not uploads.knows(member) {
+      fail Refusal { message: "the upload list doesn't have {name}" }
+    }
+
+    record_keep(edit ledger, :member(member), until, uploads, today)
   })
 }

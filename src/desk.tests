@@ -182,3 +182,93 @@ test "a keep doesn't follow a move, and is warned of once it covers no file" wit
     expect outcome.stdout.contains("  talks (0 files): for good\n")
   })
 }
+
+// Leaves Ann and Bob with what they had, and adds these rows to the upload list.
+fn list_also(rows: [(Str, Str)]) {
+  all_rows = [("talks/pitch.odp", "Ann"), ("talks/pitch v2.pdf", "Bob")] + rows
+  lines = all_rows.map(((path, member)) => "{path},{member},{date_in(-500)}\n")
+  write_file("office/uploads.csv", "path,member,date\n{lines.join("")}")
+}
+
+test "a member's keep covers what the upload list gives them at each run" with scenarios {
+  with_drive(() => {
+    expect output_of("keep-member ANN") == "Kept the files of ann for good.\n"
+    expect apply_after(0).contains("Kept:\n  the files of ann (1 file): for good\n")
+    deliver_all()
+    expect apply_after(15).starts_with("Enter holding:\n  B1 (1 file; the front desk)\n")
+
+    list_also([("scan.png", "Ann")])
+    expect apply_after(31) == """
+      Return to use:
+        B1 (1 file; ann): kept
+          scan.png
+      Kept:
+        the files of ann (2 files): for good
+
+      """
+
+    write_file("office/uploads.csv", "path,member,date\n")
+    outcome = run_command("apply drive")
+    expect outcome.stdout.starts_with("Go on notice:\n  B2 (2 files; the front desk)\n")
+    expect outcome.stderr == "lost-property: the keep on the files of ann covers no file\n"
+  })
+}
+
+test "a bundle that a member's keep has covered returns, even if the list changes again"
+    with scenarios {
+  with_drive(() => {
+    reach_holding()
+    is_seen_by_bounce = each(false, true)
+    if not is_seen_by_bounce { list_also([("scan.png", "Ann")]) }
+    _ = output_of("keep-member ann --until {date_in(3)}")
+    if is_seen_by_bounce {
+      list_also([("scan.png", "Ann")])
+      _ = output_of("bounced N2")
+    }
+
+    list_also([])
+    expect apply_after(400).starts_with("Return to use:\n  B1 (1 file; the front desk): kept\n")
+  })
+}
+
+test "a file that's listed under a keep returns, even if no run comes before the keep ends"
+    with scenarios {
+  with_drive(() => {
+    reach_holding()
+    _ = output_of("keep-member ann --until {date_in(3)}")
+    list_also([("scan.png", "Ann")])
+    expect apply_after(400).starts_with("Return to use:\n  B1 (1 file; ann): kept\n")
+  })
+}
+
+test "a member's keep doesn't cover a file that the list has taken from them" with scenarios {
+  with_drive(() => {
+    reach_holding()
+    write_file("office/uploads.csv", "path,member,date\nrota.txt,Ann,{date_in(-500)}\n")
+    _ = output_of("keep-member ann")
+    expect not apply_after(0).contains("Return to use")
+  })
+}
+
+test "a member's keep is refused for a stranger, or with a last day that has passed"
+    with scenarios {
+  with_drive(() => {
+    expect_refusal("keep-member Anne", "the upload list doesn't have Anne")
+    expect_refusal("keep-member ' '", "a member's name can't be blank")
+    expect_refusal("keep-member ann --until {date_in(-1)}", "{date_in(-1)} has passed")
+  })
+}
+
+test "a notice says what the desk can keep, and names no keep" with scenarios {
+  with_drive(() => {
+    list_also([("rota.txt", "Cyril")])
+    for command in ["keep drive scan.png", "keep-member cyril"] { _ = output_of(command) }
+    _ = apply_after(0)
+    outbox = files_in("office/outbox")
+    expect outbox.size == 2
+    for _, text in outbox {
+      expect text.contains("can also keep a folder, or all of your files, for longer")
+      expect not text.contains("scan") and not text.contains("cyril")
+    }
+  })
+}

@@ -110,8 +110,9 @@ test "a keep after a failed removal warns as a claim does, and brings back what'
   with_drive(() => {
     fail_to_remove_b2()
     expect output_of("keep drive rota.txt") == "Kept rota.txt for good.\n"
-    expect output_of("keep drive talks")
-      == "Kept talks for good. Its removal had begun, so some of it may be gone.\n"
+    (command, title) = each(("keep drive talks", "talks"), ("keep-member bob", "the files of bob"))
+    expect output_of(command)
+      == "Kept {title} for good. Its removal had begun, so some of it may be gone.\n"
     expect apply_after(0).starts_with("Return to use:\n  B2 (2 files; bob, ann): kept\n")
     expect paths_on_drive() == ["rota.txt", "talks/pitch v2.pdf", "talks/pitch.odp"]
   })

@@ -90,6 +90,7 @@ type Command =
   | bounced(notice: Text)  // record that a notice didn't arrive after all
   | claim_bundle(bundle: Text)  // keep a bundle, named as B7 or by the path of any of its files
   | keep(drive: cli.File, path: Text, Keep)  // keep a file, or all that's below a folder
+  | keep_member(member: Text, Keep)  // keep the files that the upload list gives a member
   | away(member: Text, from: Date, until: Date)  // stop a member's clocks for these days
   | back(member: Text)  // withdraw a member's absences after today
 
@@ -117,6 +118,7 @@ fn run(options: Options) {
     :bounced(notice) => reply(desk.bounced(office_path, notice))
     :claim_bundle(name) => reply(desk.claim_bundle(office_path, name))
     :keep(folder, path, keep) => reply(desk.keep(office_path, folder.path(), path, keep.until))
+    :keep_member(member, keep) => reply(desk.keep_member(office_path, member, keep.until))
     :away(member, from, until) => reply(desk.away(office_path, member, from, until))
     :back(member) => reply(desk.back(office_path, member))
   }

@@ -123,6 +123,7 @@ const for_member = """
   You uploaded the files below to the shared drive, and nobody seems to be using
   them. To keep a bundle, edit any file in it, or give its number to the front
   desk. Days when you've told us that you're away don't count toward the periods.
+  The desk can also keep a folder, or all of your files, for longer.
   """
 
 const for_front_desk = """
