@@ -220,3 +220,26 @@ pub fn keep_member(office_path: Path, name: Str, until: Date?) -> Text {
     record_keep(edit ledger, :member(member), until, uploads, today)
   })
 }
+
+fn record_release(edit ledger: Ledger, subject: Subject, today: Date) -> Text {
+  if not (ledger.keeps.get(subject) is some(term) and term.is_in_force(today)) {
+    fail Refusal { message: "can't release {subject.title()}, with no keep of its own in force" }
+  }
+
+  _ = ledger.keeps.swap_remove(subject)
+  "Released {subject.title()}."
+}
+
+pub fn release(office_path: Path, typed: Str) -> Text {
+  path = keepable_path(typed)
+  record(office_path, (edit ledger, today) => record_release(edit ledger, :path(path), today))
+}
+
+pub fn release_member(office_path: Path, name: Str) -> Text {
+  member = member_named(name)
+  record(office_path, (edit ledger, today) => {
+    // The list may have given the member more files since it was last read.
+    ledger.mark_kept_bundles(office.load_uploads(office_path))
+    record_release(edit ledger, :member(member), today)
+  })
+}

@@ -1,6 +1,9 @@
 // The commands that make and release keeps.
 import file_details
-import server/scenarios { main_host, move_clock, remove_file, run_command, write_file }
+import server/scenarios {
+  CommandResult, main_host, move_clock, remove_file, run_command, write_file,
+}
+import ./main
 import ./scene {
   apply_after, date_in, deliver_all, files_in, leave_file, make_on_drive, move_on_drive, output_of,
   paths_on_drive, reach_holding, refusal, with_drive,
@@ -270,5 +273,157 @@ test "a notice says what the desk can keep, and names no keep" with scenarios {
       expect text.contains("can also keep a folder, or all of your files, for longer")
       expect not text.contains("scan") and not text.contains("cyril")
     }
+  })
+}
+
+test "released files may go on notice at once, unless another keep covers them" with scenarios {
+  with_drive(() => {
+    for command in ["keep drive talks", "keep-member ann"] { _ = output_of(command) }
+    var releases = [
+      ("release /talks/", "Released talks.\n"),
+      ("release-member Ann", "Released the files of ann.\n"),
+    ]
+    if each(false, true) { releases.reverse() }
+    for (command, reply) in releases {
+      expect not apply_after(0).contains("pitch")
+      expect output_of(command) == reply
+    }
+
+    plan = apply_after(0)
+    expect plan.starts_with("Go on notice:\n  B2 (2 files; bob, ann)\n")
+      and not plan.contains("Kept")
+  })
+}
+
+test "a keep can be released once its folder or its member has gone" with scenarios {
+  with_drive(() => {
+    for command in ["keep drive talks", "keep-member ann"] { _ = output_of(command) }
+    move_on_drive("talks", "lectures")
+    write_file("office/uploads.csv", "path,member,date\n")
+    for command in ["release talks", "release-member ann"] { _ = output_of(command) }
+    expect not apply_after(0).contains("Kept")
+  })
+}
+
+test "a release goes by the upload list as it is then" with scenarios {
+  with_drive(() => {
+    reach_holding()
+    _ = output_of("keep-member ann")
+    is_listed_in_time = each(false, true)
+    if is_listed_in_time { list_also([("scan.png", "Ann")]) }
+    _ = output_of("release-member ann")
+    list_also([("scan.png", "Ann")])
+    expect apply_after(31).contains("B1 (1 file; ann): kept") == is_listed_in_time
+  })
+}
+
+test "what has no keep of its own in force can't be released" with scenarios {
+  with_drive(() => {
+    _ = output_of("keep drive talks")
+    for command in ["keep drive scan.png", "keep-member bob"] {
+      _ = output_of("{command} --until {date_in(0)}")
+    }
+
+    move_clock(24h)
+    (command, title) = each(
+      ("release talks/pitch.odp", "talks/pitch.odp"),
+      ("release scan.png", "scan.png"),
+      ("release-member talks", "the files of talks"),
+      ("release-member ann", "the files of ann"),
+      ("release-member bob", "the files of bob"),
+    )
+    expect_refusal(command, "can't release {title}, with no keep of its own in force")
+  })
+}
+
+test "the house rules are kept for good, and Ann's files through their last day" with scenarios {
+  scenarios.run(main.main, autostart: false, () => {
+    write_file(
+      "office/uploads.csv",
+      """
+        path,member,date
+        ann/pitch.odp,Ann,2020-01-01
+        ann/pitch v2.pdf,Bob,2020-01-01
+        bob/tax.pdf,Bob,2020-01-01
+
+        """,
+    )
+    for path, contents in Map.of_pairs([
+      ("House/rules.pdf", "a"),
+      ("House/wifi/code.txt", "bb"),
+      ("Housework/list.txt", "ccc"),
+      ("ann/pitch.odp", "dddd"),
+      ("ann/pitch v2.pdf", "eeeee"),
+      ("bob/tax.pdf", "ffffff"),
+    ]) {
+      write_file("drive/{path}", contents)
+    }
+
+    expect output_of("keep drive House/") == "Kept House for good.\n"
+    expect output_of("keep-member Ann --until 2099-06-30")
+      == "Kept the files of ann through 2099-06-30.\n"
+    expect_refusal("keep drive Huose", "there's no file or folder Huose on the drive")
+    expect output_of("preview drive --on 2099-06-30") == """
+      Go on notice:
+        B1 (1 file; the front desk)
+          Housework/list.txt
+        B2 (1 file; bob)
+          bob/tax.pdf
+      Kept:
+        House (2 files): for good
+        the files of ann (1 file): through 2099-06-30
+
+      """
+    expect output_of("preview drive --on 2099-07-01") == """
+      Go on notice:
+        B1 (1 file; the front desk)
+          Housework/list.txt
+        B2 (2 files; bob, ann)
+          ann/pitch v2.pdf
+          ann/pitch.odp
+        B3 (1 file; bob)
+          bob/tax.pdf
+      Kept:
+        House (2 files): for good
+
+      """
+  })
+}
+
+const ledger_from_before_keeps = """
+  \{"drive": null, "latest_day": null, "bundle_count": 1, "notice_count": 2, "bundles": [\{
+    "number": 1, "opened_on": "2020-06-01",
+    "terms": \{"idle_days": 90, "notice_days": 14, "holding_days": 30},
+    "files": [
+      \{"path": "a/x v2.txt", "stamp": \{"size": 8, "modified": "1577836800000000000"}},
+      \{"path": "a/x.txt", "stamp": \{"size": 4, "modified": "1577836800000000000"}}],
+    "shares": [
+      \{"recipient": \{"member": "bob"}, "paths": ["a/x v2.txt"], "notices": [1],
+        "delivery": \{"notice": 1, "day": "2020-06-01"}},
+      \{"recipient": \{"member": "ann"}, "paths": ["a/x.txt"], "notices": [2],
+        "delivery": \{"notice": 2, "day": "2020-06-01"}}],
+    "held_on": "2020-06-16", "is_being_removed": false}],
+  "absences": \{"by_member": \{}}, "returned_on": \{}, "stamp_returned_on": [], "held_folders": []}
+  """
+
+test "an older ledger's bundle returns after a keep that was released at once" with scenarios {
+  scenarios.run(main.main, autostart: false, () => {
+    write_file(
+      "office/uploads.csv",
+      "path,member,date\na/x.txt,Ann,2020-01-01\na/x v2.txt,Bob,2020-01-01\n",
+    )
+    write_file("office/ledger.json", ledger_from_before_keeps)
+    write_file("drive/Lost property/B1/a/x.txt", "mine")
+    write_file("drive/Lost property/B1/a/x v2.txt", "mine too")
+
+    expect output_of("keep drive a/x.txt") == "Kept a/x.txt for good.\n"
+    expect output_of("release a/x.txt") == "Released a/x.txt.\n"
+    expect run_command("apply drive") == CommandResult {
+      stdout: "Return to use:\n  B1 (2 files; bob, ann): kept\n    a/x v2.txt\n    a/x.txt\n",
+      stderr: "lost-property: a had to be made again, and may not be as it was, "
+        + "so check who may use it\n",
+    }
+
+    expect paths_on_drive() == ["a/x v2.txt", "a/x.txt"]
   })
 }

@@ -91,6 +91,8 @@ type Command =
   | claim_bundle(bundle: Text)  // keep a bundle, named as B7 or by the path of any of its files
   | keep(drive: cli.File, path: Text, Keep)  // keep a file, or all that's below a folder
   | keep_member(member: Text, Keep)  // keep the files that the upload list gives a member
+  | release(path: Text)  // end the keep on a file or a folder
+  | release_member(member: Text)  // end the keep on a member's files
   | away(member: Text, from: Date, until: Date)  // stop a member's clocks for these days
   | back(member: Text)  // withdraw a member's absences after today
 
@@ -119,6 +121,8 @@ fn run(options: Options) {
     :claim_bundle(name) => reply(desk.claim_bundle(office_path, name))
     :keep(folder, path, keep) => reply(desk.keep(office_path, folder.path(), path, keep.until))
     :keep_member(member, keep) => reply(desk.keep_member(office_path, member, keep.until))
+    :release(path) => reply(desk.release(office_path, path))
+    :release_member(member) => reply(desk.release_member(office_path, member))
     :away(member, from, until) => reply(desk.away(office_path, member, from, until))
     :back(member) => reply(desk.back(office_path, member))
   }
