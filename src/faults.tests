@@ -6,7 +6,7 @@ import server/scenarios {
   check_all_or_nothing, check_concurrent, main_host, move_clock, read_file, run_command,
 }
 import ./scene {
-  apply_after, deliver_all, files_in, leave_file, move_on_drive, output_of, paths_on_drive,
+  apply_after, date_in, deliver_all, files_in, leave_file, move_on_drive, output_of, paths_on_drive,
   reach_holding, with_drive,
 }
 
@@ -146,6 +146,27 @@ test "whatever fails, a delivery, a bounce or an absence is recorded whole or no
   })
 }
 
+test "whatever fails, a keep or a release is recorded whole or not at all" with scenarios {
+  set_time_limit(120s)
+  with_drive(() => {
+    reach_holding()
+    _ = output_of("keep drive rota.txt")
+    command = each("keep drive talks", "keep-member ann", "release rota.txt")
+    check_all_or_nothing(command, reads: ["preview drive"])
+  })
+}
+
+test "whatever fails, a bundle comes back after a keep that has ended" with scenarios {
+  with_drive(() => {
+    reach_holding()
+    _ = output_of("keep-member ann --until {date_in(0)}")
+    move_clock(24h * 31)
+    apply_with_faults()
+    expect run_command("apply drive").exit_code == 0
+    expect contents_in("drive/talks") == Set.of(["by ann", "by bob"])
+  })
+}
+
 test "an edit between the scan and the removal saves the whole bundle" with scenarios {
   with_drive(() => {
     reach_holding()
@@ -235,6 +256,8 @@ test "two commands at once act as if one ran after the other" with scenarios {
     (first, second) = each(
       ("apply drive", "claim B2"),
       ("claim B2", "apply drive"),
+      ("apply drive", "keep drive talks"),
+      ("keep drive talks", "keep-member ann"),
       ("apply drive", "apply drive"),
       ("preview drive", "apply drive"),
       ("bounced N3", "away bob 2020-01-01 2099-01-01"),

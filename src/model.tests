@@ -26,12 +26,24 @@ table Newcomer | path: Str {
   unrelated    | "work/budget.ods"
 }
 
+// What a keep may be on. Ann's and Bob's have no path.
+table Target | path: Str?        | person: Person? {
+  talks      | "talks"           | none
+  tidied     | "tidied"          | none
+  pitch      | "talks/pitch.odp" | none
+  printout   | "menu.pdf"        | none
+  ann        | none              | :ann
+  bob        | none              | :bob
+}
+
 type Few = Int where 0 <= it <= 5
 type Period = Int where 1 <= it <= 4
 
 // `file` counts round and round the files that there are.
 type Event =
-  | keep(file: Few)
+  | claim_file(file: Few)
+  | keep(Target, days: Few?)  // for good if it has no days
+  | release(back: Few)        // `back` counts from the latest keep, even to one that has ended
   | touch(file: Few)
   | tidy(file: Few)  // its whole bundle moves to a folder that the upload list lacks, or back
   | move(file: Few)  // it alone moves in that way
@@ -67,6 +79,7 @@ data Pile {
   owned: Map<Person, Set<Text>>,
   held_since: Int? = none,
   is_claimed: Bool = false,
+  was_covered: Bool = false,
   deliveries: Map<Person, (Text, Int)> = Map(),  // the notice's label, and the day
 }
 
@@ -82,7 +95,10 @@ data Model {
   pile_count: Int = 0,
   letters: List<Letter> = [],
   days_away: Set<(Person, Int)> = Set(),
-  returns: List<(Marks, Int)> = [],  // every file that has returned to use, and the day
+  returns: List<(Marks, Int)> = [],      // every file that has returned to use, and the day
+  last_days: Map<Target, Int?> = Map(),  // the keeps that were in force at or since the last run
+  ever_kept: List<Target> = [],
+  folders: Set<Text> = Set(),  // all that have been made on the drive, since none is ever deleted
 }
 
 fn folder_of(path: Str) -> Text {
@@ -112,9 +128,55 @@ fn Model.documents_in(self, folder: Str) -> List<Document> {
   @documents.filter(document => document.folder() == folder)
 }
 
+fn Target.title(self) -> Text { @path else "the files of {@name}" }
+
+fn Model.covers(self, target: Target, path: Str) -> Bool {
+  if target.path is some(kept) { return "{path}/".starts_with("{kept}/") }
+  @uploads.any(row => row.path == path and row.person == target.person)
+}
+
+fn Model.is_in_force(self, target: Target) -> Bool {
+  @last_days.any((kept, last_day) => kept == target and @today <= (last_day else @today))
+}
+
+fn Model.has_kept_file(self, folder: Str) -> Bool {
+  Target.all.any(target => {
+    @is_in_force(target) and @documents_in(folder).any(file => @covers(target, file.marks.path))
+  })
+}
+
+fn Model.notice_covered_piles(edit self, targets: [Target]) {
+  for at, pile in copy @piles {
+    if targets.any(target => pile.noticed.any(marks => @covers(target, marks.path))) {
+      @piles[at].was_covered = true
+    }
+  }
+}
+
 // What a run should do.
 
-// What's said of each bundle: the heading that it's under, and what it's waiting for.
+// Returns the lines of the section "Kept", and the warnings.
+fn Model.list_keeps(self) -> (List<Text>, List<Text>) {
+  var lines = List<Text>(), warnings = List<Text>()
+  for target in [Target.printout, :talks, :pitch, :tidied, :ann, :bob] {
+    if not @is_in_force(target) { continue }
+    count = @documents.count(document => @covers(target, document.marks.path))
+    term = if @last_days[target] is some(day) {
+      "through {date_in(day - @today)}"
+    } else {
+      "for good"
+    }
+
+    lines.push("  {target.title()} ({count.with_noun("file", "files")}): {term}")
+    if count == 0 {
+      warnings.push("lost-property: the keep on {target.title()} covers no file")
+    }
+  }
+
+  (lines, warnings)
+}
+
+// What's said of each bundle: the heading that it's under, and why it returns or waits.
 type Report = Map<Int, (Text, Set<Text>)>
 
 fn Model.divide(self, noticed: [Marks]) -> Map<Person, Set<Text>> {
@@ -136,7 +198,7 @@ fn Model.is_used(self, pile: Pile) -> Bool {
       and row.day >= pile.opened_on - pile.periods.idle
   })
 
-  pile.is_claimed or has_fresh_upload or Set.of(found) != Set.of(expected)
+  pile.is_claimed or pile.was_covered or has_fresh_upload or Set.of(found) != Set.of(expected)
 }
 
 // From here on, only a new notice can start this person's clock for the bundle.
@@ -234,10 +296,20 @@ fn Model.is_idle(self, document: Document) -> Bool {
 // Returns what's printed, and the warnings.
 fn Model.run(edit self) -> (Report, List<Text>) {
   var report = Report(), warnings = List<Text>()
+  @notice_covered_piles(@last_days.keys())
+  @last_days = @last_days.filter((target, _) => @is_in_force(target))
   for pile in copy @piles {
     if not @is_used(pile) { continue }
     @record_return(pile)
-    report[pile.number] = ("Return to use", Set())
+    why: Text = if pile.is_claimed {
+      "claimed"
+    } else if pile.was_covered {
+      "kept"
+    } else {
+      "edited"
+    }
+
+    report[pile.number] = ("Return to use", Set.of([why]))
   }
 
   for earlier in replace(edit @piles, []) {
@@ -268,7 +340,7 @@ fn Model.run(edit self) -> (Report, List<Text>) {
     folder = folder_of(path)
     documents = @documents_in(folder)
     if @piles.any(pile => pile.folder == folder) { continue }
-    if not documents.all(document => @is_idle(document)) { continue }
+    if not documents.all(document => @is_idle(document)) or @has_kept_file(folder) { continue }
 
     @pile_count += 1
     report[@pile_count] = ("Go on notice", Set())
@@ -286,7 +358,7 @@ fn Model.run(edit self) -> (Report, List<Text>) {
 
   // A longer policy doesn't bring back an idle period that was over.
   @returns.retain(((_, day)) => @today - day <= @periods.idle)
-  (report, warnings.sorted())
+  (report, warnings)
 }
 
 // What people do, both to the real drive and office and to the model.
@@ -299,6 +371,7 @@ fn marks_at(place: Str, path: Str) -> Marks {
 
 fn Model.add_document(edit self, path: Str, contents: Str, days_ago: Int) {
   leave_file(path, contents, days_ago)
+  @folders.add(path.cut('/').0)
   @documents.retain(document => document.place() != path)
   @documents.push(Document { marks: marks_at(path, path), contents, saved_on: @today - days_ago })
 }
@@ -324,6 +397,7 @@ fn tidied(path: Str) -> Text {
 // Does nothing if the new path is taken.
 fn Model.move(edit self, at: Int, path: Str) {
   if @find(path) is not none { return }
+  @folders.add(path.cut('/').0)
   edit document = @documents[at]
   move_on_drive(document.place(), path)
   (document.marks.path, document.held_in) = (path, none)
@@ -357,6 +431,7 @@ fn Model.deliver(edit self, letter: Letter) {
 
 fn Model.bounce(edit self, letter: Letter) {
   _ = output_of("bounced {letter.label}")
+  @notice_covered_piles(@last_days.keys())
   for earlier in replace(edit @piles, []) {
     var pile = copy earlier
     relied_on_it = if pile.deliveries.get(letter.person) is some((label, _)) {
@@ -371,9 +446,48 @@ fn Model.bounce(edit self, letter: Letter) {
   }
 }
 
+fn Model.keep(edit self, target: Target, days: Few?) {
+  until = if days is some(n) { " --until {date_in(n)}" } else { "" }
+  command = if target.path is some(path) {
+    "keep drive {path}"
+  } else {
+    "keep-member {target.name}"
+  }
+
+  is_known = (target is :talks | :tidied and @folders.has(target.name))
+    or @documents.any(document => @covers(target, document.marks.path))
+    or @uploads.any(row => row.person == target.person)
+    or (target.path is not none and @piles.any(pile => {
+      pile.held_since is not none and pile.noticed.any(marks => @covers(target, marks.path))
+    }))
+
+  expect run_command(command + until).exit_code == if is_known { 0 } else { 1 }
+  if not is_known { return }
+  @last_days[target] = days.map(n => @today + n)
+  @ever_kept.push(target)
+  @notice_covered_piles(if target.path is none { @last_days.keys() } else { [target] })
+}
+
+fn Model.release(edit self, target: Target) {
+  command = if target.path is some(path) {
+    "release {path}"
+  } else {
+    "release-member {target.name}"
+  }
+
+  expect run_command(command).exit_code == if @is_in_force(target) { 0 } else { 1 }
+  if not @is_in_force(target) { return }
+  if target.path is none { @notice_covered_piles(@last_days.keys()) }
+  _ = @last_days.swap_remove(target)
+}
+
 fn Model.happen(edit self, event: Event) {
   match event {
-    :keep(file) => {
+    :keep(target, days) => @keep(target, days)
+    :release(back) => if not @ever_kept.is_empty() {
+      @release(@ever_kept.reversed()[back % @ever_kept.size])
+    }
+    :claim_file(file) => {
       paths = @piles.flat_map(pile => pile.noticed.map(marks => marks.path))
       if paths.is_empty() { return }
       path = paths[file % paths.size]
@@ -437,8 +551,8 @@ fn read_report(printed: Str) -> Report {
     if not line.starts_with(" ") { heading = line.trim_suffix(":") }
     rest = line.strip_prefix("  B") else continue
     number = rest.cut(' ').0.to_int() else panic("a label has a number")
-    waits = if heading == "Wait" { rest.cut_text(": ").1 } else { none }
-    report[number] = (heading, Set.of(waits?.split_text("; ").map(wait => Text(wait)) else []))
+    reasons = rest.cut_text(": ").1
+    report[number] = (heading, Set.of(reasons?.split_text("; ").map(why => Text(why)) else []))
   }
 
   report
@@ -525,14 +639,20 @@ fn Model.play(edit self, round: Round) {
   for person in Person.all { @check_notice(person) }
   if round.skips_run and not round.is_quiet { return }
 
-  foretold = output_of("preview drive")
+  (kept, empty_keeps) = @list_keeps()
+  preview = run_command("preview drive")
+  foretold = preview.stdout
+  expect preview.exit_code == 0 and preview.stderr.lines().map(line => Text(line)) == empty_keeps
+  expect (foretold.cut_text("Kept:\n").1 else "").lines().map(line => Text(line)) == kept
   @check_drive()
   outcome = run_command("apply drive")
   expect outcome.exit_code == 0 and outcome.stdout.cut_text("Notices to deliver").0 == foretold
   (report, warnings) = @run()
   expect read_report(foretold) == report
-  expect outcome.stderr.lines().map(line => Text(line)).sorted() == warnings
+  expect outcome.stderr.lines().map(line => Text(line)).sorted()
+    == (empty_keeps + warnings).sorted()
   @check_drive()
+  expect not @piles.any(pile => @has_kept_file(pile.folder))
   for person in Person.all { @check_notice(person) }
   for person in Person.all {
     if round.undelivered.has(person) { continue }
@@ -555,7 +675,11 @@ test "any history ends as the model says" (start: Start, rounds: [Round; 9], has
     for days in start.gaps { model.play(quiet_round(days)) }
     for round in rounds { model.play(round) }
 
-    // Left alone for long enough, every file goes.
+    // Left alone for long enough, every file that isn't kept for good goes.
+    for target, last_day in copy model.last_days {
+      if last_day is none { model.release(target) }
+    }
+
     for _ in 0..4 {
       model.wait(20)
       model.play(quiet_round(0))
@@ -596,10 +720,22 @@ test "a replaced notice that's delivered late counts only for what it listed" wi
     model.play(round_with(1, :list(4, is_ann: true, days_ago: none), undelivered: Person.all))
     expect model.letters.count(letter => letter.person == :ann) == 2
 
-    change = each(Event.keep(0), :unlist(0), :list(1, true, none), :bounce(:ann, each(0, 1)))
+    change = each(Event.claim_file(0), :unlist(0), :list(1, true, none), :bounce(:ann, each(0, 1)))
     model.play(round_with(0, change, undelivered: Person.all))
     model.play(round_with(1, :deliver(:ann, each(0, 1, 2)), undelivered: [:ann]))
     model.play(round_with(each(1, 3), :bounce(:ann, each(0, 1, 2)), undelivered: [:ann]))
     for days in [0, 3, 4] { model.play(quiet_round(days)) }
+  })
+}
+
+// Nor do many have a keep that begins and ends between two runs.
+test "any keep on any stage ends as the model says, however it ends" with scenarios {
+  set_time_limit(120s)
+  scenarios.run(main.main, autostart: false, () => {
+    var model = set_up(has_twins: false)
+    for days in each(Start.all).gaps { model.play(quiet_round(days)) }
+    model.play(Round { ..round_with(0, :keep(each(Target.all), 1)), skips_run: each(false, true) })
+    if each(false, true) { model.happen(:release(0)) }
+    for days in [4, 3, 3, 4] { model.play(quiet_round(days)) }
   })
 }
