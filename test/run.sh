@@ -74,3 +74,26 @@ rm -r drive/old.app
 expect_files 300 drive/old.app
 [ "$(stat -c %a drive/old.app/* | sort -u)" = 555 ]
 chmod 755 drive/old.app/*
+
+# A keep that's released before the next run still brings a large bundle back. The disk spells its
+# folder's accent as two characters.
+archive=$(printf 'cafe\314\201.app')
+typed=$(printf 'caf\303\251.app')
+mkdir "drive/$archive"
+(cd "drive/$archive" && seq 2000 | xargs touch -t 202001011400)
+"$PROGRAM" keep drive "$typed/"
+"$PROGRAM" apply drive > out
+grep -qxF "  $typed (2,000 files): for good" out
+if grep -qF "Go on notice" out; then echo "a kept package went on notice"; exit 1; fi
+"$PROGRAM" release "$typed"
+"$PROGRAM" apply drive > out
+for notice in office/outbox/*; do "$PROGRAM" delivered "$(basename "${notice%%-*}")"; done
+let_years_pass
+"$PROGRAM" apply drive > out
+rmdir "drive/$archive"
+let_years_pass
+"$PROGRAM" keep drive "$typed/7"
+"$PROGRAM" release "$typed/7"
+"$PROGRAM" apply drive > out
+grep -qF '(2,000 files; the front desk): kept' out
+expect_files 2000 "drive/$archive"
