@@ -3,6 +3,7 @@
 import time { Date }
 import ./absences { Absences, is_present }
 import ./bundles { Bundle, Share, continues, is_new }
+import ./keeps { Keeps, has_ended }
 import ./ledger { Ledger }
 import ./owners { Recipient }
 
@@ -18,9 +19,11 @@ pub spec fn has_same_owners(loaded: [Bundle], saved: [Bundle]) -> Bool {
   }
 }
 
+// Each bundle that was claimed or kept still is.
 pub spec fn keeps_claims(loaded: [Bundle], saved: [Bundle]) -> Bool {
   saved.size == loaded.size and every at, bundle in loaded {
-    bundle.claimed_on is none or saved[at].claimed_on is not none
+    (bundle.claimed_on is none or saved[at].claimed_on is not none)
+      and (not bundle.is_kept or saved[at].is_kept)
   }
 }
 
@@ -111,4 +114,9 @@ pub spec fn keeps_days_away(loaded: Absences, saved: Absences, today: Date) -> B
       or is_present(loaded.of(recipient), day)
       or not is_present(saved.of(recipient), day)
   }
+}
+
+// Each keep that's in force is still there, with the same last day.
+pub spec fn retains_keeps(loaded: Keeps, saved: Keeps, today: Date) -> Bool {
+  every subject, term in loaded { has_ended(term, today) or saved.get(subject) == term }
 }

@@ -5,7 +5,7 @@ import ./absences { Absence }
 import ./bundles { are_divided }
 import ./changes { has_true_dates }
 import ./drive
-import ./keeps { Subject, Term }
+import ./keeps { Keeps, Subject, Term, is_covered }
 import ./ledger { Ledger, is_named }
 import ./office { Refusal }
 import ./owners { Member, Uploads }
@@ -138,13 +138,33 @@ pub fn back(office_path: Path, name: Str) -> Text {
   })
 }
 
-fn record_keep(
+// Each bundle with a file that the subject covers will return to use, whatever becomes of its keep.
+spec fn are_marked(ledger: Ledger, subject: Subject, uploads: Uploads) -> Bool {
+  every bundle in ledger.bundles {
+    bundle.is_kept or every file in bundle.files { not is_covered(file, subject, uploads) }
+  }
+}
+
+spec fn is_kept_until(ledger: Ledger, subject: Subject, until: Date?) -> Bool {
+  ledger.keeps.get(subject) is some(term) and match term {
+    :for_good => until is none
+    :through(last_day) => until == last_day
+  }
+}
+
+spec fn differ_only_in(subject: Subject, earlier: Keeps, later: Keeps) -> Bool {
+  every other: Subject { other == subject or later.get(other) == earlier.get(other) }
+}
+
+pub fn record_keep(
   edit ledger: Ledger,
   subject: Subject,
   until: Date?,
   uploads: Uploads,
   today: Date,
 ) -> Text {
+  claim differ_only_in(subject, old ledger.keeps, ledger.keeps)
+
   term: Term = if until is some(last_day) { :through(last_day) } else { :for_good }
   if until is some(last_day) and last_day < today {
     fail Refusal { message: "{last_day} has passed" }
@@ -192,6 +212,13 @@ fn is_known_path(path: Str, ledger: Ledger, folder: io.Folder) -> Bool {
 }
 
 pub fn keep(office_path: Path, drive_path: Path, typed: Str, until: Date?) -> Text {
+  // A keep is only confirmed once it's saved, with a mark on each bundle that it covers.
+  claim if succeeds { office.save returned _ }
+  claim before office.save(_, saved, _) {
+    is_kept_until(saved, :path(keeps.path_named(typed)), until)
+      and every uploads: Uploads { are_marked(saved, :path(keeps.path_named(typed)), uploads) }
+  }
+
   path = keepable_path(typed)
   record(office_path, (edit ledger, today) => {
     folder = io.Folder.open_to_read(drive_path)
@@ -210,6 +237,14 @@ pub fn keep(office_path: Path, drive_path: Path, typed: Str, until: Date?) -> Te
 }
 
 pub fn keep_member(office_path: Path, name: Str, until: Date?) -> Text {
+  claim if succeeds { office.save returned _ }
+  claim before office.save(_, saved, _) {
+    owners.member_named(name) is some(who)
+      and is_kept_until(saved, :member(who), until)
+      and last office.load_uploads returned uploads
+      and are_marked(saved, :member(who), uploads)
+  }
+
   member = member_named(name)
   record(office_path, (edit ledger, today) => {
     uploads = office.load_uploads(office_path)
@@ -221,7 +256,9 @@ pub fn keep_member(office_path: Path, name: Str, until: Date?) -> Text {
   })
 }
 
-fn record_release(edit ledger: Ledger, subject: Subject, today: Date) -> Text {
+pub fn record_release(edit ledger: Ledger, subject: Subject, today: Date) -> Text {
+  claim differ_only_in(subject, old ledger.keeps, ledger.keeps)
+
   if not (ledger.keeps.get(subject) is some(term) and term.is_in_force(today)) {
     fail Refusal { message: "can't release {subject.title()}, with no keep of its own in force" }
   }
@@ -236,6 +273,12 @@ pub fn release(office_path: Path, typed: Str) -> Text {
 }
 
 pub fn release_member(office_path: Path, name: Str) -> Text {
+  claim before office.save(_, saved, _) {
+    owners.member_named(name) is some(who)
+      and last office.load_uploads returned uploads
+      and are_marked(saved, :member(who), uploads)
+  }
+
   member = member_named(name)
   record(office_path, (edit ledger, today) => {
     // The list may have given the member more files since it was last read.

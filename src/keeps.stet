@@ -31,10 +31,30 @@ pub fn Term.title(self) -> Text {
   }
 }
 
+pub spec fn has_ended(term: Term, today: Date) -> Bool {
+  term is :through(last_day) and today.day_number() > last_day.day_number()
+}
+
 pub fn Term.is_in_force(self, day: Date) -> Bool {
+  claim result == not has_ended(self, day)
+
   match self {
     :for_good => true
     :through(last_day) => day <= last_day
+  }
+}
+
+pub spec fn is_covered(file: File, subject: Subject, uploads: Uploads) -> Bool {
+  match subject {
+    :path(kept) => path_key(file.path) == kept or is_below(path_key(file.path), kept)
+    :member(name) => uploads.uploaders(file.path).has(name)
+  }
+}
+
+// None of these keeps covers any of the files, whether or not it has ended.
+pub spec fn are_uncovered(files: [File], keeps: Keeps, uploads: Uploads) -> Bool {
+  every file in files {
+    every subject, _ in keeps { not is_covered(file, subject, uploads) }
   }
 }
 
@@ -57,6 +77,8 @@ pub fn Subject.covers(self, path: Str, uploads: Uploads) -> Bool {
 }
 
 pub fn has_covered_file(files: [File], keeps: Keeps, uploads: Uploads) -> Bool {
+  claim result == not are_uncovered(files, keeps, uploads)
+
   not keeps.is_empty() and files.any(file => {
     identity = identify(file.path, uploads)
     keeps.any((subject, _) => identity.falls_under(subject))

@@ -7,7 +7,7 @@ import ./bundles {
 }
 import ./changes { has_true_dates }
 import ./folders { HeldFolders }
-import ./keeps { Keeps, has_covered_file }
+import ./keeps { Keeps, are_uncovered, has_covered_file }
 import ./owners { Recipient, Uploads }
 
 pub data Ledger {
@@ -253,6 +253,15 @@ pub fn Ledger.record_claim(edit self, name: Str, today: Date) -> List<Text> {
 
 // Marks the bundles that have a covered file, so that they return even if the keep is gone by then.
 pub fn Ledger.mark_kept_bundles(edit self, uploads: Uploads) {
+  claim identical(self, Ledger { ..old self, bundles: @bundles })
+  claim @bundles.size == old @bundles.size
+  claim every at, bundle in old @bundles {
+    @bundles[at] == Bundle {
+      ..bundle,
+      is_kept: bundle.is_kept or not are_uncovered(bundle.files, @keeps, uploads),
+    }
+  }
+
   for edit bundle in @bundles {
     if has_covered_file(bundle.files, @keeps, uploads) { bundle.is_kept = true }
   }
@@ -295,6 +304,7 @@ pub data Moves {
 
 pub fn Ledger.record_moves(edit self, moves: Moves, today: Date) {
   claim identical(@absences, old @absences) and @notice_count == old @notice_count
+  claim identical(@keeps, old @keeps)
   claim every uploads: Uploads {
     if are_divided(old @bundles, uploads) { are_divided(@bundles, uploads) }
   }

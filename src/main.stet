@@ -5,10 +5,11 @@ import io
 import printf
 import time { Date }
 import ./bundles { are_divided, continues, is_divided, is_due }
-import ./changes { has_same_owners, has_true_dates, keeps_claims, keeps_days_away }
+import ./changes { has_same_owners, has_true_dates, keeps_claims, keeps_days_away, retains_keeps }
 import ./desk
 import ./drive
 import ./folders
+import ./keeps { are_uncovered }
 import ./office { Refusal }
 import ./review
 import ./runs
@@ -51,6 +52,26 @@ claim before drive.remove_bundle(_, removed) {
     and is_due(removed, loaded.absences, today)
 }
 
+// No file that a keep covers enters holding or is removed.
+claim before drive.hold_bundle(_, held) {
+  last office.load_ledger returned loaded
+    and last office.load_uploads returned uploads
+    and are_uncovered(held.files, loaded.keeps, uploads)
+}
+
+claim before drive.remove_bundle(_, removed) {
+  last office.load_ledger returned loaded
+    and last office.load_uploads returned uploads
+    and are_uncovered(removed.files, loaded.keeps, uploads)
+}
+
+// Only keeping or releasing something changes a keep that's in force.
+claim before office.save(_, saved, day) {
+  desk.record_keep called
+    or desk.record_release called
+    or (last office.load_ledger returned loaded and retains_keeps(loaded.keeps, saved.keeps, day))
+}
+
 // Waiting for the lock can take until another day, so the clock is only read after that.
 claim before office.today() { io.lock returned _ }
 
@@ -65,7 +86,7 @@ claim before office.save(_, saved, day) {
   last office.load_ledger returned loaded and keeps_days_away(loaded.absences, saved.absences, day)
 }
 
-// A claim stays until a review has dealt with it.
+// A claim, or a keep's mark on a bundle, stays until a review has dealt with it.
 claim before office.save(_, saved, _) {
   review.review called
     or (last office.load_ledger returned loaded and keeps_claims(loaded.bundles, saved.bundles))

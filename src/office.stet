@@ -127,6 +127,7 @@ pub fn save(office: Path, edit ledger: Ledger, day: Date) {
   }
 
   claim identical(ledger.absences, old ledger.absences)
+    and identical(ledger.keeps, old ledger.keeps)
   claim has_only_new_notices(old ledger, ledger)
   claim every loaded: Ledger, on: Date {
     if has_true_dates(loaded, old ledger, on) { has_true_dates(loaded, ledger, on) }

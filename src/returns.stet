@@ -124,6 +124,7 @@ pub fn record_returns(
   facts: Facts,
 ) {
   proved require survey.sightings == facts.sightings
+  claim identical(ledger.keeps, old ledger.keeps)
   claim every step in steps { is_recorded(step, ledger, facts) }
   claim renews_only(old ledger, ledger, steps, strays, facts)
   claim every seen in strays { ledger.has_returned(seen.file, facts.today) }

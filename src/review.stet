@@ -5,9 +5,9 @@ import ./bundles {
   Bundle, File, Files, Policy, Share, Shares, Stamp, Verdict, are_divided, continues,
   is_carried_over, is_divided, is_due, is_new,
 }
-import ./changes { has_no_new_dates, has_true_dates, keeps_claims }
+import ./changes { has_no_new_dates, has_true_dates, keeps_claims, retains_keeps }
 import ./grouping { is_below, is_too_deep, split_path }
-import ./keeps { Tally, has_covered_file }
+import ./keeps { Keeps, Tally, are_uncovered, has_covered_file, has_ended, is_covered }
 import ./ledger { Ledger }
 import ./owners { Attribution, Uploads }
 import ./returns { is_recorded, is_remembered, record_returns, renews_only }
@@ -58,6 +58,19 @@ spec fn is_untouched(bundle: Bundle, facts: Facts) -> Bool {
 spec fn heeds_use(step: Step, facts: Facts) -> Bool {
   step.verdict is :return_to_use(_)
     or (step.bundle.claimed_on is none and is_untouched(step.bundle, facts))
+}
+
+// A bundle returns to use if a keep has covered it, or if one covers any of its files now.
+spec fn heeds_keeps(step: Step, keeps: Keeps, facts: Facts) -> Bool {
+  step.verdict is :return_to_use(_)
+    or (not step.bundle.is_kept and are_uncovered(step.bundle.files, keeps, facts.uploads))
+}
+
+// A keep that's in force covers the file.
+spec fn is_spared(file: File, keeps: Keeps, facts: Facts) -> Bool {
+  any subject, term in keeps {
+    not has_ended(term, facts.today) and is_covered(file, subject, facts.uploads)
+  }
 }
 
 spec fn was_removed(bundle: Bundle, file: File, facts: Facts) -> Bool {
@@ -171,6 +184,7 @@ fn judge(bundle: Bundle, ledger: Ledger, survey: Survey, facts: Facts) -> Step? 
     continues(bundle, step.bundle)
       and is_timely(step, ledger.absences, facts.today)
       and heeds_use(step, facts)
+      and heeds_keeps(step, ledger.keeps, facts)
   }
 
   claim if result is some(step) {
@@ -195,6 +209,7 @@ fn judge_open_bundles(ledger: Ledger, survey: Survey, facts: Facts) -> List<Step
   proved require survey.sightings == facts.sightings
   claim every step in result { is_timely(step, ledger.absences, facts.today) }
   claim every step in result { heeds_use(step, facts) }
+  claim every step in result { heeds_keeps(step, ledger.keeps, facts) }
   claim are_steps_for(ledger.bundles, result, facts)
   claim every step in result {
     is_divided(step.bundle.files, step.bundle.shares, facts.uploads)
@@ -247,11 +262,13 @@ fn open_abandoned_bundles(edit ledger: Ledger, survey: Survey, facts: Facts) -> 
     every file in bundle.files { is_unused(file, ledger, facts) }
   }
 
+  claim every bundle in result { are_uncovered(bundle.files, ledger.keeps, facts.uploads) }
   claim every group in survey.groups {
     if every at in group {
       survey.is_tracked.get(at) == false
         and facts.sightings.get(at) is some(seen)
         and is_unused(seen.file, ledger, facts)
+        and every subject, _ in ledger.keeps { not is_covered(seen.file, subject, facts.uploads) }
     } {
       is_opened(group, result, facts)
     }
@@ -288,6 +305,15 @@ pub fn review(edit ledger: Ledger, facts: Facts) -> Plan {
   // The steps are about the ledger's own bundles, and no claim or edit is passed over.
   claim are_steps_for(old ledger.bundles, result.steps, facts)
   claim every step in result.steps { heeds_use(step, facts) }
+
+  // A bundle with a covered file returns, no file goes on notice under a keep that's in force, and
+  // each such keep stays.
+  claim every step in result.steps { heeds_keeps(step, old ledger.keeps, facts) }
+  claim every bundle in result.opened {
+    every file in bundle.files { not is_spared(file, old ledger.keeps, facts) }
+  }
+
+  claim retains_keeps(old ledger.keeps, ledger.keeps, facts.today)
 
   // A bundle that returns leaves the ledger, and one that goes on notice starts from nothing.
   claim ledger.bundles == still_open(result.steps) + result.opened
@@ -329,13 +355,14 @@ pub fn review(edit ledger: Ledger, facts: Facts) -> Plan {
   }
 
   // The period ends on time. Only a return starts it again, and once it's over for a group of files
-  // that are in no bundle, they go on notice.
+  // that are in no bundle and under no keep, they go on notice.
   claim renews_only(old ledger, ledger, result.steps, result.strays, facts)
   claim every group in related_groups(facts.sightings) {
     if every at in group {
       facts.sightings.get(at) is some(seen)
         and not is_in_bundle(seen, old ledger.bundles)
         and is_unused(seen.file, ledger, facts)
+        and not is_spared(seen.file, old ledger.keeps, facts)
     } {
       is_opened(group, result.opened, facts)
     }
