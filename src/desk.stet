@@ -5,7 +5,7 @@ import ./absences { Absence }
 import ./bundles { are_divided }
 import ./changes { has_true_dates }
 import ./drive
-import ./keeps { Keeps, Subject, Term, is_covered }
+import ./keeps { Subject, Term, is_covered }
 import ./ledger { Ledger, is_named }
 import ./office { Refusal }
 import ./owners { Member, Uploads }
@@ -145,15 +145,17 @@ spec fn are_marked(ledger: Ledger, subject: Subject, uploads: Uploads) -> Bool {
   }
 }
 
-spec fn is_kept_until(ledger: Ledger, subject: Subject, until: Date?) -> Bool {
-  ledger.keeps.get(subject) is some(term) and match term {
-    :for_good => until is none
-    :through(last_day) => until == last_day
+// The subject's keep has this term, or is gone if that's none, and every other is as it was loaded.
+spec fn sets_only(saved: Ledger, subject: Subject, term: Term?) -> Bool {
+  last office.load_ledger returned loaded and every other: Subject {
+    saved.keeps.get(other) == if other == subject { term } else { loaded.keeps.get(other) }
   }
 }
 
-spec fn differ_only_in(subject: Subject, earlier: Keeps, later: Keeps) -> Bool {
-  every other: Subject { other == subject or later.get(other) == earlier.get(other) }
+fn term_until(until: Date?) -> Term {
+  claim if until is some(last_day) { result == :through(last_day) } else { result is :for_good }
+
+  if until is some(last_day) { :through(last_day) } else { :for_good }
 }
 
 pub fn record_keep(
@@ -163,9 +165,7 @@ pub fn record_keep(
   uploads: Uploads,
   today: Date,
 ) -> Text {
-  claim differ_only_in(subject, old ledger.keeps, ledger.keeps)
-
-  term: Term = if until is some(last_day) { :through(last_day) } else { :for_good }
+  term = term_until(until)
   if until is some(last_day) and last_day < today {
     fail Refusal { message: "{last_day} has passed" }
   }
@@ -215,7 +215,7 @@ pub fn keep(office_path: Path, drive_path: Path, typed: Str, until: Date?) -> Te
   // A keep is only confirmed once it's saved, with a mark on each bundle that it covers.
   claim if succeeds { office.save returned _ }
   claim before office.save(_, saved, _) {
-    is_kept_until(saved, :path(keeps.path_named(typed)), until)
+    sets_only(saved, :path(keeps.path_named(typed)), term_until(until))
       and every uploads: Uploads { are_marked(saved, :path(keeps.path_named(typed)), uploads) }
   }
 
@@ -240,7 +240,7 @@ pub fn keep_member(office_path: Path, name: Str, until: Date?) -> Text {
   claim if succeeds { office.save returned _ }
   claim before office.save(_, saved, _) {
     owners.member_named(name) is some(who)
-      and is_kept_until(saved, :member(who), until)
+      and sets_only(saved, :member(who), term_until(until))
       and last office.load_uploads returned uploads
       and are_marked(saved, :member(who), uploads)
   }
@@ -257,8 +257,6 @@ pub fn keep_member(office_path: Path, name: Str, until: Date?) -> Text {
 }
 
 pub fn record_release(edit ledger: Ledger, subject: Subject, today: Date) -> Text {
-  claim differ_only_in(subject, old ledger.keeps, ledger.keeps)
-
   if not (ledger.keeps.get(subject) is some(term) and term.is_in_force(today)) {
     fail Refusal { message: "can't release {subject.title()}, with no keep of its own in force" }
   }
@@ -268,6 +266,8 @@ pub fn record_release(edit ledger: Ledger, subject: Subject, today: Date) -> Tex
 }
 
 pub fn release(office_path: Path, typed: Str) -> Text {
+  claim before office.save(_, saved, _) { sets_only(saved, :path(keeps.path_named(typed)), none) }
+
   path = keepable_path(typed)
   record(office_path, (edit ledger, today) => record_release(edit ledger, :path(path), today))
 }
@@ -275,6 +275,7 @@ pub fn release(office_path: Path, typed: Str) -> Text {
 pub fn release_member(office_path: Path, name: Str) -> Text {
   claim before office.save(_, saved, _) {
     owners.member_named(name) is some(who)
+      and sets_only(saved, :member(who), none)
       and last office.load_uploads returned uploads
       and are_marked(saved, :member(who), uploads)
   }
