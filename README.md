@@ -25,11 +25,14 @@ Build it with `stet build`, which writes tmp/main. Then, from this folder:
 
 | Command | What it does |
 |-|-|
-| `preview DRIVE [--on DATE]` | Lists the bundles that return to use, go on notice, enter holding, are removed or wait |
+| `preview DRIVE [--on DATE]` | Lists the bundles that return to use, go on notice, enter holding, are removed or wait, and the keeps |
 | `apply DRIVE` | Prints the same list, and carries it out |
 | `delivered NOTICE` | Starts the clock, from today, for what a notice such as N2 listed |
 | `bounced NOTICE` | Takes that back, and writes a new notice |
-| `claim BUNDLE` | Keeps a bundle, named as B1 or by the path of any of its files |
+| `claim BUNDLE` | Returns a bundle to use, named as B1 or by the path of any of its files |
+| `keep DRIVE PATH [--until DATE]` | Keeps a file, or all that's below a folder, for good or through that day |
+| `keep-member MEMBER [--until DATE]` | Does the same for the files that the upload list gives a member |
+| `release PATH`, `release-member MEMBER` | Ends that keep |
 | `away MEMBER FROM UNTIL` | Stops a member's clocks on those days, both included |
 | `back MEMBER` | Withdraws all of a member's absences after today |
 
@@ -47,7 +50,8 @@ The office is the folder ./office, or the one that `--office` names. It can't be
   `{"idle_days": 90, "notice_days": 14, "holding_days": 30}`.
 - **outbox/** has the notices that are still to be delivered: at most one for each member, and one
   for the front desk, about the files that aren't in the upload list.
-- **ledger.json** is the program's memory. An earlier version's still opens.
+- **ledger.json** is the program's memory. An earlier version's still opens. **If it's lost, so are
+  the keeps,** and they have to be made again.
 
 ## A bundle's life
 
@@ -72,6 +76,31 @@ a bundle that's already on notice or in holding.
 
 Owners don't follow a move, since the upload list goes by path. When a moved file goes on notice,
 the front desk gets the notice, unless the list has the new path.
+
+## Keeps
+
+A claim lasts one idle period and covers one bundle. For an archive, or for files that are read but
+never edited, use a keep.
+
+- **What it covers.** A path is given from the top of the drive, as in the upload list. It covers
+  that file, or everything below that folder, including later arrivals. A member's keep covers what
+  the upload list gives them at each run. A held file counts by its own path, and not by the one in
+  `Lost property`. A keep doesn't follow a move.
+- **How long.** It's in force at once, through its last day or until it's released. Absences don't
+  extend it. Keeping the same path or member again replaces the last day, and keeps that overlap
+  each stand alone.
+- **What it does.** No covered file goes on notice, and nor does any that's grouped with one. A
+  bundle on notice or in holding that has a covered file returns to use at the next `apply`, even if
+  the keep has ended or been released by then. Its reason is `kept`, unless it's also `claimed`.
+- **Afterward,** the files are judged by their last edit, upload or return, so they may go on notice
+  at once.
+
+`preview` and `apply` list the keeps that are in force, with how many files each covers. They warn
+of one that "covers no file", as after a folder is renamed, which doesn't affect the exit code.
+
+You can't keep a path that's neither on the drive nor held, the drive's top, a path through `..`,
+anything in `Lost property`, or a member whom the upload list doesn't have. A last day can't be
+before today, and only what has a keep of its own in force can be released.
 
 ## What may surprise you
 
@@ -135,13 +164,13 @@ The proofs hold for whatever the ledger holds. They take as given what was read:
 upload list, the policy, the clock and the scan of the drive.
 
 **Removal.** Proved:
-- A bundle is removed only if the ledger has it in holding and unclaimed, and everyone with a share
-  in it has had both full periods since their notice was delivered and the full holding period since
-  it was moved, not counting their days away, and none of them is away that day. That's by the
-  ledger's own dates, periods and absences, and the day that the clock gave.
+- A bundle is removed only if the ledger has it in holding, neither claimed nor kept, and everyone
+  with a share in it has had both full periods since their notice was delivered and the full holding
+  period since it was moved, not counting their days away, and none of them is away that day. That's
+  by the ledger's own dates, periods and absences, and the day that the clock gave.
 - Each uploader of its files has such a share, and so does the front desk if a file has no uploader.
 - The rule that judges a bundle says to hold or remove it exactly when that's due, and to return it
-  exactly when it's claimed or was found edited. That `apply` then does so is only tested.
+  exactly when it's claimed, kept or found edited. That `apply` then does so is only tested.
 
 **Dates.** Proved, of every command:
 - A delivery or a move to holding is never recorded with a day before the clock's, which is read
@@ -169,13 +198,26 @@ Only tested: noticing a related file that has appeared, or a rescued one under a
 a folder's depth, leaving an untouched bundle alone, and that `apply` saves the plan and moves the
 files back.
 
+**Keeps.** Proved:
+- No file that one of the ledger's keeps covers is moved to holding or removed, and no plan puts one
+  on notice while that keep is in force.
+- A keep is only confirmed once it's saved with the last day that was given, and with a mark on each
+  bundle that has a covered file. `release-member` leaves such marks too. No command but `apply`
+  drops a mark, and a plan returns each bundle that has a mark or a covered file, and drops it from
+  the ledger. So those files start again from a new notice.
+- A keep that's in force only changes when that same path or member is kept again or released.
+
+Only tested: sparing the files that are grouped with a covered one, comparing a path's spelling and
+telling whether it's below a folder, that a release is saved, the reason that's given for a
+return, the refusals, the replies, the list and its warnings.
+
 **The idle period.** Proved:
 - When a plan returns a bundle, it records its files' paths, and their sizes and times both as they
   went on notice and as they are now. It does the same for a file in holding that's in no bundle.
 - Until the idle period is over, no plan forgets those, or puts a file that has such a path, or such
   a size and time, on notice. Nor does it if the file was saved or uploaded in that period.
 - Only a return starts the period again. Once it's over for all of a group's files, and none is in
-  a bundle, they go on notice. Finding the groups is only tested.
+  a bundle or under a keep, they go on notice. Finding the groups is only tested.
 - A bundle that fails its last look during a run has the paths, sizes and times that it went on
   notice with recorded too. Recording its new ones is only tested.
 
@@ -211,9 +253,9 @@ Only tested: remembering the old folder, that the mode is as open as it can be, 
 owner and group, the warnings, and that a run which is cut short lets nobody in.
 
 **The tests** compare generated histories with a day-by-day model, which checks the drive, the days
-left and each notice. The histories have claims, edits, moves, deletions, new files, files taken out
-of holding, absences, changes to the upload list and the policy, and late deliveries and bounces. In
-the model a bundle is a folder's files, so grouping has tests of its own. Other tests move and copy
-files that have returned, hide edits in folders that can't be read, restore older ledgers, run two
-commands at once, change files, folders and the clock during a run, and try kills, power cuts and a
-failing disk. Running as anybody but root is tested on a simulated disk.
+left and each notice. The histories have claims, keeps, releases, edits, moves, deletions, new files,
+files taken out of holding, absences, changes to the upload list and the policy, and late deliveries
+and bounces. In the model a bundle is a folder's files, so grouping has tests of its own. Other
+tests move and copy files that have returned, hide edits in folders that can't be read, restore
+older ledgers, run two commands at once, change files, folders and the clock during a run, and try
+kills, power cuts and a failing disk. Running as anybody but root is tested on a simulated disk.
