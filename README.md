@@ -208,8 +208,8 @@ files back.
 - A keep that's in force only changes when that same path or member is kept again or released.
 
 Only tested: sparing the files that are grouped with a covered one, comparing a path's spelling and
-telling whether it's below a folder, that a release is saved, the reason that's given for a
-return, the refusals, the replies, the list and its warnings.
+telling whether it's below a folder, that a release is saved, the reason that's given for a return,
+the refusals, the replies, the list and its warnings.
 
 **The idle period.** Proved:
 - When a plan returns a bundle, it records its files' paths, and their sizes and times both as they
@@ -253,9 +253,10 @@ Only tested: remembering the old folder, that the mode is as open as it can be, 
 owner and group, the warnings, and that a run which is cut short lets nobody in.
 
 **The tests** compare generated histories with a day-by-day model, which checks the drive, the days
-left and each notice. The histories have claims, keeps, releases, edits, moves, deletions, new files,
-files taken out of holding, absences, changes to the upload list and the policy, and late deliveries
-and bounces. In the model a bundle is a folder's files, so grouping has tests of its own. Other
-tests move and copy files that have returned, hide edits in folders that can't be read, restore
-older ledgers, run two commands at once, change files, folders and the clock during a run, and try
-kills, power cuts and a failing disk. Running as anybody but root is tested on a simulated disk.
+left and each notice. The histories have claims, keeps, releases, edits, moves, deletions, new
+files, files taken out of holding, absences, changes to the upload list and the policy, and late
+deliveries and bounces. In the model a bundle is a folder's files, so grouping has tests of its own.
+Other tests move and copy files that have returned, hide edits in folders that can't be read,
+restore older ledgers, run two commands at once, change files, folders and the clock during a run,
+and try kills, power cuts and a failing disk. Running as anybody but root is tested on a simulated
+disk.
