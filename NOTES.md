@@ -1,13 +1,15 @@
 # Notes
 
 ## Open questions
-- **What if the upload list changes around the end of a member's keep, with no run in between?**
-  Nothing says which came first. So the first `apply` after the last day still returns each bundle
-  in which the list then gives that member a file, as `kept`. The alternative is only to send them a
-  notice, which might have been delivered before the keep ended. A release has no such doubt, since
-  it reads the list.
-- **Does a keep count the files that the scan leaves alone?** No. So one on a folder that's skipped,
-  or on a hidden name at the top of the drive, is accepted but "covers no file".
+- **What if a delivery's day is before its notice was written?** It's refused, if a bundle is
+  waiting for that notice. The ticket only refuses a day after today, but a mistyped month or year
+  would take away time that the member never had, against rules 1, 2 and 11. Counting from the day
+  that the notice was written instead would break rule 12.
+- **When was an older ledger's notice written?** That wasn't recorded, so a day is only refused if
+  it's before a bundle that the notice listed went on notice, or before one that's waiting for it
+  entered holding. If such a notice followed a bounce or a change to the upload list, a day between
+  then and its writing is believed. The alternative is to refuse every day before the ledger was
+  last saved, which would refuse true ones too.
 
 ### Decided
 SPEC.md is a brief, and left these open. The owner has decided that they stand as built.
@@ -46,6 +48,13 @@ SPEC.md is a brief, and left these open. The owner has decided that they stand a
   seen.
 - **What if a holding folder has the right owner, but members can write to it?** Only the owner is
   checked, so they could still plant files in a bundle's folder that was opened up by hand.
+- **What if the upload list changes around the end of a member's keep, with no run in between?**
+  Nothing says which came first. So the first `apply` after the last day still returns each bundle
+  in which the list then gives that member a file, as `kept`. The alternative is only to send them a
+  notice, which might have been delivered before the keep ended. A release has no such doubt, since
+  it reads the list.
+- **Does a keep count the files that the scan leaves alone?** No. So one on a folder that's skipped,
+  or on a hidden name at the top of the drive, is accepted but "covers no file".
 
 ## Rules that must always hold
 1. Nothing of mine is removed until I've had the full notice period and the full holding period,
@@ -66,6 +75,9 @@ SPEC.md is a brief, and left these open. The owner has decided that they stand a
     enters holding or is removed.
 11. After my keep ends, what it covered is removed only after a new notice and both full periods,
     however seldom the command runs.
+12. When a delivery is accepted with a day, its clock runs from that day, and not from the day that
+    I typed it in.
+13. Recording a delivery never changes a clock that's already running.
 
 ## Other rules
 - A bundle keeps the periods that were in force when it went on notice.
@@ -94,6 +106,8 @@ SPEC.md is a brief, and left these open. The owner has decided that they stand a
   get a new notice and both periods from its delivery, even if the bundle is in holding already.
 - A new notice takes the place of one that's still in the outbox. If the old one had been sent,
   recording its delivery still counts for the bundles that it listed.
+- `delivered --on` always accepts today, even if a clock that ran ahead dated the notice later. It
+  refuses a day after today even if no bundle is waiting.
 - An absence may be recorded after the fact, and is made up for if the bundle is still there.
 - Only regular files are bundled. Links, folders outside holding (even emptied ones), lost+found
   and hidden names at the top of the drive are left alone.
