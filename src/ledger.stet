@@ -27,6 +27,9 @@ pub data Ledger {
 
   // One that's past its last day stays here until the next review.
   keeps: Keeps = Map(),
+
+  // The days of the notices that bundles are waiting for, unless an earlier version wrote them.
+  notice_written_on: Map<Int, Date> = Map(),
 }
 
 pub Ledger is Json { is_saved = true }
@@ -130,12 +133,32 @@ fn add_notices(edit bundles: List<Bundle>, issued: Map<Recipient, Int>) {
   }
 }
 
+fn awaited_notices(bundles: [Bundle]) -> Set<Int> {
+  var awaited = Set<Int>()
+  for bundle in bundles {
+    for share in bundle.shares {
+      if share.delivery is none { awaited.extend(share.notices) }
+    }
+  }
+
+  awaited
+}
+
 // Sees that one notice covers all that each recipient has yet to be told. It keeps its number until
 // there's something to add, so that nobody is sent the same news twice.
-pub fn Ledger.issue_notices(edit self) {
-  claim identical(self, Ledger { ..old self, bundles: @bundles, notice_count: @notice_count })
+pub fn Ledger.issue_notices(edit self, today: Date) {
+  claim identical(self, Ledger {
+    ..old self,
+    bundles: @bundles,
+    notice_count: @notice_count,
+    notice_written_on: @notice_written_on,
+  })
+
   claim has_only_new_notices(old self, self)
   claim are_notices_issued(@bundles)
+
+  awaited = awaited_notices(@bundles)
+  @notice_written_on.retain((number, _) => awaited.has(number))
 
   var issued = Map<Recipient, Int>()
   recipients = recipients_with_news(@bundles)
@@ -145,6 +168,7 @@ pub fn Ledger.issue_notices(edit self) {
 
     @notice_count += 1
     issued[recipient] = @notice_count
+    @notice_written_on[@notice_count] = today
   }
 
   add_notices(edit @bundles, issued)

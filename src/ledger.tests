@@ -1,13 +1,13 @@
 import ./samples { day, new_bundle }
 
-// Ann has the notice N1 and Bob has N2, both about B1. Then B2 turns up, and Ann gets N3 about
-// both.
+// Ann has the notice N1 and Bob has N2, both about B1. A day later B2 turns up, and Ann gets N3
+// about both.
 fn after_two_runs() -> Ledger {
   var ledger = Ledger {}
   ledger.bundles.push(new_bundle(1, [(:member("ann"), "a"), (:member("bob"), "b")]))
-  ledger.issue_notices()
+  ledger.issue_notices(day(0))
   ledger.bundles.push(new_bundle(2, [(:member("ann"), "x/c")]))
-  ledger.issue_notices()
+  ledger.issue_notices(day(1))
   ledger
 }
 
@@ -21,8 +21,19 @@ fn Ledger.delivery_days(self) -> List<Date?> {
 
 test "a new notice is issued only to someone who has something new to hear" {
   var ledger = after_two_runs()
-  ledger.issue_notices()
+  ledger.issue_notices(day(2))
   expect ledger.notice_lists() == [[1, 3], [2], [3]]
+}
+
+test "a notice's day is remembered while a bundle waits for it, even if it's been replaced" {
+  var ledger = after_two_runs()
+  ledger.issue_notices(day(2))
+  expect ledger.notice_written_on == Map.of_pairs([(1, day(0)), (2, day(0)), (3, day(1))])
+
+  _ = ledger.record_delivery(1, day(3))
+  _ = ledger.record_bounce(2)
+  ledger.issue_notices(day(3))
+  expect ledger.notice_written_on == Map.of_pairs([(3, day(1)), (4, day(3))])
 }
 
 test "a delivery counts only for what that notice listed, and the first one stands" {
@@ -41,7 +52,7 @@ test "a bounce undoes a delivery, and only a new notice makes up for it" {
   _ = ledger.record_delivery(each(1, 3), day(2))
   expect ledger.delivery_days()[0] is none
 
-  ledger.issue_notices()
+  ledger.issue_notices(day(2))
   expect ledger.notice_lists()[0] == [4]
 }
 

@@ -3,7 +3,7 @@ import ./samples { day, new_bundle }
 
 fn issued(take bundles: List<Bundle>) -> Ledger {
   var ledger = Ledger { bundles }
-  ledger.issue_notices()
+  ledger.issue_notices(day(0))
   ledger
 }
 

@@ -137,7 +137,7 @@ pub fn save(office: Path, edit ledger: Ledger, day: Date) {
     if are_divided(old ledger.bundles, uploads) { are_divided(ledger.bundles, uploads) }
   }
 
-  ledger.issue_notices()
+  ledger.issue_notices(day)
   if ledger.latest_day is none or (ledger.latest_day is some(latest) and latest < day) {
     ledger.latest_day = day
   }

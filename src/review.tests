@@ -24,7 +24,7 @@ fn Plan.opened_paths(self) -> List<List<Text>> {
 fn holding_ledger(rows: Str = "") -> Ledger {
   var ledger = Ledger {}
   _ = review(edit ledger, facts_on(0, [seen("a"), seen("b")], rows))
-  ledger.issue_notices()
+  ledger.issue_notices(day(0))
   _ = ledger.record_delivery(1, day(0))
   ledger.bundles[0].held_on = day(15)
   ledger
@@ -114,7 +114,7 @@ test "a match needs both the size and the exact time" {
 test "a match has no effect on a bundle that's on notice or in holding" {
   var ledger = Ledger {}
   _ = review(edit ledger, facts_on(0, [seen("a"), seen("x/twin")]))
-  ledger.issue_notices()
+  ledger.issue_notices(day(0))
   _ = ledger.record_delivery(1, day(0))
   _ = ledger.record_claim("x/twin", day(15))
   expect review(edit ledger, facts_on(15, [seen("a"), seen("x/twin")])).verdicts()
