@@ -29,12 +29,27 @@ fn notice_number(ledger: Ledger, label: Str) -> Int {
   fail Refusal { message: "there's no notice {label}" }
 }
 
-pub fn delivered(office_path: Path, label: Str) -> Text {
+fn check_delivery_day(ledger: Ledger, number: Int, day: Date, today: Date) {
+  if day > today { fail Refusal { message: "{day} is after today" } }
+
+  // A clock that started before its notice existed would cut somebody's periods short. Today is
+  // always possible, even if a clock that ran ahead dated the notice later.
+  if day < today and ledger.earliest_delivery(number) is some(earliest) and day < earliest {
+    fail Refusal {
+      message: "N{number} can't have been delivered on {day}, "
+        + "since it wasn't written before {earliest}",
+    }
+  }
+}
+
+pub fn delivered(office_path: Path, label: Str, on: Date?) -> Text {
   record(office_path, (edit ledger, today) => {
     number = notice_number(ledger, label)
-    started = ledger.record_delivery(number, today)
+    if on is some(day) { check_delivery_day(ledger, number, day, today) }
+    started = ledger.record_delivery(number, on else today)
     if started == 0 { return "No bundle was waiting for N{number}." }
-    "N{number} is delivered, which starts the clock for {started.with_noun("bundle", "bundles")}."
+    news: Text = if on is some(day) { "was delivered on {day}" } else { "is delivered" }
+    "N{number} {news}, which starts the clock for {started.with_noun("bundle", "bundles")}."
   })
 }
 

@@ -5,14 +5,8 @@ import server/scenarios {
 }
 import ./main
 import ./scene {
-  apply_after, date_in, deliver_all, files_in, leave_file, make_on_drive, move_on_drive, output_of,
-  paths_on_drive, reach_holding, refusal, with_drive,
-}
-
-fn expect_refusal(command: Str, message: Str) {
-  before = (files_in("drive"), files_in("office"))
-  expect run_command(command) == refusal(message)
-  expect (files_in("drive"), files_in("office")) == before
+  apply_after, date_in, deliver_all, expect_refusal, files_in, leave_file, make_on_drive,
+  move_on_drive, output_of, paths_on_drive, reach_holding, with_drive,
 }
 
 test "a kept folder stays off notice, with whatever arrives in it" with scenarios {

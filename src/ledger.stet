@@ -174,20 +174,40 @@ pub fn Ledger.issue_notices(edit self, today: Date) {
   add_notices(edit @bundles, issued)
 }
 
-spec fn after_delivery(share: Share, notice: Int, today: Date) -> Share {
-  if share.delivery is not none or not share.notices.has(notice) { return share }
-  Share { ..share, delivery: Delivery { notice, day: today } }
+// Returns the first day on which the notice can have existed, or none if no bundle is waiting for
+// it.
+pub fn Ledger.earliest_delivery(self, notice: Int) -> Date? {
+  var is_awaited = false, days = List<Date>()
+  if @notice_written_on.get(notice) is some(written_on) { days.push(written_on) }
+
+  // For an earlier version's notice, the bundles' own dates are all that there is to go by.
+  for bundle in @bundles {
+    for share in bundle.shares {
+      if not share.notices.has(notice) { continue }
+      days.push(bundle.opened_on)
+      if share.delivery is not none { continue }
+      is_awaited = true
+
+      // It waited for no notice when it entered holding, so this one came later.
+      if bundle.held_on is some(held_on) { days.push(held_on) }
+    }
+  }
+
+  if is_awaited { days.max() } else { none }
 }
 
-// Starts the clock for whatever the notice listed, unless it's running already. Returns how many
-// clocks it started.
-pub fn Ledger.record_delivery(edit self, notice: Int, today: Date) -> Int {
+spec fn after_delivery(share: Share, notice: Int, day: Date) -> Share {
+  if share.delivery is not none or not share.notices.has(notice) { return share }
+  Share { ..share, delivery: Delivery { notice, day } }
+}
+
+// Starts the clock from `day` for whatever the notice listed, unless it's running already. Returns
+// how many clocks it started.
+pub fn Ledger.record_delivery(edit self, notice: Int, day: Date) -> Int {
   claim identical(self, Ledger { ..old self, bundles: @bundles })
   claim has_same_portions(old @bundles, @bundles)
   claim every at, bundle in old @bundles {
-    every i, share in bundle.shares {
-      @bundles[at].shares[i] == after_delivery(share, notice, today)
-    }
+    every i, share in bundle.shares { @bundles[at].shares[i] == after_delivery(share, notice, day) }
   }
 
   var started = 0
@@ -196,11 +216,11 @@ pub fn Ledger.record_delivery(edit self, notice: Int, today: Date) -> Int {
 
     spec before = bundle.shares
     for i, edit share in bundle.shares {
-      invariant every j in 0..i { bundle.shares[j] == after_delivery(before[j], notice, today) }
+      invariant every j in 0..i { bundle.shares[j] == after_delivery(before[j], notice, day) }
       invariant every j in i..before.size { bundle.shares[j] == before[j] }
 
       if share.delivery is none and share.notices.has(notice) {
-        share.delivery = Delivery { notice, day: today }
+        share.delivery = Delivery { notice, day }
         started += 1
       }
     }

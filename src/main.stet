@@ -107,7 +107,7 @@ data Options {
 type Command =
   | preview(drive: cli.File, Preview)  // show what apply would do, and change nothing
   | apply(drive: cli.File)  // show what's due, do it, and write the notices
-  | delivered(notice: Text)  // record that a notice, such as N3, has reached its reader
+  | delivered(notice: Text, Delivered)  // record that a notice (N3) arrived, today or --on DATE
   | bounced(notice: Text)  // record that a notice didn't arrive after all
   | claim_bundle(bundle: Text)  // keep a bundle, named as B7 or by the path of any of its files
   | keep(drive: cli.File, path: Text, Keep)  // keep a file, or all that's below a folder
@@ -121,6 +121,10 @@ data Preview {
   on: Date?,  // look ahead to this day
 }
 
+data Delivered {
+  on: Date?,  // the day that the notice reached its reader (default: today)
+}
+
 data Keep {
   until: Date?,  // the keep's last day (default: for good)
 }
@@ -128,6 +132,7 @@ data Keep {
 Options is cli.Cli { office as "--office FOLDER", command as "COMMAND" }
 Command is cli.Cli { claim_bundle as "claim" }
 Preview is cli.Cli { on as "--on DATE" }
+Delivered is cli.Cli { on as "--on DATE" }
 Keep is cli.Cli { until as "--until DATE" }
 
 fn reply(line: Str) { io.write_stdout("{printf.replace_control_chars(line)}\n") }
@@ -137,7 +142,7 @@ fn run(options: Options) {
   match options.command {
     :preview(folder, preview) => runs.preview(folder.path(), office_path, preview.on)
     :apply(folder) => runs.apply(folder.path(), office_path)
-    :delivered(notice) => reply(desk.delivered(office_path, notice))
+    :delivered(notice, delivered) => reply(desk.delivered(office_path, notice, delivered.on))
     :bounced(notice) => reply(desk.bounced(office_path, notice))
     :claim_bundle(name) => reply(desk.claim_bundle(office_path, name))
     :keep(folder, path, keep) => reply(desk.keep(office_path, folder.path(), path, keep.until))

@@ -99,6 +99,12 @@ pub fn files_in(folder: Str) -> Map<Text, Text> {
   })))
 }
 
+pub fn expect_refusal(command: Str, message: Str) {
+  before = (files_in("drive"), files_in("office"))
+  expect run_command(command) == refusal(message)
+  expect (files_in("drive"), files_in("office")) == before
+}
+
 pub fn deliver_all() {
   for name, _ in files_in("office/outbox") { _ = output_of("delivered {name.cut('-').0}") }
 }
