@@ -146,6 +146,23 @@ test "whatever fails, a delivery, a bounce or an absence is recorded whole or no
   })
 }
 
+test "whatever fails, a delivery with a day is recorded whole or not at all" with scenarios {
+  with_drive(() => {
+    _ = apply_after(0)
+    move_clock(24h * 7)
+    check_all_or_nothing("delivered N3 --on {date_in(-7)}", reads: ["preview drive"])
+  })
+}
+
+test "a delivery with a day acts as if it ran before or after another command" with scenarios {
+  with_drive(() => {
+    _ = apply_after(0)
+    move_clock(24h * 20)
+    other = each(Text("delivered N1 --on {date_in(-1)}"), "bounced N1", "apply drive")
+    check_concurrent("delivered N1 --on {date_in(-20)}", other)
+  })
+}
+
 test "whatever fails, a keep or a release is recorded whole or not at all" with scenarios {
   set_time_limit(120s)
   with_drive(() => {

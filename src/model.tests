@@ -37,6 +37,7 @@ table Target | path: Str?        | person: Person? {
 }
 
 type Few = Int where 0 <= it <= 5
+type Lateness = Int where -1 <= it <= 8
 type Period = Int where 1 <= it <= 4
 
 // `file` counts round and round the files that there are.
@@ -51,6 +52,7 @@ type Event =
   | delete(file: Few)
   | add(Newcomer, days_ago: Few)  // it replaces any file that has that path
   | deliver(Person, back: Few)    // `back` counts from their latest notice, even to a replaced one
+  | deliver_on(Person, back: Few, days_ago: Lateness)
   | bounce(Person, back: Few)
   | leave(is_ann: Bool, after: Few, days: Few)
   | come_back(is_ann: Bool)
@@ -84,7 +86,13 @@ data Pile {
 }
 
 // A notice as it was first seen in the outbox, and the bundles that delivering it would count for.
-data Letter { label: Text, person: Person, listed: Map<Int, Set<Text>>, counts_for: Set<Int> }
+data Letter {
+  label: Text,
+  person: Person,
+  written_on: Int,
+  listed: Map<Int, Set<Text>>,
+  counts_for: Set<Int>,
+}
 
 data Model {
   today: Int = 0,
@@ -420,13 +428,39 @@ fn Model.pick_letter(self, person: Person, back: Few) -> Letter? {
   if latest_first.is_empty() { none } else { latest_first[back % latest_first.size] }
 }
 
+fn Pile.waits_for(self, letter: Letter) -> Bool {
+  letter.counts_for.has(@number) and not @deliveries.has(letter.person)
+}
+
+fn Model.start_clocks(edit self, letter: Letter, day: Int) {
+  for edit pile in @piles {
+    if pile.waits_for(letter) { pile.deliveries[letter.person] = (letter.label, day) }
+  }
+}
+
 fn Model.deliver(edit self, letter: Letter) {
   _ = output_of("delivered {letter.label}")
-  for edit pile in @piles {
-    if letter.counts_for.has(pile.number) and not pile.deliveries.has(letter.person) {
-      pile.deliveries[letter.person] = (letter.label, @today)
-    }
+  @start_clocks(letter, @today)
+}
+
+fn Model.deliver_on(edit self, letter: Letter, day: Int) {
+  date = date_in(day - @today)
+  outcome = run_command("delivered {letter.label} --on {date}")
+  waiting = @piles.count(pile => pile.waits_for(letter))
+  if day > @today or (day < letter.written_on and waiting > 0) {
+    expect outcome.exit_code == 1 and outcome.stdout == "" and outcome.stderr.contains("{date}")
+    return
   }
+
+  reply: Text = if waiting == 0 {
+    "No bundle was waiting for {letter.label}.\n"
+  } else {
+    "{letter.label} was delivered on {date}, which starts the clock for {waiting} "
+      + if waiting == 1 { "bundle.\n" } else { "bundles.\n" }
+  }
+
+  expect outcome == scenarios.CommandResult { stdout: reply }
+  @start_clocks(letter, day)
 }
 
 fn Model.bounce(edit self, letter: Letter) {
@@ -515,6 +549,9 @@ fn Model.happen(edit self, event: Event) {
     }
     :add(newcomer, days_ago) => @add_document(newcomer.path, "added on day {@today}", days_ago)
     :deliver(person, back) => if @pick_letter(person, back) is some(letter) { @deliver(letter) }
+    :deliver_on(person, back, days_ago) => if @pick_letter(person, back) is some(letter) {
+      @deliver_on(letter, @today - days_ago)
+    }
     :bounce(person, back) => if @pick_letter(person, back) is some(letter) { @bounce(letter) }
     :leave(is_ann, after, days) => {
       person = member(is_ann)
@@ -595,7 +632,13 @@ fn Model.check_notice(edit self, person: Person) {
       expect first.person == person and first.counts_for.has_all(Set.of(untold.keys()))
       expect untold.all((number, paths) => first.listed[number].has_all(paths))
     } else {
-      @letters.push(Letter { label, person, listed: untold, counts_for: Set.of(untold.keys()) })
+      @letters.push(Letter {
+        label,
+        person,
+        written_on: @today,
+        listed: untold,
+        counts_for: Set.of(untold.keys()),
+      })
     }
   }
 }
@@ -737,5 +780,21 @@ test "any keep on any stage ends as the model says, however it ends" with scenar
     model.play(Round { ..round_with(0, :keep(each(Target.all), 1)), skips_run: each(false, true) })
     if each(false, true) { model.happen(:release(0)) }
     for days in [4, 3, 3, 4] { model.play(quiet_round(days)) }
+  })
+}
+
+// Nor a notice that waits for days, and is then typed in with a day near the one that it was
+// written.
+test "a notice that's typed in late ends as the model says, on any stage" with scenarios {
+  set_time_limit(120s)
+  scenarios.run(main.main, autostart: false, () => {
+    var model = set_up(has_twins: false)
+    for days in each(Start.all).gaps { model.play(quiet_round(days)) }
+    person = each(Person.ann, :desk)
+    model.play(round_with(1, :bounce(person, 0), undelivered: [person]))
+    model.play(round_with(1, :add(:unrelated, days_ago: 5), undelivered: [person]))
+    late = Event.deliver_on(person, back: each(0, 1), days_ago: each(-1, 0, 3, 4, 5))
+    model.play(round_with(3, late, undelivered: [person]))
+    for days in [1, 2, 4] { model.play(quiet_round(days)) }
   })
 }

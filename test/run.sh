@@ -34,10 +34,12 @@ expect_files 1 office
 "$PROGRAM" apply drive > out
 grep -qF 'talks/pitch.odp' office/outbox/N2-for-ann.txt
 if grep -qF lines office/outbox/N2-for-ann.txt; then echo "Ann was shown too much"; exit 1; fi
-"$PROGRAM" delivered N1
 "$PROGRAM" delivered N2
 
+# The notice about the large bundle is typed in years late, but can't be older than it is.
 let_years_pass
+if "$PROGRAM" delivered N1 --on 2020-12-31; then echo "a clock started too early"; exit 1; fi
+"$PROGRAM" delivered N1 --on 2021-01-01
 "$PROGRAM" apply drive > out
 "$PROGRAM" apply drive > out
 expect_files 5002 'drive/Lost property'
