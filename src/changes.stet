@@ -2,9 +2,9 @@
 // these of every command, so one that's added later has to keep them too.
 import time { Date }
 import ./absences { Absences, is_present }
-import ./bundles { Bundle, Share, continues, is_new }
+import ./bundles { Bundle, Delivery, Share, continues, is_new }
 import ./keeps { Keeps, has_ended }
-import ./ledger { Ledger }
+import ./ledger { Ledger, has_same_portions, is_waited_for }
 import ./owners { Recipient }
 
 // Each bundle has the same files, and each of its shares the same recipient and paths.
@@ -68,6 +68,30 @@ pub spec fn has_true_dates(loaded: Ledger, saved: Ledger, today: Date) -> Bool {
   saved.notice_count >= loaded.notice_count and every bundle in saved.bundles {
     is_dated_truly(bundle, loaded.bundles, loaded.notice_count, today)
   }
+}
+
+// Each share that was waiting for the notice has it from `day`. Nothing else has changed, and so no
+// clock that was running has.
+pub spec fn adds_only_delivery(loaded: Ledger, saved: Ledger, notice: Int, day: Date) -> Bool {
+  identical(saved, Ledger { ..loaded, bundles: saved.bundles })
+    and has_same_portions(loaded.bundles, saved.bundles)
+    and every at, bundle in loaded.bundles {
+      every i, share in bundle.shares {
+        later = saved.bundles[at].shares[i]
+        if share.delivery is none and share.notices.has(notice) {
+          later.notices == share.notices and later.delivery == Delivery { notice, day }
+        } else {
+          later == share
+        }
+      }
+    }
+}
+
+// The day is today, or an earlier one that starts no clock before its notice was written.
+pub spec fn is_possible_day(loaded: Ledger, notice: Int, day: Date, today: Date) -> Bool {
+  day == today
+    or (day < today
+      and not (is_waited_for(notice, loaded.bundles) and loaded.is_before_notice(notice, day)))
 }
 
 // Every bundle goes on from one that was there, or has no clock running.

@@ -3,7 +3,7 @@ import io
 import time { Date }
 import ./absences { Absence }
 import ./bundles { are_divided }
-import ./changes { has_true_dates }
+import ./changes { adds_only_delivery, has_true_dates, is_possible_day }
 import ./drive
 import ./keeps { Subject, Term, is_covered }
 import ./ledger { Ledger, is_named }
@@ -30,6 +30,8 @@ fn notice_number(ledger: Ledger, label: Str) -> Int {
 }
 
 fn check_delivery_day(ledger: Ledger, number: Int, day: Date, today: Date) {
+  claim succeeds == is_possible_day(ledger, number, day, today)
+
   if day > today { fail Refusal { message: "{day} is after today" } }
 
   // A clock that started before its notice existed would cut somebody's periods short. Today is
@@ -43,6 +45,28 @@ fn check_delivery_day(ledger: Ledger, number: Int, day: Date, today: Date) {
 }
 
 pub fn delivered(office_path: Path, label: Str, on: Date?) -> Text {
+  // A delivery is only confirmed once it's saved, with the day that was given or else today.
+  claim if succeeds { office.save returned _ }
+  claim before office.save(_, saved, today) {
+    last office.load_ledger returned loaded
+      and last notice_number returned number
+      and adds_only_delivery(loaded, saved, number, on else today)
+  }
+
+  // Whatever day is typed, no clock that was running changes, and none starts in the future or on
+  // a past day when its bundle wasn't on notice yet.
+  claim before office.save(_, saved, today) {
+    last office.load_ledger returned loaded and every at, bundle in loaded.bundles {
+      every i, share in bundle.shares {
+        delivery = saved.bundles.get(at)?.shares.get(i)?.delivery
+        delivery == share.delivery
+          or (share.delivery is none
+            and delivery is some(started)
+            and (started.day == today or bundle.opened_on <= started.day < today))
+      }
+    }
+  }
+
   record(office_path, (edit ledger, today) => {
     number = notice_number(ledger, label)
     if on is some(day) { check_delivery_day(ledger, number, day, today) }

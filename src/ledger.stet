@@ -133,15 +133,30 @@ fn add_notices(edit bundles: List<Bundle>, issued: Map<Recipient, Int>) {
   }
 }
 
-fn awaited_notices(bundles: [Bundle]) -> Set<Int> {
-  var awaited = Set<Int>()
-  for bundle in bundles {
-    for share in bundle.shares {
-      if share.delivery is none { awaited.extend(share.notices) }
+pub spec fn is_waited_for(notice: Int, bundles: [Bundle]) -> Bool {
+  any bundle in bundles {
+    any share in bundle.shares { share.delivery is none and share.notices.has(notice) }
+  }
+}
+
+// Each new notice is dated today, and each that a bundle was waiting for keeps its day.
+pub spec fn has_dated_notices(earlier: Ledger, later: Ledger, today: Date) -> Bool {
+  every notice: Int {
+    if earlier.notice_count < notice <= later.notice_count {
+      later.notice_written_on.get(notice) == today
+    } else {
+      later.notice_written_on.get(notice) == earlier.notice_written_on.get(notice)
+        or not is_waited_for(notice, earlier.bundles)
     }
   }
+}
 
-  awaited
+fn awaited_notices(bundles: [Bundle]) -> Set<Int> {
+  claim every notice: Int { result.has(notice) or not is_waited_for(notice, bundles) }
+
+  Set.of(bundles.flat_map(bundle => {
+    bundle.shares.filter(share => share.delivery is none).flat_map(share => share.notices)
+  }))
 }
 
 // Sees that one notice covers all that each recipient has yet to be told. It keeps its number until
@@ -156,6 +171,7 @@ pub fn Ledger.issue_notices(edit self, today: Date) {
 
   claim has_only_new_notices(old self, self)
   claim are_notices_issued(@bundles)
+  claim has_dated_notices(old self, self, today)
 
   awaited = awaited_notices(@bundles)
   @notice_written_on.retain((number, _) => awaited.has(number))
@@ -174,26 +190,42 @@ pub fn Ledger.issue_notices(edit self, today: Date) {
   add_notices(edit @bundles, issued)
 }
 
+// The ledger shows that the notice hadn't been written by that day.
+pub spec fn Ledger.is_before_notice(self, notice: Int, day: Date) -> Bool {
+  (@notice_written_on.get(notice) is some(written_on) and day < written_on)
+    or any bundle in @bundles {
+      any share in bundle.shares {
+        share.notices.has(notice)
+          and (day < bundle.opened_on
+            or (share.delivery is none and bundle.held_on is some(held_on) and day < held_on))
+      }
+    }
+}
+
+fn waits_for(bundle: Bundle, notice: Int) -> Bool {
+  bundle.shares.any(share => share.delivery is none and share.notices.has(notice))
+}
+
 // Returns the first day on which the notice can have existed, or none if no bundle is waiting for
 // it.
 pub fn Ledger.earliest_delivery(self, notice: Int) -> Date? {
-  var is_awaited = false, days = List<Date>()
-  if @notice_written_on.get(notice) is some(written_on) { days.push(written_on) }
-
-  // For an earlier version's notice, the bundles' own dates are all that there is to go by.
-  for bundle in @bundles {
-    for share in bundle.shares {
-      if not share.notices.has(notice) { continue }
-      days.push(bundle.opened_on)
-      if share.delivery is not none { continue }
-      is_awaited = true
-
-      // It waited for no notice when it entered holding, so this one came later.
-      if bundle.held_on is some(held_on) { days.push(held_on) }
-    }
+  claim (result is not none) == is_waited_for(notice, @bundles)
+  claim if result is some(earliest) {
+    every day: Date { (day < earliest) == @is_before_notice(notice, day) }
   }
 
-  if is_awaited { days.max() } else { none }
+  if not @bundles.any(bundle => waits_for(bundle, notice)) { return none }
+
+  // For an earlier version's notice, the bundles' own dates are all that there is to go by. A
+  // bundle waits for no notice as it enters holding, so one that it waits for there came later.
+  var days = @bundles.filter_map(bundle => {
+    if not bundle.shares.any(share => share.notices.has(notice)) { return none }
+    held_on = if waits_for(bundle, notice) { bundle.held_on } else { none }
+    max(bundle.opened_on, held_on else bundle.opened_on)
+  })
+
+  if @notice_written_on.get(notice) is some(written_on) { days.push(written_on) }
+  days.max()
 }
 
 spec fn after_delivery(share: Share, notice: Int, day: Date) -> Share {

@@ -5,7 +5,10 @@ import io
 import printf
 import time { Date }
 import ./bundles { are_divided, continues, is_divided, is_due }
-import ./changes { has_same_owners, has_true_dates, keeps_claims, keeps_days_away, retains_keeps }
+import ./changes {
+  adds_only_delivery, has_same_owners, has_true_dates, is_possible_day, keeps_claims,
+  keeps_days_away, retains_keeps,
+}
 import ./desk
 import ./drive
 import ./folders
@@ -75,11 +78,29 @@ claim before office.save(_, saved, day) {
 // Waiting for the lock can take until another day, so the clock is only read after that.
 claim before office.today() { io.lock returned _ }
 
-// No command backdates anything, or forgets a day away.
+// No command forgets a day away, or backdates anything but a delivery that's given a possible day.
 claim before office.save(_, _, day) { last office.today returned today and day >= today }
 
 claim before office.save(_, saved, day) {
-  last office.load_ledger returned loaded and has_true_dates(loaded, saved, day)
+  last office.load_ledger returned loaded
+    and (has_true_dates(loaded, saved, day)
+      or any desk.check_delivery_day(_, notice, given, _) returned _ {
+        adds_only_delivery(loaded, saved, notice, given)
+          and is_possible_day(loaded, notice, given, day)
+      })
+}
+
+// Only saving the ledger changes the days on which its notices were written.
+claim before office.save(_, saved, _) {
+  office.save returned _
+    or (last office.load_ledger returned loaded
+      and saved.notice_written_on == loaded.notice_written_on)
+}
+
+claim before office.save(_, saved, _) {
+  every office.save(_, earlier, _) returned _ {
+    saved.notice_written_on == earlier.notice_written_on
+  }
 }
 
 claim before office.save(_, saved, day) {

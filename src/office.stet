@@ -4,7 +4,7 @@ import json
 import time { Date }
 import ./bundles { Policy, are_divided, are_notices_issued }
 import ./changes { has_true_dates }
-import ./ledger { Ledger, has_only_new_notices }
+import ./ledger { Ledger, has_dated_notices, has_only_new_notices }
 import ./notices { Notice }
 import ./owners { Uploads }
 
@@ -128,7 +128,7 @@ pub fn save(office: Path, edit ledger: Ledger, day: Date) {
 
   claim identical(ledger.absences, old ledger.absences)
     and identical(ledger.keeps, old ledger.keeps)
-  claim has_only_new_notices(old ledger, ledger)
+  claim has_only_new_notices(old ledger, ledger) and has_dated_notices(old ledger, ledger, day)
   claim every loaded: Ledger, on: Date {
     if has_true_dates(loaded, old ledger, on) { has_true_dates(loaded, ledger, on) }
   }
