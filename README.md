@@ -27,7 +27,7 @@ Build it with `stet build`, which writes tmp/main. Then, from this folder:
 |-|-|
 | `preview DRIVE [--on DATE]` | Lists the bundles that return to use, go on notice, enter holding, are removed or wait, and the keeps |
 | `apply DRIVE` | Prints the same list, and carries it out |
-| `delivered NOTICE` | Starts the clock, from today, for what a notice such as N2 listed |
+| `delivered NOTICE [--on DATE]` | Starts the clock, from today or that day, for what a notice such as N2 listed |
 | `bounced NOTICE` | Takes that back, and writes a new notice |
 | `claim BUNDLE` | Returns a bundle to use, named as B1 or by the path of any of its files |
 | `keep DRIVE PATH [--until DATE]` | Keeps a file, or all that's below a folder, for good or through that day |
@@ -76,6 +76,26 @@ a bundle that's already on notice or in holding.
 
 Owners don't follow a move, since the upload list goes by path. When a moved file goes on notice,
 the front desk gets the notice, unless the list has the new path.
+
+## Typing in a delivery later
+
+If a notice was handed over on 2026-12-01 and you type it in a week later, give the day:
+
+    $ lost-property delivered N2 --on 2026-12-01
+    N2 was delivered on 2026-12-01, which starts the clock for 2 bundles.
+
+The clock runs from that day for each bundle that was waiting for the notice, on notice or in
+holding. With the usual periods, one on notice is due to enter holding on 2026-12-16, or at the next
+`apply` if that has passed. It still gets its whole holding period, from the day that it's moved.
+
+- A delivery that's already recorded keeps its day. If that's wrong, `bounced` takes it back, and
+  writes a new notice.
+- A day after today is refused. Days are in UTC.
+- So is a day before the notice was written, if a bundle is waiting for it, since its reader would
+  lose time that they never had.
+- Earlier versions didn't record when a notice was written. For one of theirs, the day can't be
+  before any bundle that it listed went on notice, or before one that's waiting for it entered
+  holding. Check the day yourself if it followed a bounce or a change to the upload list.
 
 ## Keeps
 
@@ -173,8 +193,14 @@ upload list, the policy, the clock and the scan of the drive.
   exactly when it's claimed, kept or found edited. That `apply` then does so is only tested.
 
 **Dates.** Proved, of every command:
-- A delivery or a move to holding is never recorded with a day before the clock's, which is read
-  once the office is locked. A day away that has already come is never withdrawn.
+- A move to holding is never recorded with a day before the clock's, which is read once the office
+  is locked. Nor is a delivery, unless it's given a day. A day away that has already come is never
+  withdrawn.
+- `delivered` is only confirmed once it's saved, with the day that was given or else today, for each
+  share that was waiting for that notice. It changes no clock that's already running.
+- A given day is never after today. An earlier one starts no clock before the day that the ledger
+  has for the notice's writing, or before the bundle went on notice. Each new notice is dated as
+  it's saved, and keeps that day while a bundle waits for it.
 - A delivery only counts for a share that was waiting for that notice, and is only carried over to
   files that the share had. A share never gains an old notice's number, and the notice that's
   gathered under its latest one has all of its files.
@@ -183,9 +209,9 @@ upload list, the policy, the clock and the scan of the drive.
 - A claim, a bounce or an absence is only confirmed once it's saved, and no command but `apply`
   drops a claim. After a bounce, no clock runs from that notice.
 
-Only tested: that `delivered` saves what it's told and no other command records a delivery, that no
-two recipients get the same number, and reading a notice's or a bundle's name, as in N2, B1 or a
-path.
+Only tested: that `delivered` accepts each day that it should, its replies, that no other command
+records a delivery, that no two recipients get the same number, and reading a date or a notice's or
+a bundle's name, as in N2, B1 or a path.
 
 **Claims and edits.** Proved:
 - A plan returns a bundle to use, and drops it from the ledger, if it's claimed, or if any of its
@@ -255,8 +281,8 @@ owner and group, the warnings, and that a run which is cut short lets nobody in.
 **The tests** compare generated histories with a day-by-day model, which checks the drive, the days
 left and each notice. The histories have claims, keeps, releases, edits, moves, deletions, new
 files, files taken out of holding, absences, changes to the upload list and the policy, and late
-deliveries and bounces. In the model a bundle is a folder's files, so grouping has tests of its own.
-Other tests move and copy files that have returned, hide edits in folders that can't be read,
-restore older ledgers, run two commands at once, change files, folders and the clock during a run,
-and try kills, power cuts and a failing disk. Running as anybody but root is tested on a simulated
-disk.
+deliveries, with or without a day, and bounces. In the model a bundle is a folder's files, so
+grouping has tests of its own. Other tests move and copy files that have returned, hide edits in
+folders that can't be read, restore older ledgers, run two commands at once, change files, folders
+and the clock during a run, and try kills, power cuts and a failing disk. Running as anybody but
+root is tested on a simulated disk.
