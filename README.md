@@ -85,8 +85,9 @@ If a notice was handed over on 2026-12-01 and you type it in a week later, give 
     N2 was delivered on 2026-12-01, which starts the clock for 2 bundles.
 
 The clock runs from that day for each bundle that was waiting for the notice, on notice or in
-holding. With the usual periods, one on notice is due to enter holding on 2026-12-16, or at the next
-`apply` if that has passed. It still gets its whole holding period, from the day that it's moved.
+holding. With the usual periods, and nobody else to wait for, one on notice is due to enter holding
+on 2026-12-16, or at the next `apply` if that has passed. It still gets its whole holding period,
+from the day that it's moved.
 
 - A delivery that's already recorded keeps its day. If that's wrong, `bounced` takes it back, and
   writes a new notice.
