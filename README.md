@@ -181,103 +181,111 @@ share that shows every file as one user's.
 
 ## What's proved, and what's tested
 
-The proofs hold for whatever the ledger holds. They take as given what was read: the ledger, the
-upload list, the policy, the clock and the scan of the drive.
+The proofs hold for whatever the ledger holds. Some are about the *plan*, the list of what's to be
+done that `preview` and `apply` print. A bundle's *owners* are the members who uploaded its files,
+and the front desk if a file has no uploader.
+
+All of the rules below share these gaps, which are only tested:
+- Reading the command line, the upload list, the policy and the drive, and turning the ledger into
+  text and back. The proofs believe what was read, and the clock.
+- Matching paths: finding one in the upload list, comparing spellings, and telling whether one is
+  below a folder or too deep.
+- Finding which files belong together.
+- That no command takes "today" to be later than the clock says. For a removal, this is proved.
+- That `apply` saves its plan and carries all of it out, and that `preview` shows the same plan.
+- The replies, lists and warnings, and that a command accepts and refuses just what it should.
 
 **Removal.** Proved:
-- A bundle is removed only if the ledger has it in holding, neither claimed nor kept, and everyone
-  with a share in it has had both full periods since their notice was delivered and the full holding
-  period since it was moved, not counting their days away, and none of them is away that day. That's
-  by the ledger's own dates, periods and absences, and the day that the clock gave.
-- Each uploader of its files has such a share, and so does the front desk if a file has no uploader.
-- The rule that judges a bundle says to hold or remove it exactly when that's due, and to return it
-  exactly when it's claimed, kept or found edited. That `apply` then does so is only tested.
+- A bundle is removed only if it's in holding, and neither claimed nor kept.
+- Each owner must have had both full periods since their notice was delivered, and the full holding
+  period since the bundle was moved. Their days away don't count, and none may be away that day.
+- The owners are those in the upload list at that run. Somebody whose rows have gone isn't waited
+  for.
+- A bundle that's neither claimed, kept nor found edited is judged ready for its next stage as soon
+  as it's due, and no sooner.
 
-**Dates.** Proved, of every command:
-- A move to holding is never recorded with a day before the clock's, which is read once the office
-  is locked. Nor is a delivery, unless it's given a day. A day away that has already come is never
-  withdrawn.
-- `delivered` is only confirmed once it's saved, with the day that was given or else today, for each
-  share that was waiting for that notice. It changes no clock that's already running.
-- A given day is never after today. An earlier one starts no clock before the day that the ledger
-  has for the notice's writing, or before the bundle went on notice. Each new notice is dated as
-  it's saved, and keeps that day while a bundle waits for it.
-- A delivery only counts for a share that was waiting for that notice, and is only carried over to
-  files that the share had. A share never gains an old notice's number, and the notice that's
-  gathered under its latest one has all of its files.
-- `apply` counts a bundle as held only after seeing all of it in holding, and reads the clock after
-  that.
-- A claim, a bounce or an absence is only confirmed once it's saved, and no command but `apply`
-  drops a claim. After a bounce, no clock runs from that notice.
+**Dates and deliveries.** Proved:
+- A delivery, a bounce, a claim or an absence is only confirmed once it's saved.
+- `delivered` starts each clock that was waiting for that notice, from the day that's given or else
+  today. It changes no clock that's already running.
+- A given day is never after today. A past day starts no clock before the bundle went on notice, or
+  before the day that the ledger has for the notice's writing. Each new notice gets such a day, and
+  keeps it while a bundle waits for it.
+- Nothing else is backdated, neither a delivery nor a move to holding. A bundle counts as held only
+  once all of it has been seen in holding, and the clock is read after that.
+- A delivery counts only for an owner who was waiting for that notice, and only for the files that
+  were theirs then. A file is never added to a notice that already has its number.
+- After a bounce, no clock runs from that notice.
+- A day away that has already come is never withdrawn.
 
-Only tested: that `delivered` accepts each day that it should, its replies, that no other command
-records a delivery, that no two recipients get the same number, and reading a date or a notice's or
-a bundle's name, as in N2, B1 or a path.
+Only tested: that no other command records a delivery, that only `back` withdraws days away that are
+still to come, and that no two owners get the same notice number.
 
 **Claims and edits.** Proved:
-- A plan returns a bundle to use, and drops it from the ledger, if it's claimed, or if any of its
-  files is out of its place, has another size or time, has a fresh upload, or belongs in a folder
-  that the scan skipped or that's too deep. The exception is a file that's found neither in holding
-  nor at its own path after a removal has begun.
-- A bundle that goes on notice starts with no delivery and today's periods.
+- No command but `apply` drops a claim.
+- The plan returns a bundle to use if it's claimed, or if any of its files is out of its place, has
+  another size or time, has a fresh upload, or belongs in a skipped folder. The exception is a file
+  that's missing after its bundle's removal has begun.
+- The plan forgets a returning bundle's clocks. One that goes on notice starts with none running,
+  and with that day's periods.
 
-Only tested: noticing a related file that has appeared, or a rescued one under a new path, counting
-a folder's depth, leaving an untouched bundle alone, and that `apply` saves the plan and moves the
-files back.
+Only tested: noticing a related file that has appeared, or a rescued one under a new path, and
+leaving an untouched bundle alone.
 
 **Keeps.** Proved:
-- No file that one of the ledger's keeps covers is moved to holding or removed, and no plan puts one
-  on notice while that keep is in force.
-- A keep is only confirmed once it's saved with the last day that was given, and with a mark on each
-  bundle that has a covered file. `release-member` leaves such marks too. No command but `apply`
-  drops a mark, and a plan returns each bundle that has a mark or a covered file, and drops it from
-  the ledger. So those files start again from a new notice.
+- No bundle with a covered file is sent to holding or removed, and no plan puts a covered file on
+  notice while its keep is in force.
+- A keep is only confirmed once it's saved, with the last day that was given.
+- If a keep covers one of a bundle's files when it's made, the next plan returns that bundle, even
+  if the keep has ended or been released by then. So those files start again from a new notice. The
+  same goes for what a member's keep covers when it's released.
 - A keep that's in force only changes when that same path or member is kept again or released.
 
-Only tested: sparing the files that are grouped with a covered one, comparing a path's spelling and
-telling whether it's below a folder, that a release is saved, the reason that's given for a return,
-the refusals, the replies, the list and its warnings.
+Only tested: sparing the files that are grouped with a covered one, and that a release is saved.
 
 **The idle period.** Proved:
-- When a plan returns a bundle, it records its files' paths, and their sizes and times both as they
-  went on notice and as they are now. It does the same for a file in holding that's in no bundle.
-- Until the idle period is over, no plan forgets those, or puts a file that has such a path, or such
-  a size and time, on notice. Nor does it if the file was saved or uploaded in that period.
-- Only a return starts the period again. Once it's over for all of a group's files, and none is in
-  a bundle or under a keep, they go on notice. Finding the groups is only tested.
-- A bundle that fails its last look during a run has the paths, sizes and times that it went on
-  notice with recorded too. Recording its new ones is only tested.
+- No plan puts a file on notice if it was saved, uploaded or returned within the idle period.
+- A return is remembered for that whole period, by the file's path, and by its size and time both as
+  it went on notice and as it returned. So is that of a file in holding that's in no bundle.
+- Only another return extends that period. Once it's over for all of a group's files, and none is in
+  a bundle or under a keep, the plan puts them on notice.
+- If a bundle is found edited just as it enters holding, or just before its removal begins, that's
+  remembered as a return too, with its old sizes and times.
+
+Only tested: remembering that bundle's new sizes and times, and that the other commands leave the
+record of returns alone.
 
 **Notices.** Proved:
-- In the shares that `apply` saves, a member has only the files that were found under their name in
-  the upload list, and the front desk only those under nobody's. The same goes for `bounced`, if it
-  can read the list. No command changes who has which files in any other way.
-- Whatever is written to the outbox is a notice's text under that same notice's name, and the
-  filenames gathered for it all come from its addressee's own shares.
+- `apply` gives a member only the files that the upload list has under their name, and the front
+  desk only those under nobody's. So does `bounced`, if it can read the list. Who has which files
+  never changes in any other way.
+- The filenames that are gathered for a notice are all its reader's own, and include all that they
+  have yet to be told about.
+- Each file that's written to the outbox has a notice's text under that same notice's name.
 
-Only tested: reading the upload list and finding a path in it, turning a notice into its text and
-its name, and that the outbox ends up with just the notices that are due.
+Only tested: making that text and name from what was gathered, and that the outbox ends up with just
+the notices that are due.
 
-**The drive.** Checked by the compiler: a preview writes nothing, and the drive's files are only
-ever moved without overwriting, or removed by the one function that the first proof covers. Checked
-on every removal: the bundle's files are all in holding, with the sizes and times that they had when
-it went on notice, and each is looked at again just before it goes.
+**The drive.** Checked by the compiler: a preview writes nothing, a move never overwrites a file,
+and the drive's files are only deleted by a removal that meets the rules above.
 
-Proved: holding a file only moves it into, and returning or removing one only takes it from, a
-folder that was opened inside `Lost property`, after both were found to belong to the drive's owner
-or whoever runs the command.
+Checked on every removal: the bundle's files are all in holding, with the sizes and times that they
+had when it went on notice. Each is looked at again just before it goes. If it has changed, the
+removal stops there, and the files before it are gone.
 
-Only tested: the scan, refusing to run over somebody else's folder, that holding is private,
-turning the ledger into text and back, that a preview shows what `apply` does, and that a run which
-is cut short loses nothing.
+Proved: a removal deletes only the bundle's own files. Files enter and leave holding only through
+folders that were found to belong to the drive's owner or whoever runs the command.
+
+Only tested: that a move takes just the bundle's own files and puts each in the right place, that
+holding is private, and that a run which is cut short loses nothing.
 
 **Folders that are made again.** Proved: the mode that's chosen for one gives nobody but a new owner
-a right that the old folder denied them, whoever is in which groups. It's the old mode if the owner
-and the group are the old ones and there's no access control list, and private if the old folder
-isn't known.
+a right that the folder denied them when the bundle entered holding. It's the old mode if the owner
+and the group are the old ones, there's no access control list, and the returning bundles agree on
+the folder. It's private if the old folder isn't known.
 
 Only tested: remembering the old folder, that the mode is as open as it can be, setting it and the
-owner and group, the warnings, and that a run which is cut short lets nobody in.
+owner and group, and that a run which is cut short lets nobody in.
 
 **The tests** compare generated histories with a day-by-day model, which checks the drive, the days
 left and each notice. The histories have claims, keeps, releases, edits, moves, deletions, new
