@@ -75,3 +75,71 @@ These aren't written down anywhere:
 - **The office's files can't be links to elsewhere,** such as uploads.csv to an export. The refusal
   tells the desk to edit package.stet.
 - **`away` is refused while the upload list is damaged,** unlike `bounced` and `keep`.
+
+## 2027-01-08, a second review, at e4a4dd5
+The code is as it was above, so those findings stand, and I looked elsewhere. On the built program I
+tried other layouts of repository and package, POSIX access control lists, an unmounted drive, a
+drive that changes during the scan, a disk that can't rename without replacing (as NFS can't),
+upload lists from spreadsheets, and odd command lines. I ran one `apply` that returns, holds and
+removes 1,172 times, with a failure or a kill injected at a different system call each time. After
+the next run, no file was ever lost, doubled or stranded. With 500,000 files and 1,000 members, a
+desk command took 3 s and an `apply` that moved nothing took 10 s, or 23 s with 1,000 keeps. Another
+user than root, a wrong clock and a drive on several file systems are still untried.
+
+### Bugs
+1. **A bare repository that's in use is destroyed, if its name doesn't end in .git.**
+   - Input: `git init --bare drive/site`, with one old commit. Push to it today, `apply`, deliver
+     the notices, and push again. Then `apply` after each period.
+   - Right: "Nothing is abandoned", as for the same repository named site.git. README.md says that
+     a bare repository is kept whole, and SPEC.md that an edit resets the whole bundle's clock.
+   - Seen: HEAD, config and the old commit's objects go on notice as six bundles, which the push
+     doesn't save. Once they're held, `git push` fails with "does not appear to be a git
+     repository". Then they're removed for good.
+   - Likewise, a checkout whose .git is a link is split: its doc/b went on notice although its src/a
+     had just been edited.
+2. **A Mac package that's in use loses its older files, if it's not one of a few kinds.**
+   - Input: an old `Film.imovielibrary/Event/Original Media/clip.mov`, and
+     `Film.imovielibrary/Event/CurrentVersion.imovieevent`, saved again before each `apply`.
+   - Right: it's all kept, as the same files in Film.fcpbundle are. README.md says that "a Mac
+     package such as a .app" is kept whole, and nothing tells a user which kinds count.
+   - Seen: the footage goes on notice alone, is held, and is removed for good. Folders that end in
+     .xcodeproj, .framework, .bundle, .graffle, .musiclibrary, .aplibrary, .lrdata and .vmwarevm are
+     split too.
+3. **A folder that's made again exposes what's saved in it afterward, with no warning.** In both
+   cases its file is held, the emptied folder is deleted, and then come `claim B1` and `apply`.
+   - Input: Ann's ann/ (0755) has only a default access control list, `u::rwx,g::-,o::-`, so that
+     whatever she saves there is 0600.
+   - Right: README.md says that a folder that had a POSIX list comes back open to its owner alone,
+     with a warning.
+   - Seen: it's 0755 with no list and no warning, and a new file there is 0644.
+   - Input: the drive's top has a default list that gives a group `rwx`. Neither private/ nor Ann's
+     private/ann/ (0755) has any list, and a file that's saved there under umask 077 is 0600.
+   - Right: private/ann has no list, since it had none and its parent has none to hand down. At the
+     least, `apply` says to "check who may use" it.
+   - Seen: it has the top's list, and there's no warning. A file that's saved there under the same
+     umask is 0664, so everybody can read it and the group can change it.
+4. **A returning file's name is cut short if it has a dot but no extension.**
+   - Input: a held `a/Dr. Smith interview transcript 2023`, and a new file at that path. Then
+     `apply`.
+   - Right: the whole name with "(returned)" added, as README.md says. It's far from 255 bytes.
+   - Seen: `Dr (returned). Smith interview tra`. And `.env` comes back as ` (returned).env`, which
+     begins with a space and is no longer hidden. The contents are safe.
+
+### For the owner to decide
+I saw each of these, and none is written down anywhere.
+
+- **A checkout in use can lose the repository that it depends on.** An idle site/ entered holding
+  although its `git worktree`, site-dev/, had just been edited, and git then failed there. A
+  `git clone --shared` with a fresh commit lost its history the same way.
+- **Correcting a member's name drops their absence.** After `away Ann`, change her rows to Ann Lee.
+  Once her new notice is delivered, her clock runs while she's away, and nothing warns of it.
+- **A row that matches no file is ignored without a word,** as with `b\y.txt`, `drive/c/z.txt` or a
+  space before the path. Its member isn't told, and even yesterday's upload doesn't count as use.
+- **A row outlives its file.** After Ann's Scan.pdf was removed, somebody else's Scan.pdf, with no
+  row, was announced to Ann alone. The front desk wasn't asked to find its owner.
+- **An `apply` on an empty mount point restarts every clock.** It lists each bundle as `edited` and
+  exits with 0. When the drive is back, all that was held returns to use.
+- **An `apply` as root takes the ledger from the desk.** A ledger.json that was the desk's, with
+  mode 0660, becomes root's with 0600, which would keep the desk's account from recording a claim.
+- **A file server's own folders go on notice** unless they're hidden and at the top: `#recycle`,
+  `#snapshot`, `@eaDir`, `$RECYCLE.BIN` and `a/.snapshot` all did.
