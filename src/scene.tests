@@ -38,6 +38,14 @@ pub fn make_on_drive(folder: Str) {
   main_host().run_function(() => io.make_folders(system.any_path("drive/{folder}")))
 }
 
+// Makes a link that leads off the drive, to the office.
+pub fn link_on_drive(path: Str) {
+  main_host().run_function(() => {
+    file_details.make_symlink("/here/office", system.any_path("drive/{path}"))
+    io.sync_parent(system.any_path("drive/{path}"))
+  })
+}
+
 // Gives a folder on the drive to a user. "" is the drive's top folder.
 pub fn give_to(user: u16, folder: Str) {
   main_host().run_function(() => {
