@@ -1,6 +1,9 @@
 // A checkout, a bare repository or a package goes through every stage whole, or not at all.
 import server/scenarios { CommandResult }
-import ./scene { leave_file, link_on_drive, output_of, run_on, with_drive }
+import ./scene {
+  apply_after, deliver_all, files_in, leave_file, link_on_drive, make_on_drive, output_of, run_on,
+  with_drive,
+}
 
 test "a push keeps all of a bare repository, whatever its name" with scenarios {
   paths: List<Text> = [
@@ -47,5 +50,96 @@ test "an edit keeps all of a checkout whose .git is a link" with scenarios {
     leave_file("site/src/a", "", 0)
     link_on_drive("site/.git")
     expect not output_of("preview drive").contains("site/")
+  })
+}
+
+// What shows that the folder `site` is a repository: a file, an empty folder and a link.
+pub table Layout | file: Str?       | folder: Str? | link: Str? {
+  clone          | ".git/HEAD"      | none         | none
+  worktree       | ".git"           | none         | none
+  linked         | none             | none         | ".git"
+  mercurial      | ".hg/store/data" | none         | none
+  linked_hg      | none             | none         | ".hg"
+  subversion     | ".svn/wc.db"     | none         | none
+  bare           | "HEAD"           | "objects"    | none
+}
+
+pub fn Layout.mark(self, root: Str) {
+  if @file is some(name) { leave_file("{root}/{name}", name, 400) }
+  if @folder is some(name) { make_on_drive("{root}/{name}") }
+  if @link is some(name) { link_on_drive("{root}/{name}") }
+}
+
+// As README.md lists them.
+const endings: List<Text> = [
+  ".aplibrary", ".app", ".band", ".bundle", ".fcpbundle", ".framework", ".git", ".graffle",
+  ".imovielibrary", ".key", ".logicx", ".lrdata", ".musiclibrary", ".numbers", ".pages",
+  ".photoslibrary", ".rtfd", ".scriv", ".sparsebundle", ".vmwarevm", ".xcodeproj",
+]
+
+// Only a project would keep these together.
+const unrelated_names: List<Text> = ["README", "doc/old/a", "src/b"]
+
+fn leave_unrelated_files(root: Str) {
+  for at, name in unrelated_names { leave_file("{root}/{name}", name, 200 + at) }
+}
+
+fn run_stages(count: Int) {
+  for _ in 0..count {
+    _ = apply_after(31)
+    deliver_all()
+  }
+}
+
+// While one file is in use, all of them stay. Once it isn't, they all enter holding together.
+fn expect_one_fate(root: Str) {
+  for _ in 0..3 {
+    leave_file("{root}/src/fresh", "fresh", 0)
+    run_stages(1)
+    expect unrelated_names.all(name => files_in("drive/{root}").has(name))
+  }
+
+  count = files_in("drive/{root}").size
+  _ = apply_after(91)
+  deliver_all()
+  expect apply_after(15).contains("({count} files; the front desk)\n    {root}/")
+  expect files_in("drive/{root}").is_empty()
+}
+
+test "any repository has one fate, even if it had been split before it was known for one"
+    with scenarios {
+  set_time_limit(120s)
+  with_drive(() => {
+    root = each("site", "up/my.site")
+    leave_unrelated_files(root)
+    run_stages(each(0..=2))
+    each(Layout.all).mark(root)
+    expect_one_fate(root)
+  })
+}
+
+test "any package has one fate" with scenarios {
+  set_time_limit(120s)
+  with_drive(() => {
+    ending = endings[each(0..endings.size)]
+    root = each(Text("Film{ending}"), "up/Film{ending.upper_ascii()}")
+    leave_unrelated_files(root)
+    expect_one_fate(root)
+  })
+}
+
+test "a folder that only looks like a repository isn't kept whole" with scenarios {
+  with_drive(() => {
+    leave_unrelated_files("site")
+    leave_file("site/src/fresh", "", 0)
+    names = each(
+      ["HEAD", "objects"],
+      ["HEAD/a", "objects/b"],
+      ["HEAD", "doc/objects/b"],
+      ["doc/HEAD", "objects/b"],
+      ["head", "objects/b"],
+    )
+    for name in names { leave_file("site/{name}", "", 400) }
+    expect output_of("preview drive").contains("site/README")
   })
 }
