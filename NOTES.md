@@ -97,6 +97,8 @@ SPEC.md is a brief, and left these open. The owner has decided that they stand a
 - A bundle moves on by at most one stage in a run, and `preview --on` shows just that one run.
 - Names with no words of their own, such as 2023.pdf, 2024.pdf and Draft.txt, all count as versions
   of one name. A dot only begins an extension if a letter follows it, perhaps after digits.
+- What marks a repository counts whether it's on the drive or in holding. `objects` may be empty,
+  but a `.git`, `.hg` or `.svn` folder with no file in it marks nothing.
 - Bundles whose files turn out to belong together, as when an earlier version split a package, all
   count as edited.
 - An upload counts as use, even if the file's own time is old. A file or an upload that's dated in

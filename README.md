@@ -57,8 +57,7 @@ The office is the folder ./office, or the one that `--office` names. It can't be
 
 1. **Grouping.** Files in one folder belong together if their names differ only in extension,
    numbers or words like "copy" and "final", or if they were saved within an hour of each other. A
-   git, Mercurial or Subversion checkout, a bare repository such as site.git, or a Mac package such
-   as a .app, is kept whole. Those endings count in any mix of upper and lower case.
+   project, which is a checkout, a bare repository or a package, is kept whole.
 2. **Notice.** Once all of its files have been idle for the idle period, its uploaders get notices.
 3. **Holding.** Once each of them has had the notice period, it moves to `Lost property` on the
    drive, into a folder that's made private to the user who runs the command.
@@ -76,6 +75,21 @@ a bundle that's already on notice or in holding.
 
 Owners don't follow a move, since the upload list goes by path. When a moved file goes on notice,
 the front desk gets the notice, unless the list has the new path.
+
+## Projects
+
+These folders are projects, and everything below one is a single bundle:
+
+- **A checkout** has `.git`, `.hg` or `.svn` directly inside. That may be a link, which isn't
+  followed.
+- **A bare repository** has a file `HEAD` and a folder `objects` directly inside, whatever its name.
+- **A package** has a name with one of these endings, in any mix of upper and lower case:
+  .aplibrary, .app, .band, .bundle, .fcpbundle, .framework, .git, .graffle, .imovielibrary, .key,
+  .logicx, .lrdata, .musiclibrary, .numbers, .pages, .photoslibrary, .rtfd, .scriv, .sparsebundle,
+  .vmwarevm or .xcodeproj.
+
+**Other kinds need a keep,** or their older files can be removed while they're in use. If an earlier
+version split a project into bundles, they return to use at the next `apply`.
 
 ## Typing in a delivery later
 

@@ -45,7 +45,8 @@ test "a file goes through every stage just if its folder is within the limit" wi
 
 test "a folder that's too deep leaves its project whole, at any stage" with scenarios {
   with_drive(() => {
-    (root, own_file) = each(("site", ".git/HEAD"), ("site.app", "Info.plist"))
+    (root, own_file) = each(("site", ".git/HEAD"), ("site", "HEAD"), ("site.app", "Info.plist"))
+    make_on_drive("{root}/objects")
     for path in [own_file, "README"] { leave_file("{root}/{path}", "", 200) }
     for _ in 0..each(0..=2) { _ = advance() }
 

@@ -15,6 +15,7 @@ pub const holding_folder = "Lost property"
 
 pub data Scan {
   sightings: List<Sighting>,
+  repositories: Set<Text>,      // by what's on the drive and in holding together
   unread_folders: List<Text>,   // those that can't be read, or are too deep
   skipped_folders: List<Text>,  // for each of those, itself or the project that it's part of
 }
@@ -67,13 +68,16 @@ pub fn scan(drive: io.Folder) -> Scan {
     if entry.stat.kind is :file { sighting(entry.name, stamp_of(entry.stat)) } else { none }
   })
 
-  skipped_folders =
-    grouping.widen_to_projects(unread_folders, sightings.map(seen => seen.file.path[..]))
+  repositories = grouping.repositories(entries.filter_map(entry => {
+    ((try sighting(entry.name, stamp_of(entry.stat))).file.path, entry.stat.kind)
+  }))
+
+  skipped_folders = grouping.widen_to_projects(unread_folders, repositories)
   sightings.retain(seen => {
     seen.held_in is not none or not skipped_folders.any(folder => is_below(seen.file.path, folder))
   })
 
-  Scan { sightings, unread_folders, skipped_folders }
+  Scan { sightings, repositories, unread_folders, skipped_folders }
 }
 
 // Whether there's a file or a folder at a path that's in NFC, however the disk spells its accents.

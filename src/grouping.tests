@@ -1,8 +1,13 @@
+fn repositories_of(files: [Str]) -> Set<Text> {
+  repositories(files.map(path => (Text(path), FileKind.file)))
+}
+
 // Groups files that are given as a path and the minute when it was saved.
 fn grouped(files: [(Str, Int)]) -> List<Text> {
   candidates =
     files.map(((path, minute)) => { Candidate { path, modified: Moment.epoch() + 1m * minute } })
-  group(candidates).map(positions => positions.map(at => files[at].0).join(" + "))
+  roots = repositories_of(files.map(file => file.0))
+  group(candidates, roots).map(positions => positions.map(at => files[at].0).join(" + "))
 }
 
 test "versions and formats of a name share a stem" {
@@ -44,10 +49,11 @@ data Sample { folder: Small, stem: Small, version: Small, time: Small }
 test "groups are what chains of related files reach" (samples: List<Sample>) {
   minutes = [0, 60, 120, 181]
   paths = samples.map(s => "f{s.folder}/{["ant", "bee", "cat", "dog"][s.stem]} v{s.version}.txt")
-  groups = group(List.filled_by(samples.size, at => {
+  candidates = List.filled_by(samples.size, at => {
     Candidate { path: paths[at], modified: Moment.epoch() + 1m * minutes[samples[at].time] }
-  }))
+  })
 
+  groups = group(candidates, Set())
   expect groups.flat_map(positions => positions).sorted() == List.filled_by(samples.size, at => at)
 
   for positions in groups {
@@ -102,7 +108,7 @@ test "every ending counts in any mix of upper and lower case" (is_upper: [Bool; 
 
     expect grouped([("{root}/Data/a", 0), ("{root}/Index", 900), ("{root}s/b", 0)])
       == ["{root}/Data/a + {root}/Index", "{root}s/b"]
-    expect widen_to_projects(["{root}/Data"], []) == [root]
+    expect widen_to_projects(["{root}/Data"], Set()) == [root]
   }
 }
 
@@ -149,10 +155,9 @@ test "any two versions of a name are together, and apart from another name" (
 }
 
 test "only a folder that's part of a project is widened" {
-  expect widen_to_projects(
-    ["own/tax", "site/src/a", "lib/.git", "x.app/b"],
-    ["site/.git/HEAD", "own/a"],
-  ) == ["own/tax", "site", "lib", "x.app"]
+  expect widen_to_projects(["own/tax", "site/src/a", "lib/.git", "x.app/b"], repositories_of([
+    "site/.git/HEAD", "own/a",
+  ])) == ["own/tax", "site", "lib", "x.app"]
 }
 
 expect is_below("a/b/c", "a") and not is_below("ab/c", "a") and not is_below("a", "a")

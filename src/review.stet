@@ -18,6 +18,7 @@ import ./surveys {
 // All that a run has learned from outside the ledger.
 pub data Facts {
   sightings: List<Sighting>,
+  repositories: Set<Text>,
   skipped_folders: List<Text>,  // the scan says nothing of what's in these
   uploads: Uploads,
   policy: Policy,
@@ -357,7 +358,7 @@ pub fn review(edit ledger: Ledger, facts: Facts) -> Plan {
   // The period ends on time. Only a return starts it again, and once it's over for a group of files
   // that are in no bundle and under no keep, they go on notice.
   claim renews_only(old ledger, ledger, result.steps, result.strays, facts)
-  claim every group in related_groups(facts.sightings) {
+  claim every group in related_groups(facts.sightings, facts.repositories) {
     if every at in group {
       facts.sightings.get(at) is some(seen)
         and not is_in_bundle(seen, old ledger.bundles)
@@ -368,7 +369,7 @@ pub fn review(edit ledger: Ledger, facts: Facts) -> Plan {
     }
   }
 
-  survey = Survey(ledger.bundles, facts.sightings)
+  survey = Survey(ledger.bundles, facts.sightings, facts.repositories)
   steps = judge_open_bundles(ledger, survey, facts)
   ledger.bundles = still_open(steps)
   strays = survey.strays()

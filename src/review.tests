@@ -10,7 +10,14 @@ fn held(path: Str, modified: Int = -100) -> Sighting { seen(path, modified, held
 
 fn facts_on(today: Int, take sightings: List<Sighting>, rows: Str = "") -> Facts {
   uploads = Uploads.parse("path,member,date\n{rows}") catch _ { panic("the rows are valid") }
-  Facts { sightings, skipped_folders: [], uploads, policy: Policy {}, today: day(today) }
+  Facts {
+    sightings,
+    repositories: Set(),
+    skipped_folders: [],
+    uploads,
+    policy: Policy {},
+    today: day(today),
+  }
 }
 
 fn Plan.verdicts(self) -> List<Verdict> { @steps.map(step => step.verdict) }

@@ -39,6 +39,7 @@ fn make_plan(edit ledger: Ledger, folder: io.Folder, office_path: Path, day: Dat
 
   facts = Facts {
     sightings: scan.sightings,
+    repositories: scan.repositories,
     skipped_folders: scan.skipped_folders,
     uploads,
     policy,

@@ -44,15 +44,17 @@ pub spec fn is_in_bundle(seen: Sighting, open: [Bundle]) -> Bool {
   }
 }
 
-pub fn related_groups(sightings: [Sighting]) -> List<List<Int>> {
-  grouping.group(sightings.map(seen => {
+pub fn related_groups(sightings: [Sighting], repositories: Set<Text>) -> List<List<Int>> {
+  candidates = sightings.map(seen => {
     grouping.Candidate { path: seen.file.path, modified: seen.file.stamp.modified.moment() }
-  }))
+  })
+
+  grouping.group(candidates, repositories)
 }
 
-pub fn Survey.new(open: [Bundle], sightings: [Sighting]) -> Survey {
+pub fn Survey.new(open: [Bundle], sightings: [Sighting], repositories: Set<Text>) -> Survey {
   from sightings
-  claim result.sightings == sightings and result.groups == related_groups(sightings)
+  claim result.sightings == sightings and result.groups == related_groups(sightings, repositories)
   claim every at, seen in sightings {
     result.is_tracked.get(at) == false or is_in_bundle(seen, open)
   }
@@ -63,7 +65,7 @@ pub fn Survey.new(open: [Bundle], sightings: [Sighting]) -> Survey {
   var survey = Survey {
     sightings,
     positions,
-    groups: related_groups(sightings),
+    groups: related_groups(sightings, repositories),
     is_tracked: List.filled(sightings.size, false),
     has_newcomer: List.filled(sightings.size, false),
   }
