@@ -27,3 +27,48 @@ test "a name with a dot comes back whole" with scenarios {
   )
   expect returned_name(name) == expected
 }
+
+table Start | text: Str {
+  word      | "notes"
+  hidden    | ".profile"
+  dotted    | "Dr. No v1.2"
+  accented  | "été"
+}
+
+// What follows the last dot, and whether the mark goes before it.
+table End | text: Str                        | is_extension: Bool {
+  nothing | ""                               | false
+  dot     | "."                              | false
+  number  | ".15"                            | false
+  words   | ". Smith"                        | false
+  spaced  | ".txt old"                       | false
+  plain   | ".txt"                           | true
+  digit   | ".7z"                            | true
+  foreign | ".文"                            | true
+  long    | ".sublime-workspace-of-the-desk" | true
+}
+
+// What a name is padded with, and its bytes on the disk. The last is a byte that isn't UTF-8.
+table Filler | text: Str    | bytes: Int {
+  letter     | "1"          | 1
+  wide       | "€"          | 3
+  invalid    | "\u{10FEFF}" | 1
+}
+
+type Length = Int where 0 <= it <= 255
+
+test "any name keeps all of itself that fits beside the mark" (
+  start: Start,
+  end: End,
+  filler: Filler,
+  room: Length,
+) with scenarios {
+  fixed = start.text.size + end.text.size
+  count = max(255 - room - fixed, 0) / filler.bytes
+  kept = min(count, (255 - " (returned)".size - fixed) / filler.bytes)
+  (before, after) = if end.is_extension { ("", end.text) } else { (end.text, "") }
+
+  // A name with no extension is shortened at its end, so its padding goes there.
+  name = "{start.text}{before}{filler.text.repeat(count)}{after}"
+  expect returned_name(name) == "{start.text}{before}{filler.text.repeat(kept)} (returned){after}"
+}
