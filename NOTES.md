@@ -122,6 +122,8 @@ SPEC.md is a brief, and left these open. The owner has decided that they stand a
   cut short may leave them their full rights.
 - If a returning file's name has been taken, it comes back beside it, as `name (returned).ext`. The
   same goes for a file that a power cut left both in holding and in its own place.
+- A name that wouldn't fit in 255 bytes with its mark loses what comes just before the mark. It
+  keeps its first character, even if its extension then has to be shortened.
 - A file under `Lost property/B7/` that no held bundle accounts for goes back to the drive. So if
   the ledger is lost, everything returns and starts again, and so do the bundles' numbers. Notices
   are numbered on from the highest in the outbox, so only if the outbox no longer has that one can

@@ -143,8 +143,10 @@ before today, and only what has a keep of its own in force can be released.
   folder doesn't keep the file. Claim it instead.
 - A version that's saved after `apply` has scanned the drive is too late.
 - Contents aren't read, so an edit that keeps both a file's size and its time goes unseen.
-- If a returning file's name is taken, it comes back as `name (returned).ext`. That's the front
-  desk's until the upload list has it.
+- If a returning file's name is taken, it comes back as `name (returned).ext`, or else as
+  `name (returned 2).ext` and so on. That's the front desk's until the upload list has it. The mark
+  goes at the end unless the last dot comes after the first character, and is followed by a letter
+  somewhere and by no space. A name is only shortened to fit 255 bytes.
 - When an edited file returns, its old size and time and its new ones both count as returned.
 - If a removal was cut short, an unrelated copy with a removed file's size and time can keep the
   rest of the bundle.

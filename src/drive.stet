@@ -7,6 +7,7 @@ import unix { Process }
 import ./absences { Absences }
 import ./bundles { Bundle, File, Stamp, is_due }
 import ./grouping { is_below, is_too_deep, split_path }
+import ./names { spare_file_name }
 import ./surveys { Sighting }
 
 // The file a/b of bundle 7 is held at "Lost property/B7/a/b". So its place says where it belongs,
@@ -245,12 +246,7 @@ pub fn remove_bundle(
 // Returns a path beside `path`, for when that one has been taken.
 fn spare_path(path: Str, attempt: Int) -> Text {
   (folder, name) = split_path(path)
-  (base, extension) = name.cut_last('.')
-  mark = if attempt == 1 { "(returned)" } else { "(returned {attempt})" }
-
-  // A name can have 255 bytes, so a long one has to make room for the mark.
-  var spare = "{base.first_bytes(200)} {mark}"
-  if extension is some(ending) { spare.add(".{ending.first_bytes(20)}") }
+  spare = spare_file_name(name, attempt)
   if folder.is_empty() { spare } else { "{folder}/{spare}" }
 }
 

@@ -12,7 +12,8 @@ fn returned_name(name: Str) -> Text {
     write_file("drive/a/{name}", "newer")
     outcome = run_command("apply drive")
     names = files_in("drive/a").filter_map((path, text) => if text == "old" { path } else { none })
-    expect outcome.exit_code == 0 and outcome.stderr.contains("is now a/{names[0]}\n")
+    shown = system.raw_name_bytes(names[0]).utf8_lossy()
+    expect outcome.exit_code == 0 and outcome.stderr.contains("is now a/{shown}\n")
   })
 
   names[0]
@@ -72,3 +73,6 @@ test "any name keeps all of itself that fits beside the mark" (
   name = "{start.text}{before}{filler.text.repeat(count)}{after}"
   expect returned_name(name) == "{start.text}{before}{filler.text.repeat(kept)} (returned){after}"
 }
+
+// An extension may be too long to leave room for anything else.
+expect spare_file_name("ab.{"x".repeat(252)}", 10) == "a (returned 10).{"x".repeat(239)}"
