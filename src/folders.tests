@@ -1,50 +1,10 @@
 // A folder that's made again for a returning file is as private as the old one was.
-import file_details
-import io
 import sim
-import server/scenarios { main_host, move_clock, read_file, remove_file, run_command, write_file }
-import ./main
+import server/scenarios { move_clock, read_file, remove_file, run_command, write_file }
+import ./people { Person, Rights, act_as, anns, delete, rights_of, set_rights, with_files }
 import ./scene {
   apply_after, deliver_all, files_in, give_to, leave_file, make_on_drive, output_of, paths_on_drive,
   reach_holding, run_on,
-}
-
-data Rights { user: u16, group: u16, mode: Int }
-
-const anns = Rights { user: 1001, group: 2001, mode: 0o700 }
-
-fn set_rights(folder: Str, rights: Rights) {
-  main_host().run_function(() => {
-    top = io.Folder.open_to_edit("drive")
-    file_details.set_metadata(
-      top,
-      folder,
-      mode: rights.mode,
-      user: rights.user,
-      group: rights.group,
-    )
-    top.sync(folder)  // Otherwise a power cut would undo that.
-  })
-}
-
-fn rights_of(folder: Str) -> Rights? {
-  main_host().run_function(() => {
-    seen = file_details.metadata_in(io.Folder.open_to_read("drive"), folder) else return none
-    Rights { user: u16(seen.user), group: u16(seen.group), mode: seen.mode }
-  })
-}
-
-fn delete(folder: Str) {
-  main_host().run_function(() => io.Folder.open_to_edit("drive").remove_tree(folder))
-}
-
-fn with_files(paths: [Str], story: fn()) {
-  scenarios.run(main.main, autostart: false, () => {
-    act_as(:root)
-    for path in paths { leave_file(path, path, 200) }
-    write_file("office/uploads.csv", "path,member,date\n")
-    story()
-  })
 }
 
 test "a private folder that was deleted comes back private, and its owner's" with scenarios {
@@ -55,22 +15,6 @@ test "a private folder that was deleted comes back private, and its owner's" wit
     _ = output_of("claim B1")
     _ = apply_after(0)
     expect paths_on_drive() == ["ann/tax.pdf"] and rights_of("ann") == anns
-  })
-}
-
-table Person | user: u16 | group: u16 {
-  root       | 0         | 0
-  desk       | 500       | 600
-  ann        | 1001      | 2001
-  bob        | 1002      | 2002
-}
-
-// From now on, the disk takes every command to be this person's.
-fn act_as(person: Person) {
-  main_host().edit_disk(disk => {
-    disk.user = person.user
-    disk.group = person.group
-    disk.ignores_modes = person is :root
   })
 }
 
