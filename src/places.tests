@@ -1,8 +1,13 @@
 // Held files come back beside whatever has taken their folder's place, and never into it.
-import server/scenarios { run_command, write_file }
+import io
+import sim
+import server/scenarios { main_host, run_command, write_file }
 import ./main
 import ./people { Rights, anns, delete, rights_of, set_rights, with_files }
-import ./scene { files_in, leave_file, output_of, paths_on_drive, reach_holding }
+import ./projects { Layout }
+import ./scene {
+  files_in, leave_file, link_on_drive, make_on_drive, output_of, paths_on_drive, reach_holding,
+}
 
 const bobs = Rights { user: 1002, group: 2002, mode: 0o755 }
 
@@ -88,5 +93,242 @@ test "a new clone, a new package and a file in a folder's place are left as they
           site/index.html
 
       """
+  })
+}
+
+const teams = Rights { user: 1001, group: 2002, mode: 0o2750 }
+
+// Unless it's a project, these are three bundles.
+const names: List<Text> = ["README", "doc/old/a", "src/b"]
+
+fn folders_of(root: Str) -> List<Text> { ["top", root, "{root}/doc", "{root}/doc/old"] }
+
+// Ann's files below `root` are in holding, and claimed. The story gets them by their own paths.
+fn with_claimed(root: Str, layout: Layout?, story: fn(Map<Text, Text>)) {
+  with_files([], () => {
+    for at, name in names { leave_file("{root}/{name}", "old {name}", 200 + at) }
+    if layout is some(repository) { repository.mark(root) }
+    for folder in folders_of(root) { set_rights(folder, teams) }
+    held = files_in("drive")
+    reach_holding()
+    for name in names { _ = output_of("claim {root}/{name}") }
+    story(held)
+  })
+}
+
+// The files, with those below one folder moved to another.
+fn moved(files: Map<Text, Text>, from: Str, to: Str) -> Map<Text, Text> {
+  Map.of_pairs(files.map((path, text) => {
+    (if path.strip_prefix("{from}/") is some(rest) { "{to}/{rest}" } else { path }, text)
+  }))
+}
+
+fn joined(files: Map<Text, Text>, others: Map<Text, Text>) -> Map<Text, Text> {
+  Map.of_pairs([files, others].flat_map(some_files => some_files.map((path, text) => (path, text))))
+}
+
+fn files_in_use() -> Map<Text, Text> {
+  files_in("drive").filter((path, _) => not path.starts_with("Lost property/"))
+}
+
+fn folders_below(folder: Str) -> List<Text> {
+  main_host().run_function(() => {
+    entries = io.Folder.open_to_read("drive").walk(enter: _ => true)
+    entries.map(entry => entry.name).filter(name => name.starts_with("{folder}/"))
+  })
+}
+
+// What has a folder's name when its files return, and whether they have to go elsewhere.
+table Successor  | displaces: Bool {
+  nothing        | false
+  own_folder     | false
+  runners_folder | false
+  others_folder  | true
+  file           | true
+  link           | true
+}
+
+fn Successor.take_over(self, folder: Str) {
+  delete(folder)
+  if self is :own_folder | :runners_folder | :others_folder { make_on_drive(folder) }
+  match self {
+    :nothing | :runners_folder => {}
+    :own_folder => set_rights(folder, anns)
+    :others_folder => set_rights(folder, bobs)
+    :file => leave_file(folder, "new", 0)
+    :link => link_on_drive(folder)
+  }
+}
+
+table Sort | root: Str      | spare: Str                | layout: Layout? {
+  plain    | "top/my.work"  | "top/my.work (returned)"  | none
+  package  | "top/Talk.Key" | "top/Talk (returned).Key" | none
+  clone    | "top/site"     | "top/site (returned)"     | Layout.clone
+  linked   | "top/site"     | "top/site (returned)"     | Layout.linked
+  bare     | "top/site"     | "top/site (returned)"     | Layout.bare
+}
+
+test "whatever has a folder's name, at any level, the files return where the rules say"
+    with scenarios {
+  set_time_limit(120s)
+  sort = each(Sort.all)
+  with_claimed(sort.root, sort.layout, held => {
+    level = each(0..4)
+    folders = folders_of(sort.root)
+    successor = each(Successor.all)
+    successor.take_over(folders[level])
+    (before, rights) = (files_in_use(), rights_of(folders[level]))
+
+    // No part of a project goes anywhere without the rest.
+    from = folders[if sort is :plain { level } else { min(level, 1) }]
+    to: Text = if not successor.displaces {
+      from
+    } else if from == sort.root {
+      sort.spare
+    } else {
+      "{from} (returned)"
+    }
+
+    outcome = run_command("apply drive")
+    expect outcome.exit_code == 0 and files_in("drive") == joined(before, moved(held, from, to))
+    expect held.all((path, _) => outcome.stdout.contains("    {path}\n"))
+    expect outcome.stderr.lines().size == if successor.displaces { 1 } else { 0 }
+    if successor is not :nothing { expect rights_of(folders[level]) == rights }
+    if successor.displaces {
+      expect outcome.stderr.contains(to) and folders_below(folders[level]).is_empty()
+      for folder in folders[level..] { expect rights_of(folder.replace(from, to)) == teams }
+    }
+  })
+}
+
+test "a project with any name taken returns whole, under the first free number" with scenarios {
+  set_time_limit(120s)
+  sort = each(Sort.all[1..])
+  with_claimed(sort.root, sort.layout, held => {
+    if each(false, true) { delete(sort.root) }
+    taken = held.keys()[each(0..held.size)]
+    leave_file(if each(false, true) { taken } else { "{taken}/inside" }, "new", 0)
+    is_spare_taken = each(false, true)
+    if is_spare_taken { make_on_drive(sort.spare) }
+
+    before = files_in_use()
+    to = sort.spare.replace(")", if is_spare_taken { " 2)" } else { ")" })
+    outcome = run_command("apply drive")
+    expect outcome.exit_code == 0 and outcome.stderr.contains(to)
+    expect files_in("drive") == joined(before, moved(held, sort.root, to))
+  })
+}
+
+// A power cut may leave a file in holding as well, and that copy may go anywhere but in a project.
+fn expect_only_at(place: Str, held: Map<Text, Text>, others: Map<Text, Text>, is_doubled: Bool) {
+  expected = joined(others, moved(held, "top/site", place))
+  found = files_in("drive").filter((path, _) => {
+    not is_doubled
+      or expected.has(path)
+      or ["top/site/", "{place}/"].any(it => path.starts_with(it))
+  })
+
+  expect found == expected
+  expect files_in("drive/Lost property").is_empty()
+}
+
+fn has_doubled_file() -> Bool {
+  files_in("drive").size > Set.of(files_in("drive").values()).size
+}
+
+test "whatever fails, a project returns whole, and isn't mixed into another" with scenarios {
+  set_time_limit(120s)
+  with_claimed("top/site", Layout.clone, held => {
+    taken: Str? = each(none, ".git/HEAD", "src/b")
+    if taken is some(name) { leave_file("top/site/{name}", "new", 0) }
+    before = files_in_use()
+    simulate(() => { _ = run_command("apply drive") })
+
+    is_doubled = has_doubled_file()
+    expect run_command("apply drive").exit_code == 0
+    place = if taken is none { "top/site" } else { "top/site (returned)" }
+    expect_only_at(place, held, before, is_doubled)
+  })
+}
+
+test "whatever fails, bundles share one new folder, and none enters the other member's"
+    with scenarios {
+  set_time_limit(120s)
+  with_claimed("top/site", none, held => {
+    Successor.others_folder.take_over("top/site")
+    simulate(() => { _ = run_command("apply drive") })
+    is_doubled = has_doubled_file()
+    expect run_command("apply drive").exit_code == 0 and folders_below("top/site").is_empty()
+    if is_doubled {
+      expect moved(held, "top/site", "top/site (returned)")
+        .all((path, _) => { files_in("drive").has(path) })
+    } else {
+      expect files_in("drive") == moved(held, "top/site", "top/site (returned)")
+    }
+  })
+}
+
+// Somebody acts at each point of a run, which then goes on or is killed, and is run again. Returns
+// what they did, or none if the run had ended.
+fn interrupt<T>(points: Int, act: concurrent fn() -> T) -> T? {
+  operation = each(1..=points)
+  is_killed = each(false, true)
+  (_, done) = sim.pause_at_file_operation(
+    operation,
+    1m,
+    () => run_command("apply drive"),
+    caller => {
+      if is_killed { sim.kill(caller) }
+      act()
+    },
+  )
+
+  if operation == points { expect done is none }  // So no earlier point was left out.
+  expect run_command("apply drive").exit_code == 0 and files_in("drive/Lost property").is_empty()
+  done
+}
+
+test "whenever another member replaces a folder, no file enters theirs" with scenarios {
+  set_time_limit(120s)
+  with_files(["ann/tax.pdf"], () => {
+    set_rights("ann", anns)
+    reach_holding()
+    _ = output_of("claim B1")
+    was_replaced = interrupt(150, () => {
+      if not files_in("drive/ann").is_empty() { return false }
+      Successor.others_folder.take_over("ann")
+      true
+    })
+
+    expect paths_on_drive()
+      == [if was_replaced == true { "ann (returned)/tax.pdf" } else { "ann/tax.pdf" }]
+  })
+}
+
+test "whenever a project is cloned again, the new one is left as it is" with scenarios {
+  set_time_limit(120s)
+  with_claimed("top/site", Layout.clone, _ => {
+    clone = interrupt(300, () => {
+      delete("top/site")
+      for name in [".git/HEAD", "index.html"] { leave_file("top/site/{name}", "new", 0) }
+      files_in("drive/top/site")
+    })
+
+    if clone is some(files) { expect files_in("drive/top/site") == files }
+  })
+}
+
+test "whenever one of a project's names is taken, all its other files end up together"
+    with scenarios {
+  set_time_limit(120s)
+  with_claimed("top/site", Layout.clone, held => {
+    _ = interrupt(300, () => leave_file("top/site/doc/old/a", "new", 0))
+    expect ["top/site", "top/site (returned)"].any(place => {
+      moved(held, "top/site", place).all((path, text) => {
+        files_in("drive").get(path) == text or path == "top/site/doc/old/a"
+      })
+    })
+
+    expect files_in("drive/top/site").all((path, _) => not path.contains("(returned)"))
   })
 }
