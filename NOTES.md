@@ -78,6 +78,7 @@ SPEC.md is a brief, and left these open. The owner has decided that they stand a
 12. When a delivery is accepted with a day, its clock runs from that day, and not from the day that
     I typed it in.
 13. Recording a delivery never changes a clock that's already running.
+14. My file never returns into a folder that's known to have become another member's.
 
 ## Other rules
 - A bundle keeps the periods that were in force when it went on notice.
@@ -115,8 +116,12 @@ SPEC.md is a brief, and left these open. The owner has decided that they stand a
   and hidden names at the top of the drive are left alone.
 - A bundle that belongs in a skipped folder counts as edited, even if it's in holding. So does one
   with a file that's too deep, even if its folder has gone.
-- A returning file stays in holding while its folder can't be entered, or has been replaced by a
-  file or a link. It's never removed, and each `apply` tries again and exits with 1.
+- A returning file stays in holding while its folder can't be entered. It's never removed, and each
+  `apply` tries again and exits with 1.
+- Whether a folder has changed hands is judged for each bundle, by the owner that it had when that
+  bundle entered holding. A pipe, a socket or a device takes a folder's place as a file does.
+- Once `apply` has chosen `name (returned)` for a folder, a run that finishes its work uses that
+  too. A name that another returning folder has is passed over.
 - A folder that's made again without its old group loses its set-group-ID bit. It always keeps a
   sticky bit. If it's the runner's and its mode denies them something, as 0555 does, a run that's
   cut short may leave them their full rights.

@@ -166,7 +166,8 @@ returned, and a deeper one that's already there comes back.
 ## Folders that have gone
 
 A folder that has to be made again for a returning file, at any level, gets the owner, group and
-mode that it had when the bundle entered holding. One that exists is used as it is, whoever made it.
+mode that it had when the bundle entered holding. One that exists is used as it is, unless it has
+[changed hands](#folders-whose-place-is-taken).
 
 Only root can give a folder to somebody else. If those three can't all be set, the file still
 returns, and the folder is as open as it can be without letting in anybody whom the old one kept
@@ -177,6 +178,19 @@ file or the ledger was lost, the folder is private to whoever runs the command. 
 Access control lists aren't restored. A folder that had a POSIX list comes back open to its owner
 alone, and one that inherits a list may come back with a narrower mode, with the same warning. Other
 kinds of list aren't seen, so on a drive that relies on them, check such folders yourself.
+
+## Folders whose place is taken
+
+Held files never return into something else that has their folder's name. They come back in a new
+folder beside it, such as `ann (returned)`, or `ann (returned 2)` if that's taken too. A package
+keeps its ending, as in `Talk (returned).key`. This goes for a folder at any level, if:
+
+- a file or a link has its name; or
+- its old owner is known, and it now belongs to neither them nor whoever runs the command.
+
+The new folder gets the old one's owner, group and mode as above, and bundles that return in one run
+share it. `apply` lists the old paths and names the new folder in a warning, which doesn't affect
+the exit code. Neither the upload list nor a keep on a path follows the files there.
 
 ## Who may own holding
 

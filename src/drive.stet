@@ -6,7 +6,7 @@ import unicode
 import unix { Process }
 import ./absences { Absences }
 import ./bundles { Bundle, File, Stamp, is_due }
-import ./grouping { is_below, is_too_deep, split_path }
+import ./grouping { is_below, is_too_deep, join_path, split_path }
 import ./names { spare_file_name }
 import ./surveys { Sighting }
 
@@ -87,7 +87,7 @@ pub fn has_file_or_folder(drive: io.Folder, path: Str) -> Bool {
   for wanted in path.split('/') {
     places = places.filter(place => drive.stat(place)?.kind == :folder).flat_map(folder => {
       names = drive.list_names(folder).filter(name => unicode.nfc(name) == wanted)
-      names.map(name => if folder.is_empty() { name } else { "{folder}/{name}" })
+      names.map(name => join_path(folder, name))
     })
   }
 
@@ -184,6 +184,12 @@ pub fn hold_bundle(drive: io.Folder, bundle: Bundle) {
   }
 }
 
+// Whether any of a bundle's files is in holding, as one may be on notice after a killed run.
+pub fn is_partly_held(drive: io.Folder, bundle: Bundle) -> Bool {
+  [holding_folder, bundle_folder(bundle.number)].all(folder => drive.stat(folder)?.kind == :folder)
+    and bundle.files.any(file => drive.exists(held_path(bundle.number, file.path)))
+}
+
 fn has_stamp(drive: io.Folder, path: Str, stamp: Stamp) -> Bool {
   claim if succeeds {
     last io.Folder.stat(_, looked_at) returned found
@@ -243,11 +249,16 @@ pub fn remove_bundle(
   }
 }
 
-// Returns a path beside `path`, for when that one has been taken.
-fn spare_path(path: Str, attempt: Int) -> Text {
+// Returns `path`, or one beside it if that has been taken.
+pub fn free_path(drive: io.Folder, path: Str) -> Text {
   (folder, name) = split_path(path)
-  spare = spare_file_name(name, attempt)
-  if folder.is_empty() { spare } else { "{folder}/{spare}" }
+  var target = Text(path), attempt = 0
+  while drive.exists(target) {
+    attempt += 1
+    target = join_path(folder, spare_file_name(name, attempt))
+  }
+
+  target
 }
 
 // A killed run may have made the folder that `path` is in without syncing it. If it has gone just
@@ -257,21 +268,24 @@ pub fn sync_folder_of(drive: io.Folder, path: Str) {
   if not folder.is_empty() { drive.make_folders(folder, mode: 0o700) }
 }
 
-// Moves a file from holding to where it belongs, or beside that if it's taken. Returns its path.
-pub fn put_back(drive: io.Folder, number: Int, path: Str) -> Text {
+// Returns none for the top of the drive, and for a folder that can't be read, which may still take
+// a file.
+pub fn open_folder_of(drive: io.Folder, path: Str) -> io.Folder? {
+  (folder, _) = split_path(path)
+  if folder.is_empty() { return none }
+  drive.subfolder(folder) catch io.Error { reason: :denied, .. } { return none }
+}
+
+// Moves a file from holding to `target`, through its folder if that's open as `parent`.
+pub fn put_back(drive: io.Folder, number: Int, path: Str, target: Str, parent: io.Folder?) {
   claim before io.Folder.rename_new(source) { is_folder_of(number, source) }
 
   held = open_bundle_folder(drive, number)
-  sync_folder_of(drive, path)
-
-  var target = Text(path), attempt = 0
-  while drive.exists(target) {
-    attempt += 1
-    target = spare_path(path, attempt)
+  if parent is some(opened) {
+    held.rename_new(path, split_path(target).1, into: opened)
+  } else {
+    held.rename_new(path, target, into: drive)
   }
-
-  held.rename_new(path, target, into: drive)
-  target
 }
 
 fn holding_entries(drive: io.Folder) -> List<io.Entry> {

@@ -13,6 +13,13 @@ fn drive_with(paths: [Str]) -> (io.Folder, Bundle) {
   (drive, Bundle { ..samples.new_bundle(7, [(:front_desk, "")]), files })
 }
 
+fn return_file(drive: io.Folder, path: Str) -> Text {
+  sync_folder_of(drive, path)
+  target = free_path(drive, path)
+  put_back(drive, 7, path, target, open_folder_of(drive, path))
+  target
+}
+
 test "a held file's place says where it belongs" {
   (drive, bundle) = drive_with(["a", "x/y/b"])
   hold_bundle(drive, bundle)
@@ -30,7 +37,7 @@ test "an edit or a missing file in holding is noticed" {
   if each(true, false) {
     drive.save("Lost property/B7/b", "new")
   } else {
-    _ = put_back(drive, 7, "b")
+    _ = return_file(drive, "b")
   }
 
   expect not is_held_unchanged(drive, bundle)
@@ -40,7 +47,7 @@ test "a file goes back even if its folder has gone" {
   (drive, bundle) = drive_with(["x/y/b"])
   hold_bundle(drive, bundle)
   drive.remove_tree("x")
-  expect put_back(drive, 7, "x/y/b") == "x/y/b" and drive.read_text("x/y/b") == "x/y/b"
+  expect return_file(drive, "x/y/b") == "x/y/b" and drive.read_text("x/y/b") == "x/y/b"
 }
 
 test "a file that goes back overwrites nothing" {
@@ -49,12 +56,12 @@ test "a file that goes back overwrites nothing" {
   drive.save("x/a.txt", "newer")
   drive.save("x/a (returned).txt", "earlier")
 
-  expect put_back(drive, 7, "x/a.txt") == "x/a (returned 2).txt"
+  expect return_file(drive, "x/a.txt") == "x/a (returned 2).txt"
   expect drive.list_names("x").map(name => drive.read_text("x/{name}"))
     == ["x/a.txt", "earlier", "newer"]
 }
 
-expect spare_path("é".repeat(127), 1).size <= 255
+expect spare_file_name("é".repeat(127), 1).size <= 255
 
 test "a file doesn't go back through a link" {
   (drive, bundle) = drive_with(["x/a"])
@@ -62,7 +69,7 @@ test "a file doesn't go back through a link" {
   drive.remove("x")
   io.make_folders("elsewhere")
   file_details.make_symlink("../elsewhere", "d/x")
-  expect put_back(drive, 7, "x/a") fails io.Error { reason: :link, .. }
+  expect return_file(drive, "x/a") fails io.Error { reason: :link, .. }
   expect held_files(drive) == [(7, "x/a")]
 }
 

@@ -1,7 +1,7 @@
 // Remembers who may use the folders of held files, and makes those that have gone again.
 import file_details
 import io
-import unix { Metadata }
+import unix { Metadata, Process }
 import ./bundles { Bundle }
 import ./drive
 import ./grouping { split_path }
@@ -10,8 +10,11 @@ import ./permissions { Access, Mode, mode_in_place_of, private_mode }
 // For each bundle's number, the folders above its files as they were when it entered holding.
 pub type HeldFolders = Map<Int, Map<Text, Access>>
 
+// Some folders, each as every bundle with a returning file below it knew it.
+pub type Views = Map<Text, List<Access?>>
+
 // Returns the folders that a path is in, outermost first.
-fn folders_above(path: Str) -> List<Str> {
+pub fn folders_above(path: Str) -> List<Str> {
   var folders = List<Str>(), folder = split_path(path).0
   while not folder.is_empty() {
     folders.push(folder)
@@ -28,8 +31,10 @@ fn access_of(folder: io.Folder) -> Access {
   Access { user: seen.user, group: seen.group, mode: seen.mode, has_acl }
 }
 
-// What's known of a folder that has gone is kept, since a killed run may have emptied it.
+// What's known of a folder that has gone is kept, since a killed run may have emptied it. While
+// that run's moves stand, so is all the rest, since somebody else's folder may have the name now.
 pub fn remember(edit held: HeldFolders, top: io.Folder, bundle: Bundle) {
+  if drive.is_partly_held(top, bundle) { return }
   edit known = held.get_or_insert(bundle.number, Map())
   var is_there = Map<Text, Bool>()
   for file in bundle.files {
@@ -42,6 +47,12 @@ pub fn remember(edit held: HeldFolders, top: io.Folder, bundle: Bundle) {
       if is_there.get(folder) == false { break }
     }
   }
+}
+
+// Whether what has a folder's name now is no place for the files that were held from it.
+pub fn is_displaced(seen: Metadata, views: [Access?], runner: Int) -> Bool {
+  seen.kind is not :folder
+    or (seen.user != runner and views.any(view => view is some(known) and known.user != seen.user))
 }
 
 // No held file has this path, since hidden names at the top of the drive are left alone.
@@ -71,22 +82,37 @@ fn hand_over(draft: io.Folder, earlier: [Access]) {
 // A folder that the runner couldn't fill with the mode that it's to have.
 type Unfinished { path: Text, made: Metadata, mode: Mode }
 
-// Makes the missing folders of some returning files.
+// Makes the missing folders of some returning files. Its paths are those that they return to.
 pub type Remaker {
-  earlier: Map<Text, List<Access?>>,  // each folder, as each bundle with a file below it knew it
+  earlier: Views,
+  runner: Int,
+  made_as: Map<Text, Int> = Map(),  // the owners that it left, as a disk may map the runner's id
   unfinished: List<Unfinished> = [],
 }
 
-// `returning` has the bundle's number and the path of each file.
-pub fn Remaker.new(held: HeldFolders, returning: [(Int, Text)]) -> Remaker {
-  var earlier = Map<Text, List<Access?>>()
-  for (number, path) in returning {
-    for folder in folders_above(path) {
-      earlier.get_or_insert(folder, []).push_unique(held.get(number)?.get(folder))
-    }
+pub fn Remaker.new(folders: [(Text, List<Access?>)]) -> Remaker {
+  var earlier = Views()
+  for (folder, views) in folders {
+    for view in views { earlier.get_or_insert(folder, []).push_unique(view) }
   }
 
-  Remaker { earlier }
+  Remaker { earlier, runner: Process.user() }
+}
+
+// Fails with :changed if something has taken the folder's place since its route was chosen.
+pub fn Remaker.check(self, top: io.Folder, folder: Str, seen: Metadata) {
+  views = @earlier.get(folder) else panic("it's above a returning file")
+  if is_displaced(seen, views, @made_as.get(folder) else @runner) {
+    fail top.error(folder, :changed)
+  }
+}
+
+// Checks each folder that's above `path`, as far as they exist.
+pub fn Remaker.check_way(self, top: io.Folder, path: Str) {
+  for folder in folders_above(path) {
+    seen = file_details.metadata_in(top, folder) else return
+    @check(top, folder, seen)
+  }
 }
 
 // Returns the folders that have to be made for a file, outermost first.
@@ -129,9 +155,10 @@ pub fn Remaker.remake(edit self, top: io.Folder, number: Int, path: Str) -> Bool
   draft.sync()
   drive.sync_folder_of(top, path)
   held.rename_new(draft_name, path, into: top) catch io.Error { reason: :exists, .. } {
-    return true  // Somebody has just made it, so it's used as it is.
+    return true  // Somebody has just made it, so it's judged like any other that's there.
   }
 
+  @made_as[path] = made.user
   if working_mode != mode { @unfinished.push(Unfinished { path, made: seen, mode }) }
   is_as_it_was
 }

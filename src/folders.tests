@@ -1,6 +1,6 @@
 // A folder that's made again for a returning file is as private as the old one was.
 import sim
-import server/scenarios { move_clock, read_file, remove_file, run_command, write_file }
+import server/scenarios { main_host, move_clock, read_file, remove_file, run_command, write_file }
 import ./people { Person, Rights, act_as, anns, delete, rights_of, set_rights, with_files }
 import ./scene {
   apply_after, deliver_all, files_in, give_to, leave_file, make_on_drive, output_of, paths_on_drive,
@@ -70,7 +70,8 @@ test "any folder comes back as it was, or else as open as it can be, with a warn
     reach_holding()
 
     act_as(:root)
-    set_rights("top/a.app", anns)
+    altered = Rights { ..anns, user: outer.owner.user }
+    set_rights("top/a.app", altered)
     for (folder, _) in folders[1..] { delete(folder) }
     if is_outer_deleted { delete("top") }
     act_as(runner)
@@ -82,7 +83,7 @@ test "any folder comes back as it was, or else as open as it can be, with a warn
       rights = rights_of(folder) else panic("the files are back")
       is_settable = is_root or (earlier.user, earlier.group) == (runner.user, runner.group)
       if folder == "top/a.app" and not is_outer_deleted {
-        expect rights == anns and not warns_of(outcome.stderr, folder)
+        expect rights == altered and not warns_of(outcome.stderr, folder)
       } else if is_settable {
         expect rights == earlier and not warns_of(outcome.stderr, folder)
       } else {
@@ -166,9 +167,13 @@ test "folders that aren't known come back private to the runner, with a warning"
 
 test "a folder is remembered until its file is back, and no longer" with scenarios {
   with_deleted_folders(() => {
-    leave_file("ann", "in the way", 0)
+    // The runner can't put anything in this folder of their own.
+    make_on_drive("ann")
+    set_rights("ann", Rights { user: 0, group: 0, mode: 0o500 })
+    main_host().edit_disk(disk => { disk.ignores_modes = false })
     for _ in 0..2 { expect run_command("apply drive").exit_code == 1 }
-    remove_file("drive/ann")
+    act_as(:root)
+    delete("ann")
     _ = apply_after(0)
     expect rights_of("ann") == teams and rights_of("ann/tax") == anns
 
@@ -239,9 +244,11 @@ test "a folder that's made for two bundles lets in nobody whom either knew it to
   })
 }
 
-test "a folder that somebody makes during the run is used as it is" with scenarios {
+test "a folder that's made during the run is used as it is, unless it's another member's"
+    with scenarios {
+  set_time_limit(120s)
   with_deleted_folders(() => {
-    bobs = Rights { user: 1002, group: 2002, mode: 0o755 }
+    made = Rights { user: each(1001, 1002), group: 2002, mode: 0o755 }
     (outcome, was_made) = sim.pause_at_file_operation(
       each(1..=150),
       1m,
@@ -249,14 +256,21 @@ test "a folder that somebody makes during the run is used as it is" with scenari
       _ => {
         if rights_of("ann") is not none { return false }
         make_on_drive("ann")
-        set_rights("ann", bobs)
+        set_rights("ann", made)
         true
       },
     )
 
-    expect outcome.exit_code == 0 and outcome.stderr == ""
-    expect rights_of("ann") == if was_made == true { bobs } else { teams }
-    expect rights_of("ann/tax") == anns
+    expect outcome.exit_code == 0
+    expect rights_of("ann") == if was_made == true { made } else { teams }
+    if was_made == true and made.user != teams.user {
+      expect outcome.stderr
+        == "lost-property: ann is taken, so the held files go to ann (returned)\n"
+      expect rights_of("ann (returned)") == teams and rights_of("ann (returned)/tax") == anns
+      expect paths_on_drive() == ["ann (returned)/tax/2020.pdf"]
+    } else {
+      expect outcome.stderr == "" and rights_of("ann/tax") == anns
+    }
   })
 }
 

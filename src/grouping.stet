@@ -30,6 +30,10 @@ pub fn split_path(path: Str) -> (Str, Str) {
   if after is some(name) { (before, name) } else { ("", path) }
 }
 
+pub fn join_path(folder: Str, name: Str) -> Text {
+  if folder.is_empty() { name } else { "{folder}/{name}" }
+}
+
 pub fn is_below(path: Str, folder: Str) -> Bool {
   path.strip_prefix(folder) is some(rest) and rest.starts_with("/")
 }
@@ -89,16 +93,23 @@ pub fn repositories(entries: [(Text, FileKind)]) -> Set<Text> {
   found.union(with_head.intersection(with_objects))
 }
 
+// Returns the ending that makes a folder a package, as its name spells it.
+pub fn package_ending(folder: Str) -> Str? {
+  from folder
+
+  known = try package_extensions.first_where(extension => {
+    folder.last_bytes(extension.size).equals_no_case_ascii(extension)
+  })
+
+  folder.last_bytes(known.size)
+}
+
 // Returns the outermost folder above a file that has to be kept whole, if there is one.
 fn enclosing_project(path: Str, repository_roots: Set<Text>) -> Str? {
   var (folder, _) = split_path(path)
   var outermost: Str? = none
   while not folder.is_empty() {
-    is_package = package_extensions.any(extension => {
-      folder.last_bytes(extension.size).equals_no_case_ascii(extension)
-    })
-
-    if is_package or repository_roots.has(folder) { outermost = folder }
+    if package_ending(folder) is not none or repository_roots.has(folder) { outermost = folder }
     folder = split_path(folder).0
   }
 

@@ -9,6 +9,7 @@ import ./changes { has_true_dates }
 import ./folders { HeldFolders }
 import ./keeps { Keeps, are_uncovered, has_covered_file }
 import ./owners { Recipient, Uploads }
+import ./routes { Routes }
 
 pub data Ledger {
   drive: Text? = none,       // the full path of the drive that the bundles are on
@@ -30,6 +31,9 @@ pub data Ledger {
 
   // The days of the notices that bundles are waiting for, unless an earlier version wrote them.
   notice_written_on: Map<Int, Date> = Map(),
+
+  // Where the files that are leaving holding are bound for.
+  routes: Routes = Map(),
 }
 
 pub Ledger is Json { is_saved = true }

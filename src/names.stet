@@ -1,6 +1,7 @@
 // The names under which things come back when their own have been taken.
 import system
 import unicode
+import ./grouping { package_ending }
 
 const max_name_bytes = 255
 
@@ -25,4 +26,13 @@ pub fn spare_file_name(name: Str, attempt: Int) -> Text {
     and extension.any(c => unicode.is_letter(c))
     and not extension.any(c => c.is_space())
   if has_extension { marked(base, name[base.size..], attempt) } else { marked(name, "", attempt) }
+}
+
+// A package has to keep its ending, or it would no longer be one.
+pub fn spare_folder_name(name: Str, attempt: Int) -> Text {
+  if package_ending(name) is some(ending) and ending != name {
+    marked(name.trim_suffix(ending), ending, attempt)
+  } else {
+    marked(name, "", attempt)
+  }
 }

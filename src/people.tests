@@ -44,10 +44,10 @@ pub fn with_files(paths: [Str], story: fn()) {
 }
 
 pub table Person | user: u16 | group: u16 {
-  root       | 0         | 0
-  desk       | 500       | 600
-  ann        | 1001      | 2001
-  bob        | 1002      | 2002
+  root           | 0         | 0
+  desk           | 500       | 600
+  ann            | 1001      | 2001
+  bob            | 1002      | 2002
 }
 
 // From now on, the disk takes every command to be this person's.

@@ -1,12 +1,13 @@
 // Held files come back beside whatever has taken their folder's place, and never into it.
 import io
 import sim
-import server/scenarios { main_host, run_command, write_file }
+import server/scenarios { main_host, move_clock, run_command, write_file }
 import ./main
 import ./people { Rights, anns, delete, rights_of, set_rights, with_files }
 import ./projects { Layout }
 import ./scene {
-  files_in, leave_file, link_on_drive, make_on_drive, output_of, paths_on_drive, reach_holding,
+  apply_after, deliver_all, files_in, give_to, leave_file, link_on_drive, make_on_drive, output_of,
+  paths_on_drive, reach_holding,
 }
 
 const bobs = Rights { user: 1002, group: 2002, mode: 0o755 }
@@ -330,5 +331,41 @@ test "whenever one of a project's names is taken, all its other files end up tog
     })
 
     expect files_in("drive/top/site").all((path, _) => not path.contains("(returned)"))
+  })
+}
+
+test "a folder that a killed run emptied is still known by its old owner" with scenarios {
+  set_time_limit(120s)
+  with_files(["ann/tax.pdf"], () => {
+    set_rights("ann", anns)
+    _ = apply_after(0)
+    deliver_all()
+    move_clock(24h * 15)
+    simulate(() => { _ = run_command("apply drive") })
+    if not files_in("drive/ann").is_empty() { return }
+
+    Successor.others_folder.take_over("ann")
+    for command in ["apply drive", "claim B1", "apply drive"] { _ = run_command(command) }
+    expect paths_on_drive() == ["ann (returned)/tax.pdf"] and rights_of("ann (returned)") == anns
+  })
+}
+
+test "a new folder doesn't take the name of one that returns in the same run" with scenarios {
+  with_files(["Lost property/B8/a/x", "Lost property/B9/a (returned)/y", "a"], () => {
+    expect run_command("apply drive").exit_code == 0
+    expect paths_on_drive() == ["a", "a (returned 2)/x", "a (returned)/y"]
+  })
+}
+
+test "a folder that's made again counts as the runner's, even if the disk maps their id"
+    with scenarios {
+  with_files(["ann/tax.pdf"], () => {
+    set_rights("ann", anns)
+    give_to(65534, "")
+    main_host().edit_disk(disk => { disk.mapped_user = 65534 })
+    reach_holding()
+    delete("ann")
+    _ = output_of("claim B1")
+    expect run_command("apply drive").exit_code == 0 and paths_on_drive() == ["ann/tax.pdf"]
   })
 }

@@ -1,9 +1,14 @@
 // Describes a plan for the front desk. It names everyone's files, so it isn't for members.
+import io
 import printf { replace_control_chars }
 import ./bundles { Bundle, Wait }
 import ./keeps { Tally }
 import ./notices { Notice }
 import ./review { Plan }
+
+pub fn warn(message: Str) {
+  io.print_error("lost-property: {replace_control_chars(message)}")
+}
 
 fn summary(bundle: Bundle) -> Text {
   owners = bundle.shares.map(share => share.recipient.title()).join(", ")

@@ -1,22 +1,18 @@
 // The commands that look at the drive.
 import io
-import printf
 import time { Date }
 import ./absences { Absences }
 import ./bundles { are_divided }
 import ./changes { has_no_new_holding, has_true_dates }
 import ./drive
-import ./folders { HeldFolders, Remaker }
+import ./folders { HeldFolders }
 import ./grouping { is_too_deep }
+import ./homecoming
 import ./ledger { Ledger, Moves }
 import ./notices
 import ./office { Refusal }
-import ./report
+import ./report { warn }
 import ./review { Facts, Plan, Step, is_timely }
-
-fn warn(message: Str) {
-  io.print_error("lost-property: {printf.replace_control_chars(message)}")
-}
 
 fn check_holding(folder: io.Folder) {
   foreign = drive.foreign_holding_folders(folder)
@@ -157,40 +153,6 @@ fn advance_due_bundles(
   (moves, problems)
 }
 
-fn warn_of_access(path: Str) {
-  warn("{path} had to be made again, and may not be as it was, so check who may use it")
-}
-
-fn put_back(folder: io.Folder, number: Int, path: Str, edit remaker: Remaker) {
-  for missing in folders.missing_above(folder, path) {
-    if not remaker.remake(folder, number, missing) { warn_of_access(missing) }
-  }
-
-  target = drive.put_back(folder, number, path)
-  if target != path { warn("{path} is taken, so the held file is now {target}") }
-}
-
-// Empties holding of all that the ledger doesn't keep there: bundles that return to use, strays,
-// and the moved part of a bundle that couldn't be held. Returns what couldn't be done.
-fn put_back_the_rest(ledger: Ledger, folder: io.Folder) -> Set<Text> {
-  var kept = Set<(Int, Text)>(), problems = Set<Text>()
-  for bundle in ledger.bundles {
-    if bundle.held_on is none { continue }
-    for file in bundle.files { kept.add((bundle.number, file.path)) }
-  }
-
-  returning = drive.held_files(folder).filter(place => not kept.has(place))
-  var remaker = Remaker(ledger.held_folders, returning)
-  for (number, path) in returning {
-    put_back(folder, number, path, edit remaker) catch e {
-      problems.add("couldn't put back {path}, which stays in holding: {e}")
-    }
-  }
-
-  for path in remaker.finish(folder) { warn_of_access(path) }
-  problems
-}
-
 pub fn apply(drive_path: Path, office_path: Path) {
   // The shares that are saved follow the upload list that this run has read.
   claim before office.save(_, saved, _) {
@@ -236,12 +198,14 @@ pub fn apply(drive_path: Path, office_path: Path) {
   if ledger.bundles.any(bundle => bundle.is_being_removed) { drive.tidy_holding(folder) }
   plan = make_plan(edit ledger, folder, office_path, today)
   update_held_folders(edit ledger.held_folders, folder, plan)
+  var first = homecoming.plan(ledger, folder)
+  ledger.routes = first.routes
 
   // The ledger is saved on both sides of the moves, so the next run can go on from any point.
   office.save(office_path, edit ledger, today)
 
   // This also undoes a killed run's moves to holding, which it may not have synced.
-  var problems = put_back_the_rest(ledger, folder)
+  first.carry_out(folder)
   spec planned = ledger
   (moves, failures) = advance_due_bundles(
     folder,
@@ -250,7 +214,6 @@ pub fn apply(drive_path: Path, office_path: Path) {
     proof_only(ledger.absences),
     proof_only(today),
   )
-  problems.add_all(failures)
   prove every loaded: Ledger, on: Date {
     if has_true_dates(loaded, planned, on) { has_true_dates(loaded, ledger, on) }
   } by {
@@ -261,9 +224,15 @@ pub fn apply(drive_path: Path, office_path: Path) {
   // a period early.
   finished_on = max(office.today(), today)
   ledger.record_moves(moves, finished_on)
+
+  // This finds another route for whatever was overtaken the first time.
+  var second = homecoming.plan(ledger, folder)
+  ledger.routes = second.routes
   office.save(office_path, edit ledger, finished_on)
-  problems.add_all(put_back_the_rest(ledger, folder))
+  second.carry_out(folder)
   drive.tidy_holding(folder)
+
+  problems = first.problems.union(failures).union(second.problems).union(second.overtaken)
   for problem in problems { warn(problem) }
 
   io.write_stdout(report.describe_outbox(notices.undelivered(ledger.bundles)))

@@ -1,0 +1,106 @@
+// Empties holding of all that the ledger doesn't keep there: bundles that return to use, strays,
+// and the moved part of a bundle that couldn't be held.
+import file_details
+import io
+import ./drive
+import ./folders { Remaker }
+import ./grouping { split_path }
+import ./ledger { Ledger }
+import ./report { warn }
+import ./routes { Bookings, Convoy, Routes }
+
+pub data Homecoming {
+  convoys: List<Convoy> = [],
+  routes: Routes,                // for the ledger
+  problems: Set<Text> = Set(),   // what couldn't be done
+  overtaken: Set<Text> = Set(),  // the same, for files that only need another route
+}
+
+fn stays(path: Str, cause: io.Error) -> Text {
+  "couldn't put back {path}, which stays in holding: {cause}"
+}
+
+fn unkept_files(ledger: Ledger, top: io.Folder) -> List<(Int, Text)> {
+  var kept = Set<(Int, Text)>()
+  for bundle in ledger.bundles {
+    if bundle.held_on is none { continue }
+    for file in bundle.files { kept.add((bundle.number, file.path)) }
+  }
+
+  drive.held_files(top).filter(place => not kept.has(place))
+}
+
+// A failure here is only reported, so that it can't keep the ledger from being saved.
+pub fn plan(ledger: Ledger, top: io.Folder) -> Homecoming {
+  returning = unkept_files(ledger, top) catch e {
+    return Homecoming { routes: ledger.routes, problems: Set.of(["couldn't look in holding: {e}"]) }
+  }
+
+  var convoys = routes.gather(returning, ledger.held_folders, ledger.routes)
+  var bookings = Bookings(convoys, ledger.routes), ready = List<Convoy>(), problems = Set<Text>()
+  for edit convoy in convoys {
+    convoy.find_route(top, edit bookings) catch e {
+      for path, _ in convoy.files { problems.add(stays(path, e)) }
+      continue
+    }
+
+    ready.push(convoy)
+  }
+
+  Homecoming { convoys: ready, routes: routes.record(convoys), problems }
+}
+
+fn warn_of_access(path: Str) {
+  warn("{path} had to be made again, and may not be as it was, so check who may use it")
+}
+
+fn make_folders_above(top: io.Folder, number: Int, place: Str, edit remaker: Remaker) {
+  remaker.check_way(top, place)
+  for missing in folders.missing_above(top, place) {
+    if not remaker.remake(top, number, missing) { warn_of_access(missing) }
+    remaker.check_way(top, place)
+  }
+
+  drive.sync_folder_of(top, place)
+}
+
+fn put_back(top: io.Folder, convoy: Convoy, number: Int, path: Str, edit remaker: Remaker) {
+  place = convoy.place_of(path)
+  make_folders_above(top, number, place, edit remaker)
+  target = drive.free_path(top, place)
+
+  // It's opened before the last look, so that nobody can swap it for their own after that.
+  parent = drive.open_folder_of(top, place)
+  if parent is some(opened) {
+    remaker.check(top, split_path(place).0, file_details.metadata_of(opened))
+  }
+
+  remaker.check_way(top, place)
+  drive.put_back(top, number, path, target, parent)
+  if target != place { warn("{place} is taken, so the held file is now {target}") }
+}
+
+fn Homecoming.note_failure(edit self, path: Str, failure: io.Error) {
+  edit noted = if failure.reason is :changed | :exists { @overtaken } else { @problems }
+  noted.add(stays(path, failure))
+}
+
+// Its routes have to be saved first.
+pub fn Homecoming.carry_out(edit self, top: io.Folder) {
+  convoys = replace(edit @convoys, [])
+  for (folder, place) in Set.of(convoys.flat_map(convoy => convoy.detours())) {
+    warn("{folder} is taken, so the held files go to {place}")
+  }
+
+  var remaker = Remaker(convoys.flat_map(convoy => {
+    convoy.views.map((folder, views) => (convoy.place_of(folder), views))
+  }))
+
+  for convoy in convoys {
+    for path, number in convoy.files {
+      put_back(top, convoy, number, path, edit remaker) catch e { @note_failure(path, e) }
+    }
+  }
+
+  for path in remaker.finish(top) { warn_of_access(path) }
+}
