@@ -79,6 +79,7 @@ SPEC.md is a brief, and left these open. The owner has decided that they stand a
     I typed it in.
 13. Recording a delivery never changes a clock that's already running.
 14. My file never returns into a folder that's known to have become another member's.
+15. A project comes back whole, and never mixed into another, even if a run is cut short.
 
 ## Other rules
 - A bundle keeps the periods that were in force when it went on notice.
@@ -120,13 +121,18 @@ SPEC.md is a brief, and left these open. The owner has decided that they stand a
   `apply` tries again and exits with 1.
 - Whether a folder has changed hands is judged for each bundle, by the owner that it had when that
   bundle entered holding. A pipe, a socket or a device takes a folder's place as a file does.
+- A project's name also counts as taken if a folder inside it has been replaced or has changed
+  hands. Of projects inside one another, it's the outermost that goes to a new folder.
+- Two returning bundles that have the same file of a project hold different projects, and each gets
+  a folder of its own. A project stays in holding while any of its folders can't be entered.
 - Once `apply` has chosen `name (returned)` for a folder, a run that finishes its work uses that
   too. A name that another returning folder has is passed over.
 - A folder that's made again without its old group loses its set-group-ID bit. It always keeps a
   sticky bit. If it's the runner's and its mode denies them something, as 0555 does, a run that's
   cut short may leave them their full rights.
 - If a returning file's name has been taken, it comes back beside it, as `name (returned).ext`. The
-  same goes for a file that a power cut left both in holding and in its own place.
+  same goes for a file that a power cut left both in holding and in its own place. In a project,
+  that second copy goes to a `(returned)` folder instead, and the rest stays together.
 - A name that wouldn't fit in 255 bytes with its mark loses what comes just before the mark. It
   keeps its first character, even if its extension then has to be shortened.
 - A file under `Lost property/B7/` that no held bundle accounts for goes back to the drive. So if

@@ -185,8 +185,9 @@ Held files never return into something else that has their folder's name. They c
 folder beside it, such as `ann (returned)`, or `ann (returned 2)` if that's taken too. A package
 keeps its ending, as in `Talk (returned).key`. This goes for a folder at any level, if:
 
-- a file or a link has its name; or
-- its old owner is known, and it now belongs to neither them nor whoever runs the command.
+- a file or a link has its name;
+- its old owner is known, and it now belongs to neither them nor whoever runs the command; or
+- it's a project, and any of its held files' names is taken. All its held files then go together.
 
 The new folder gets the old one's owner, group and mode as above, and bundles that return in one run
 share it. `apply` lists the old paths and names the new folder in a warning, which doesn't affect

@@ -184,6 +184,10 @@ pub fn hold_bundle(drive: io.Folder, bundle: Bundle) {
   }
 }
 
+pub fn stat_held(drive: io.Folder, number: Int, path: Str) -> io.Stat? {
+  drive.stat(held_path(number, path))
+}
+
 // Whether any of a bundle's files is in holding, as one may be on notice after a killed run.
 pub fn is_partly_held(drive: io.Folder, bundle: Bundle) -> Bool {
   [holding_folder, bundle_folder(bundle.number)].all(folder => drive.stat(folder)?.kind == :folder)

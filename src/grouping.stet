@@ -105,7 +105,7 @@ pub fn package_ending(folder: Str) -> Str? {
 }
 
 // Returns the outermost folder above a file that has to be kept whole, if there is one.
-fn enclosing_project(path: Str, repository_roots: Set<Text>) -> Str? {
+pub fn enclosing_project(path: Str, repository_roots: Set<Text>) -> Str? {
   var (folder, _) = split_path(path)
   var outermost: Str? = none
   while not folder.is_empty() {

@@ -31,12 +31,12 @@ fn unkept_files(ledger: Ledger, top: io.Folder) -> List<(Int, Text)> {
 }
 
 // A failure here is only reported, so that it can't keep the ledger from being saved.
-pub fn plan(ledger: Ledger, top: io.Folder) -> Homecoming {
+pub fn plan(ledger: Ledger, top: io.Folder, projects: Set<Text>) -> Homecoming {
   returning = unkept_files(ledger, top) catch e {
     return Homecoming { routes: ledger.routes, problems: Set.of(["couldn't look in holding: {e}"]) }
   }
 
-  var convoys = routes.gather(returning, ledger.held_folders, ledger.routes)
+  var convoys = routes.gather(returning, ledger.held_folders, ledger.routes, projects)
   var bookings = Bookings(convoys, ledger.routes), ready = List<Convoy>(), problems = Set<Text>()
   for edit convoy in convoys {
     convoy.find_route(top, edit bookings) catch e {
@@ -67,7 +67,7 @@ fn make_folders_above(top: io.Folder, number: Int, place: Str, edit remaker: Rem
 fn put_back(top: io.Folder, convoy: Convoy, number: Int, path: Str, edit remaker: Remaker) {
   place = convoy.place_of(path)
   make_folders_above(top, number, place, edit remaker)
-  target = drive.free_path(top, place)
+  target = if convoy.route.is_project { place } else { drive.free_path(top, place) }
 
   // It's opened before the last look, so that nobody can swap it for their own after that.
   parent = drive.open_folder_of(top, place)
@@ -85,6 +85,13 @@ fn Homecoming.note_failure(edit self, path: Str, failure: io.Error) {
   noted.add(stays(path, failure))
 }
 
+// It stops at the first failure, since the rest may then have to go elsewhere.
+fn put_back_project(top: io.Folder, convoy: Convoy, edit remaker: Remaker) {
+  clear = convoy.clear_part(top) else fail top.error(convoy.route.to, :changed)
+  for path, number in clear.files { put_back(top, clear, number, path, edit remaker) }
+  if clear.files.size < convoy.files.size { fail top.error(convoy.route.to, :exists) }
+}
+
 // Its routes have to be saved first.
 pub fn Homecoming.carry_out(edit self, top: io.Folder) {
   convoys = replace(edit @convoys, [])
@@ -97,6 +104,11 @@ pub fn Homecoming.carry_out(edit self, top: io.Folder) {
   }))
 
   for convoy in convoys {
+    if convoy.route.is_project {
+      put_back_project(top, convoy, edit remaker) catch e { @note_failure(convoy.folder, e) }
+      continue
+    }
+
     for path, number in convoy.files {
       put_back(top, convoy, number, path, edit remaker) catch e { @note_failure(path, e) }
     }

@@ -32,6 +32,9 @@ pub data Ledger {
   // The days of the notices that bundles are waiting for, unless an earlier version wrote them.
   notice_written_on: Map<Int, Date> = Map(),
 
+  // The project that a bundle was when it entered holding. What marked it may not be a file.
+  held_projects: Map<Int, Text> = Map(),
+
   // Where the files that are leaving holding are bound for.
   routes: Routes = Map(),
 }

@@ -369,3 +369,28 @@ test "a folder that's made again counts as the runner's, even if the disk maps t
     expect run_command("apply drive").exit_code == 0 and paths_on_drive() == ["ann/tax.pdf"]
   })
 }
+
+test "the bundles of a split project go together, but two copies of one stay apart" with scenarios {
+  with_files([], () => {
+    for path in ["B1/x.app/a", "B2/x.app/b", "B3/x.app/a", "B3/x.app/c"] {
+      leave_file("Lost property/{path}", path[..2], 200)
+    }
+
+    is_taken = each(false, true)
+    if is_taken { leave_file("x.app/b", "new", 0) }
+    expect run_command("apply drive").exit_code == 0
+    (split, other) = if is_taken { (" (returned)", " (returned 2)") } else { ("", " (returned)") }
+    expect files_in("drive/x{split}.app") == Map.of_pairs([("a", "B1"), ("b", "B2")])
+    expect files_in("drive/x{other}.app") == Map.of_pairs([("a", "B3"), ("c", "B3")])
+  })
+}
+
+test "a new file in a project that takes none of its names leaves it its place" with scenarios {
+  sort = each(Sort.all[1..])
+  with_claimed(sort.root, sort.layout, held => {
+    leave_file("{sort.root}/doc/notes", "new", 0)
+    before = files_in_use()
+    _ = apply_after(0)
+    expect files_in("drive") == joined(before, held)
+  })
+}

@@ -119,6 +119,7 @@ pub data Plan {
   opened: List<Bundle>,    // the bundles that go on notice now
   strays: List<Sighting>,  // files in holding that no bundle accounts for, which go back
   kept: List<Tally>,       // the keeps that are in force
+  repositories: Set<Text>,
 }
 
 pub fn is_idle(last_used: Date?, policy: Policy, today: Date) -> Bool {
@@ -376,5 +377,6 @@ pub fn review(edit ledger: Ledger, facts: Facts) -> Plan {
   record_returns(edit ledger, steps, strays, survey, facts)
   ledger.keeps.retain((_, term) => term.is_in_force(facts.today))
   opened = open_abandoned_bundles(edit ledger, survey, facts)
-  Plan { steps, opened, strays, kept: keeps.tally(ledger.keeps, facts.sightings, facts.uploads) }
+  kept = keeps.tally(ledger.keeps, facts.sightings, facts.uploads)
+  Plan { steps, opened, strays, kept, repositories: facts.repositories }
 }

@@ -6,7 +6,7 @@ import ./bundles { are_divided }
 import ./changes { has_no_new_holding, has_true_dates }
 import ./drive
 import ./folders { HeldFolders }
-import ./grouping { is_too_deep }
+import ./grouping { enclosing_project, is_too_deep }
 import ./homecoming
 import ./ledger { Ledger, Moves }
 import ./notices
@@ -35,7 +35,7 @@ fn make_plan(edit ledger: Ledger, folder: io.Folder, office_path: Path, day: Dat
 
   facts = Facts {
     sightings: scan.sightings,
-    repositories: scan.repositories,
+    repositories: scan.repositories.union(Set.of(ledger.held_projects.values())),
     skipped_folders: scan.skipped_folders,
     uploads,
     policy,
@@ -69,13 +69,18 @@ pub fn preview(drive_path: Path, office_path: Path, later_day: Date?) {
 
 // Remembers the folders of the bundles that enter holding, before any file is moved. A bundle's are
 // forgotten once it's closed and has nothing left in holding.
-fn update_held_folders(edit held: HeldFolders, folder: io.Folder, plan: Plan) {
+fn update_held_folders(edit ledger: Ledger, folder: io.Folder, plan: Plan) {
   wanted = Set.of(
     plan.steps.map(step => step.bundle.number) + plan.strays.filter_map(seen => seen.held_in)
   )
-  held.retain((number, _) => wanted.has(number))
+  ledger.held_folders.retain((number, _) => wanted.has(number))
+  ledger.held_projects.retain((number, _) => wanted.has(number))
   for step in plan.steps {
-    if step.verdict is :hold { folders.remember(edit held, folder, step.bundle) }
+    if step.verdict is not :hold { continue }
+    folders.remember(edit ledger.held_folders, folder, step.bundle)
+    if enclosing_project(step.bundle.files[0].path, plan.repositories) is some(root) {
+      ledger.held_projects[step.bundle.number] = root
+    }
   }
 }
 
@@ -197,8 +202,8 @@ pub fn apply(drive_path: Path, office_path: Path) {
   // bring back a file that the ledger is about to forget.
   if ledger.bundles.any(bundle => bundle.is_being_removed) { drive.tidy_holding(folder) }
   plan = make_plan(edit ledger, folder, office_path, today)
-  update_held_folders(edit ledger.held_folders, folder, plan)
-  var first = homecoming.plan(ledger, folder)
+  update_held_folders(edit ledger, folder, plan)
+  var first = homecoming.plan(ledger, folder, plan.repositories)
   ledger.routes = first.routes
 
   // The ledger is saved on both sides of the moves, so the next run can go on from any point.
@@ -226,7 +231,7 @@ pub fn apply(drive_path: Path, office_path: Path) {
   ledger.record_moves(moves, finished_on)
 
   // This finds another route for whatever was overtaken the first time.
-  var second = homecoming.plan(ledger, folder)
+  var second = homecoming.plan(ledger, folder, plan.repositories)
   ledger.routes = second.routes
   office.save(office_path, edit ledger, finished_on)
   second.carry_out(folder)
