@@ -125,6 +125,10 @@ SPEC.md is a brief, and left these open. The owner has decided that they stand a
   hands. Of projects inside one another, it's the outermost that goes to a new folder.
 - Two returning bundles that have the same file of a project hold different projects, and each gets
   a folder of its own. A project stays in holding while any of its folders can't be entered.
+- If a name is taken while a project is only partly back, or only partly held, the rest still joins
+  it, and just the files whose names are taken go to a new folder. That's told by one file: the
+  first to go back, or the last to be held. If it has changed or gone, the folder may be another
+  project's. So the rest of a return goes to a new folder, as does the held part if a name is taken.
 - Once `apply` has chosen `name (returned)` for a folder, a run that finishes its work uses that
   too. A name that another returning folder has is passed over.
 - A folder that's made again without its old group loses its set-group-ID bit. It always keeps a

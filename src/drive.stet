@@ -21,7 +21,7 @@ pub data Scan {
   skipped_folders: List<Text>,  // for each of those, itself or the project that it's part of
 }
 
-fn stamp_of(stat: io.Stat) -> Stamp { Stamp { size: stat.size, modified: stat.modified } }
+pub fn stamp_of(stat: io.Stat) -> Stamp { Stamp { size: stat.size, modified: stat.modified } }
 
 // A file server keeps its snapshots, trash and settings at the top of the drive.
 fn is_servers_own(path: Str) -> Bool { path.starts_with(".") or path.cut('/').0 == "lost+found" }
@@ -194,7 +194,7 @@ pub fn is_partly_held(drive: io.Folder, bundle: Bundle) -> Bool {
     and bundle.files.any(file => drive.exists(held_path(bundle.number, file.path)))
 }
 
-fn has_stamp(drive: io.Folder, path: Str, stamp: Stamp) -> Bool {
+pub fn has_stamp(drive: io.Folder, path: Str, stamp: Stamp) -> Bool {
   claim if succeeds {
     last io.Folder.stat(_, looked_at) returned found
       and looked_at == path

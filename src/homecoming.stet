@@ -7,6 +7,7 @@ import ./folders { Remaker }
 import ./grouping { split_path }
 import ./ledger { Ledger }
 import ./report { warn }
+import ./review { Plan }
 import ./routes { Bookings, Convoy, Routes }
 
 pub data Homecoming {
@@ -31,20 +32,26 @@ fn unkept_files(ledger: Ledger, top: io.Folder) -> List<(Int, Text)> {
 }
 
 // A failure here is only reported, so that it can't keep the ledger from being saved.
-pub fn plan(ledger: Ledger, top: io.Folder, projects: Set<Text>) -> Homecoming {
+pub fn plan(ledger: Ledger, top: io.Folder, reviewed: Plan) -> Homecoming {
   returning = unkept_files(ledger, top) catch e {
     return Homecoming { routes: ledger.routes, problems: Set.of(["couldn't look in holding: {e}"]) }
   }
 
-  var convoys = routes.gather(returning, ledger.held_folders, ledger.routes, projects)
+  last_files = Map.of_pairs(reviewed.steps.filter_map(step => {
+    if step.bundle.held_on is not none { return none }
+    (step.bundle.number, copy try step.bundle.files.last())
+  }))
+
+  var convoys = routes.gather(returning, ledger.held_folders, ledger.routes, reviewed.repositories)
   var bookings = Bookings(convoys, ledger.routes), ready = List<Convoy>(), problems = Set<Text>()
   for edit convoy in convoys {
-    convoy.find_route(top, edit bookings) catch e {
+    {
+      convoy.anchor_to_the_rest(top, last_files)
+      convoy.find_route(top, edit bookings)
+      ready.push(convoy)
+    } catch e {
       for path, _ in convoy.files { problems.add(stays(path, e)) }
-      continue
     }
-
-    ready.push(convoy)
   }
 
   Homecoming { convoys: ready, routes: routes.record(convoys), problems }
@@ -64,8 +71,17 @@ fn make_folders_above(top: io.Folder, number: Int, place: Str, edit remaker: Rem
   drive.sync_folder_of(top, place)
 }
 
+// Fails if a project's first file is no longer where it was put.
+fn check_anchor(top: io.Folder, convoy: Convoy, next: Str) {
+  anchor = convoy.route.anchor else return
+  if anchor.path != next and not convoy.is_at_its_place(top, anchor) {
+    fail top.error(convoy.route.to, :changed)
+  }
+}
+
 fn put_back(top: io.Folder, convoy: Convoy, number: Int, path: Str, edit remaker: Remaker) {
   place = convoy.place_of(path)
+  check_anchor(top, convoy, path)
   make_folders_above(top, number, place, edit remaker)
   target = if convoy.route.is_project { place } else { drive.free_path(top, place) }
 
@@ -76,6 +92,7 @@ fn put_back(top: io.Folder, convoy: Convoy, number: Int, path: Str, edit remaker
   }
 
   remaker.check_way(top, place)
+  check_anchor(top, convoy, path)
   drive.put_back(top, number, path, target, parent)
   if target != place { warn("{place} is taken, so the held file is now {target}") }
 }
@@ -87,6 +104,7 @@ fn Homecoming.note_failure(edit self, path: Str, failure: io.Error) {
 
 // It stops at the first failure, since the rest may then have to go elsewhere.
 fn put_back_project(top: io.Folder, convoy: Convoy, edit remaker: Remaker) {
+  remaker.check_way(top, convoy.route.to)
   clear = convoy.clear_part(top) else fail top.error(convoy.route.to, :changed)
   for path, number in clear.files { put_back(top, clear, number, path, edit remaker) }
   if clear.files.size < convoy.files.size { fail top.error(convoy.route.to, :exists) }

@@ -394,3 +394,22 @@ test "a new file in a project that takes none of its names leaves it its place" 
     expect files_in("drive") == joined(before, held)
   })
 }
+
+test "whatever fails on the way to holding, a project that's then edited stays together"
+    with scenarios {
+  set_time_limit(120s)
+  with_files([], () => {
+    for name in names { leave_file("top/x.app/{name}", "old {name}", 200) }
+    _ = apply_after(0)
+    deliver_all()
+    move_clock(24h * 15)
+    simulate(() => { _ = run_command("apply drive") })
+
+    leave_file("top/x.app/README", "new", 0)
+    expect run_command("apply drive").exit_code == 0
+    expect files_in("drive/top/x.app").all((path, _) => names.has(path))
+    expect ["x.app", "x (returned).app"].any(place => {
+      names[1..].all(name => files_in("drive/top/{place}").get(name) == "old {name}")
+    })
+  })
+}

@@ -3,13 +3,21 @@ import file_details
 import io
 import json { Json }
 import unix { Process }
+import ./bundles { File }
 import ./drive
 import ./folders { HeldFolders, Views, folders_above, is_displaced }
-import ./grouping { enclosing_project, join_path, split_path }
+import ./grouping { enclosing_project, is_below, join_path, split_path }
 import ./names { spare_folder_name }
 
-// `to` has as many names as the folder's own path.
-pub data Route { to: Text, is_project: Bool = false }
+pub data Route {
+  to: Text,  // it has as many names as the folder's own path
+  is_project: Bool = false,
+
+  // The project's file that's at its place before any other. It shows whether what's there now is
+  // the rest of this project, or another.
+  anchor: File? = none,
+}
+
 pub Route is Json
 
 // By a bundle's number and a folder of its files. They're saved before anything is moved, so that a
@@ -105,21 +113,63 @@ fn Convoy.is_displaced_at(self, top: io.Folder, folder: Str) -> Bool {
   is_displaced(seen, @views.get(folder) else panic("it's above a file"), Process.user())
 }
 
+pub fn Convoy.is_at_its_place(self, top: io.Folder, file: File) -> Bool {
+  drive.has_stamp(top, @place_of(file.path), file.stamp) catch io.Error { reason: :link, .. } {
+    false
+  }
+}
+
+// Whether part of a project is at its place already, or was and has been replaced.
+type Progress = not_begun | begun | replaced
+
+fn Convoy.progress(self, top: io.Folder) -> Progress {
+  anchor = @route.anchor else return :not_begun
+  if @files.has(anchor.path) { return :not_begun }
+  if @is_at_its_place(top, anchor) { return :begun }
+  if top.exists(@route.to) { :replaced } else { :not_begun }
+}
+
 // Returns the part of a project that can go to its place now, or none if nothing can. That's all of
-// it, less any file that a run which was cut short left both there and in holding.
+// it, less any file that a run which was cut short left both there and in holding. But if it has
+// begun to arrive, it's each file whose name is free.
 pub fn Convoy.clear_part(self, top: io.Folder) -> Convoy? {
+  var blocked = List<Text>()
   for folder, _ in @views {
-    if @is_displaced_at(top, folder) { return none }
+    if is_below(@folder, folder) or blocked.any(outer => is_below(folder, outer)) { continue }
+    if @is_displaced_at(top, folder) { blocked.push(folder) }
   }
 
-  var clear = copy self
-  for path, number in @files {
-    found = top.stat(@place_of(path)) else continue
-    if drive.stat_held(top, number, path)?.is_same_file(found) != true { return none }
-    _ = clear.files.swap_remove(path)
-  }
+  var is_taken = not blocked.is_empty()
+  files = @files.filter((path, number) => {
+    if blocked.any(outer => is_below(path, outer)) { return false }
+    found = top.stat(@place_of(path)) else return true
+    if drive.stat_held(top, number, path)?.is_same_file(found) != true { is_taken = true }
+    false
+  })
 
-  if clear.files.is_empty() { none } else { clear }
+  if files.is_empty() { return none }
+  progress = @progress(top)
+  if progress is :replaced or (progress is :not_begun and is_taken) { return none }
+  Convoy { ..self, files }
+}
+
+// If a project's move to holding was cut short, it has begun at its own place. `last_files` has the
+// file that each bundle on notice would have moved last.
+pub fn Convoy.anchor_to_the_rest(edit self, top: io.Folder, last_files: Map<Int, File>) {
+  if not @route.is_project or @route.to != @folder { return }
+  for number in Set.of(@files.values()) {
+    file = last_files.get(number) else continue
+    if not @files.has(file.path) and @is_at_its_place(top, file) { @route.anchor = file }
+  }
+}
+
+fn Convoy.anchor_to_first_file(edit self, top: io.Folder, clear: Convoy) {
+  if @progress(top) is :begun { return }
+  for path, number in clear.files {
+    stat = drive.stat_held(top, number, path) else fail top.error(path, :changed)
+    @route.anchor = File { path, stamp: drive.stamp_of(stat) }
+    return
+  }
 }
 
 // The places that a run's convoys are bound for, which may not be on the drive yet.
@@ -150,26 +200,41 @@ fn Bookings.book(edit self, top: io.Folder, place: Str, folder: Str, is_project:
   true
 }
 
-// Sends the convoy around whatever is in its way.
-pub fn Convoy.find_route(edit self, top: io.Folder, edit bookings: Bookings) {
-  for folder in @way() {
-    is_project = @route.is_project and folder == @folder
-    var attempt = 0
-    while @is_displaced_at(top, folder)
-        or (is_project and (bookings.projects.has(@route.to) or @clear_part(top) is none)) {
-      place = @place_of(folder)
-      if is_project { bookings.projects.add(place) }
-      loop {
-        attempt += 1
-        spare = join_path(split_path(place).0, spare_folder_name(split_path(folder).1, attempt))
-        if not bookings.book(top, spare, folder, is_project) { continue }
-        @route.to = "{spare}{@route.to[place.size..]}"
-        break
-      }
+// Sends what's at and below one of the convoy's folders to its next free name.
+fn Convoy.divert(
+  edit self,
+  top: io.Folder,
+  folder: Str,
+  edit attempt: Int,
+  edit bookings: Bookings,
+) {
+  place = @place_of(folder)
+  loop {
+    attempt += 1
+    spare = join_path(split_path(place).0, spare_folder_name(split_path(folder).1, attempt))
+    if bookings.book(top, spare, folder, is_project: @route.is_project and folder == @folder) {
+      @route = Route { to: "{spare}{@route.to[place.size..]}", is_project: @route.is_project }
+      return
     }
   }
+}
 
-  if @route.is_project { bookings.projects.add(@route.to) }
+// Sends the convoy around whatever is in its way.
+pub fn Convoy.find_route(edit self, top: io.Folder, edit bookings: Bookings) {
+  var attempt = 0
+  for folder in @way() {
+    attempt = 0
+    while @is_displaced_at(top, folder) { @divert(top, folder, edit attempt, edit bookings) }
+  }
+
+  while @route.is_project {
+    if bookings.projects.add(@route.to) and @clear_part(top) is some(clear) {
+      @anchor_to_first_file(top, clear)
+      return
+    }
+
+    @divert(top, @folder, edit attempt, edit bookings)
+  }
 }
 
 pub fn record(convoys: [Convoy]) -> Routes {

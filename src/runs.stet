@@ -203,7 +203,7 @@ pub fn apply(drive_path: Path, office_path: Path) {
   if ledger.bundles.any(bundle => bundle.is_being_removed) { drive.tidy_holding(folder) }
   plan = make_plan(edit ledger, folder, office_path, today)
   update_held_folders(edit ledger, folder, plan)
-  var first = homecoming.plan(ledger, folder, plan.repositories)
+  var first = homecoming.plan(ledger, folder, plan)
   ledger.routes = first.routes
 
   // The ledger is saved on both sides of the moves, so the next run can go on from any point.
@@ -231,7 +231,7 @@ pub fn apply(drive_path: Path, office_path: Path) {
   ledger.record_moves(moves, finished_on)
 
   // This finds another route for whatever was overtaken the first time.
-  var second = homecoming.plan(ledger, folder, plan.repositories)
+  var second = homecoming.plan(ledger, folder, plan)
   ledger.routes = second.routes
   office.save(office_path, edit ledger, finished_on)
   second.carry_out(folder)
