@@ -122,7 +122,8 @@ SPEC.md is a brief, and left these open. The owner has decided that they stand a
 - Whether a folder has changed hands is judged for each bundle, by the owner that it had when that
   bundle entered holding. A pipe, a socket or a device takes a folder's place as a file does.
 - A project's name also counts as taken if a folder inside it has been replaced or has changed
-  hands. Of projects inside one another, it's the outermost that goes to a new folder.
+  hands, or if its own has become a repository of another kind. Of projects inside one another, it's
+  the outermost that goes to a new folder.
 - Two returning bundles that have the same file of a project hold different projects, and each gets
   a folder of its own. A project stays in holding while any of its folders can't be entered.
 - If a name is taken while a project is only partly back, or only partly held, the rest still joins

@@ -12,7 +12,7 @@ const version_words: List<Text> = [
 
 // A folder is useless with some of its files missing if it holds one of these names, or if its own
 // ends in one of these extensions, in any case. A checkout's .git may be a file or a link too.
-const repository_marks: List<Text> = [".git", ".hg", ".svn"]
+pub const repository_marks: List<Text> = [".git", ".hg", ".svn"]
 
 // README.md lists these.
 const package_extensions: List<Text> = [

@@ -413,3 +413,17 @@ test "whatever fails on the way to holding, a project that's then edited stays t
     })
   })
 }
+
+test "a repository isn't mixed into one of another kind, even with no name in common"
+    with scenarios {
+  set_time_limit(120s)
+  layout = each(Layout.all)
+  with_claimed("top/site", layout, held => {
+    other = each(Layout.all.filter(kind => kind.link is none))
+    delete("top/site")
+    other.mark("top/site")
+    before = files_in_use()
+    expect run_command("apply drive").exit_code == 0
+    expect files_in("drive") == joined(before, moved(held, "top/site", "top/site (returned)"))
+  })
+}

@@ -6,7 +6,8 @@ import unix { Process }
 import ./bundles { File }
 import ./drive
 import ./folders { HeldFolders, Views, folders_above, is_displaced }
-import ./grouping { enclosing_project, is_below, join_path, split_path }
+import ./grouping { enclosing_project, is_below, join_path, repository_marks, split_path }
+import ./ledger { Ledger }
 import ./names { spare_folder_name }
 
 pub data Route {
@@ -30,6 +31,7 @@ pub data Convoy {
   folder: Text,
   route: Route,
   files: Map<Text, Int> = Map(),  // each one's own path, and its bundle's number
+  was_held_whole: Bool = false,   // it's a project that's known to have entered holding as one
   views: Views = Map(),           // the folders above them, outermost first
 }
 
@@ -76,15 +78,10 @@ fn start_of(number: Int, path: Str, routes: Routes, projects: Set<Text>) -> (Tex
 
 // `returning` has the bundle's number and the path of each file. `projects` are the folders that
 // are known to be ones, whatever their names.
-pub fn gather(
-  returning: [(Int, Text)],
-  held: HeldFolders,
-  routes: Routes,
-  projects: Set<Text>,
-) -> List<Convoy> {
+pub fn gather(returning: [(Int, Text)], ledger: Ledger, projects: Set<Text>) -> List<Convoy> {
   var parts = Map<(Int, Text, Route), List<Text>>()
   for (number, path) in returning {
-    (folder, route) = start_of(number, path, routes, projects)
+    (folder, route) = start_of(number, path, ledger.routes, projects)
     parts.get_or_insert((number, folder, route), []).push(path)
   }
 
@@ -99,12 +96,13 @@ pub fn gather(
 
     if shared is none { convoys.push(Convoy { folder, route }) }
     at = shared else convoys.size - 1
-    for path in paths { convoys[at].add(number, path, held) }
+    for path in paths { convoys[at].add(number, path, ledger.held_folders) }
+    if ledger.held_projects.get(number) == folder { convoys[at].was_held_whole = true }
   }
 
   // Those that are on their way get the first choice of places.
   by_start.values().flat_map(convoys => convoys).sorted_by(convoy => {
-    not convoy.files.any((_, number) => routes.has((number, convoy.folder)))
+    not convoy.files.any((_, number) => ledger.routes.has((number, convoy.folder)))
   })
 }
 
@@ -117,6 +115,27 @@ pub fn Convoy.is_at_its_place(self, top: io.Folder, file: File) -> Bool {
   drive.has_stamp(top, @place_of(file.path), file.stamp) catch io.Error { reason: :link, .. } {
     false
   }
+}
+
+fn Convoy.has(self, name: Str) -> Bool {
+  @files.has("{@folder}/{name}") or @views.has("{@folder}/{name}")
+}
+
+// Whether a project's place has become a repository of another kind. If an earlier version split
+// the project, what marks it there may be its own. So may a link, since that's never held.
+fn Convoy.has_rival(self, top: io.Folder) -> Bool {
+  if not (@was_held_whole or @has("HEAD") or repository_marks.any(mark => @has(mark))) {
+    return false
+  }
+
+  place = @route.to
+  repository_marks.any(mark => {
+    not @has(mark) and top.stat("{place}/{mark}")?.kind is some(:file | :folder)
+  })
+    or (not @has("HEAD")
+      and not @has("objects")
+      and top.stat("{place}/HEAD")?.kind == :file
+      and top.stat("{place}/objects")?.kind == :folder)
 }
 
 // Whether part of a project is at its place already, or was and has been replaced.
@@ -149,7 +168,10 @@ pub fn Convoy.clear_part(self, top: io.Folder) -> Convoy? {
 
   if files.is_empty() { return none }
   progress = @progress(top)
-  if progress is :replaced or (progress is :not_begun and is_taken) { return none }
+  if progress is :replaced or (progress is :not_begun and (is_taken or @has_rival(top))) {
+    return none
+  }
+
   Convoy { ..self, files }
 }
 
