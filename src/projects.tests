@@ -1,8 +1,9 @@
 // A checkout, a bare repository or a package goes through every stage whole, or not at all.
 import server/scenarios { CommandResult }
+import ./people { delete, rights_of, with_files }
 import ./scene {
-  apply_after, deliver_all, files_in, leave_file, link_on_drive, make_on_drive, output_of, run_on,
-  with_drive,
+  apply_after, deliver_all, files_in, leave_file, link_on_drive, make_on_drive, output_of,
+  reach_holding, run_on, with_drive,
 }
 
 test "a push keeps all of a bare repository, whatever its name" with scenarios {
@@ -141,5 +142,16 @@ test "a folder that only looks like a repository isn't kept whole" with scenario
     )
     for name in names { leave_file("site/{name}", "", 400) }
     expect output_of("preview drive").contains("site/README")
+  })
+}
+
+test "a claimed bare repository gets its empty folder refs back" with scenarios {
+  with_files(["site.git/HEAD", "site.git/objects/pack/a"], () => {
+    make_on_drive("site.git/refs")
+    reach_holding()
+    delete("site.git")
+    _ = output_of("claim B1")
+    _ = apply_after(0)
+    expect rights_of("site.git/refs") is not none
   })
 }
