@@ -4,6 +4,7 @@ import sim
 import server/scenarios { main_host, move_clock, run_command, write_file }
 import ./main
 import ./people { Rights, anns, delete, rights_of, set_rights, with_files }
+import ./permissions { Mode }
 import ./projects { Layout }
 import ./scene {
   apply_after, deliver_all, files_in, give_to, leave_file, link_on_drive, make_on_drive, output_of,
@@ -132,11 +133,9 @@ fn files_in_use() -> Map<Text, Text> {
   files_in("drive").filter((path, _) => not path.starts_with("Lost property/"))
 }
 
-fn folders_below(folder: Str) -> List<Text> {
-  main_host().run_function(() => {
-    entries = io.Folder.open_to_read("drive").walk(enter: _ => true)
-    entries.map(entry => entry.name).filter(name => name.starts_with("{folder}/"))
-  })
+fn entries_below(folder: Str) -> List<io.Entry> {
+  entries = main_host().run_function(() => io.Folder.open_to_read("drive").walk(enter: _ => true))
+  entries.filter(entry => entry.name.starts_with("{folder}/"))
 }
 
 // What has a folder's name when its files return, and whether they have to go elsewhere.
@@ -196,7 +195,7 @@ test "whatever has a folder's name, at any level, the files return where the rul
     expect outcome.stderr.lines().size == if successor.displaces { 1 } else { 0 }
     if successor is not :nothing { expect rights_of(folders[level]) == rights }
     if successor.displaces {
-      expect outcome.stderr.contains(to) and folders_below(folders[level]).is_empty()
+      expect outcome.stderr.contains(to) and entries_below(folders[level]).is_empty()
       for folder in folders[level..] { expect rights_of(folder.replace(from, to)) == teams }
     }
   })
@@ -259,7 +258,7 @@ test "whatever fails, bundles share one new folder, and none enters the other me
     Successor.others_folder.take_over("top/site")
     simulate(() => { _ = run_command("apply drive") })
     is_doubled = has_doubled_file()
-    expect run_command("apply drive").exit_code == 0 and folders_below("top/site").is_empty()
+    expect run_command("apply drive").exit_code == 0 and entries_below("top/site").is_empty()
     if is_doubled {
       expect moved(held, "top/site", "top/site (returned)")
         .all((path, _) => { files_in("drive").has(path) })
@@ -425,5 +424,70 @@ test "a repository isn't mixed into one of another kind, even with no name in co
     before = files_in_use()
     expect run_command("apply drive").exit_code == 0
     expect files_in("drive") == joined(before, moved(held, "top/site", "top/site (returned)"))
+  })
+}
+
+// Each folder below this one, by its path from there.
+fn tree_of(root: Str) -> Map<Text, Rights?> {
+  folders = entries_below(root).filter(entry => entry.stat.kind is :folder)
+  Map.of(folders, entry => (Text(entry.name[root.size..]), rights_of(entry.name)))
+}
+
+table Twig | path: Str {
+  refs     | "refs"
+  deep     | "refs/heads/old"
+  beside   | "doc/empty"
+  nested   | "src/x.app/Contents"
+}
+
+data Hollow { twig: Twig, is_anns: Bool, mode: Mode }
+type Loss = nothing | empty_folders | project | above | place
+
+// Holds and claims a project that has these empty folders. The story gets all of its folders.
+fn with_hollows(sort: Sort, hollows: [Hollow], story: fn(Map<Text, Rights?>)) {
+  with_files([], () => {
+    for name in names { leave_file("{sort.root}/{name}", "old {name}", 200) }
+    if sort.layout is some(layout) { layout.mark(sort.root) }
+    for hollow in hollows {
+      path = "{sort.root}/{hollow.twig.path}"
+      make_on_drive(path)
+      set_rights(path, Rights { ..if hollow.is_anns { anns } else { bobs }, mode: hollow.mode })
+    }
+
+    tree = tree_of(sort.root)
+    reach_holding()
+    _ = output_of("claim B1")
+    story(tree)
+  })
+}
+
+test "any project comes back with all of its folders as they were, wherever it goes" (
+  sort: Sort,
+  hollows: [Hollow; 3],
+  loss: Loss,
+) with scenarios {
+  if sort is :plain { return }
+  with_hollows(sort, hollows, tree => {
+    match loss {
+      :nothing => {}
+      :empty_folders => for hollow in hollows { delete("{sort.root}/{hollow.twig.path}") }
+      :project => delete(sort.root)
+      :above => delete("top")
+      :place => Successor.file.take_over(sort.root)
+    }
+
+    outcome = run_command("apply drive")
+    expect outcome.exit_code == 0 and not outcome.stderr.contains("check who may use")
+    expect tree_of(if loss is :place { sort.spare } else { sort.root }) == tree
+  })
+}
+
+test "whatever fails, a project's empty folders come back" with scenarios {
+  set_time_limit(120s)
+  with_hollows(:package, [Hollow { twig: :deep, is_anns: true, mode: 0o750 }], tree => {
+    delete(Sort.package.root)
+    simulate(() => { _ = run_command("apply drive") })
+    expect run_command("apply drive").exit_code == 0
+    expect tree_of(Sort.package.root).keys().sorted() == tree.keys().sorted()
   })
 }
