@@ -167,7 +167,8 @@ returned, and a deeper one that's already there comes back.
 
 A folder that has to be made again for a returning file, at any level, gets the owner, group and
 mode that it had when the bundle entered holding. One that exists is used as it is, unless it has
-[changed hands](#folders-whose-place-is-taken).
+[changed hands](#folders-whose-place-is-taken). A project gets its empty folders back in the same
+way, unless an earlier version held it.
 
 Only root can give a folder to somebody else. If those three can't all be set, the file still
 returns, and the folder is as open as it can be without letting in anybody whom the old one kept

@@ -4,10 +4,11 @@ import io
 import unix { Metadata, Process }
 import ./bundles { Bundle }
 import ./drive
-import ./grouping { split_path }
+import ./grouping { is_too_deep, split_path }
 import ./permissions { Access, Mode, mode_in_place_of, private_mode }
 
-// For each bundle's number, the folders above its files as they were when it entered holding.
+// For each bundle's number, the folders above its files as they were when it entered holding, and
+// all the others of a project.
 pub type HeldFolders = Map<Int, Map<Text, Access>>
 
 // Some folders, each as every bundle with a returning file below it knew it.
@@ -33,7 +34,7 @@ fn access_of(folder: io.Folder) -> Access {
 
 // What's known of a folder that has gone is kept, since a killed run may have emptied it. While
 // that run's moves stand, so is all the rest, since somebody else's folder may have the name now.
-pub fn remember(edit held: HeldFolders, top: io.Folder, bundle: Bundle) {
+pub fn remember(edit held: HeldFolders, top: io.Folder, bundle: Bundle, project: Text? = none) {
   if drive.is_partly_held(top, bundle) { return }
   edit known = held.get_or_insert(bundle.number, Map())
   var is_there = Map<Text, Bool>()
@@ -45,6 +46,15 @@ pub fn remember(edit held: HeldFolders, top: io.Folder, bundle: Bundle) {
       }
 
       if is_there.get(folder) == false { break }
+    }
+  }
+
+  root = project else return
+  if is_there.get(root) != true { return }
+  for entry in top.walk(root, enter: below => not is_too_deep("{root}/{below}")) {
+    folder = "{root}/{entry.name}"
+    if entry.stat.kind is :folder and not is_there.has(folder) {
+      known[folder] = access_of(top.subfolder(folder))
     }
   }
 }

@@ -106,6 +106,16 @@ fn Homecoming.note_failure(edit self, path: Str, failure: io.Error) {
 fn put_back_project(top: io.Folder, convoy: Convoy, edit remaker: Remaker) {
   remaker.check_way(top, convoy.route.to)
   clear = convoy.clear_part(top) else fail top.error(convoy.route.to, :changed)
+
+  // The folders come first, since they're forgotten once the last file has left holding.
+  any_number = clear.files.values()[0]
+  for folder, _ in clear.views {
+    place = clear.place_of(folder)
+    if not top.exists(place) {
+      make_folders_above(top, any_number, "{place}/", edit remaker)
+    }
+  }
+
   for path, number in clear.files { put_back(top, clear, number, path, edit remaker) }
   if clear.files.size < convoy.files.size { fail top.error(convoy.route.to, :exists) }
 }

@@ -5,7 +5,7 @@ import json { Json }
 import unix { Process }
 import ./bundles { File }
 import ./drive
-import ./folders { HeldFolders, Views, folders_above, is_displaced }
+import ./folders { Views, folders_above, is_displaced }
 import ./grouping { enclosing_project, is_below, join_path, repository_marks, split_path }
 import ./ledger { Ledger }
 import ./names { spare_folder_name }
@@ -32,7 +32,7 @@ pub data Convoy {
   route: Route,
   files: Map<Text, Int> = Map(),  // each one's own path, and its bundle's number
   was_held_whole: Bool = false,   // it's a project that's known to have entered holding as one
-  views: Views = Map(),           // the folders above them, outermost first
+  views: Views = Map(),           // the folders above them, and a project's empty ones
 }
 
 // Returns where one of its files or folders goes.
@@ -54,10 +54,21 @@ pub fn Convoy.detours(self) -> List<(Text, Text)> {
   })
 }
 
-fn Convoy.add(edit self, number: Int, path: Str, held: HeldFolders) {
-  @files[path] = number
-  for folder in folders_above(path) {
-    @views.get_or_insert(folder, []).push_unique(held.get(number)?.get(folder))
+// Adds some of a bundle's files. Each folder comes after those above it.
+fn Convoy.add(edit self, number: Int, paths: [Text], ledger: Ledger) {
+  known = ledger.held_folders.get(number) else Map()
+  for path in paths { @files[path] = number }
+
+  var ends = copy paths
+  if ledger.held_projects.get(number) is some(root) {
+    if root == @folder { @was_held_whole = true }
+    ends += known.keys().filter(folder => is_below(folder, root)).map(folder => "{folder}/")
+  }
+
+  for path in ends {
+    for folder in folders_above(path) {
+      @views.get_or_insert(folder, []).push_unique(known.get(folder))
+    }
   }
 }
 
@@ -95,9 +106,7 @@ pub fn gather(returning: [(Int, Text)], ledger: Ledger, projects: Set<Text>) -> 
     })
 
     if shared is none { convoys.push(Convoy { folder, route }) }
-    at = shared else convoys.size - 1
-    for path in paths { convoys[at].add(number, path, ledger.held_folders) }
-    if ledger.held_projects.get(number) == folder { convoys[at].was_held_whole = true }
+    convoys[shared else convoys.size - 1].add(number, paths, ledger)
   }
 
   // Those that are on their way get the first choice of places.
@@ -172,7 +181,8 @@ pub fn Convoy.clear_part(self, top: io.Folder) -> Convoy? {
     return none
   }
 
-  Convoy { ..self, files }
+  views = @views.filter((folder, _) => not blocked.any(outer => is_below("{folder}/", outer)))
+  Convoy { ..self, files, views }
 }
 
 // If a project's move to holding was cut short, it has begun at its own place. `last_files` has the

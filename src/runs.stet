@@ -77,10 +77,10 @@ fn update_held_folders(edit ledger: Ledger, folder: io.Folder, plan: Plan) {
   ledger.held_projects.retain((number, _) => wanted.has(number))
   for step in plan.steps {
     if step.verdict is not :hold { continue }
-    folders.remember(edit ledger.held_folders, folder, step.bundle)
-    if enclosing_project(step.bundle.files[0].path, plan.repositories) is some(root) {
-      ledger.held_projects[step.bundle.number] = root
-    }
+    project =
+      enclosing_project(step.bundle.files[0].path, plan.repositories).map(root => Text(root))
+    folders.remember(edit ledger.held_folders, folder, step.bundle, project)
+    if project is some(root) { ledger.held_projects[step.bundle.number] = root }
   }
 }
 
