@@ -223,3 +223,32 @@ test "a mistake in the day or the notice leaves the notice to be recorded" with 
       == "N1 was delivered on 2020-06-02, which starts the clock for 1 bundle.\n"
   })
 }
+
+const ledger_with_new_owner = """
+  \{"drive": null, "latest_day": "2020-08-15", "bundle_count": 1, "notice_count": 2, "bundles": [
+    \{"number": 1, "opened_on": "2020-06-01",
+      "terms": \{"idle_days": 90, "notice_days": 14, "holding_days": 30},
+      "files": [\{"path": "a/x.txt", "stamp": \{"size": 4, "modified": "1577836800000000000"}}],
+      "shares": [
+        \{"recipient": \{"member": "bob"}, "paths": ["a/x.txt"], "notices": [2], "delivery": null}],
+      "held_on": "2020-06-16", "claimed_on": null, "is_kept": false, "is_being_removed": false}],
+  "absences": \{"by_member": \{}}, "returned_on": \{}, "stamp_returned_on": [], "held_folders": [],
+  "keeps": []}
+  """
+
+test "an older ledger's notice to a new owner can't be delivered before its last save"
+    with scenarios {
+  with_older_office(() => {
+    write_file("office/uploads.csv", "path,member,date\na/x.txt,Bob,2020-01-01\n")
+    write_file("office/ledger.json", ledger_with_new_owner)
+    for day in ["2020-06-26", "2020-08-14"] {
+      expect_refusal(
+        "delivered N2 --on {day}",
+        "N2 can't have been delivered on {day}, since it wasn't written before 2020-08-15",
+      )
+    }
+
+    expect output_of("delivered N2 --on 2020-08-15")
+      == "N2 was delivered on 2020-08-15, which starts the clock for 1 bundle.\n"
+  })
+}
