@@ -153,6 +153,20 @@ test "nor can it have come before a bundle that waits for it entered holding" wi
   })
 }
 
+test "whatever saves an older ledger later, its notices stay dated by its last save before that"
+    with scenarios {
+  with_drive(() => {
+    _ = apply_after(0)
+    _ = apply_after(5)
+    forget_when_notices_were_written()
+    move_clock(24h * 3)
+    _ = output_of(each("preview drive", "apply drive", "claim B1", "delivered N1", "bounced N2"))
+    _ = apply_after(2)
+    expect_too_early("N3", date_in(-6), date_in(-5))
+    expect deliver("N3", 5).ends_with("for 1 bundle.\n")
+  })
+}
+
 test "today is accepted even if a clock that ran ahead dated the notice" with scenarios {
   with_drive(() => {
     _ = apply_after(30)

@@ -6,7 +6,7 @@ import ./bundles { are_divided }
 import ./changes { adds_only_delivery, has_true_dates, is_possible_day }
 import ./drive
 import ./keeps { Subject, Term, is_covered }
-import ./ledger { Ledger, is_named }
+import ./ledger { Ledger, is_named, is_waited_for }
 import ./office { Refusal }
 import ./owners { Member, Uploads }
 import ./review
@@ -65,6 +65,15 @@ pub fn delivered(office_path: Path, label: Str, on: Date?) -> Text {
             and (started.day == today or bundle.opened_on <= started.day < today))
       }
     }
+  }
+
+  // A clock only starts on a past day if the notice is known to have been written by then.
+  claim before office.save(_, _, today) {
+    last office.load_ledger returned loaded
+      and last notice_number returned number
+      and if on is some(day) and day != today and is_waited_for(number, loaded.bundles) {
+        loaded.notice_written_on.get(number) is some(written_on) and written_on <= day
+      }
   }
 
   record(office_path, (edit ledger, today) => {
