@@ -1,19 +1,24 @@
 # Notes
 
 ## Open questions
-- **What if a delivery's day is before its notice was written?** It's refused, if a bundle is
-  waiting for that notice. The ticket only refuses a day after today, but a mistyped month or year
-  would take away time that the member never had, against rules 1, 2 and 11. Counting from the day
-  that the notice was written instead would break rule 12.
-- **When was an older ledger's notice written?** That wasn't recorded, so a day is only refused if
-  it's before a bundle that the notice listed went on notice, or before one that's waiting for it
-  entered holding. If such a notice followed a bounce or a change to the upload list, a day between
-  then and its writing is believed. The alternative is to refuse every day before the ledger was
-  last saved, which would refuse true ones too.
+- **Should a project's links come back?** They're never held, so one is lost if the emptied folder
+  is deleted, and stays behind if the project returns to a new folder. That goes for a linked `.git`
+  and for the links inside a .framework. The ticket only asks for empty folders, and the program
+  makes no links.
+- **Is a package another one if it has only new names?** That can't be told from a file that was
+  saved in the emptied folder, so the held files join it. A repository of another kind can be told,
+  and rule 15 sends the held one to a new folder, though no name is taken.
+- **What if a name is taken while a project is half moved?** The ticket sends all its held files to
+  a new folder, but that would split it, against rule 15. So only the files whose names are taken go
+  there.
 
 ### Decided
-SPEC.md is a brief, and left these open. The owner has decided that they stand as built.
+SPEC.md is a brief, and left these open. The owner has decided them.
 
+- **What if a delivery's day is before its notice was written?** It's refused, if a bundle is
+  waiting for that notice.
+- **When was an older ledger's notice written?** On the day that the ledger was last saved by a
+  version that left the notice undated. Later saves don't move that day.
 - **How long are the periods?** 90 idle days, 14 days of notice and 30 of holding, unless the
   office's policy says otherwise.
 - **What if a notice can never be delivered?** Its bundles wait for good. To move on, take the
@@ -112,6 +117,8 @@ SPEC.md is a brief, and left these open. The owner has decided that they stand a
   recording its delivery still counts for the bundles that it listed.
 - `delivered --on` always accepts today, even if a clock that ran ahead dated the notice later. It
   refuses a day after today even if no bundle is waiting.
+- If an older ledger has no `latest_day`, its notice counts as written when the last bundle that it
+  listed went on notice, or when one that's waiting for it entered holding, if that's later.
 - An absence may be recorded after the fact, and is made up for if the bundle is still there.
 - Only regular files are bundled. Links, folders outside holding (even emptied ones), lost+found
   and hidden names at the top of the drive are left alone.

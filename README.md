@@ -108,9 +108,8 @@ from the day that it's moved.
 - A day after today is refused. Days are in UTC.
 - So is a day before the notice was written, if a bundle is waiting for it, since its reader would
   lose time that they never had.
-- Earlier versions didn't record when a notice was written. For one of theirs, the day can't be
-  before any bundle that it listed went on notice, or before one that's waiting for it entered
-  holding. Check the day yourself if it followed a bounce or a change to the upload list.
+- Earlier versions didn't record when a notice was written. One of theirs counts as written on the
+  day that they last saved the ledger, so if it arrived before then, give that day.
 
 ## Keeps
 

@@ -25,12 +25,19 @@ fn forget_when_notices_were_written() {
   write_file("office/ledger.json", "{older}}")
 }
 
+// The ledger then has only its bundles' dates to go by.
+fn forget_when_it_was_saved() {
+  ledger = read_file("office/ledger.json") else panic("it was saved")
+  undated = ledger.replace("\"latest_day\": \"{date_in(0)}\"", `"latest_day": null`)
+  write_file("office/ledger.json", undated)
+}
+
 test "the clock runs from the day that's given, for members and the front desk alike"
     with scenarios {
   with_drive(() => {
     _ = apply_after(0)
-    _ = apply_after(7)
     if each(false, true) { forget_when_notices_were_written() }
+    _ = apply_after(7)
     for label in ["N1", "N2", "N3"] {
       expect deliver(label, 7)
         == "{label} was delivered on {date_in(-7)}, which starts the clock for 1 bundle.\n"
@@ -127,13 +134,15 @@ test "a day before the notice was written is refused, whatever it was written fo
   })
 }
 
-test "an older ledger's notice can't have come before its bundles went on notice" with scenarios {
+test "with no day for its last save, a notice can't have come before its bundles went on notice"
+    with scenarios {
   with_drive(() => {
     _ = apply_after(0)
     leave_file("x/memo", "", 100)
     _ = apply_after(3)
     _ = apply_after(4)
     forget_when_notices_were_written()
+    forget_when_it_was_saved()
     expect_too_early("N4", date_in(-5), date_in(-4))
     expect_too_early("N1", date_in(-8), date_in(-7))
     for (label, days_ago) in [("N1", 7), ("N4", 4)] {
@@ -148,6 +157,7 @@ test "nor can it have come before a bundle that waits for it entered holding" wi
     _ = output_of("bounced N3")
     _ = apply_after(7)
     forget_when_notices_were_written()
+    forget_when_it_was_saved()
     expect_too_early("N4", date_in(-8), date_in(-7))
     expect deliver("N4", 7).ends_with("for 1 bundle.\n")
   })
@@ -170,9 +180,7 @@ test "whatever saves an older ledger later, its notices stay dated by its last s
 test "today is accepted even if a clock that ran ahead dated the notice" with scenarios {
   with_drive(() => {
     _ = apply_after(30)
-    ledger = read_file("office/ledger.json") else panic("it was saved")
-    corrected = ledger.replace("\"latest_day\": \"{date_in(0)}\"", `"latest_day": null`)
-    write_file("office/ledger.json", corrected)
+    forget_when_it_was_saved()
     move_clock(24h * -30)
     expect deliver("N1", 0).ends_with("for 1 bundle.\n")
   })

@@ -29,7 +29,7 @@ pub data Ledger {
   // One that's past its last day stays here until the next review.
   keeps: Keeps = Map(),
 
-  // The days of the notices that bundles are waiting for, unless an earlier version wrote them.
+  // The days of the notices that bundles are waiting for. Earlier versions didn't record them.
   notice_written_on: Map<Int, Date> = Map(),
 
   // The project that a bundle was when it entered holding. What marked it may not be a file.
@@ -223,7 +223,7 @@ pub fn Ledger.earliest_delivery(self, notice: Int) -> Date? {
 
   if not @bundles.any(bundle => waits_for(bundle, notice)) { return none }
 
-  // For an earlier version's notice, the bundles' own dates are all that there is to go by. A
+  // The bundles' own dates count too, for a ledger that doesn't say when it was last saved. A
   // bundle waits for no notice as it enters holding, so one that it waits for there came later.
   var days = @bundles.filter_map(bundle => {
     if not bundle.shares.any(share => share.notices.has(notice)) { return none }
@@ -233,6 +233,25 @@ pub fn Ledger.earliest_delivery(self, notice: Int) -> Date? {
 
   if @notice_written_on.get(notice) is some(written_on) { days.push(written_on) }
   days.max()
+}
+
+// A notice that has no day counts as written when the ledger was last saved. That's then recorded
+// like any other, so a later save doesn't move it.
+pub fn Ledger.date_older_notices(edit self) {
+  claim identical(self, Ledger { ..old self, notice_written_on: @notice_written_on })
+  claim every notice: Int {
+    if (old @notice_written_on).get(notice) is some(written_on) {
+      @notice_written_on.get(notice) == written_on
+    } else if is_waited_for(notice, @bundles) {
+      @notice_written_on.get(notice) is some(day) and (@latest_day is none or @latest_day == day)
+    }
+  }
+
+  for notice in awaited_notices(@bundles) {
+    if @notice_written_on.has(notice) { continue }
+    day = @latest_day else @earliest_delivery(notice)
+    @notice_written_on[notice] = day else panic("a bundle is waiting for it")
+  }
 }
 
 spec fn after_delivery(share: Share, notice: Int, day: Date) -> Share {

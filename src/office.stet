@@ -45,6 +45,7 @@ fn latest_notice_in_outbox(office: Path) -> Size {
 
 pub fn load_ledger(office: Path, day: Date) -> Ledger {
   var ledger = read_ledger(office)
+  ledger.date_older_notices()
 
   // The ledger may have been lost, or restored from a backup. If a notice that's under way had its
   // number used again, its delivery would start the clock of somebody who hasn't been told.
