@@ -240,8 +240,8 @@ All of the rules below share these gaps, which are only tested:
 - `delivered` starts each clock that was waiting for that notice, from the day that's given or else
   today. It changes no clock that's already running.
 - A given day is never after today. A past day starts no clock before the bundle went on notice, or
-  before the day that the ledger has for the notice's writing. Each new notice gets such a day, and
-  keeps it while a bundle waits for it.
+  before the day that the ledger has for the notice's writing, and there always is such a day. A
+  notice keeps it while a bundle waits for it.
 - Nothing else is backdated, neither a delivery nor a move to holding. A bundle counts as held only
   once all of it has been seen in holding, and the clock is read after that.
 - A delivery counts only for an owner who was waiting for that notice, and only for the files that
@@ -250,7 +250,8 @@ All of the rules below share these gaps, which are only tested:
 - A day away that has already come is never withdrawn.
 
 Only tested: that no other command records a delivery, that only `back` withdraws days away that are
-still to come, and that no two owners get the same notice number.
+still to come, that no two owners get the same notice number, and that an older notice's day is the
+ledger's last save from before it was loaded.
 
 **Claims and edits.** Proved:
 - No command but `apply` drops a claim.
@@ -317,6 +318,16 @@ the folder. It's private if the old folder isn't known.
 
 Only tested: remembering the old folder, that the mode is as open as it can be, setting it and the
 owner and group, and that a run which is cut short lets nobody in.
+
+**Folders whose place is taken.** Checked before each file returns: each folder that's looked at on
+its way is a real one, and belongs to its old owner, if that's known, or else to whoever runs the
+command or whomever this run made it for. The file moves through the very folder that was checked,
+unless that can't be read.
+
+Only tested: that every folder on the way is looked at, matching it with the old one, the choice of
+new names, and all that's said of projects: telling which folders are ones, and that each comes back
+whole, with its empty folders, and unmixed. Another that's put in its place in the instant before
+its first file moves, and lacks that file's name, isn't noticed.
 
 **The tests** compare generated histories with a day-by-day model, which checks the drive, the days
 left and each notice. The histories have claims, keeps, releases, edits, moves, deletions, new

@@ -109,8 +109,18 @@ pub fn Remaker.new(folders: [(Text, List<Access?>)]) -> Remaker {
   Remaker { earlier, runner: Process.user() }
 }
 
+// It's a real folder, and belongs to the runner or to the one who's known to have owned the old
+// one.
+pub spec fn Remaker.is_safe(self, folder: Str, seen: Metadata) -> Bool {
+  seen.kind is :folder and @earlier.get(folder) is some(views) and every view in views {
+    view is none or view?.user == seen.user or seen.user == (@made_as.get(folder) else @runner)
+  }
+}
+
 // Fails with :changed if something has taken the folder's place since its route was chosen.
 pub fn Remaker.check(self, top: io.Folder, folder: Str, seen: Metadata) {
+  claim succeeds == @is_safe(folder, seen)
+
   views = @earlier.get(folder) else panic("it's above a returning file")
   if is_displaced(seen, views, @made_as.get(folder) else @runner) {
     fail top.error(folder, :changed)
@@ -119,6 +129,12 @@ pub fn Remaker.check(self, top: io.Folder, folder: Str, seen: Metadata) {
 
 // Checks each folder that's above `path`, as far as they exist.
 pub fn Remaker.check_way(self, top: io.Folder, path: Str) {
+  claim if succeeds {
+    every file_details.metadata_in(_, looked_at) returned found {
+      if found is some(seen) { @is_safe(looked_at, seen) }
+    }
+  }
+
   for folder in folders_above(path) {
     seen = file_details.metadata_in(top, folder) else return
     @check(top, folder, seen)

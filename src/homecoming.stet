@@ -80,6 +80,17 @@ fn check_anchor(top: io.Folder, convoy: Convoy, next: Str) {
 }
 
 fn put_back(top: io.Folder, convoy: Convoy, number: Int, path: Str, edit remaker: Remaker) {
+  // The way to the file's place has been checked, and so has the open folder that it enters.
+  claim before drive.put_back(_, _, _, _, into) {
+    last drive.open_folder_of(_, own_place) returned _
+      and after drive.open_folder_of returned _ { Remaker.check_way(_, _, own_place) returned _ }
+      and if into is some(entered) {
+        any file_details.metadata_of<io.Folder>(looked_at) returned seen {
+          identical(looked_at, entered) and Remaker.check(_, _, _, seen) returned _
+        }
+      }
+  }
+
   place = convoy.place_of(path)
   check_anchor(top, convoy, path)
   make_folders_above(top, number, place, edit remaker)

@@ -12,6 +12,7 @@ import ./changes {
 import ./desk
 import ./drive
 import ./folders
+import ./homecoming
 import ./keeps { are_uncovered }
 import ./office { Refusal }
 import ./review
@@ -37,6 +38,9 @@ claim never uses io.Folder.rename_new except [
   drive.put_back,
   folders.Remaker.remake,
 ]
+
+// Only this returns a file, and it checks who owns the folders that the file enters.
+claim never uses drive.put_back except [homecoming.put_back]
 
 // A bundle is removed only if its files were all found unchanged in holding just before.
 claim before drive.remove_bundle(_, removed) {

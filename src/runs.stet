@@ -232,7 +232,14 @@ pub fn apply(drive_path: Path, office_path: Path) {
 
   // This finds another route for whatever was overtaken the first time.
   var second = homecoming.plan(ledger, folder, plan)
+  spec moved = ledger
   ledger.routes = second.routes
+  prove every loaded: Ledger, on: Date {
+    if has_true_dates(loaded, moved, on) { has_true_dates(loaded, ledger, on) }
+  } by {
+    changes.dates_stay_true(loaded, moved, ledger, on)
+  }
+
   office.save(office_path, edit ledger, finished_on)
   second.carry_out(folder)
   drive.tidy_holding(folder)
