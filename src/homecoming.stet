@@ -62,10 +62,11 @@ fn warn_of_access(path: Str) {
 }
 
 fn make_folders_above(top: io.Folder, number: Int, place: Str, edit remaker: Remaker) {
-  remaker.check_way(top, place)
-  for missing in folders.missing_above(top, place) {
-    if not remaker.remake(top, number, missing) { warn_of_access(missing) }
-    remaker.check_way(top, place)
+  missing = folders.missing_above(top, place)
+  if not missing.is_empty() { remaker.check_way(top, place) }
+  for folder in missing {
+    if not remaker.remake(top, number, folder) { warn_of_access(folder) }
+    if file_details.metadata_in(top, folder) is some(seen) { remaker.check(top, folder, seen) }
   }
 
   drive.sync_folder_of(top, place)
@@ -109,7 +110,8 @@ fn put_back(top: io.Folder, convoy: Convoy, number: Int, path: Str, edit remaker
 }
 
 fn Homecoming.note_failure(edit self, path: Str, failure: io.Error) {
-  edit noted = if failure.reason is :changed | :exists { @overtaken } else { @problems }
+  is_overtaken = failure.reason is :changed | :exists | :link | :not_folder
+  edit noted = if is_overtaken { @overtaken } else { @problems }
   noted.add(stays(path, failure))
 }
 

@@ -356,6 +356,21 @@ test "a new folder doesn't take the name of one that returns in the same run" wi
   })
 }
 
+test "a file and a folder of one name both return in one run" with scenarios {
+  (file, folder) = each(("B8", "B9"), ("B9", "B8"))
+  below = each("x", "b/x", "b.app/x")
+  with_files(["Lost property/{file}/a"[..], "Lost property/{folder}/a/{below}"[..]], () => {
+    expect run_command("apply drive").exit_code == 0
+    expected: List<Text> = if file == "B8" {
+      ["a", "a (returned)/{below}"]
+    } else {
+      ["a (returned)", "a/{below}"]
+    }
+
+    expect paths_on_drive() == expected
+  })
+}
+
 test "a folder that's made again counts as the runner's, even if the disk maps their id"
     with scenarios {
   with_files(["ann/tax.pdf"], () => {
