@@ -320,9 +320,8 @@ Only tested: remembering the old folder, that the mode is as open as it can be, 
 owner and group, and that a run which is cut short lets nobody in.
 
 **Folders whose place is taken.** Checked before each file returns: each folder that's looked at on
-its way is a real one, and belongs to its old owner, if that's known, or else to whoever runs the
-command or whomever this run made it for. The file moves through the very folder that was checked,
-unless that can't be read.
+its way is a real one. If its old owner is known, it's theirs or the runner's, or this run has just
+made it. The file moves through the very folder that was checked, unless that can't be read.
 
 Only tested: that every folder on the way is looked at, matching it with the old one, the choice of
 new names, and all that's said of projects: telling which folders are ones, and that each comes back
