@@ -1,20 +1,14 @@
 # Notes
 
-## Open questions
-- **Should a project's links come back?** They're never held, so one is lost if the emptied folder
-  is deleted, and stays behind if the project returns to a new folder. That goes for a linked `.git`
-  and for the links inside a .framework. The ticket only asks for empty folders, and the program
-  makes no links.
-- **Is a package another one if it has only new names?** That can't be told from a file that was
-  saved in the emptied folder, so the held files join it. A repository of another kind can be told,
-  and rule 15 sends the held one to a new folder, though no name is taken.
-- **What if a name is taken while a project is half moved?** The ticket sends all its held files to
-  a new folder, but that would split it, against rule 15. So only the files whose names are taken go
-  there.
-
-### Decided
+## Decided
 SPEC.md is a brief, and left these open. The owner has decided them.
 
+- **Should a project's links come back?** No. Links are never held or made again, so one is lost if
+  the emptied folder is deleted, and stays behind if the project returns to a new folder.
+- **Is a package another one if it has only new names?** No. That can't be told from a file that was
+  saved in the emptied folder, so the held files join it.
+- **What if a name is taken while a project is half moved?** The rest still joins it, and only the
+  files whose names are taken go to a new folder.
 - **What if a delivery's day is before its notice was written?** It's refused, if a bundle is
   waiting for that notice.
 - **When was an older ledger's notice written?** On the day that the ledger was last saved by a
@@ -22,7 +16,8 @@ SPEC.md is a brief, and left these open. The owner has decided them.
 - **How long are the periods?** 90 idle days, 14 days of notice and 30 of holding, unless the
   office's policy says otherwise.
 - **What if a notice can never be delivered?** Its bundles wait for good. To move on, take the
-  member's rows out of the upload list, and the front desk gets the notice in their place.
+  member's rows out of the upload list. The front desk gets the notice for a file that then has no
+  uploader, but nobody stands in for them on a file that somebody else uploaded too.
 - **Whose is a file that isn't in the upload list?** It might be anybody's, so only the front
   desk's notice names it. The members who share its bundle are told just how many such files it has.
 - **Whose is a file that several members uploaded?** It's each one's, and each has to be told.
@@ -114,7 +109,8 @@ SPEC.md is a brief, and left these open. The owner has decided them.
 - If the upload list gives someone a file of an open bundle that they haven't been told about, they
   get a new notice and both periods from its delivery, even if the bundle is in holding already.
 - A new notice takes the place of one that's still in the outbox. If the old one had been sent,
-  recording its delivery still counts for the bundles that it listed.
+  recording its delivery still counts for the bundles that it listed. But if either of the two
+  bounces, a bundle that was waiting for both needs a third.
 - `delivered --on` always accepts today, even if a clock that ran ahead dated the notice later. It
   refuses a day after today even if no bundle is waiting.
 - If an older ledger has no `latest_day`, its notice counts as written when the last bundle that it
