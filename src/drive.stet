@@ -6,7 +6,8 @@ import unicode
 import unix { Process }
 import ./absences { Absences }
 import ./bundles { Bundle, File, Stamp, is_due }
-import ./grouping { is_below, is_too_deep, join_path, split_path }
+import ./drive_paths { is_below, is_too_deep, join_path, split_path }
+import ./grouping
 import ./names { spare_file_name }
 import ./surveys { Sighting }
 
@@ -265,17 +266,15 @@ pub fn free_path(drive: io.Folder, path: Str) -> Text {
   target
 }
 
-// A killed run may have made the folder that `path` is in without syncing it. If it has gone just
-// now, nothing is known of it, so it's made private.
-pub fn sync_folder_of(drive: io.Folder, path: Str) {
-  (folder, _) = split_path(path)
+// A killed run may have made the folder without syncing it. If it has gone just now, nothing is
+// known of it, so it's made private.
+pub fn make_and_sync_folder(drive: io.Folder, folder: Str) {
   if not folder.is_empty() { drive.make_folders(folder, mode: 0o700) }
 }
 
 // Returns none for the top of the drive, and for a folder that can't be read, which may still take
 // a file.
-pub fn open_folder_of(drive: io.Folder, path: Str) -> io.Folder? {
-  (folder, _) = split_path(path)
+pub fn open_folder(drive: io.Folder, folder: Str) -> io.Folder? {
   if folder.is_empty() { return none }
   drive.subfolder(folder) catch io.Error { reason: :denied, .. } { return none }
 }

@@ -14,9 +14,10 @@ fn drive_with(paths: [Str]) -> (io.Folder, Bundle) {
 }
 
 fn return_file(drive: io.Folder, path: Str) -> Text {
-  sync_folder_of(drive, path)
+  (folder, _) = split_path(path)
+  make_and_sync_folder(drive, folder)
   target = free_path(drive, path)
-  put_back(drive, 7, path, target, open_folder_of(drive, path))
+  put_back(drive, 7, path, target, open_folder(drive, folder))
   target
 }
 

@@ -4,7 +4,7 @@ import io
 import unix { Metadata, Process }
 import ./bundles { Bundle }
 import ./drive
-import ./grouping { is_too_deep, split_path }
+import ./drive_paths { folders_above, folders_down_to, is_too_deep, split_path }
 import ./permissions { Access, Mode, mode_in_place_of, private_mode }
 
 // For each bundle's number, the folders above its files as they were when it entered holding, and
@@ -13,17 +13,6 @@ pub type HeldFolders = Map<Int, Map<Text, Access>>
 
 // Some folders, each as every bundle with a returning file below it knew it.
 pub type Views = Map<Text, List<Access?>>
-
-// Returns the folders that a path is in, outermost first.
-pub fn folders_above(path: Str) -> List<Str> {
-  var folders = List<Str>(), folder = split_path(path).0
-  while not folder.is_empty() {
-    folders.push(folder)
-    folder = split_path(folder).0
-  }
-
-  folders.reversed()
-}
 
 fn access_of(folder: io.Folder) -> Access {
   seen = file_details.metadata_of(folder)
@@ -127,25 +116,25 @@ pub fn Remaker.check(self, top: io.Folder, folder: Str, seen: Metadata) {
   }
 }
 
-// Checks each folder that's above `path`, as far as they exist.
-pub fn Remaker.check_way(self, top: io.Folder, path: Str) {
+// Checks a folder and each that's above it, as far as they exist.
+pub fn Remaker.check_way(self, top: io.Folder, innermost: Str) {
   claim if succeeds {
     every file_details.metadata_in(_, looked_at) returned found {
       if found is some(seen) { @is_safe(looked_at, seen) }
     }
   }
 
-  for folder in folders_above(path) {
+  for folder in folders_down_to(innermost) {
     seen = file_details.metadata_in(top, folder) else return
     @check(top, folder, seen)
   }
 }
 
-// Returns the folders that have to be made for a file, outermost first.
-pub fn missing_above(top: io.Folder, path: Str) -> List<Str> {
-  from path
+// Returns the folders that have to be made for this one to exist, outermost first.
+pub fn missing_down_to(top: io.Folder, innermost: Str) -> List<Str> {
+  from innermost
 
-  folders = folders_above(path)
+  folders = folders_down_to(innermost)
   var present = folders.size
   while present > 0 and not top.exists(folders[present - 1]) { present -= 1 }
   copy folders[present..]
@@ -179,7 +168,7 @@ pub fn Remaker.remake(edit self, top: io.Folder, number: Int, path: Str) -> Bool
     and (known.user, known.group, known.mode) == (made.user, made.group, mode)
 
   draft.sync()
-  drive.sync_folder_of(top, path)
+  drive.make_and_sync_folder(top, split_path(path).0)
   held.rename_new(draft_name, path, into: top) catch io.Error { reason: :exists, .. } {
     return true  // Somebody has just made it, so it's judged like any other that's there.
   }

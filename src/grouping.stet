@@ -1,6 +1,7 @@
 // Decides which files belong together.
 import system { FileKind }
 import unicode
+import ./drive_paths { split_path }
 
 // Files that were saved this close together count as one sitting's work.
 const sitting_gap = 1h
@@ -23,25 +24,6 @@ const package_extensions: List<Text> = [
 
 // `path` is relative to the drive.
 pub data Candidate { path: Str, modified: Moment }
-
-// Returns the folder that a path is in, which is "" at the top of the drive, and its last name.
-pub fn split_path(path: Str) -> (Str, Str) {
-  (before, after) = path.cut_last('/')
-  if after is some(name) { (before, name) } else { ("", path) }
-}
-
-pub fn join_path(folder: Str, name: Str) -> Text {
-  if folder.is_empty() { name } else { "{folder}/{name}" }
-}
-
-pub fn is_below(path: Str, folder: Str) -> Bool {
-  path.strip_prefix(folder) is some(rest) and rest.starts_with("/")
-}
-
-// The most names that a folder's path may have. Reading a runaway tree would stall the run.
-const max_depth = 100
-
-pub fn is_too_deep(folder: Str) -> Bool { folder.count("/") >= max_depth }
 
 // Whether what follows a dot is an extension, as in .odt or .7z, and not more of the name, as in
 // "15.01.2024 minutes" or "1. Intro".

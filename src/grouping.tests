@@ -159,5 +159,3 @@ test "only a folder that's part of a project is widened" {
     "site/.git/HEAD", "own/a",
   ])) == ["own/tax", "site", "lib", "x.app"]
 }
-
-expect is_below("a/b/c", "a") and not is_below("ab/c", "a") and not is_below("a", "a")

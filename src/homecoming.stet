@@ -3,8 +3,8 @@
 import file_details
 import io
 import ./drive
+import ./drive_paths { split_path }
 import ./folders { Remaker }
-import ./grouping { split_path }
 import ./ledger { Ledger }
 import ./report { warn }
 import ./review { Plan }
@@ -61,15 +61,15 @@ fn warn_of_access(path: Str) {
   warn("{path} had to be made again, and may not be as it was, so check who may use it")
 }
 
-fn make_folders_above(top: io.Folder, number: Int, place: Str, edit remaker: Remaker) {
-  missing = folders.missing_above(top, place)
-  if not missing.is_empty() { remaker.check_way(top, place) }
+fn make_way(top: io.Folder, number: Int, innermost: Str, edit remaker: Remaker) {
+  missing = folders.missing_down_to(top, innermost)
+  if not missing.is_empty() { remaker.check_way(top, innermost) }
   for folder in missing {
     if not remaker.remake(top, number, folder) { warn_of_access(folder) }
     if file_details.metadata_in(top, folder) is some(seen) { remaker.check(top, folder, seen) }
   }
 
-  drive.sync_folder_of(top, place)
+  drive.make_and_sync_folder(top, innermost)
 }
 
 // Fails if a project's first file is no longer where it was put.
@@ -83,8 +83,8 @@ fn check_anchor(top: io.Folder, convoy: Convoy, next: Str) {
 fn put_back(top: io.Folder, convoy: Convoy, number: Int, path: Str, edit remaker: Remaker) {
   // The way to the file's place has been checked, and so has the open folder that it enters.
   claim before drive.put_back(_, _, _, _, into) {
-    last drive.open_folder_of(_, own_place) returned _
-      and after drive.open_folder_of returned _ { Remaker.check_way(_, _, own_place) returned _ }
+    last drive.open_folder(_, own_folder) returned _
+      and after drive.open_folder returned _ { Remaker.check_way(_, _, own_folder) returned _ }
       and if into is some(entered) {
         any file_details.metadata_of<io.Folder>(looked_at) returned seen {
           identical(looked_at, entered) and Remaker.check(_, _, _, seen) returned _
@@ -93,17 +93,16 @@ fn put_back(top: io.Folder, convoy: Convoy, number: Int, path: Str, edit remaker
   }
 
   place = convoy.place_of(path)
+  (folder, _) = split_path(place)
   check_anchor(top, convoy, path)
-  make_folders_above(top, number, place, edit remaker)
+  make_way(top, number, folder, edit remaker)
   target = if convoy.route.is_project { place } else { drive.free_path(top, place) }
 
   // It's opened before the last look, so that nobody can swap it for their own after that.
-  parent = drive.open_folder_of(top, place)
-  if parent is some(opened) {
-    remaker.check(top, split_path(place).0, file_details.metadata_of(opened))
-  }
+  parent = drive.open_folder(top, folder)
+  if parent is some(opened) { remaker.check(top, folder, file_details.metadata_of(opened)) }
 
-  remaker.check_way(top, place)
+  remaker.check_way(top, folder)
   check_anchor(top, convoy, path)
   drive.put_back(top, number, path, target, parent)
   if target != place { warn("{place} is taken, so the held file is now {target}") }
@@ -117,16 +116,14 @@ fn Homecoming.note_failure(edit self, path: Str, failure: io.Error) {
 
 // It stops at the first failure, since the rest may then have to go elsewhere.
 fn put_back_project(top: io.Folder, convoy: Convoy, edit remaker: Remaker) {
-  remaker.check_way(top, convoy.route.to)
+  remaker.check_way(top, split_path(convoy.route.to).0)
   clear = convoy.clear_part(top) else fail top.error(convoy.route.to, :changed)
 
   // The folders come first, since they're forgotten once the last file has left holding.
   any_number = clear.files.values()[0]
   for folder, _ in clear.views {
     place = clear.place_of(folder)
-    if not top.exists(place) {
-      make_folders_above(top, any_number, "{place}/", edit remaker)
-    }
+    if not top.exists(place) { make_way(top, any_number, place, edit remaker) }
   }
 
   for path, number in clear.files { put_back(top, clear, number, path, edit remaker) }

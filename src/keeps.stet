@@ -2,7 +2,7 @@
 import json { Json }
 import time { Date }
 import ./bundles { File }
-import ./grouping { is_below }
+import ./drive_paths { is_below }
 import ./owners { Member, Uploads, path_key }
 import ./surveys { Sighting }
 

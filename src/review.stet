@@ -6,7 +6,7 @@ import ./bundles {
   is_carried_over, is_divided, is_due, is_new,
 }
 import ./changes { has_no_new_dates, has_true_dates, keeps_claims, retains_keeps }
-import ./grouping { is_below, is_too_deep, split_path }
+import ./drive_paths { is_below, is_too_deep, split_path }
 import ./keeps { Keeps, Tally, are_uncovered, has_covered_file, has_ended, is_covered }
 import ./ledger { Ledger }
 import ./owners { Attribution, Uploads }

@@ -5,8 +5,11 @@ import json { Json }
 import unix { Process }
 import ./bundles { File }
 import ./drive
-import ./folders { Views, folders_above, is_displaced }
-import ./grouping { enclosing_project, is_below, join_path, repository_marks, split_path }
+import ./drive_paths {
+  folders_above, folders_down_to, is_at_or_below, is_below, join_path, split_path,
+}
+import ./folders { Views, is_displaced }
+import ./grouping { enclosing_project, repository_marks }
 import ./ledger { Ledger }
 import ./names { spare_folder_name }
 
@@ -41,14 +44,9 @@ pub fn Convoy.place_of(self, path: Str) -> Text {
   @route.to.split('/').list()[..=path.count("/")].join("/")
 }
 
-// The convoy's own folder and those above it, outermost first.
-fn Convoy.way(self) -> List<Text> {
-  if @folder.is_empty() { [] } else { folders_above("{@folder}/").map(folder => Text(folder)) }
-}
-
 // Returns each folder that gets another name, and where it goes.
 pub fn Convoy.detours(self) -> List<(Text, Text)> {
-  @way().filter_map(folder => {
+  folders_down_to(@folder).filter_map(folder => {
     place = @place_of(folder)
     if split_path(place).1 == split_path(folder).1 { none } else { (folder, place) }
   })
@@ -59,14 +57,14 @@ fn Convoy.add(edit self, number: Int, paths: [Text], ledger: Ledger) {
   known = ledger.held_folders.get(number) else Map()
   for path in paths { @files[path] = number }
 
-  var ends = copy paths
+  var innermost = paths.map(path => Text(split_path(path).0))
   if ledger.held_projects.get(number) is some(root) {
     if root == @folder { @was_held_whole = true }
-    ends += known.keys().filter(folder => is_below(folder, root)).map(folder => "{folder}/")
+    innermost += known.keys().filter(folder => is_below(folder, root))
   }
 
-  for path in ends {
-    for folder in folders_above(path) {
+  for last in innermost {
+    for folder in folders_down_to(last) {
       @views.get_or_insert(folder, []).push_unique(known.get(folder))
     }
   }
@@ -181,7 +179,7 @@ pub fn Convoy.clear_part(self, top: io.Folder) -> Convoy? {
     return none
   }
 
-  views = @views.filter((folder, _) => not blocked.any(outer => is_below("{folder}/", outer)))
+  views = @views.filter((folder, _) => not blocked.any(outer => is_at_or_below(folder, outer)))
   Convoy { ..self, files, views }
 }
 
@@ -219,7 +217,7 @@ pub fn Bookings.new(convoys: [Convoy], routes: Routes) -> Bookings {
 }
 
 fn Bookings.add(edit self, convoy: Convoy) {
-  for folder in convoy.way() { @folder_at[convoy.place_of(folder)] = folder }
+  for folder in folders_down_to(convoy.folder) { @folder_at[convoy.place_of(folder)] = folder }
 }
 
 // Books a place for a folder, unless something else has it. So its convoys all share the first,
@@ -254,7 +252,7 @@ fn Convoy.divert(
 // Sends the convoy around whatever is in its way.
 pub fn Convoy.find_route(edit self, top: io.Folder, edit bookings: Bookings) {
   var attempt = 0
-  for folder in @way() {
+  for folder in folders_down_to(@folder).map(folder => Text(folder)) {
     attempt = 0
     while @is_displaced_at(top, folder) { @divert(top, folder, edit attempt, edit bookings) }
   }

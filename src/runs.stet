@@ -5,8 +5,9 @@ import ./absences { Absences }
 import ./bundles { are_divided }
 import ./changes { has_no_new_holding, has_true_dates }
 import ./drive
+import ./drive_paths { is_too_deep }
 import ./folders { HeldFolders }
-import ./grouping { enclosing_project, is_too_deep }
+import ./grouping { enclosing_project }
 import ./homecoming
 import ./ledger { Ledger, Moves }
 import ./notices
