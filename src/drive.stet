@@ -7,8 +7,8 @@ import unix { Process }
 import ./absences { Absences }
 import ./bundles { Bundle, File, Stamp, is_due }
 import ./drive_paths { is_below, is_too_deep, join_path, split_path }
-import ./grouping
 import ./names { spare_file_name }
+import ./projects { Projects }
 import ./surveys { Sighting }
 
 // The file a/b of bundle 7 is held at "Lost property/B7/a/b". So its place says where it belongs,
@@ -17,7 +17,7 @@ pub const holding_folder = "Lost property"
 
 pub data Scan {
   sightings: List<Sighting>,
-  repositories: Set<Text>,      // by what's on the drive and in holding together
+  projects: Projects,           // by what's on the drive and in holding together
   unread_folders: List<Text>,   // those that can't be read, or are too deep
   skipped_folders: List<Text>,  // for each of those, itself or the project that it's part of
 }
@@ -70,16 +70,16 @@ pub fn scan(drive: io.Folder) -> Scan {
     if entry.stat.kind is :file { sighting(entry.name, stamp_of(entry.stat)) } else { none }
   })
 
-  repositories = grouping.repositories(entries.filter_map(entry => {
+  projects = Projects.find(entries.filter_map(entry => {
     ((try sighting(entry.name, stamp_of(entry.stat))).file.path, entry.stat.kind)
   }))
 
-  skipped_folders = grouping.widen_to_projects(unread_folders, repositories)
+  skipped_folders = projects.widen(unread_folders)
   sightings.retain(seen => {
     seen.held_in is not none or not skipped_folders.any(folder => is_below(seen.file.path, folder))
   })
 
-  Scan { sightings, repositories, unread_folders, skipped_folders }
+  Scan { sightings, projects, unread_folders, skipped_folders }
 }
 
 // Whether there's a file or a folder at a path that's in NFC, however the disk spells its accents.

@@ -1,13 +1,16 @@
-fn repositories_of(files: [Str]) -> Set<Text> {
-  repositories(files.map(path => (Text(path), FileKind.file)))
+import system { FileKind }
+import ./projects { package_extensions }
+
+fn projects_of(files: [Str]) -> Projects {
+  Projects.find(files.map(path => (Text(path), FileKind.file)))
 }
 
 // Groups files that are given as a path and the minute when it was saved.
 fn grouped(files: [(Str, Int)]) -> List<Text> {
   candidates =
     files.map(((path, minute)) => { Candidate { path, modified: Moment.epoch() + 1m * minute } })
-  roots = repositories_of(files.map(file => file.0))
-  group(candidates, roots).map(positions => positions.map(at => files[at].0).join(" + "))
+  found = projects_of(files.map(file => file.0))
+  group(candidates, found).map(positions => positions.map(at => files[at].0).join(" + "))
 }
 
 test "versions and formats of a name share a stem" {
@@ -53,7 +56,7 @@ test "groups are what chains of related files reach" (samples: List<Sample>) {
     Candidate { path: paths[at], modified: Moment.epoch() + 1m * minutes[samples[at].time] }
   })
 
-  groups = group(candidates, Set())
+  groups = group(candidates, Projects.find([]))
   expect groups.flat_map(positions => positions).sorted() == List.filled_by(samples.size, at => at)
 
   for positions in groups {
@@ -108,7 +111,7 @@ test "every ending counts in any mix of upper and lower case" (is_upper: [Bool; 
 
     expect grouped([("{root}/Data/a", 0), ("{root}/Index", 900), ("{root}s/b", 0)])
       == ["{root}/Data/a + {root}/Index", "{root}s/b"]
-    expect widen_to_projects(["{root}/Data"], Set()) == [root]
+    expect Projects.find([]).widen(["{root}/Data"]) == [root]
   }
 }
 
@@ -152,10 +155,4 @@ test "any two versions of a name are together, and apart from another name" (
   (a, b) = (one.name(title.first, title.second), other.name(title.first, title.second))
   unrelated = one.name("party", "photos")
   expect grouped([(a[..], 0), (b[..], 100), (unrelated[..], 200)]) == ["{a} + {b}", unrelated]
-}
-
-test "only a folder that's part of a project is widened" {
-  expect widen_to_projects(["own/tax", "site/src/a", "lib/.git", "x.app/b"], repositories_of([
-    "site/.git/HEAD", "own/a",
-  ])) == ["own/tax", "site", "lib", "x.app"]
 }

@@ -42,7 +42,7 @@ pub fn plan(ledger: Ledger, top: io.Folder, reviewed: Plan) -> Homecoming {
     (step.bundle.number, copy try step.bundle.files.last())
   }))
 
-  var convoys = routes.gather(returning, ledger, reviewed.repositories)
+  var convoys = routes.gather(returning, ledger, reviewed.projects)
   var bookings = Bookings(convoys, ledger.routes), ready = List<Convoy>(), problems = Set<Text>()
   for edit convoy in convoys {
     {

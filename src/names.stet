@@ -1,7 +1,7 @@
 // The names under which things come back when their own have been taken.
 import system
 import unicode
-import ./grouping { package_ending }
+import ./projects { package_ending }
 
 const max_name_bytes = 255
 

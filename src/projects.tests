@@ -155,3 +155,9 @@ test "a claimed bare repository gets its empty folder refs back" with scenarios 
     expect rights_of("site.git/refs") is not none
   })
 }
+
+test "only a folder that's part of a project is widened" {
+  found = Projects.find([("site/.git/HEAD", :file), ("own/a", :file)])
+  expect found.widen(["own/tax", "site/src/a", "lib/.git", "x.app/b"])
+    == ["own/tax", "site", "lib", "x.app"]
+}

@@ -10,6 +10,7 @@ import ./drive_paths { is_below, is_too_deep, split_path }
 import ./keeps { Keeps, Tally, are_uncovered, has_covered_file, has_ended, is_covered }
 import ./ledger { Ledger }
 import ./owners { Attribution, Uploads }
+import ./projects { Projects }
 import ./returns { is_recorded, is_remembered, record_returns, renews_only }
 import ./surveys {
   Sighting, Survey, is_at_place_of, is_in_bundle, is_missing, is_now, related_groups,
@@ -18,7 +19,7 @@ import ./surveys {
 // All that a run has learned from outside the ledger.
 pub data Facts {
   sightings: List<Sighting>,
-  repositories: Set<Text>,
+  projects: Projects,
   skipped_folders: List<Text>,  // the scan says nothing of what's in these
   uploads: Uploads,
   policy: Policy,
@@ -119,7 +120,7 @@ pub data Plan {
   opened: List<Bundle>,    // the bundles that go on notice now
   strays: List<Sighting>,  // files in holding that no bundle accounts for, which go back
   kept: List<Tally>,       // the keeps that are in force
-  repositories: Set<Text>,
+  projects: Projects,
 }
 
 pub fn is_idle(last_used: Date?, policy: Policy, today: Date) -> Bool {
@@ -359,7 +360,7 @@ pub fn review(edit ledger: Ledger, facts: Facts) -> Plan {
   // The period ends on time. Only a return starts it again, and once it's over for a group of files
   // that are in no bundle and under no keep, they go on notice.
   claim renews_only(old ledger, ledger, result.steps, result.strays, facts)
-  claim every group in related_groups(facts.sightings, facts.repositories) {
+  claim every group in related_groups(facts.sightings, facts.projects) {
     if every at in group {
       facts.sightings.get(at) is some(seen)
         and not is_in_bundle(seen, old ledger.bundles)
@@ -370,7 +371,7 @@ pub fn review(edit ledger: Ledger, facts: Facts) -> Plan {
     }
   }
 
-  survey = Survey(ledger.bundles, facts.sightings, facts.repositories)
+  survey = Survey(ledger.bundles, facts.sightings, facts.projects)
   steps = judge_open_bundles(ledger, survey, facts)
   ledger.bundles = still_open(steps)
   strays = survey.strays()
@@ -378,5 +379,5 @@ pub fn review(edit ledger: Ledger, facts: Facts) -> Plan {
   ledger.keeps.retain((_, term) => term.is_in_force(facts.today))
   opened = open_abandoned_bundles(edit ledger, survey, facts)
   kept = keeps.tally(ledger.keeps, facts.sightings, facts.uploads)
-  Plan { steps, opened, strays, kept, repositories: facts.repositories }
+  Plan { steps, opened, strays, kept, projects: facts.projects }
 }

@@ -12,7 +12,7 @@ fn facts_on(today: Int, take sightings: List<Sighting>, rows: Str = "") -> Facts
   uploads = Uploads.parse("path,member,date\n{rows}") catch _ { panic("the rows are valid") }
   Facts {
     sightings,
-    repositories: Set(),
+    projects: Projects.find([]),
     skipped_folders: [],
     uploads,
     policy: Policy {},

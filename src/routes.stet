@@ -9,9 +9,9 @@ import ./drive_paths {
   folders_above, folders_down_to, is_at_or_below, is_below, join_path, split_path,
 }
 import ./folders { Views, is_displaced }
-import ./grouping { enclosing_project, repository_marks }
 import ./ledger { Ledger }
 import ./names { spare_folder_name }
+import ./projects { Projects, is_repository }
 
 pub data Route {
   to: Text,  // it has as many names as the folder's own path
@@ -72,22 +72,19 @@ fn Convoy.add(edit self, number: Int, paths: [Text], ledger: Ledger) {
 
 // Returns the folder of a file's convoy, and its route so far. A project that's on its way is still
 // one, even if what marked it has left holding.
-fn start_of(number: Int, path: Str, routes: Routes, projects: Set<Text>) -> (Text, Route) {
+fn start_of(number: Int, path: Str, routes: Routes, projects: Projects) -> (Text, Route) {
   for folder in folders_above(path) {
     if routes.get((number, folder)) is some(route) and route.is_project { return (folder, route) }
   }
 
-  if enclosing_project(path, projects) is some(root) {
-    return (root, Route { to: root, is_project: true })
-  }
+  if projects.enclosing(path) is some(root) { return (root, Route { to: root, is_project: true }) }
 
   (folder, _) = split_path(path)
   (folder, routes.get((number, folder)) else Route { to: folder })
 }
 
-// `returning` has the bundle's number and the path of each file. `projects` are the folders that
-// are known to be ones, whatever their names.
-pub fn gather(returning: [(Int, Text)], ledger: Ledger, projects: Set<Text>) -> List<Convoy> {
+// `returning` has the bundle's number and the path of each file.
+pub fn gather(returning: [(Int, Text)], ledger: Ledger, projects: Projects) -> List<Convoy> {
   var parts = Map<(Int, Text, Route), List<Text>>()
   for (number, path) in returning {
     (folder, route) = start_of(number, path, ledger.routes, projects)
@@ -128,21 +125,21 @@ fn Convoy.has(self, name: Str) -> Bool {
   @files.has("{@folder}/{name}") or @views.has("{@folder}/{name}")
 }
 
-// Whether a project's place has become a repository of another kind. If an earlier version split
-// the project, what marks it there may be its own. So may a link, since that's never held.
+// Whether a project's place has become a repository of another kind.
 fn Convoy.has_rival(self, top: io.Folder) -> Bool {
-  if not (@was_held_whole or @has("HEAD") or repository_marks.any(mark => @has(mark))) {
+  // If an earlier version split the project, what marks it there may be its own. But not if this
+  // part is a repository itself, whose `objects` may have stayed behind because it was empty.
+  if not (@was_held_whole or is_repository(mark => mark is :objects or @has(mark.entry))) {
     return false
   }
 
-  place = @route.to
-  repository_marks.any(mark => {
-    not @has(mark) and top.stat("{place}/{mark}")?.kind is some(:file | :folder)
+  is_repository(mark => {
+    if @has(mark.entry) { return false }
+    found = top.stat("{@route.to}/{mark.entry}") else return false
+
+    // A link is never held, so it may be this project's own.
+    found.kind is not :link and mark.can_be(found.kind)
   })
-    or (not @has("HEAD")
-      and not @has("objects")
-      and top.stat("{place}/HEAD")?.kind == :file
-      and top.stat("{place}/objects")?.kind == :folder)
 }
 
 // Whether part of a project is at its place already, or was and has been replaced.

@@ -7,7 +7,6 @@ import ./changes { has_no_new_holding, has_true_dates }
 import ./drive
 import ./drive_paths { is_too_deep }
 import ./folders { HeldFolders }
-import ./grouping { enclosing_project }
 import ./homecoming
 import ./ledger { Ledger, Moves }
 import ./notices
@@ -34,9 +33,13 @@ fn make_plan(edit ledger: Ledger, folder: io.Folder, office_path: Path, day: Dat
     warn("skipped {name}, {if cause == name { "which" } else { "since {cause}" }} {fault}")
   }
 
+  // A held project is still one, even if what marked it has gone.
+  var projects = copy scan.projects
+  for _, root in ledger.held_projects { projects.add(root) }
+
   facts = Facts {
     sightings: scan.sightings,
-    repositories: scan.repositories.union(Set.of(ledger.held_projects.values())),
+    projects,
     skipped_folders: scan.skipped_folders,
     uploads,
     policy,
@@ -78,8 +81,7 @@ fn update_held_folders(edit ledger: Ledger, folder: io.Folder, plan: Plan) {
   ledger.held_projects.retain((number, _) => wanted.has(number))
   for step in plan.steps {
     if step.verdict is not :hold { continue }
-    project =
-      enclosing_project(step.bundle.files[0].path, plan.repositories).map(root => Text(root))
+    project = plan.projects.enclosing(step.bundle.files[0].path).map(root => Text(root))
     folders.remember(edit ledger.held_folders, folder, step.bundle, project)
     if project is some(root) { ledger.held_projects[step.bundle.number] = root }
   }

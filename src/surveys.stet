@@ -1,6 +1,7 @@
 // Matches the files that a scan found with the bundles that the ledger has open.
 import ./bundles { Bundle, File, Stamp }
 import ./grouping
+import ./projects { Projects }
 
 // A file that was found on the drive, or in the holding folder under the bundle `held_in`.
 pub data Sighting { file: File, held_in: Int? = none }
@@ -44,17 +45,17 @@ pub spec fn is_in_bundle(seen: Sighting, open: [Bundle]) -> Bool {
   }
 }
 
-pub fn related_groups(sightings: [Sighting], repositories: Set<Text>) -> List<List<Int>> {
+pub fn related_groups(sightings: [Sighting], projects: Projects) -> List<List<Int>> {
   candidates = sightings.map(seen => {
     grouping.Candidate { path: seen.file.path, modified: seen.file.stamp.modified.moment() }
   })
 
-  grouping.group(candidates, repositories)
+  grouping.group(candidates, projects)
 }
 
-pub fn Survey.new(open: [Bundle], sightings: [Sighting], repositories: Set<Text>) -> Survey {
+pub fn Survey.new(open: [Bundle], sightings: [Sighting], projects: Projects) -> Survey {
   from sightings
-  claim result.sightings == sightings and result.groups == related_groups(sightings, repositories)
+  claim result.sightings == sightings and result.groups == related_groups(sightings, projects)
   claim every at, seen in sightings {
     result.is_tracked.get(at) == false or is_in_bundle(seen, open)
   }
@@ -65,7 +66,7 @@ pub fn Survey.new(open: [Bundle], sightings: [Sighting], repositories: Set<Text>
   var survey = Survey {
     sightings,
     positions,
-    groups: related_groups(sightings, repositories),
+    groups: related_groups(sightings, projects),
     is_tracked: List.filled(sightings.size, false),
     has_newcomer: List.filled(sightings.size, false),
   }
