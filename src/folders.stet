@@ -1,51 +1,19 @@
-// Remembers who may use the folders of held files, and makes those that have gone again.
+// Checks the folders that held files return into, and makes those that have gone again.
 import file_details
 import io
 import unix { Metadata, Process }
-import ./bundles { Bundle }
 import ./drive
-import ./drive_paths { folders_above, folders_down_to, is_too_deep, split_path }
+import ./drive_paths { folders_down_to, split_path }
 import ./permissions { Access, Mode, mode_in_place_of, private_mode }
-
-// For each bundle's number, the folders above its files as they were when it entered holding, and
-// all the others of a project.
-pub type HeldFolders = Map<Int, Map<Text, Access>>
 
 // Some folders, each as every bundle with a returning file below it knew it.
 pub type Views = Map<Text, List<Access?>>
 
-fn access_of(folder: io.Folder) -> Access {
+pub fn access_of(folder: io.Folder) -> Access {
   seen = file_details.metadata_of(folder)
   attributes = file_details.attributes(folder) catch io.Error { reason: :unsupported, .. } { [] }
   has_acl = attributes.any(name => name == "system.posix_acl_access".bytes)
   Access { user: seen.user, group: seen.group, mode: seen.mode, has_acl }
-}
-
-// What's known of a folder that has gone is kept, since a killed run may have emptied it. While
-// that run's moves stand, so is all the rest, since somebody else's folder may have the name now.
-pub fn remember(edit held: HeldFolders, top: io.Folder, bundle: Bundle, project: Text? = none) {
-  if drive.is_partly_held(top, bundle) { return }
-  edit known = held.get_or_insert(bundle.number, Map())
-  var is_there = Map<Text, Bool>()
-  for file in bundle.files {
-    for folder in folders_above(file.path) {
-      if not is_there.has(folder) {
-        is_there[folder] = top.stat(folder)?.kind == :folder
-        if is_there.get(folder) == true { known[folder] = access_of(top.subfolder(folder)) }
-      }
-
-      if is_there.get(folder) == false { break }
-    }
-  }
-
-  root = project else return
-  if is_there.get(root) != true { return }
-  for entry in top.walk(root, enter: below => not is_too_deep("{root}/{below}")) {
-    folder = "{root}/{entry.name}"
-    if entry.stat.kind is :folder and not is_there.has(folder) {
-      known[folder] = access_of(top.subfolder(folder))
-    }
-  }
 }
 
 // Whether what has a folder's name now is no place for the files that were held from it.

@@ -6,8 +6,8 @@ import ./bundles {
   Bundle, Delivery, File, Share, Stamp, are_divided, are_notices_issued, is_latest_notice,
 }
 import ./changes { has_true_dates }
-import ./folders { HeldFolders }
 import ./keeps { Keeps, are_uncovered, has_covered_file }
+import ./origins { HeldFolders, Origin }
 import ./owners { Recipient, Uploads }
 import ./routes { Routes }
 
@@ -23,7 +23,8 @@ pub data Ledger {
   returned_on: Map<Text, Date> = Map(),
   stamp_returned_on: Map<Stamp, Date> = Map(),
 
-  // A bundle leaves the ledger before its files go back, so these are kept apart from it.
+  // A bundle leaves the ledger before its files go back, so its origin is kept apart from it.
+  // That's saved in two fields, this and `held_projects`, since they came in different versions.
   held_folders: HeldFolders = Map(),
 
   // One that's past its last day stays here until the next review.
@@ -32,7 +33,6 @@ pub data Ledger {
   // The days of the notices that bundles are waiting for. Earlier versions didn't record them.
   notice_written_on: Map<Int, Date> = Map(),
 
-  // The project that a bundle was when it entered holding. What marked it may not be a file.
   held_projects: Map<Int, Text> = Map(),
 
   // Where the files that are leaving holding are bound for.
@@ -40,6 +40,22 @@ pub data Ledger {
 }
 
 pub Ledger is Json { is_saved = true }
+
+// It's empty if an earlier version held the bundle, or the ledger was lost.
+pub fn Ledger.origin_of(self, number: Int) -> Origin {
+  Origin { folders: @held_folders.get(number) else Map(), project: @held_projects.get(number) }
+}
+
+pub fn Ledger.set_origin(edit self, number: Int, take origin: Origin) {
+  Origin { folders, project } = take origin
+  @held_folders[number] = folders
+  if project is some(root) { @held_projects[number] = root }
+}
+
+pub fn Ledger.retain_origins(edit self, numbers: Set<Int>) {
+  @held_folders.retain((number, _) => numbers.has(number))
+  @held_projects.retain((number, _) => numbers.has(number))
+}
 
 // Each bundle has the same recipients with the same files, and only their notices and deliveries
 // may differ.

@@ -11,6 +11,7 @@ import ./drive_paths {
 import ./folders { Views, is_displaced }
 import ./ledger { Ledger }
 import ./names { spare_folder_name }
+import ./origins { Origin }
 import ./projects { Projects, is_repository }
 
 pub data Route {
@@ -53,19 +54,18 @@ pub fn Convoy.detours(self) -> List<(Text, Text)> {
 }
 
 // Adds some of a bundle's files. Each folder comes after those above it.
-fn Convoy.add(edit self, number: Int, paths: [Text], ledger: Ledger) {
-  known = ledger.held_folders.get(number) else Map()
+fn Convoy.add(edit self, number: Int, paths: [Text], origin: Origin) {
   for path in paths { @files[path] = number }
 
   var innermost = paths.map(path => Text(split_path(path).0))
-  if ledger.held_projects.get(number) is some(root) {
+  if origin.project is some(root) {
     if root == @folder { @was_held_whole = true }
-    innermost += known.keys().filter(folder => is_below(folder, root))
+    innermost += origin.folders.keys().filter(folder => is_below(folder, root))
   }
 
   for last in innermost {
     for folder in folders_down_to(last) {
-      @views.get_or_insert(folder, []).push_unique(known.get(folder))
+      @views.get_or_insert(folder, []).push_unique(origin.folders.get(folder))
     }
   }
 }
@@ -101,7 +101,7 @@ pub fn gather(returning: [(Int, Text)], ledger: Ledger, projects: Projects) -> L
     })
 
     if shared is none { convoys.push(Convoy { folder, route }) }
-    convoys[shared else convoys.size - 1].add(number, paths, ledger)
+    convoys[shared else convoys.size - 1].add(number, paths, ledger.origin_of(number))
   }
 
   // Those that are on their way get the first choice of places.

@@ -6,11 +6,11 @@ import ./bundles { are_divided }
 import ./changes { has_no_new_holding, has_true_dates }
 import ./drive
 import ./drive_paths { is_too_deep }
-import ./folders { HeldFolders }
 import ./homecoming
 import ./ledger { Ledger, Moves }
 import ./notices
 import ./office { Refusal }
+import ./origins { HeldFolders }
 import ./report { warn }
 import ./review { Facts, Plan, Step, is_timely }
 
@@ -71,22 +71,6 @@ pub fn preview(drive_path: Path, office_path: Path, later_day: Date?) {
   _ = make_plan(edit ledger, folder, office_path, day)
 }
 
-// Remembers the folders of the bundles that enter holding, before any file is moved. A bundle's are
-// forgotten once it's closed and has nothing left in holding.
-fn update_held_folders(edit ledger: Ledger, folder: io.Folder, plan: Plan) {
-  wanted = Set.of(
-    plan.steps.map(step => step.bundle.number) + plan.strays.filter_map(seen => seen.held_in)
-  )
-  ledger.held_folders.retain((number, _) => wanted.has(number))
-  ledger.held_projects.retain((number, _) => wanted.has(number))
-  for step in plan.steps {
-    if step.verdict is not :hold { continue }
-    project = plan.projects.enclosing(step.bundle.files[0].path).map(root => Text(root))
-    folders.remember(edit ledger.held_folders, folder, step.bundle, project)
-    if project is some(root) { ledger.held_projects[step.bundle.number] = root }
-  }
-}
-
 // Holds or removes a bundle. Returns false, having removed nothing, if somebody has touched it
 // since the scan.
 fn advance(
@@ -99,8 +83,7 @@ fn advance(
   proved require is_timely(step, absences, day)
 
   if step.verdict is :hold {
-    // They may have changed in a long run.
-    folders.remember(edit held_folders, folder, step.bundle)
+    origins.refresh(edit held_folders, folder, step.bundle)
     drive.hold_bundle(folder, step.bundle)
   }
 
@@ -205,7 +188,7 @@ pub fn apply(drive_path: Path, office_path: Path) {
   // bring back a file that the ledger is about to forget.
   if ledger.bundles.any(bundle => bundle.is_being_removed) { drive.tidy_holding(folder) }
   plan = make_plan(edit ledger, folder, office_path, today)
-  update_held_folders(edit ledger, folder, plan)
+  origins.update(edit ledger, folder, plan)
   var first = homecoming.plan(ledger, folder, plan)
   ledger.routes = first.routes
 
