@@ -2,13 +2,14 @@
 // and the moved part of a bundle that couldn't be held.
 import file_details
 import io
+import ./convoys { Convoy, gather, record }
 import ./drive
 import ./drive_paths { split_path }
 import ./folders { Remaker }
 import ./ledger { Ledger }
 import ./report { warn }
 import ./review { Plan }
-import ./routes { Bookings, Convoy, Routes }
+import ./routes { Bookings, Routes }
 
 pub data Homecoming {
   convoys: List<Convoy> = [],
@@ -42,8 +43,11 @@ pub fn plan(ledger: Ledger, top: io.Folder, reviewed: Plan) -> Homecoming {
     (step.bundle.number, copy try step.bundle.files.last())
   }))
 
-  var convoys = routes.gather(returning, ledger, reviewed.projects)
-  var bookings = Bookings(convoys, ledger.routes), ready = List<Convoy>(), problems = Set<Text>()
+  var convoys = gather(returning, ledger, reviewed.projects)
+  var bookings = Bookings(ledger.routes)
+  for convoy in convoys { bookings.add_route(convoy.folder, convoy.route) }
+
+  var ready = List<Convoy>(), problems = Set<Text>()
   for edit convoy in convoys {
     {
       convoy.anchor_to_the_rest(top, last_files)
@@ -54,7 +58,7 @@ pub fn plan(ledger: Ledger, top: io.Folder, reviewed: Plan) -> Homecoming {
     }
   }
 
-  Homecoming { convoys: ready, routes: routes.record(convoys), problems }
+  Homecoming { convoys: ready, routes: record(convoys), problems }
 }
 
 fn warn_of_access(path: Str) {
