@@ -1,18 +1,34 @@
 // Empties holding of all that the ledger doesn't keep there: bundles that return to use, strays,
-// and the moved part of a bundle that couldn't be held.
+// and the moved part of a bundle that couldn't be held. Members go on using the drive meanwhile,
+// and a run may be cut short at any point, so a return has three steps.
+//
+// 1. `plan` sorts the files into convoys, each of which goes to one place. A trip is a convoy of
+//    loose files or of a project (trips.stet). Each gets a route, which leads to its own folder
+//    unless that's taken, and else to a spare one such as "ann (returned)".
+//    - A convoy's views are its folders as its bundles knew them (origins.stet). They show whether
+//      a folder has changed hands (convoys.stet), and how to make it again (folders.stet).
+//    - Bookings keep two folders, or two projects, from choosing one place (routes.stet).
+//    - A project's place is also taken if any of its names is, or by a rival, which is a repository
+//      of another kind. Its anchor is one of its files that's there before the others, and so tells
+//      its own beginning from another project (project_convoys.stet).
+// 2. The caller saves the routes, so that a later run finishes the job in the same places.
+// 3. `carry_out` moves the files, and checks each one's way again as it does. A file whose route is
+//    no longer clear is overtaken, and stays in holding for the next plan.
 import file_details
 import io
-import ./convoys { Convoy, gather, record }
+import ./convoys { Convoy }
 import ./drive
 import ./drive_paths { split_path }
 import ./folders { Remaker }
 import ./ledger { Ledger }
+import ./project_convoys { ProjectConvoy }
 import ./report { warn }
 import ./review { Plan }
 import ./routes { Bookings, Routes }
+import ./trips { Trip, gather, routes_of }
 
 pub data Homecoming {
-  convoys: List<Convoy> = [],
+  trips: List<Trip> = [],
   routes: Routes,                // for the ledger
   problems: Set<Text> = Set(),   // what couldn't be done
   overtaken: Set<Text> = Set(),  // the same, for files that only need another route
@@ -22,19 +38,19 @@ fn stays(path: Str, cause: io.Error) -> Text {
   "couldn't put back {path}, which stays in holding: {cause}"
 }
 
-fn unkept_files(ledger: Ledger, top: io.Folder) -> List<(Int, Text)> {
-  var kept = Set<(Int, Text)>()
+fn files_to_return(ledger: Ledger, top: io.Folder) -> List<(Int, Text)> {
+  var staying = Set<(Int, Text)>()
   for bundle in ledger.bundles {
     if bundle.held_on is none { continue }
-    for file in bundle.files { kept.add((bundle.number, file.path)) }
+    for file in bundle.files { staying.add((bundle.number, file.path)) }
   }
 
-  drive.held_files(top).filter(place => not kept.has(place))
+  drive.held_files(top).filter(place => not staying.has(place))
 }
 
 // A failure here is only reported, so that it can't keep the ledger from being saved.
 pub fn plan(ledger: Ledger, top: io.Folder, reviewed: Plan) -> Homecoming {
-  returning = unkept_files(ledger, top) catch e {
+  returning = files_to_return(ledger, top) catch e {
     return Homecoming { routes: ledger.routes, problems: Set.of(["couldn't look in holding: {e}"]) }
   }
 
@@ -43,22 +59,22 @@ pub fn plan(ledger: Ledger, top: io.Folder, reviewed: Plan) -> Homecoming {
     (step.bundle.number, copy try step.bundle.files.last())
   }))
 
-  var convoys = gather(returning, ledger, reviewed.projects)
-  var bookings = Bookings(ledger.routes)
-  for convoy in convoys { bookings.add_route(convoy.folder, convoy.route) }
-
-  var ready = List<Convoy>(), problems = Set<Text>()
-  for edit convoy in convoys {
-    {
-      convoy.anchor_to_the_rest(top, last_files)
-      convoy.find_route(top, edit bookings)
-      ready.push(convoy)
-    } catch e {
-      for path, _ in convoy.files { problems.add(stays(path, e)) }
-    }
+  var trips = gather(returning, ledger, reviewed.projects), bookings = Bookings(ledger.routes)
+  for trip in trips {
+    bookings.add_route(trip.convoy().folder, trip.convoy().route)
   }
 
-  Homecoming { convoys: ready, routes: record(convoys), problems }
+  var ready = List<Trip>(), problems = Set<Text>()
+  for edit trip in trips {
+    trip.find_route(top, last_files, edit bookings) catch e {
+      for path, _ in trip.convoy().files { problems.add(stays(path, e)) }
+      continue
+    }
+
+    ready.push(trip)
+  }
+
+  Homecoming { trips: ready, routes: routes_of(trips), problems }
 }
 
 fn warn_of_access(path: Str) {
@@ -76,15 +92,15 @@ fn make_way(top: io.Folder, number: Int, innermost: Str, edit remaker: Remaker) 
   drive.make_and_sync_folder(top, innermost)
 }
 
-// Fails if a project's first file is no longer where it was put.
-fn check_anchor(top: io.Folder, convoy: Convoy, next: Str) {
-  anchor = convoy.route.anchor else return
-  if anchor.path != next and not convoy.is_at_its_place(top, anchor) {
-    fail top.error(convoy.route.to, :changed)
-  }
-}
-
-fn put_back(top: io.Folder, convoy: Convoy, number: Int, path: Str, edit remaker: Remaker) {
+// Moves a held file to `target`, whose folder has been made. `last_look` may fail to stop that.
+fn put_back(
+  top: io.Folder,
+  number: Int,
+  path: Str,
+  target: Str,
+  remaker: Remaker,
+  last_look: fn() fails io.Error,
+) {
   // The way to the file's place has been checked, and so has the open folder that it enters.
   claim before drive.put_back(_, _, _, _, into) {
     last drive.open_folder(_, own_folder) returned _
@@ -96,32 +112,34 @@ fn put_back(top: io.Folder, convoy: Convoy, number: Int, path: Str, edit remaker
       }
   }
 
-  place = convoy.place_of(path)
-  (folder, _) = split_path(place)
-  check_anchor(top, convoy, path)
-  make_way(top, number, folder, edit remaker)
-  target = if convoy.route.is_project { place } else { drive.free_path(top, place) }
-
-  // It's opened before the last look, so that nobody can swap it for their own after that.
+  // It's opened before the checks, so that nobody can swap it for their own after them.
+  (folder, _) = split_path(target)
   parent = drive.open_folder(top, folder)
   if parent is some(opened) { remaker.check(top, folder, file_details.metadata_of(opened)) }
-
   remaker.check_way(top, folder)
-  check_anchor(top, convoy, path)
+  last_look()
   drive.put_back(top, number, path, target, parent)
+}
+
+fn put_back_loose_file(
+  top: io.Folder,
+  convoy: Convoy,
+  number: Int,
+  path: Str,
+  edit remaker: Remaker,
+) {
+  place = convoy.place_of(path)
+  make_way(top, number, split_path(place).0, edit remaker)
+  target = drive.free_path(top, place)
+  put_back(top, number, path, target, remaker, () => {})
   if target != place { warn("{place} is taken, so the held file is now {target}") }
 }
 
-fn Homecoming.note_failure(edit self, path: Str, failure: io.Error) {
-  is_overtaken = failure.reason is :changed | :exists | :link | :not_folder
-  edit noted = if is_overtaken { @overtaken } else { @problems }
-  noted.add(stays(path, failure))
-}
-
 // It stops at the first failure, since the rest may then have to go elsewhere.
-fn put_back_project(top: io.Folder, convoy: Convoy, edit remaker: Remaker) {
-  remaker.check_way(top, split_path(convoy.route.to).0)
-  clear = convoy.clear_part(top) else fail top.error(convoy.route.to, :changed)
+fn put_back_project(top: io.Folder, project: ProjectConvoy, edit remaker: Remaker) {
+  root = project.convoy.route.to
+  remaker.check_way(top, split_path(root).0)
+  clear = project.clear_part(top) else fail top.error(root, :changed)
 
   // The folders come first, since they're forgotten once the last file has left holding.
   any_number = clear.files.values()[0]
@@ -130,29 +148,47 @@ fn put_back_project(top: io.Folder, convoy: Convoy, edit remaker: Remaker) {
     if not top.exists(place) { make_way(top, any_number, place, edit remaker) }
   }
 
-  for path, number in clear.files { put_back(top, clear, number, path, edit remaker) }
-  if clear.files.size < convoy.files.size { fail top.error(convoy.route.to, :exists) }
+  // Another project may take the place at any moment. The first look at the anchor is so that no
+  // folder is made in that one, and the second, once the file's folder is open, so that no file
+  // enters it.
+  for path, number in clear.files {
+    place = clear.place_of(path)
+    project.check_anchor(top, path)
+    make_way(top, number, split_path(place).0, edit remaker)
+    put_back(top, number, path, place, remaker, () => project.check_anchor(top, path))
+  }
+
+  if clear.files.size < project.convoy.files.size { fail top.error(root, :exists) }
+}
+
+fn Homecoming.note_failure(edit self, path: Str, failure: io.Error) {
+  is_overtaken = failure.reason is :changed | :exists | :link | :not_folder
+  edit noted = if is_overtaken { @overtaken } else { @problems }
+  noted.add(stays(path, failure))
 }
 
 // Its routes have to be saved first.
 pub fn Homecoming.carry_out(edit self, top: io.Folder) {
-  convoys = replace(edit @convoys, [])
-  for (folder, place) in Set.of(convoys.flat_map(convoy => convoy.detours())) {
+  trips = replace(edit @trips, [])
+  for (folder, place) in Set.of(trips.flat_map(trip => trip.convoy().detours())) {
     warn("{folder} is taken, so the held files go to {place}")
   }
 
-  var remaker = Remaker(convoys.flat_map(convoy => {
+  var remaker = Remaker(trips.flat_map(trip => {
+    convoy = trip.convoy()
     convoy.views.map((folder, views) => (convoy.place_of(folder), views))
   }))
 
-  for convoy in convoys {
-    if convoy.route.is_project {
-      put_back_project(top, convoy, edit remaker) catch e { @note_failure(convoy.folder, e) }
-      continue
-    }
-
-    for path, number in convoy.files {
-      put_back(top, convoy, number, path, edit remaker) catch e { @note_failure(path, e) }
+  for trip in trips {
+    match trip {
+      :loose(convoy) => for path, number in convoy.files {
+        put_back_loose_file(top, convoy, number, path, edit remaker) catch e {
+          @note_failure(path, e)
+        }
+      }
+      :project(project) => put_back_project(top, project, edit remaker) catch e {
+        @note_failure(project.convoy.folder, e)
+      }
     }
   }
 

@@ -5,8 +5,8 @@ import ./bundles { File }
 import ./drive_paths { folders_down_to }
 
 pub data Route {
-  to: Text,  // it has as many names as the folder's own path
-  is_project: Bool = false,
+  to: Text,                  // it has as many names as the folder's own path
+  is_project: Bool = false,  // so that a later run still takes it for one
 
   // The project's file that's at its place before any other. It shows whether what's there now is
   // the rest of this project, or another.
