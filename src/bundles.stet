@@ -27,6 +27,8 @@ pub data Share {
   delivery: Delivery? = none,
 }
 
+pub fn Share.waits_for(self, notice: Int) -> Bool { @delivery is none and @notices.has(notice) }
+
 pub type Files = List<File> where not it.is_empty()
 
 // With nobody to tell, there would be nobody to wait for.
@@ -47,6 +49,8 @@ pub data Bundle {
 pub Bundle is Json
 
 pub fn Bundle.label(self) -> Text { "B{@number}" }
+
+pub fn Bundle.waits_for(self, notice: Int) -> Bool { @shares.any(share => share.waits_for(notice)) }
 
 spec fn is_told_of(recipient: Recipient, file: File, shares: [Share]) -> Bool {
   any share in shares { share.recipient == recipient and share.paths.has(file.path) }

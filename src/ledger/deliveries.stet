@@ -24,7 +24,7 @@ pub fn Ledger.record_delivery(edit self, notice: Int, day: Date) -> Int {
       invariant every j in 0..i { bundle.shares[j] == after_delivery(before[j], notice, day) }
       invariant every j in i..before.size { bundle.shares[j] == before[j] }
 
-      if share.delivery is none and share.notices.has(notice) {
+      if share.waits_for(notice) {
         share.delivery = Delivery { notice, day }
         started += 1
       }
@@ -57,13 +57,7 @@ pub fn Ledger.record_bounce(edit self, notice: Int) -> Int {
       invariant every j in 0..i { bundle.shares[j] == after_bounce(before[j], notice) }
       invariant every j in i..before.size { bundle.shares[j] == before[j] }
 
-      relied_on_it = if share.delivery is some(delivery) {
-        delivery.notice == notice
-      } else {
-        share.notices.has(notice)
-      }
-
-      if relied_on_it {
+      if share.delivery?.notice == notice or share.waits_for(notice) {
         (share.notices, share.delivery) = ([], none)
         stopped += 1
       }

@@ -39,10 +39,6 @@ pub spec fn Ledger.is_before_notice(self, notice: Int, day: Date) -> Bool {
     }
 }
 
-fn waits_for(bundle: Bundle, notice: Int) -> Bool {
-  bundle.shares.any(share => share.delivery is none and share.notices.has(notice))
-}
-
 // Returns the first day on which the notice can have existed, or none if no bundle is waiting for
 // it.
 pub fn Ledger.earliest_delivery(self, notice: Int) -> Date? {
@@ -51,13 +47,13 @@ pub fn Ledger.earliest_delivery(self, notice: Int) -> Date? {
     every day: Date { (day < earliest) == @is_before_notice(notice, day) }
   }
 
-  if not @bundles.any(bundle => waits_for(bundle, notice)) { return none }
+  if not @bundles.any(bundle => bundle.waits_for(notice)) { return none }
 
   // The bundles' own dates count too, for a ledger that doesn't say when it was last saved. A
   // bundle waits for no notice as it enters holding, so one that it waits for there came later.
   var days = @bundles.filter_map(bundle => {
     if not bundle.shares.any(share => share.notices.has(notice)) { return none }
-    held_on = if waits_for(bundle, notice) { bundle.held_on } else { none }
+    held_on = if bundle.waits_for(notice) { bundle.held_on } else { none }
     max(bundle.opened_on, held_on else bundle.opened_on)
   })
 
