@@ -20,7 +20,7 @@ pub spec fn has_same_owners(loaded: [Bundle], saved: [Bundle]) -> Bool {
 }
 
 // Each bundle that was claimed or kept still is.
-pub spec fn keeps_claims(loaded: [Bundle], saved: [Bundle]) -> Bool {
+pub spec fn retains_claims(loaded: [Bundle], saved: [Bundle]) -> Bool {
   saved.size == loaded.size and every at, bundle in loaded {
     (bundle.claimed_on is none or saved[at].claimed_on is not none)
       and (not bundle.is_kept or saved[at].is_kept)
@@ -132,7 +132,7 @@ pub spec fn has_no_new_holding(bundle: Bundle, loaded: [Bundle]) -> Bool {
 }
 
 // Whoever was away on a day up to today still was.
-pub spec fn keeps_days_away(loaded: Absences, saved: Absences, today: Date) -> Bool {
+pub spec fn retains_days_away(loaded: Absences, saved: Absences, today: Date) -> Bool {
   every recipient: Recipient, day: Int {
     day > today.day_number()
       or is_present(loaded.of(recipient), day)

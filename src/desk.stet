@@ -270,7 +270,7 @@ pub fn keep(office_path: Path, drive_path: Path, typed: Str, until: Date?) -> Te
   path = keepable_path(typed)
   record(office_path, (edit ledger, today) => {
     folder = io.Folder.open_to_read(drive_path)
-    office.check_drive(edit ledger, drive_path, office_path)
+    office.adopt_drive(edit ledger, drive_path, office_path)
     is_known = is_known_path(path, ledger, folder) catch e {
       fail Refusal { message: "couldn't look for {typed}: {e.unquoted()}" }
     }

@@ -1,4 +1,4 @@
-// Empties holding of all that the ledger doesn't keep there: bundles that return to use, strays,
+// Empties holding of all that the ledger doesn't hold there: bundles that return to use, strays,
 // and the moved part of a bundle that couldn't be held. Members go on using the drive meanwhile,
 // and a run may be cut short at any point, so a return has three steps.
 //

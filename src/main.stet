@@ -6,8 +6,8 @@ import printf
 import time { Date }
 import ./bundles { are_divided, continues, is_divided, is_due }
 import ./changes {
-  adds_only_delivery, has_same_owners, has_true_dates, is_possible_day, keeps_claims,
-  keeps_days_away, retains_keeps,
+  adds_only_delivery, has_same_owners, has_true_dates, is_possible_day, retains_claims,
+  retains_days_away, retains_keeps,
 }
 import ./desk
 import ./drive
@@ -108,13 +108,14 @@ claim before office.save(_, saved, _) {
 }
 
 claim before office.save(_, saved, day) {
-  last office.load_ledger returned loaded and keeps_days_away(loaded.absences, saved.absences, day)
+  last office.load_ledger returned loaded
+    and retains_days_away(loaded.absences, saved.absences, day)
 }
 
 // A claim, or a keep's mark on a bundle, stays until a review has dealt with it.
 claim before office.save(_, saved, _) {
   review.review called
-    or (last office.load_ledger returned loaded and keeps_claims(loaded.bundles, saved.bundles))
+    or (last office.load_ledger returned loaded and retains_claims(loaded.bundles, saved.bundles))
 }
 
 // Who has which files only ever changes to follow the upload list.

@@ -62,8 +62,9 @@ pub fn load_ledger(office: Path, day: Date) -> Ledger {
   ledger
 }
 
-// Refuses a drive that's not the ledger's, or that would let members into the office.
-pub fn check_drive(edit ledger: Ledger, drive_path: Path, office_path: Path) {
+// Makes this the ledger's drive. It's refused if the ledger has another, or if it would let members
+// into the office.
+pub fn adopt_drive(edit ledger: Ledger, drive_path: Path, office_path: Path) {
   if io.is_within(office_path, drive_path) or io.is_within(drive_path, office_path) {
     fail Refusal { message: "the office and the drive can't be inside one another" }
   }

@@ -5,7 +5,7 @@ import ./bundles {
   Bundle, File, Files, Policy, Share, Shares, Stamp, Verdict, are_divided, continues,
   is_carried_over, is_divided, is_due, is_new,
 }
-import ./changes { has_no_new_dates, has_true_dates, keeps_claims, retains_keeps }
+import ./changes { has_no_new_dates, has_true_dates, retains_claims, retains_keeps }
 import ./drive_paths { is_below, is_too_deep, split_path }
 import ./keeps { Keeps, Tally, are_uncovered, has_covered_file, has_ended, is_covered }
 import ./ledger { Ledger }
@@ -94,19 +94,19 @@ spec fn are_steps_for(open: [Bundle], steps: [Step], facts: Facts) -> Bool {
     }
 }
 
-spec fn keeps(step: Step, bundle: Bundle) -> Bool {
+spec fn leaves_open(step: Step, bundle: Bundle) -> Bool {
   step.verdict is not :return_to_use(_)
     and bundle == Bundle { ..step.bundle, is_being_removed: step.verdict is :remove }
 }
 
-// The bundles that the ledger keeps after these steps.
+// The bundles that stay in the ledger after these steps.
 fn still_open(steps: [Step]) -> List<Bundle> {
   claim every bundle in result {
-    any step in steps { keeps(step, bundle) }
+    any step in steps { leaves_open(step, bundle) }
   }
 
   claim every step in steps {
-    step.verdict is :return_to_use(_) or any bundle in result { keeps(step, bundle) }
+    step.verdict is :return_to_use(_) or any bundle in result { leaves_open(step, bundle) }
   }
 
   steps.filter_map(step => {
@@ -165,7 +165,7 @@ fn divide(files: Files, uploads: Uploads, earlier: [Share]) -> Shares {
 pub fn divide_again(edit ledger: Ledger, uploads: Uploads) {
   claim identical(ledger, Ledger { ..old ledger, bundles: ledger.bundles })
   claim are_divided(ledger.bundles, uploads)
-  claim keeps_claims(old ledger.bundles, ledger.bundles)
+  claim retains_claims(old ledger.bundles, ledger.bundles)
   claim has_no_new_dates(old ledger.bundles, ledger.bundles)
   claim every loaded: Ledger, on: Date {
     if has_true_dates(loaded, old ledger, on) { has_true_dates(loaded, ledger, on) }

@@ -66,7 +66,7 @@ pub fn preview(drive_path: Path, office_path: Path, later_day: Date?) {
 
   var ledger = office.load_ledger(office_path, today)
   folder = io.Folder.open_to_read(drive_path)
-  office.check_drive(edit ledger, drive_path, office_path)
+  office.adopt_drive(edit ledger, drive_path, office_path)
   check_holding(folder)
   _ = make_plan(edit ledger, folder, office_path, day)
 }
@@ -181,7 +181,7 @@ pub fn apply(drive_path: Path, office_path: Path) {
   today = office.today()
   var ledger = office.load_ledger(office_path, today)
   folder = io.Folder.open_to_edit(drive_path)
-  office.check_drive(edit ledger, drive_path, office_path)
+  office.adopt_drive(edit ledger, drive_path, office_path)
   check_holding(folder)
 
   // A killed run may not have synced its last removal. With the folder gone too, a power cut can't
