@@ -60,14 +60,18 @@ spec fn is_dated_truly(bundle: Bundle, loaded: [Bundle], notice_count: Int, toda
     }
 }
 
+// This takes just the bundles, so that a change to the rest of the ledger needs no proof.
+spec fn are_dated_truly(saved: [Bundle], loaded: [Bundle], notice_count: Int, today: Date) -> Bool {
+  opaque
+
+  every bundle in saved { is_dated_truly(bundle, loaded, notice_count, today) }
+}
+
 // No bundle has a new date but today's, and one with a clock that was running keeps its terms and
 // its claim.
 pub spec fn has_true_dates(loaded: Ledger, saved: Ledger, today: Date) -> Bool {
-  opaque
-
-  saved.notice_count >= loaded.notice_count and every bundle in saved.bundles {
-    is_dated_truly(bundle, loaded.bundles, loaded.notice_count, today)
-  }
+  saved.notice_count >= loaded.notice_count
+    and are_dated_truly(saved.bundles, loaded.bundles, loaded.notice_count, today)
 }
 
 // Each share that was waiting for the notice has it from `day`. Nothing else has changed, and so no

@@ -27,11 +27,18 @@ import ./review { Plan }
 import ./routes { Bookings, Routes }
 import ./trips { Trip, gather, routes_of }
 
-pub data Homecoming {
+// Why files stay in holding, in words for the front desk.
+pub data Setbacks {
+  failures: Set<Text> = Set(),
+  overtaken: Set<Text> = Set(),  // these files only need another route
+}
+
+pub fn Setbacks.all(self) -> Set<Text> { @failures.union(@overtaken) }
+
+pub type Homecoming {
   trips: List<Trip> = [],
-  routes: Routes,                // for the ledger
-  problems: Set<Text> = Set(),   // what couldn't be done
-  overtaken: Set<Text> = Set(),  // the same, for files that only need another route
+  pub readonly routes: Routes,
+  failures: Set<Text>,  // for the files that no route could be planned for
 }
 
 fn stays(path: Str, cause: io.Error) -> Text {
@@ -51,7 +58,7 @@ fn files_to_return(ledger: Ledger, top: io.Folder) -> List<(Int, Text)> {
 // A failure here is only reported, so that it can't keep the ledger from being saved.
 pub fn plan(ledger: Ledger, top: io.Folder, reviewed: Plan) -> Homecoming {
   returning = files_to_return(ledger, top) catch e {
-    return Homecoming { routes: ledger.routes, problems: Set.of(["couldn't look in holding: {e}"]) }
+    return Homecoming { routes: ledger.routes, failures: Set.of(["couldn't look in holding: {e}"]) }
   }
 
   last_files = Map.of_pairs(reviewed.steps.filter_map(step => {
@@ -64,17 +71,17 @@ pub fn plan(ledger: Ledger, top: io.Folder, reviewed: Plan) -> Homecoming {
     bookings.add_route(trip.convoy().folder, trip.convoy().route)
   }
 
-  var ready = List<Trip>(), problems = Set<Text>()
+  var ready = List<Trip>(), failures = Set<Text>()
   for edit trip in trips {
     trip.find_route(top, last_files, edit bookings) catch e {
-      for path, _ in trip.convoy().files { problems.add(stays(path, e)) }
+      for path, _ in trip.convoy().files { failures.add(stays(path, e)) }
       continue
     }
 
     ready.push(trip)
   }
 
-  Homecoming { trips: ready, routes: routes_of(trips), problems }
+  Homecoming { trips: ready, routes: routes_of(trips), failures }
 }
 
 fn warn_of_access(path: Str) {
@@ -161,36 +168,37 @@ fn put_back_project(top: io.Folder, project: ProjectConvoy, edit remaker: Remake
   if clear.files.size < project.convoy.files.size { fail top.error(root, :exists) }
 }
 
-fn Homecoming.note_failure(edit self, path: Str, failure: io.Error) {
+fn Setbacks.note(edit self, path: Str, failure: io.Error) {
   is_overtaken = failure.reason is :changed | :exists | :link | :not_folder
-  edit noted = if is_overtaken { @overtaken } else { @problems }
+  edit noted = if is_overtaken { @overtaken } else { @failures }
   noted.add(stays(path, failure))
 }
 
 // Its routes have to be saved first.
-pub fn Homecoming.carry_out(edit self, top: io.Folder) {
-  trips = replace(edit @trips, [])
-  for (folder, place) in Set.of(trips.flat_map(trip => trip.convoy().detours())) {
+pub fn Homecoming.carry_out(self, top: io.Folder) -> Setbacks {
+  for (folder, place) in Set.of(@trips.flat_map(trip => trip.convoy().detours())) {
     warn("{folder} is taken, so the held files go to {place}")
   }
 
-  var remaker = Remaker(trips.flat_map(trip => {
+  var remaker = Remaker(@trips.flat_map(trip => {
     convoy = trip.convoy()
     convoy.views.map((folder, views) => (convoy.place_of(folder), views))
   }))
 
-  for trip in trips {
+  var setbacks = Setbacks { failures: @failures }
+  for trip in @trips {
     match trip {
       :loose(convoy) => for path, number in convoy.files {
         put_back_loose_file(top, convoy, number, path, edit remaker) catch e {
-          @note_failure(path, e)
+          setbacks.note(path, e)
         }
       }
       :project(project) => put_back_project(top, project, edit remaker) catch e {
-        @note_failure(project.convoy.folder, e)
+        setbacks.note(project.convoy.folder, e)
       }
     }
   }
 
   for path in remaker.finish(top) { warn_of_access(path) }
+  setbacks
 }

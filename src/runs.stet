@@ -1,18 +1,18 @@
 // The commands that look at the drive.
 import io
 import time { Date }
-import ./absences { Absences }
+import ./advances { advance_due_bundles }
 import ./bundles { are_divided }
-import ./changes { has_no_new_holding, has_true_dates }
+import ./changes { has_no_new_holding }
 import ./drive
 import ./drive_paths { is_too_deep }
-import ./homecoming
-import ./ledger { Ledger, Moves }
+import ./homecoming { Setbacks }
+import ./ledger { Ledger }
 import ./notices
 import ./office { Refusal }
-import ./origins { HeldFolders }
+import ./origins
 import ./report { warn }
-import ./review { Facts, Plan, Step, is_timely }
+import ./review { Facts, Plan }
 
 fn check_holding(folder: io.Folder) {
   foreign = drive.foreign_holding_folders(folder)
@@ -71,77 +71,19 @@ pub fn preview(drive_path: Path, office_path: Path, later_day: Date?) {
   _ = make_plan(edit ledger, folder, office_path, day)
 }
 
-// Holds or removes a bundle. Returns false, having removed nothing, if somebody has touched it
-// since the scan.
-fn advance(
+// Empties holding of what doesn't belong there. The ledger is saved before any file is touched, so
+// that the next run can go on from any point.
+fn save_and_return(
+  edit ledger: Ledger,
   folder: io.Folder,
-  step: Step,
-  edit held_folders: HeldFolders,
-  absences: ProofOnly<Absences>,
-  day: ProofOnly<Date>,
-) -> Bool {
-  proved require is_timely(step, absences, day)
-
-  if step.verdict is :hold {
-    origins.refresh(edit held_folders, folder, step.bundle)
-    drive.hold_bundle(folder, step.bundle)
-  }
-
-  if not drive.is_held_unchanged(folder, step.bundle) { return false }
-  if step.verdict is :remove { drive.remove_bundle(folder, step.bundle, absences, day) }
-  true
-}
-
-// Holds and removes what's due. Returns what came of that, and what couldn't be done.
-fn advance_due_bundles(
-  folder: io.Folder,
+  office_path: Path,
   plan: Plan,
-  edit held_folders: HeldFolders,
-  absences: ProofOnly<Absences>,
-  day: ProofOnly<Date>,
-) -> (Moves, Set<Text>) {
-  proved require every step in plan.steps { is_timely(step, absences, day) }
-
-  // A bundle counts as held only if all of it was seen in holding. If it wasn't, it returns to use.
-  claim every number in result.0.held {
-    any drive.is_held_unchanged(_, bundle) returned is_held { is_held and bundle.number == number }
-  }
-
-  claim every drive.is_held_unchanged(_, bundle) returned is_held {
-    is_held
-      or (result.0.closed.has(bundle.number)
-        and every file in bundle.files { result.0.returning.has(file) })
-  }
-
-  var moves = Moves {}, problems = Set<Text>()
-  for step in plan.steps {
-    if step.verdict is not (:hold | :remove) { continue }
-    bundle = step.bundle
-    has_advanced = advance(folder, step, edit held_folders, absences, day) catch e {
-      problems.add(
-        "couldn't {if step.verdict is :hold { "hold" } else { "remove" }} {bundle.label()}: {e}"
-      )
-      continue
-    }
-
-    if not has_advanced {
-      warn("{bundle.label()} was edited just now, so it returns to use")
-      edited = drive.rescan_bundle(folder, bundle) catch e {
-        problems.add("couldn't see how {bundle.label()} was edited: {e}")
-        []
-      }
-
-      moves.returning.append(bundle.files + edited)
-    }
-
-    if has_advanced and step.verdict is :hold {
-      moves.held.add(bundle.number)
-    } else {
-      moves.closed.add(bundle.number)
-    }
-  }
-
-  (moves, problems)
+  day: Date,
+) -> Setbacks {
+  returning = homecoming.plan(ledger, folder, plan)
+  ledger.routes = returning.routes
+  office.save(office_path, edit ledger, day)
+  returning.carry_out(folder)
 }
 
 pub fn apply(drive_path: Path, office_path: Path) {
@@ -189,15 +131,11 @@ pub fn apply(drive_path: Path, office_path: Path) {
   if ledger.bundles.any(bundle => bundle.is_being_removed) { drive.tidy_holding(folder) }
   plan = make_plan(edit ledger, folder, office_path, today)
   origins.update(edit ledger, folder, plan)
-  var first = homecoming.plan(ledger, folder, plan)
-  ledger.routes = first.routes
 
-  // The ledger is saved on both sides of the moves, so the next run can go on from any point.
-  office.save(office_path, edit ledger, today)
+  // This also undoes a killed run's moves to holding, which it may not have synced. What's
+  // overtaken here is no problem yet, since the return below finds it another route.
+  var problems = save_and_return(edit ledger, folder, office_path, plan, today).failures
 
-  // This also undoes a killed run's moves to holding, which it may not have synced.
-  first.carry_out(folder)
-  spec planned = ledger
   (moves, failures) = advance_due_bundles(
     folder,
     plan,
@@ -205,34 +143,18 @@ pub fn apply(drive_path: Path, office_path: Path) {
     proof_only(ledger.absences),
     proof_only(today),
   )
-  prove every loaded: Ledger, on: Date {
-    if has_true_dates(loaded, planned, on) { has_true_dates(loaded, ledger, on) }
-  } by {
-    changes.dates_stay_true(loaded, planned, ledger, on)
-  }
+  problems.add_all(failures)
 
   // The moves may have taken until another day. If the clock went back instead, that mustn't start
   // a period early.
   finished_on = max(office.today(), today)
   ledger.record_moves(moves, finished_on)
 
-  // This finds another route for whatever was overtaken the first time.
-  var second = homecoming.plan(ledger, folder, plan)
-  spec moved = ledger
-  ledger.routes = second.routes
-  prove every loaded: Ledger, on: Date {
-    if has_true_dates(loaded, moved, on) { has_true_dates(loaded, ledger, on) }
-  } by {
-    changes.dates_stay_true(loaded, moved, ledger, on)
-  }
-
-  office.save(office_path, edit ledger, finished_on)
-  second.carry_out(folder)
+  // This also brings back what couldn't be held whole, or was edited just now. It's the last try.
+  problems.add_all(save_and_return(edit ledger, folder, office_path, plan, finished_on).all())
   drive.tidy_holding(folder)
 
-  problems = first.problems.union(failures).union(second.problems).union(second.overtaken)
   for problem in problems { warn(problem) }
-
   io.write_stdout(report.describe_outbox(notices.undelivered(ledger.bundles)))
   if not problems.is_empty() {
     fail Refusal { message: "not all was done, and the next run will try again" }
