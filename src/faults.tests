@@ -6,18 +6,8 @@ import server/scenarios {
   check_all_or_nothing, check_concurrent, main_host, move_clock, read_file, run_command,
 }
 import ./scene {
-  apply_after, date_in, deliver_all, files_in, leave_file, move_on_drive, output_of, paths_on_drive,
-  reach_holding, with_drive,
-}
-
-// A power cut in the middle of a move may leave a file under both its names, so repeats are
-// dropped.
-fn contents_in(folder: Str) -> Set<Text> { Set.of(files_in(folder).values()) }
-
-fn has_doubled_file() -> Bool { files_in("drive").size > contents_in("drive").size }
-
-fn apply_with_faults() {
-  simulate(() => { _ = run_command("apply drive") })
+  apply_after, apply_with_faults, contents_in, date_in, deliver_all, files_in, has_doubled_file,
+  leave_file, move_on_drive, output_of, paths_on_drive, reach_holding, with_drive,
 }
 
 test "whatever fails, the notices get written" with scenarios {

@@ -1,10 +1,10 @@
 // A folder that's made again for a returning file is as private as the old one was.
 import sim
 import server/scenarios { main_host, move_clock, read_file, remove_file, run_command, write_file }
-import ./people { Person, Rights, act_as, anns, delete, rights_of, set_rights, with_files }
+import ./people { Person, Rights, act_as, anns, give_to, rights_of, set_rights, teams }
 import ./scene {
-  apply_after, deliver_all, files_in, give_to, leave_file, make_on_drive, output_of, paths_on_drive,
-  reach_holding, run_on,
+  apply_after, apply_with_faults, delete, deliver_all, files_in, leave_file, make_on_drive,
+  output_of, paths_on_drive, reach_holding, run_on, with_files,
 }
 
 test "a private folder that was deleted comes back private, and its owner's" with scenarios {
@@ -98,8 +98,6 @@ test "any folder comes back as it was, or else as open as it can be, with a warn
   })
 }
 
-const teams = Rights { user: 1001, group: 2002, mode: 0o2750 }
-
 // Ann's file is in holding and claimed, and both of its folders have been deleted.
 fn with_deleted_folders(story: fn()) {
   with_files(["ann/tax/2020.pdf"], () => {
@@ -188,7 +186,7 @@ test "whatever fails on the way to holding, the folder is remembered" with scena
     deliver_all()
     set_rights("ann", anns)
     move_clock(24h * 15)
-    simulate(() => { _ = run_command("apply drive") })
+    apply_with_faults()
     if files_in("drive/ann").is_empty() { delete("ann") }
 
     _ = output_of("claim B1")

@@ -1,21 +1,18 @@
 // Holding is only used while it belongs to the drive's owner or to whoever runs the command.
 import sim
 import server/scenarios { move_clock, run_command }
+import ./people { Person, give_to }
 import ./scene {
-  apply_after, copy_with_time, date_in, deliver_all, files_in, give_to, leave_file, make_on_drive,
+  apply_after, copy_with_time, date_in, deliver_all, files_in, leave_file, make_on_drive,
   move_on_drive, output_of, paths_on_drive, with_drive,
 }
-
-const runner: u16 = 0
-const landlord: u16 = 1000
-const bob: u16 = 1002
 
 test "a file isn't held in folders that a member made" with scenarios {
   with_drive(() => {
     _ = apply_after(0)
     deliver_all()
     leave_file("Lost property/B1/.keep", "", 0)
-    for folder in ["Lost property", "Lost property/B1"] { give_to(bob, folder) }
+    for folder in ["Lost property", "Lost property/B1"] { give_to(Person.bob.user, folder) }
     move_clock(24h * 15)
 
     outcome = run_command("apply drive")
@@ -27,7 +24,7 @@ test "a file isn't held in folders that a member made" with scenarios {
 test "a file that a member planted in holding stays there" with scenarios {
   with_drive(() => {
     leave_file("Lost property/B9/talks/invoice.pdf", "planted", 0)
-    give_to(bob, "Lost property/B9")
+    give_to(Person.bob.user, "Lost property/B9")
 
     outcome = run_command("apply drive")
     expect not files_in("drive/talks").has("invoice.pdf")
@@ -57,6 +54,7 @@ test "a run goes ahead just if the runner or the drive's owner has each holding 
     move = each(Move.all)
     get_ready_for(move)
     make_on_drive("Lost property/B2")
+    (runner, landlord, bob) = (Person.root.user, Person.desk.user, Person.bob.user)
     drives_owner = each(runner, landlord)
     owners = [
       ("Lost property", each(runner, landlord, bob)),
@@ -103,7 +101,7 @@ test "whenever a member swaps in a folder of their own, no file enters or leaves
           copy_with_time(".aside/real/{path}", "{swapped}/{path}")
         }
 
-        give_to(bob, swapped)
+        give_to(Person.bob.user, swapped)
         files_in("drive/{swapped}")
       },
     )
@@ -116,7 +114,7 @@ test "whenever a member swaps in a folder of their own, no file enters or leaves
 test "the desk's commands work while a member owns the holding folder" with scenarios {
   with_drive(() => {
     get_ready_for(:removal)
-    give_to(bob, "Lost property")
+    give_to(Person.bob.user, "Lost property")
     for command in [
       "claim B2",
       "bounced N1",
@@ -127,7 +125,7 @@ test "the desk's commands work while a member owns the holding folder" with scen
       _ = output_of(command)
     }
 
-    give_to(runner, "Lost property")
+    give_to(Person.root.user, "Lost property")
     _ = apply_after(0)
     expect paths_on_drive().has("talks/pitch.odp")
   })

@@ -1,13 +1,13 @@
 // Helpers for the tests in which it matters who owns a folder.
 import file_details
 import io
-import server/scenarios { main_host, write_file }
-import ./main
-import ./scene { leave_file }
+import server/scenarios { main_host }
 
 pub data Rights { user: u16, group: u16, mode: Int }
 
 pub const anns = Rights { user: 1001, group: 2001, mode: 0o700 }
+pub const bobs = Rights { user: 1002, group: 2002, mode: 0o755 }
+pub const teams = Rights { user: 1001, group: 2002, mode: 0o2750 }  // Ann's, with Bob's group
 
 pub fn set_rights(folder: Str, rights: Rights) {
   main_host().run_function(() => {
@@ -23,23 +23,17 @@ pub fn set_rights(folder: Str, rights: Rights) {
   })
 }
 
+// Gives a folder on the drive to a user. "" is the drive's top folder.
+pub fn give_to(user: u16, folder: Str) {
+  main_host().run_function(() => {
+    file_details.set_metadata(io.Folder.open_to_edit("drive"), folder, user: user)
+  })
+}
+
 pub fn rights_of(folder: Str) -> Rights? {
   main_host().run_function(() => {
     seen = file_details.metadata_in(io.Folder.open_to_read("drive"), folder) else return none
     Rights { user: u16(seen.user), group: u16(seen.group), mode: seen.mode }
-  })
-}
-
-pub fn delete(folder: Str) {
-  main_host().run_function(() => io.Folder.open_to_edit("drive").remove_tree(folder))
-}
-
-pub fn with_files(paths: [Str], story: fn()) {
-  scenarios.run(main.main, autostart: false, () => {
-    act_as(:root)
-    for path in paths { leave_file(path, path, 200) }
-    write_file("office/uploads.csv", "path,member,date\n")
-    story()
   })
 }
 

@@ -3,15 +3,13 @@ import io
 import sim
 import server/scenarios { main_host, move_clock, run_command, write_file }
 import ./main
-import ./people { Rights, anns, delete, rights_of, set_rights, with_files }
+import ./people { Rights, anns, bobs, give_to, rights_of, set_rights, teams }
 import ./permissions { Mode }
 import ./projects { Layout }
 import ./scene {
-  apply_after, deliver_all, files_in, give_to, leave_file, link_on_drive, make_on_drive, output_of,
-  paths_on_drive, reach_holding,
+  apply_after, apply_with_faults, delete, deliver_all, files_in, has_doubled_file, leave_file,
+  link_on_drive, make_on_drive, output_of, paths_on_drive, reach_holding, with_files,
 }
-
-const bobs = Rights { user: 1002, group: 2002, mode: 0o755 }
 
 test "a private file doesn't return into another member's folder of that name" with scenarios {
   with_files(["ann/tax.pdf"], () => {
@@ -97,8 +95,6 @@ test "a new clone, a new package and a file in a folder's place are left as they
       """
   })
 }
-
-const teams = Rights { user: 1001, group: 2002, mode: 0o2750 }
 
 // Unless it's a project, these are three bundles.
 const names: List<Text> = ["README", "doc/old/a", "src/b"]
@@ -232,17 +228,13 @@ fn expect_only_at(place: Str, held: Map<Text, Text>, others: Map<Text, Text>, is
   expect files_in("drive/Lost property").is_empty()
 }
 
-fn has_doubled_file() -> Bool {
-  files_in("drive").size > Set.of(files_in("drive").values()).size
-}
-
 test "whatever fails, a project returns whole, and isn't mixed into another" with scenarios {
   set_time_limit(120s)
   with_claimed("top/site", Layout.clone, held => {
     taken: Str? = each(none, ".git/HEAD", "src/b")
     if taken is some(name) { leave_file("top/site/{name}", "new", 0) }
     before = files_in_use()
-    simulate(() => { _ = run_command("apply drive") })
+    apply_with_faults()
 
     is_doubled = has_doubled_file()
     expect run_command("apply drive").exit_code == 0
@@ -256,7 +248,7 @@ test "whatever fails, bundles share one new folder, and none enters the other me
   set_time_limit(120s)
   with_claimed("top/site", none, held => {
     Successor.others_folder.take_over("top/site")
-    simulate(() => { _ = run_command("apply drive") })
+    apply_with_faults()
     is_doubled = has_doubled_file()
     expect run_command("apply drive").exit_code == 0 and entries_below("top/site").is_empty()
     if is_doubled {
@@ -340,7 +332,7 @@ test "a folder that a killed run emptied is still known by its old owner" with s
     _ = apply_after(0)
     deliver_all()
     move_clock(24h * 15)
-    simulate(() => { _ = run_command("apply drive") })
+    apply_with_faults()
     if not files_in("drive/ann").is_empty() { return }
 
     Successor.others_folder.take_over("ann")
@@ -417,7 +409,7 @@ test "whatever fails on the way to holding, a project that's then edited stays t
     _ = apply_after(0)
     deliver_all()
     move_clock(24h * 15)
-    simulate(() => { _ = run_command("apply drive") })
+    apply_with_faults()
 
     leave_file("top/x.app/README", "new", 0)
     expect run_command("apply drive").exit_code == 0
@@ -501,7 +493,7 @@ test "whatever fails, a project's empty folders come back" with scenarios {
   set_time_limit(120s)
   with_hollows(:package, [Hollow { twig: :deep, is_anns: true, mode: 0o750 }], tree => {
     delete(Sort.package.root)
-    simulate(() => { _ = run_command("apply drive") })
+    apply_with_faults()
     expect run_command("apply drive").exit_code == 0
     expect tree_of(Sort.package.root).keys().sorted() == tree.keys().sorted()
   })

@@ -1,9 +1,9 @@
 // A checkout, a bare repository or a package goes through every stage whole, or not at all.
 import server/scenarios { CommandResult }
-import ./people { delete, rights_of, with_files }
+import ./people { rights_of }
 import ./scene {
-  apply_after, deliver_all, files_in, leave_file, link_on_drive, make_on_drive, output_of,
-  reach_holding, run_on, with_drive,
+  apply_after, delete, deliver_all, files_in, leave_file, link_on_drive, make_on_drive, output_of,
+  reach_holding, run_on, with_drive, with_files,
 }
 
 test "a push keeps all of a bare repository, whatever its name" with scenarios {

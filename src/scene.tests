@@ -5,6 +5,7 @@ import system { FileTime }
 import time { Date }
 import server/scenarios { CommandResult, main_host, move_clock, run_command, write_file }
 import ./main
+import ./people { act_as }
 
 pub fn date_in(days: Int) -> Date { time.date(Clock.now() + 24h * days) }
 
@@ -46,11 +47,8 @@ pub fn link_on_drive(path: Str) {
   })
 }
 
-// Gives a folder on the drive to a user. "" is the drive's top folder.
-pub fn give_to(user: u16, folder: Str) {
-  main_host().run_function(() => {
-    file_details.set_metadata(io.Folder.open_to_edit("drive"), folder, user: user)
-  })
+pub fn delete(folder: Str) {
+  main_host().run_function(() => io.Folder.open_to_edit("drive").remove_tree(folder))
 }
 
 // Ann has a pitch in two files, one of them with Bob's edits. A scan has no known owner, and the
@@ -73,6 +71,17 @@ fn set_up() {
 pub fn with_drive(story: fn()) {
   scenarios.run(main.main, autostart: false, () => {
     set_up()
+    story()
+  })
+}
+
+// The drive has just these files, which are abandoned and not in the upload list. Root runs the
+// commands.
+pub fn with_files(paths: [Str], story: fn()) {
+  scenarios.run(main.main, autostart: false, () => {
+    act_as(:root)
+    for path in paths { leave_file(path, path, 200) }
+    write_file("office/uploads.csv", "path,member,date\n")
     story()
   })
 }
@@ -107,6 +116,12 @@ pub fn files_in(folder: Str) -> Map<Text, Text> {
   })))
 }
 
+// A power cut in the middle of a move may leave a file under both its names, so repeats are
+// dropped.
+pub fn contents_in(folder: Str) -> Set<Text> { Set.of(files_in(folder).values()) }
+
+pub fn has_doubled_file() -> Bool { files_in("drive").size > contents_in("drive").size }
+
 pub fn expect_refusal(command: Str, message: Str) {
   before = (files_in("drive"), files_in("office"))
   expect run_command(command) == refusal(message)
@@ -130,3 +145,7 @@ pub fn reach_holding() {
 }
 
 pub fn paths_on_drive() -> List<Text> { files_in("drive").keys().sorted() }
+
+pub fn apply_with_faults() {
+  simulate(() => { _ = run_command("apply drive") })
+}
