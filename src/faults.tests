@@ -1,10 +1,10 @@
 // What happens when a run is cut short, or somebody acts in the middle of it.
 import file_details
-import sim
 import system
 import server/scenarios {
   check_all_or_nothing, check_concurrent, main_host, move_clock, read_file, run_command,
 }
+import ./pauses { at_each_point_before_first_save, at_each_point_when }
 import ./scene {
   apply_after, apply_with_faults, contents_in, date_in, deliver_all, files_in, has_doubled_file,
   leave_file, move_on_drive, output_of, paths_on_drive, reach_holding, with_drive,
@@ -178,23 +178,11 @@ test "an edit between the scan and the removal saves the whole bundle" with scen
   with_drive(() => {
     reach_holding()
     move_clock(24h * 31)
-    ledger_before = read_file("office/ledger.json")
+    was_edited = at_each_point_before_first_save(() => {
+      leave_file("Lost property/B2/talks/pitch.odp", "edited", 0)
+    })
 
-    // The first save of the ledger comes after the scan and before the removal.
-    operation = each(1..=80)
-    (_, was_edited) = sim.pause_at_file_operation(
-      operation,
-      1m,
-      () => run_command("apply drive"),
-      _ => {
-        if read_file("office/ledger.json") != ledger_before { return false }
-        leave_file("Lost property/B2/talks/pitch.odp", "edited", 0)
-        true
-      },
-    )
-
-    if operation == 80 { expect was_edited != true }  // So no earlier point was left out.
-    if was_edited == true {
+    if was_edited {
       expect files_in("drive/talks").values().sorted() == ["by bob", "edited"]
     }
   })
@@ -208,23 +196,11 @@ test "a file that's taken between the scan and its move or removal saves its bun
     is_held = each(false, true)
     if is_held { _ = apply_after(15) }
     move_clock(24h * 31)
-    ledger_before = read_file("office/ledger.json")
+    was_taken = at_each_point_before_first_save(() => {
+      move_on_drive("{if is_held { "Lost property/B2/" } else { "" }}talks/pitch.odp", "ann/mine")
+    })
 
-    // The first save of the ledger comes after the scan, and before any file is touched.
-    operation = each(1..=80)
-    (_, was_taken) = sim.pause_at_file_operation(
-      operation,
-      1m,
-      () => run_command("apply drive"),
-      _ => {
-        if read_file("office/ledger.json") != ledger_before { return false }
-        move_on_drive("{if is_held { "Lost property/B2/" } else { "" }}talks/pitch.odp", "ann/mine")
-        true
-      },
-    )
-
-    if operation == 80 { expect was_taken != true }  // So no earlier point was left out.
-    if was_taken != true { return }
+    if not was_taken { return }
     expect files_in("drive/talks").values() == ["by bob"]
       and read_file("drive/ann/mine") == "by ann"
     plan = apply_after(90)
@@ -238,18 +214,13 @@ test "holding counts from the end of the run, and never from before its start" w
     deliver_all()
     move_clock(24h * 15)
     jump = each(-10, 1)
-    (_, has_jumped) = sim.pause_at_file_operation(
-      each(1..=120),
-      1m,
-      () => run_command("apply drive"),
-      _ => {
-        if files_in("drive/Lost property").size != 1 { return false }
-        move_clock(24h * jump)
-        true
-      },
+    (_, has_jumped) = at_each_point_when(
+      120,
+      () => files_in("drive/Lost property").size == 1,
+      () => { move_clock(24h * jump) },
     )
 
-    if has_jumped != true { return }
+    if not has_jumped { return }
     if jump < 0 { move_clock(24h * -jump) }  // The clock is put right.
     expect apply_after(30).contains("bob has 1 more day")
     expect apply_after(1).starts_with("Remove for good:")

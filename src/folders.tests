@@ -1,6 +1,6 @@
 // A folder that's made again for a returning file is as private as the old one was.
-import sim
 import server/scenarios { main_host, move_clock, read_file, remove_file, run_command, write_file }
+import ./pauses { at_each_point, at_each_point_when }
 import ./people { Person, Rights, act_as, anns, give_to, rights_of, set_rights, teams }
 import ./scene {
   apply_after, apply_with_faults, delete, deliver_all, files_in, leave_file, make_on_drive,
@@ -117,17 +117,7 @@ fn expect_nobody_let_in() {
 }
 
 test "at no point of a run does a folder let in somebody new" with scenarios {
-  with_deleted_folders(() => {
-    operation = each(1..=300)
-    (_, has_looked) = sim.pause_at_file_operation(
-      operation,
-      1m,
-      () => run_command("apply drive"),
-      _ => expect_nobody_let_in(),
-    )
-
-    if operation == 300 { expect has_looked is none }  // So no earlier point was left out.
-  })
+  with_deleted_folders(() => { _ = at_each_point(300, _ => expect_nobody_let_in()) })
 }
 
 test "whatever fails, nobody new is let in, and the folders come back or are warned of"
@@ -200,18 +190,13 @@ test "a folder that's closed while earlier bundles are being held comes back clo
     _ = apply_after(0)
     deliver_all()
     move_clock(24h * 15)
-    (_, was_closed) = sim.pause_at_file_operation(
-      each(1..=120),
-      1m,
-      () => run_command("apply drive"),
-      _ => {
-        if files_in("drive/a").is_empty() { return false }
-        set_rights("z", anns)
-        true
-      },
+    (_, was_closed) = at_each_point_when(
+      120,
+      () => not files_in("drive/a").is_empty(),
+      () => { set_rights("z", anns) },
     )
 
-    if was_closed != true { return }
+    if not was_closed { return }
     delete("z")
     _ = output_of("claim B2")
     _ = apply_after(0)
@@ -247,21 +232,18 @@ test "a folder that's made during the run is used as it is, unless it's another 
   set_time_limit(120s)
   with_deleted_folders(() => {
     made = Rights { user: each(1001, 1002), group: 2002, mode: 0o755 }
-    (outcome, was_made) = sim.pause_at_file_operation(
-      each(1..=150),
-      1m,
-      () => run_command("apply drive"),
-      _ => {
-        if rights_of("ann") is not none { return false }
+    (outcome, was_made) = at_each_point_when(
+      150,
+      () => rights_of("ann") is none,
+      () => {
         make_on_drive("ann")
         set_rights("ann", made)
-        true
       },
     )
 
     expect outcome.exit_code == 0
-    expect rights_of("ann") == if was_made == true { made } else { teams }
-    if was_made == true and made.user != teams.user {
+    expect rights_of("ann") == if was_made { made } else { teams }
+    if was_made and made.user != teams.user {
       expect outcome.stderr
         == "lost-property: ann is taken, so the held files go to ann (returned)\n"
       expect rights_of("ann (returned)") == teams and rights_of("ann (returned)/tax") == anns

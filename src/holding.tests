@@ -1,6 +1,6 @@
 // Holding is only used while it belongs to the drive's owner or to whoever runs the command.
-import sim
 import server/scenarios { move_clock, run_command }
+import ./pauses { at_each_point }
 import ./people { Person, give_to }
 import ./scene {
   apply_after, copy_with_time, date_in, deliver_all, files_in, leave_file, make_on_drive,
@@ -87,26 +87,19 @@ test "whenever a member swaps in a folder of their own, no file enters or leaves
     move = each(Move.all)
     get_ready_for(move)
     swapped = each("Lost property", "Lost property/B2")
-    operation = each(1..=300)
-    (_, planted) = sim.pause_at_file_operation(
-      operation,
-      1m,
-      () => run_command("apply drive"),
-      _ => {
-        // His folder has copies of what the real one had, so that no last look can tell them apart.
-        make_on_drive(swapped)
-        move_on_drive(swapped, ".aside/real")
-        make_on_drive(swapped)
-        for path, _ in files_in("drive/.aside/real") {
-          copy_with_time(".aside/real/{path}", "{swapped}/{path}")
-        }
+    planted = at_each_point(300, _ => {
+      // His folder has copies of what the real one had, so that no last look can tell them apart.
+      make_on_drive(swapped)
+      move_on_drive(swapped, ".aside/real")
+      make_on_drive(swapped)
+      for path, _ in files_in("drive/.aside/real") {
+        copy_with_time(".aside/real/{path}", "{swapped}/{path}")
+      }
 
-        give_to(Person.bob.user, swapped)
-        files_in("drive/{swapped}")
-      },
-    )
+      give_to(Person.bob.user, swapped)
+      files_in("drive/{swapped}")
+    })
 
-    if operation == 300 { expect planted is none }  // So no earlier point was left out.
     if planted is some(files) { expect files_in("drive/{swapped}") == files }
   })
 }

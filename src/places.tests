@@ -3,6 +3,7 @@ import io
 import sim
 import server/scenarios { main_host, move_clock, run_command, write_file }
 import ./main
+import ./pauses { at_each_point }
 import ./people { Rights, anns, bobs, give_to, rights_of, set_rights, teams }
 import ./permissions { Mode }
 import ./projects { Layout }
@@ -263,19 +264,12 @@ test "whatever fails, bundles share one new folder, and none enters the other me
 // Somebody acts at each point of a run, which then goes on or is killed, and is run again. Returns
 // what they did, or none if the run had ended.
 fn interrupt<T>(points: Int, act: concurrent fn() -> T) -> T? {
-  operation = each(1..=points)
   is_killed = each(false, true)
-  (_, done) = sim.pause_at_file_operation(
-    operation,
-    1m,
-    () => run_command("apply drive"),
-    caller => {
-      if is_killed { sim.kill(caller) }
-      act()
-    },
-  )
+  done = at_each_point(points, caller => {
+    if is_killed { sim.kill(caller) }
+    act()
+  })
 
-  if operation == points { expect done is none }  // So no earlier point was left out.
   expect run_command("apply drive").exit_code == 0 and files_in("drive/Lost property").is_empty()
   done
 }

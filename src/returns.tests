@@ -1,7 +1,7 @@
 // A file that has returned to use gets its whole idle period, wherever it goes, and no more.
-import sim
-import server/scenarios { move_clock, read_file, remove_file, run_command, write_file }
+import server/scenarios { move_clock, remove_file, run_command, write_file }
 import ./main
+import ./pauses { at_each_point_before_first_save }
 import ./scene {
   apply_after, copy_with_time, date_in, leave_file, move_on_drive, output_of, paths_on_drive,
 }
@@ -128,23 +128,11 @@ test "a file that's replaced in the middle of a run is spared after a move" with
     is_held = each(false, true)
     if is_held { _ = apply_after(15) }
     move_clock(24h * 31)
-    ledger_before = read_file("office/ledger.json")
+    was_replaced = at_each_point_before_first_save(() => {
+      leave_file(paths_on_drive()[0], "from a backup", 300)
+    })
 
-    // The first save of the ledger comes after the scan, and before the file is held or removed.
-    operation = each(1..=80)
-    (_, was_replaced) = sim.pause_at_file_operation(
-      operation,
-      1m,
-      () => run_command("apply drive"),
-      _ => {
-        if read_file("office/ledger.json") != ledger_before { return false }
-        leave_file(paths_on_drive()[0], "from a backup", 300)
-        true
-      },
-    )
-
-    if operation == 80 { expect was_replaced != true }  // So no earlier point was left out.
-    if was_replaced != true { return }
+    if not was_replaced { return }
     move_on_drive("a", "ann keep")
     expect apply_after(90) == nothing_abandoned
     expect apply_after(1).starts_with(plan_to_notify("the front desk", "ann keep/x.txt"))
