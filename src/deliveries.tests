@@ -2,6 +2,10 @@
 import time { Date }
 import server/scenarios { move_clock, read_file, run_command, write_file }
 import ./main
+import ./older_ledgers {
+  forget_when_it_was_saved, forget_when_notices_were_written, ledger_from_before_days,
+  ledger_with_new_owner,
+}
 import ./scene {
   apply_after, date_in, expect_refusal, files_in, leave_file, output_of, paths_on_drive,
   reach_holding, with_drive,
@@ -16,20 +20,6 @@ fn expect_too_early(label: Str, day: Date, earliest: Date) {
     "delivered {label} --on {day}",
     "{label} can't have been delivered on {day}, since it wasn't written before {earliest}",
   )
-}
-
-// Leaves the ledger as the version before `--on` would have saved it.
-fn forget_when_notices_were_written() {
-  ledger = read_file("office/ledger.json") else panic("it was saved")
-  (older, some(_)) = ledger.cut_text(",\n  \"notice_written_on\"") else panic("it's the last field")
-  write_file("office/ledger.json", "{older}}")
-}
-
-// The ledger then has only its bundles' dates to go by.
-fn forget_when_it_was_saved() {
-  ledger = read_file("office/ledger.json") else panic("it was saved")
-  undated = ledger.replace("\"latest_day\": \"{date_in(0)}\"", `"latest_day": null`)
-  write_file("office/ledger.json", undated)
 }
 
 test "the clock runs from the day that's given, for members and the front desk alike"
@@ -192,29 +182,6 @@ test "the help describes the option" with scenarios {
   })
 }
 
-const ledger_from_before_days = """
-  \{"drive": null, "latest_day": "2020-06-01", "bundle_count": 2, "notice_count": 2, "bundles": [
-    \{"number": 1, "opened_on": "2020-06-01",
-      "terms": \{"idle_days": 90, "notice_days": 14, "holding_days": 30},
-      "files": [
-        \{"path": "a/x v2.txt", "stamp": \{"size": 8, "modified": "1577836800000000000"}},
-        \{"path": "a/x.txt", "stamp": \{"size": 4, "modified": "1577836800000000000"}}],
-      "shares": [
-        \{"recipient": \{"member": "bob"}, "paths": ["a/x v2.txt"], "notices": [1],
-          "delivery": null},
-        \{"recipient": \{"member": "ann"}, "paths": ["a/x.txt"], "notices": [2], "delivery": null}],
-      "held_on": null, "claimed_on": null, "is_kept": false, "is_being_removed": false},
-    \{"number": 2, "opened_on": "2020-06-01",
-      "terms": \{"idle_days": 90, "notice_days": 14, "holding_days": 30},
-      "files": [\{"path": "b/tax.pdf", "stamp": \{"size": 3, "modified": "1577836800000000000"}}],
-      "shares": [
-        \{"recipient": \{"member": "ann"}, "paths": ["b/tax.pdf"], "notices": [2],
-          "delivery": null}],
-      "held_on": null, "claimed_on": null, "is_kept": false, "is_being_removed": false}],
-  "absences": \{"by_member": \{}}, "returned_on": \{}, "stamp_returned_on": [], "held_folders": [],
-  "keeps": []}
-  """
-
 fn with_older_office(story: fn()) {
   scenarios.run(main.main, autostart: false, () => {
     rows = ["a/x.txt,Ann", "a/x v2.txt,Bob", "b/tax.pdf,Ann"].map(row => "{row},2020-01-01\n")
@@ -245,18 +212,6 @@ test "a mistake in the day or the notice leaves the notice to be recorded" with 
       == "N1 was delivered on 2020-06-02, which starts the clock for 1 bundle.\n"
   })
 }
-
-const ledger_with_new_owner = """
-  \{"drive": null, "latest_day": "2020-08-15", "bundle_count": 1, "notice_count": 2, "bundles": [
-    \{"number": 1, "opened_on": "2020-06-01",
-      "terms": \{"idle_days": 90, "notice_days": 14, "holding_days": 30},
-      "files": [\{"path": "a/x.txt", "stamp": \{"size": 4, "modified": "1577836800000000000"}}],
-      "shares": [
-        \{"recipient": \{"member": "bob"}, "paths": ["a/x.txt"], "notices": [2], "delivery": null}],
-      "held_on": "2020-06-16", "claimed_on": null, "is_kept": false, "is_being_removed": false}],
-  "absences": \{"by_member": \{}}, "returned_on": \{}, "stamp_returned_on": [], "held_folders": [],
-  "keeps": []}
-  """
 
 test "an older ledger's notice to a new owner can't be delivered before its last save"
     with scenarios {

@@ -1,7 +1,6 @@
 // A folder that's more than 100 names from the top of the drive is skipped, except in holding.
-import server/scenarios {
-  CommandResult, move_clock, read_file, remove_file, run_command, write_file,
-}
+import server/scenarios { CommandResult, move_clock, read_file, remove_file, run_command }
+import ./older_ledgers { replace_in_ledger }
 import ./scene {
   deliver_all, files_in, leave_file, make_on_drive, move_on_drive, output_of, reach_holding, run_on,
   with_drive,
@@ -63,8 +62,7 @@ test "a deeper file that's in holding already comes back, even if it's due" with
     leave_file("d/x.txt", "deep", 200)
     reach_holding()
     move_on_drive("Lost property/B1/d/x.txt", "Lost property/B1/{folder}/x.txt")
-    ledger = read_file("office/ledger.json") else panic("it was saved")
-    write_file("office/ledger.json", ledger.replace("d/x.txt", "{folder}/x.txt"))
+    replace_in_ledger("d/x.txt", "{folder}/x.txt")
 
     if each(true, false) { make_on_drive(folder) }
     if each(true, false) { remove_file("office/ledger.json") }

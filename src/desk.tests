@@ -4,6 +4,7 @@ import server/scenarios {
   CommandResult, main_host, move_clock, remove_file, run_command, write_file,
 }
 import ./main
+import ./older_ledgers { ledger_from_before_keeps }
 import ./scene {
   apply_after, date_in, deliver_all, expect_refusal, files_in, leave_file, make_on_drive,
   move_on_drive, output_of, paths_on_drive, reach_holding, with_drive,
@@ -383,22 +384,6 @@ test "the house rules are kept for good, and Ann's files through their last day"
       """
   })
 }
-
-const ledger_from_before_keeps = """
-  \{"drive": null, "latest_day": null, "bundle_count": 1, "notice_count": 2, "bundles": [\{
-    "number": 1, "opened_on": "2020-06-01",
-    "terms": \{"idle_days": 90, "notice_days": 14, "holding_days": 30},
-    "files": [
-      \{"path": "a/x v2.txt", "stamp": \{"size": 8, "modified": "1577836800000000000"}},
-      \{"path": "a/x.txt", "stamp": \{"size": 4, "modified": "1577836800000000000"}}],
-    "shares": [
-      \{"recipient": \{"member": "bob"}, "paths": ["a/x v2.txt"], "notices": [1],
-        "delivery": \{"notice": 1, "day": "2020-06-01"}},
-      \{"recipient": \{"member": "ann"}, "paths": ["a/x.txt"], "notices": [2],
-        "delivery": \{"notice": 2, "day": "2020-06-01"}}],
-    "held_on": "2020-06-16", "is_being_removed": false}],
-  "absences": \{"by_member": \{}}, "returned_on": \{}, "stamp_returned_on": [], "held_folders": []}
-  """
 
 test "an older ledger's bundle returns after a keep that was released at once" with scenarios {
   scenarios.run(main.main, autostart: false, () => {

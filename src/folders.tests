@@ -1,5 +1,6 @@
 // A folder that's made again for a returning file is as private as the old one was.
-import server/scenarios { main_host, move_clock, read_file, remove_file, run_command, write_file }
+import server/scenarios { main_host, move_clock, read_file, remove_file, run_command }
+import ./older_ledgers { forget_held_folders }
 import ./pauses { at_each_point, at_each_point_when }
 import ./people { Person, Rights, act_as, anns, give_to, rights_of, set_rights, teams }
 import ./scene {
@@ -136,13 +137,7 @@ test "whatever fails, nobody new is let in, and the folders come back or are war
 
 test "folders that aren't known come back private to the runner, with a warning" with scenarios {
   with_deleted_folders(() => {
-    if each(true, false) {
-      remove_file("office/ledger.json")
-    } else {
-      // This is the ledger as an earlier version wrote it.
-      ledger = read_file("office/ledger.json") else panic("it was saved")
-      write_file("office/ledger.json", ledger.cut_text(",\n  \"held_folders\"").0 + "}")
-    }
+    if each(true, false) { remove_file("office/ledger.json") } else { forget_held_folders() }
 
     outcome = run_command("apply drive")
     expect outcome.exit_code == 0 and paths_on_drive() == ["ann/tax/2020.pdf"]

@@ -1,5 +1,6 @@
 import file_details
 import server/scenarios { CommandResult, main_host, move_clock, run_command, write_file }
+import ./older_ledgers { replace_in_ledger }
 import ./scene {
   apply_after, date_in, deliver_all, files_in, leave_file, move_on_drive, output_of, paths_on_drive,
   reach_holding, refusal, run_on, with_drive,
@@ -396,8 +397,7 @@ test "a package that an earlier version split into bundles comes back whole" wit
     }
 
     move_on_drive("Talk.K_Y", "Talk.KEY")
-    ledger = scenarios.read_file("office/ledger.json") else panic("it was saved")
-    write_file("office/ledger.json", ledger.replace("Talk.K_Y", "Talk.KEY"))
+    replace_in_ledger("Talk.K_Y", "Talk.KEY")
 
     if each(true, false) { _ = output_of("claim Talk.KEY/Index.zip") }
     _ = apply_after(31)

@@ -3,6 +3,7 @@ import io
 import sim
 import server/scenarios { main_host, move_clock, run_command, write_file }
 import ./main
+import ./older_ledgers { ledger_of_claimed_bundles }
 import ./pauses { at_each_point }
 import ./people { Rights, anns, bobs, give_to, rights_of, set_rights, teams }
 import ./permissions { Mode }
@@ -27,19 +28,6 @@ test "a private file doesn't return into another member's folder of that name" w
   })
 }
 
-// A claimed bundle in holding, as an earlier version saved it.
-fn claimed_bundle(number: Int, paths: [Str]) -> Text {
-  stamp = `"stamp": {"size": 4, "modified": "1577836800000000000"}`
-  files = paths.map(path => "\{\"path\": \"{path}\", {stamp}}").join(", ")
-  """
-    \{"number": {number}, "opened_on": "2020-06-01",
-      "terms": \{"idle_days": 90, "notice_days": 14, "holding_days": 30}, "files": [{files}],
-      "shares": [\{"recipient": "front_desk", "paths": ["{paths.join(`", "`)}"], "notices": [1],
-        "delivery": \{"notice": 1, "day": "2020-06-01"}}],
-      "held_on": "2020-06-16", "claimed_on": "2020-06-20"}
-    """
-}
-
 test "a new clone, a new package and a file in a folder's place are left as they are"
     with scenarios {
   scenarios.run(main.main, autostart: false, () => {
@@ -50,9 +38,8 @@ test "a new clone, a new package and a file in a folder's place are left as they
       ["site/.git/HEAD", "site/.git/refs/heads/old", "site/doc/b.txt"],
     ]
 
-    var bundles = List<Text>(), listed = "Return to use:\n"
+    var listed = "Return to use:\n"
     for at, paths in held {
-      bundles.push(claimed_bundle(at + 1, paths))
       listed.add("  B{at + 1} ({paths.size.with_noun("file", "files")}; the front desk): claimed\n")
       for path in paths {
         write_file("drive/Lost property/B{at + 1}/{path}", "old\n")
@@ -65,10 +52,7 @@ test "a new clone, a new package and a file in a folder's place are left as they
     }
 
     write_file("office/uploads.csv", "path,member,date\n")
-    write_file(
-      "office/ledger.json",
-      "\{\"bundle_count\": 4, \"notice_count\": 1, \"bundles\": [{bundles.join(", ")}]}",
-    )
+    write_file("office/ledger.json", ledger_of_claimed_bundles(held))
 
     outcome = run_command("apply drive")
     expect outcome.exit_code == 0 and outcome.stdout == listed

@@ -1,6 +1,7 @@
 // A file that has returned to use gets its whole idle period, wherever it goes, and no more.
 import server/scenarios { move_clock, remove_file, run_command, write_file }
 import ./main
+import ./older_ledgers { ledger_without_stamps }
 import ./pauses { at_each_point_before_first_save }
 import ./scene {
   apply_after, copy_with_time, date_in, leave_file, move_on_drive, output_of, paths_on_drive,
@@ -138,10 +139,6 @@ test "a file that's replaced in the middle of a run is spared after a move" with
     expect apply_after(1).starts_with(plan_to_notify("the front desk", "ann keep/x.txt"))
   })
 }
-
-const ledger_without_stamps = `{"drive": null, "latest_day": null, "bundle_count": 1, `
-  + `"notice_count": 1, "bundles": [], "absences": {"by_member": {}}, `
-  + `"returned_on": {"a/x.txt": "2099-01-01"}}`
 
 test "a ledger that has no stamps spares its paths, and owners go by path" with scenarios {
   scenarios.run(main.main, autostart: false, () => {
