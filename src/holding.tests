@@ -123,3 +123,11 @@ test "the desk's commands work while a member owns the holding folder" with scen
     expect paths_on_drive().has("talks/pitch.odp")
   })
 }
+
+test "a file that's planted in holding isn't moved among the server's own" with scenarios {
+  with_drive(() => {
+    leave_file("Lost property/B9/.ssh/authorized_keys", "planted", 0)
+    _ = apply_after(0)
+    expect files_in("drive/.ssh").is_empty()
+  })
+}

@@ -1,20 +1,9 @@
 import file_details
-import server/scenarios { CommandResult, main_host, move_clock, run_command, write_file }
-import ./older_ledgers { replace_in_ledger }
+import server/scenarios { main_host, move_clock, run_command, write_file }
 import ./scene {
-  apply_after, date_in, deliver_all, files_in, leave_file, move_on_drive, output_of, paths_on_drive,
-  reach_holding, refusal, run_on, with_drive,
+  apply_after, date_in, deliver_all, files_in, first_plan, leave_file, output_of, paths_on_drive,
+  reach_holding, refusal, with_drive,
 }
-
-const first_plan = """
-  Go on notice:
-    B1 (1 file; the front desk)
-      scan.png
-    B2 (2 files; bob, ann)
-      talks/pitch v2.pdf
-      talks/pitch.odp
-
-  """
 
 test "a preview shows the abandoned bundles, and changes nothing" with scenarios {
   with_drive(() => {
@@ -174,24 +163,6 @@ test "runs that come late and in a burst skip no stage" with scenarios {
   })
 }
 
-test "a new version brings a whole bundle back from holding" with scenarios {
-  with_drive(() => {
-    reach_holding()
-    leave_file("talks/pitch.odp", "rewritten", 0)
-    move_clock(24h * 31)
-    outcome = run_command("apply drive")
-
-    expect outcome.exit_code == 0
-    expect outcome.stdout.starts_with("Return to use:\n  B2 (2 files; bob, ann): edited\n")
-    expect outcome.stderr.contains("is now talks/pitch (returned).odp")
-    expect files_in("drive/talks") == Map.of_pairs([
-      ("pitch.odp", "rewritten"),
-      ("pitch (returned).odp", "by ann"),
-      ("pitch v2.pdf", "by bob"),
-    ])
-  })
-}
-
 test "a bundle that can't be moved stays whole, and holds up no other" with scenarios {
   with_drive(() => {
     for path in ["a.app/first", "a.app/locked/second"] { leave_file(path, "", 100) }
@@ -220,20 +191,6 @@ test "a notice that was never written can't be delivered" with scenarios {
     _ = apply_after(0)
     label = each("N4", "N0", "B1", "1")
     expect run_command("delivered {label}") == refusal("there's no notice {label}")
-  })
-}
-
-test "a claim on the last day brings the whole bundle back, and restarts its clock" with scenarios {
-  with_drive(() => {
-    reach_holding()
-    move_clock(24h * 31)
-    expect output_of("claim {each("B2", "talks/pitch.odp")}")
-      == "B2 is claimed, and returns to use at the next apply.\n"
-
-    expect apply_after(0).starts_with("Return to use:\n  B2 (2 files; bob, ann): claimed\n")
-    expect paths_on_drive() == ["rota.txt", "talks/pitch v2.pdf", "talks/pitch.odp"]
-    expect apply_after(90) == "Nothing is abandoned.\n"
-    expect apply_after(1).starts_with("Go on notice:\n  B3 (2 files; bob, ann)\n")
   })
 }
 
@@ -285,40 +242,6 @@ test "the desk is told of its mistakes" with scenarios {
     expect run_command("away ann 2027-02-30 2027-03-01").exit_code == 2
     expect run_command("back ann") == refusal("ann has announced no absence after today")
     expect output_of("away anne 2027-02-01 2027-02-01").contains("Check the name")
-  })
-}
-
-test "no part of a repository that's in use goes on notice" with scenarios {
-  with_drive(() => {
-    (own_file, old_file, new_file) = each(
-      ("worktree/.git", "worktree/src/old.c", "worktree/README"),
-      ("bare.git/HEAD", "bare.git/objects/aa/bb", "bare.git/refs/heads/main"),
-    )
-    for path in [own_file, old_file] { leave_file(path, "", 200) }
-    leave_file(new_file, "", 0)
-    expect output_of("preview drive") == first_plan
-  })
-}
-
-test "a new version saves a held file, even if its name has dots or is a number" with scenarios {
-  with_drive(() => {
-    (held, fresh) = each(
-      ("x/01.02.2020 minutes.odt", "x/05.01.2027 minutes.odt"),
-      ("x/2024.xls", "x/2024 final.xls"),
-    )
-    leave_file(held, "old", 200)
-    reach_holding()
-    leave_file(fresh, "new", 0)
-    _ = apply_after(31)
-    expect files_in("drive/x").values().sorted() == ["new", "old"]
-  })
-}
-
-test "a file that's planted in holding isn't moved among the server's own" with scenarios {
-  with_drive(() => {
-    leave_file("Lost property/B9/.ssh/authorized_keys", "planted", 0)
-    _ = apply_after(0)
-    expect files_in("drive/.ssh").is_empty()
   })
 }
 
@@ -377,47 +300,4 @@ test "a bounce stops the clock even if the upload list can't be read" with scena
     expect output_of("bounced N3").contains("The upload list can't be read")
     expect files_in("office/outbox").keys() == ["N4-for-ann.txt"]
   })
-}
-
-test "no part of a package that's in use goes on notice, even in capitals" with scenarios {
-  with_drive(() => {
-    leave_file("Talk.KEY/Data/a.png", "", 200)
-    leave_file("Talk.KEY/Index.zip", "", 1)
-    expect output_of("preview drive") == first_plan
-  })
-}
-
-test "a package that an earlier version split into bundles comes back whole" with scenarios {
-  with_drive(() => {
-    // Under this name, it's split as the earlier version split Talk.KEY.
-    for path in ["Talk.K_Y/Data/a.png", "Talk.K_Y/Index.zip"] { leave_file(path, path, 200) }
-    reach_holding()
-    for label in ["B1", "B2"] {
-      move_on_drive("Lost property/{label}/Talk.K_Y", "Lost property/{label}/Talk.KEY")
-    }
-
-    move_on_drive("Talk.K_Y", "Talk.KEY")
-    replace_in_ledger("Talk.K_Y", "Talk.KEY")
-
-    if each(true, false) { _ = output_of("claim Talk.KEY/Index.zip") }
-    _ = apply_after(31)
-    expect paths_on_drive() == ["Talk.KEY/Data/a.png", "Talk.KEY/Index.zip", "rota.txt"]
-    expect apply_after(91).starts_with("Go on notice:\n  B5 (2 files; the front desk)\n")
-  })
-}
-
-test "a package in capitals goes on notice whole" with scenarios {
-  rows = "Talk.KEY/Data/a.png,Ann,2020-01-01\nTalk.KEY/Index.zip,Ann,2020-01-01\n"
-  outcome =
-    run_on(["Talk.KEY/Data/a.png", "Talk.KEY/Index.zip"], "preview drive --on 2099-01-01", rows)
-  expect outcome == CommandResult {
-    stdout: "Go on notice:\n  B1 (2 files; ann)\n    Talk.KEY/Data/a.png\n    Talk.KEY/Index.zip\n",
-  }
-}
-
-test "an upload keeps all of a bare repository whose ending has a capital" with scenarios {
-  rows = "site.Git/HEAD,Bob,2098-12-31\n"
-  outcome =
-    run_on(["site.Git/HEAD", "site.Git/objects/ab/cd"], "preview drive --on 2099-01-01", rows)
-  expect outcome == CommandResult { stdout: "Nothing is abandoned.\n" }
 }

@@ -1,9 +1,10 @@
 // A checkout, a bare repository or a package goes through every stage whole, or not at all.
 import server/scenarios { CommandResult }
+import ./older_ledgers { replace_in_ledger }
 import ./people { rights_of }
 import ./scene {
-  apply_after, delete, deliver_all, files_in, leave_file, link_on_drive, make_on_drive, output_of,
-  reach_holding, run_on, with_drive, with_files,
+  apply_after, delete, deliver_all, files_in, first_plan, leave_file, link_on_drive, make_on_drive,
+  move_on_drive, output_of, paths_on_drive, reach_holding, run_on, with_drive, with_files,
 }
 
 test "a push keeps all of a bare repository, whatever its name" with scenarios {
@@ -160,4 +161,59 @@ test "only a folder that's part of a project is widened" {
   found = Projects.find([("site/.git/HEAD", :file), ("own/a", :file)])
   expect found.widen(["own/tax", "site/src/a", "lib/.git", "x.app/b"])
     == ["own/tax", "site", "lib", "x.app"]
+}
+
+test "no part of a repository that's in use goes on notice" with scenarios {
+  with_drive(() => {
+    (own_file, old_file, new_file) = each(
+      ("worktree/.git", "worktree/src/old.c", "worktree/README"),
+      ("bare.git/HEAD", "bare.git/objects/aa/bb", "bare.git/refs/heads/main"),
+    )
+    for path in [own_file, old_file] { leave_file(path, "", 200) }
+    leave_file(new_file, "", 0)
+    expect output_of("preview drive") == first_plan
+  })
+}
+
+test "no part of a package that's in use goes on notice, even in capitals" with scenarios {
+  with_drive(() => {
+    leave_file("Talk.KEY/Data/a.png", "", 200)
+    leave_file("Talk.KEY/Index.zip", "", 1)
+    expect output_of("preview drive") == first_plan
+  })
+}
+
+test "a package that an earlier version split into bundles comes back whole" with scenarios {
+  with_drive(() => {
+    // Under this name, it's split as the earlier version split Talk.KEY.
+    for path in ["Talk.K_Y/Data/a.png", "Talk.K_Y/Index.zip"] { leave_file(path, path, 200) }
+    reach_holding()
+    for label in ["B1", "B2"] {
+      move_on_drive("Lost property/{label}/Talk.K_Y", "Lost property/{label}/Talk.KEY")
+    }
+
+    move_on_drive("Talk.K_Y", "Talk.KEY")
+    replace_in_ledger("Talk.K_Y", "Talk.KEY")
+
+    if each(true, false) { _ = output_of("claim Talk.KEY/Index.zip") }
+    _ = apply_after(31)
+    expect paths_on_drive() == ["Talk.KEY/Data/a.png", "Talk.KEY/Index.zip", "rota.txt"]
+    expect apply_after(91).starts_with("Go on notice:\n  B5 (2 files; the front desk)\n")
+  })
+}
+
+test "a package in capitals goes on notice whole" with scenarios {
+  rows = "Talk.KEY/Data/a.png,Ann,2020-01-01\nTalk.KEY/Index.zip,Ann,2020-01-01\n"
+  outcome =
+    run_on(["Talk.KEY/Data/a.png", "Talk.KEY/Index.zip"], "preview drive --on 2099-01-01", rows)
+  expect outcome == CommandResult {
+    stdout: "Go on notice:\n  B1 (2 files; ann)\n    Talk.KEY/Data/a.png\n    Talk.KEY/Index.zip\n",
+  }
+}
+
+test "an upload keeps all of a bare repository whose ending has a capital" with scenarios {
+  rows = "site.Git/HEAD,Bob,2098-12-31\n"
+  outcome =
+    run_on(["site.Git/HEAD", "site.Git/objects/ab/cd"], "preview drive --on 2099-01-01", rows)
+  expect outcome == CommandResult { stdout: "Nothing is abandoned.\n" }
 }

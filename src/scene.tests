@@ -68,6 +68,17 @@ fn set_up() {
   )
 }
 
+// What the first run on that drive prints.
+pub const first_plan = """
+  Go on notice:
+    B1 (1 file; the front desk)
+      scan.png
+    B2 (2 files; bob, ann)
+      talks/pitch v2.pdf
+      talks/pitch.odp
+
+  """
+
 pub fn with_drive(story: fn()) {
   scenarios.run(main.main, autostart: false, () => {
     set_up()
