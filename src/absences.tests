@@ -1,3 +1,6 @@
+import server/scenarios
+import ./scene { apply_after, date_in, output_of, reach_holding, with_drive }
+
 fn march(day: Int) -> Date { Date.of(2027, 3, day) else panic("that's a day in March") }
 fn away(from: Int, until: Int) -> Absence { Absence { from: march(from), until: march(until) } }
 
@@ -21,4 +24,17 @@ test "coming back withdraws only the days that are still to come" {
   expect absences.of(:member("ann")) == [away(1, 2), away(8, 10)]
   expect absences.of(:member("bob")) == [away(8, 20)]
   expect absences.of(each(Recipient.front_desk, :member("cy"))).is_empty()
+}
+
+test "an absence stops the clock until the member is back" with scenarios {
+  with_drive(() => {
+    reach_holding()
+    expect output_of("away ANN {date_in(1)} 9999-12-31")
+      == "ann is away from {date_in(1)} through 9999-12-31.\n"
+    expect apply_after(100).contains("B2 (2 files; bob, ann), in holding: ann is away\n")
+
+    _ = output_of("back Ann")
+    expect apply_after(30).contains("ann has 1 more day")
+    expect apply_after(1).starts_with("Remove for good:\n  B2")
+  })
 }

@@ -1,4 +1,4 @@
-// Deliveries that are typed in after the day on which they happened.
+// Deliveries, which may be typed in after the day on which they happened, and bounces.
 import time { Date }
 import server/scenarios { move_clock, read_file, run_command, write_file }
 import ./main
@@ -7,8 +7,8 @@ import ./older_ledgers {
   ledger_with_new_owner,
 }
 import ./scene {
-  apply_after, date_in, expect_refusal, files_in, leave_file, output_of, paths_on_drive,
-  reach_holding, with_drive,
+  apply_after, date_in, deliver_all, expect_refusal, files_in, leave_file, output_of,
+  paths_on_drive, reach_holding, refusal, with_drive,
 }
 
 fn deliver(label: Str, days_ago: Int) -> Text {
@@ -227,5 +227,46 @@ test "an older ledger's notice to a new owner can't be delivered before its last
 
     expect output_of("delivered N2 --on 2020-08-15")
       == "N2 was delivered on 2020-08-15, which starts the clock for 1 bundle.\n"
+  })
+}
+
+test "a notice that was never written can't be delivered" with scenarios {
+  with_drive(() => {
+    _ = apply_after(0)
+    label = each("N4", "N0", "B1", "1")
+    expect run_command("delivered {label}") == refusal("there's no notice {label}")
+  })
+}
+
+test "a notice that bounces late stops a removal" with scenarios {
+  with_drive(() => {
+    reach_holding()
+    expect output_of("bounced N3")
+      == "N3 didn't arrive, so the outbox has a new notice for 1 bundle.\n"
+    expect files_in("office/outbox").keys() == ["N4-for-ann.txt"]
+    expect apply_after(500).contains("the notice to ann isn't delivered")
+
+    deliver_all()
+    expect apply_after(44).contains("ann has 1 more day")
+    expect apply_after(1).starts_with("Remove for good:\n  B2")
+  })
+}
+
+test "the notice that follows a bounce goes by the corrected upload list" with scenarios {
+  with_drive(() => {
+    _ = apply_after(0)
+    write_file("office/uploads.csv", "path,member,date\ntalks/pitch.odp,Anna,{date_in(-200)}\n")
+    _ = output_of("bounced N3")
+    told = files_in("office/outbox").filter((_, text) => text.contains("pitch.odp"))
+    expect told.map((_, text) => Text(text.cut('\n').0)) == ["To: anna"]
+  })
+}
+
+test "a bounce stops the clock even if the upload list can't be read" with scenarios {
+  with_drive(() => {
+    reach_holding()
+    write_file("office/uploads.csv", "path,member\n")
+    expect output_of("bounced N3").contains("The upload list can't be read")
+    expect files_in("office/outbox").keys() == ["N4-for-ann.txt"]
   })
 }
