@@ -13,14 +13,6 @@ fn drive_with(paths: [Str]) -> (io.Folder, Bundle) {
   (drive, Bundle { ..samples.new_bundle(7, [(:front_desk, "")]), files })
 }
 
-fn return_file(drive: io.Folder, path: Str) -> Text {
-  (folder, _) = split_path(path)
-  make_and_sync_folder(drive, folder)
-  target = free_path(drive, path)
-  put_back(drive, 7, path, target, open_folder(drive, folder))
-  target
-}
-
 test "a held file's place says where it belongs" {
   (drive, bundle) = drive_with(["a", "x/y/b"])
   hold_bundle(drive, bundle)
@@ -38,17 +30,24 @@ test "an edit or a missing file in holding is noticed" {
   if each(true, false) {
     drive.save("Lost property/B7/b", "new")
   } else {
-    _ = return_file(drive, "b")
+    put_back(drive, 7, "b", "b", parent: none)
   }
 
   expect not is_held_unchanged(drive, bundle)
 }
 
-test "a file goes back even if its folder has gone" {
+// A file goes back through its open folder, or by its path if that can't be read.
+fn each_parent(drive: io.Folder, folder: Str) -> io.Folder? {
+  if each(true, false) { open_folder(drive, folder) } else { none }
+}
+
+test "a file goes back even if its folder has gone at the last moment" {
   (drive, bundle) = drive_with(["x/y/b"])
   hold_bundle(drive, bundle)
   drive.remove_tree("x")
-  expect return_file(drive, "x/y/b") == "x/y/b" and drive.read_text("x/y/b") == "x/y/b"
+  make_and_sync_folder(drive, "x/y")
+  put_back(drive, 7, "x/y/b", "x/y/b", each_parent(drive, "x/y"))
+  expect drive.read_text("x/y/b") == "x/y/b"
 }
 
 test "a file that goes back overwrites nothing" {
@@ -57,12 +56,13 @@ test "a file that goes back overwrites nothing" {
   drive.save("x/a.txt", "newer")
   drive.save("x/a (returned).txt", "earlier")
 
-  expect return_file(drive, "x/a.txt") == "x/a (returned 2).txt"
+  parent = each_parent(drive, "x")
+  expect put_back(drive, 7, "x/a.txt", "x/a.txt", parent) fails io.Error { reason: :exists, .. }
+  expect free_path(drive, "x/a.txt") == "x/a (returned 2).txt"
+  put_back(drive, 7, "x/a.txt", "x/a (returned 2).txt", parent)
   expect drive.list_names("x").map(name => drive.read_text("x/{name}"))
     == ["x/a.txt", "earlier", "newer"]
 }
-
-expect spare_file_name("é".repeat(127), 1).size <= 255
 
 test "a file doesn't go back through a link" {
   (drive, bundle) = drive_with(["x/a"])
@@ -70,7 +70,9 @@ test "a file doesn't go back through a link" {
   drive.remove("x")
   io.make_folders("elsewhere")
   file_details.make_symlink("../elsewhere", "d/x")
-  expect return_file(drive, "x/a") fails io.Error { reason: :link, .. }
+  expect make_and_sync_folder(drive, "x") fails io.Error { reason: :link, .. }
+  expect open_folder(drive, "x") fails io.Error { reason: :link, .. }
+  expect put_back(drive, 7, "x/a", "x/a", parent: none) fails io.Error { reason: :link, .. }
   expect held_files(drive) == [(7, "x/a")]
 }
 

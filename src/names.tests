@@ -76,3 +76,5 @@ test "any name keeps all of itself that fits beside the mark" (
 
 // An extension may be too long to leave room for anything else.
 expect spare_file_name("ab.{"x".repeat(252)}", 10) == "a (returned 10).{"x".repeat(239)}"
+
+expect spare_file_name("é".repeat(127), 1).size <= 255
