@@ -38,3 +38,11 @@ test "an absence stops the clock until the member is back" with scenarios {
     expect apply_after(1).starts_with("Remove for good:\n  B2")
   })
 }
+
+test "an absence that's still to come can be withdrawn" with scenarios {
+  with_drive(() => {
+    expect output_of("away ANN 2099-01-01 2099-02-01")
+      == "ann is away from 2099-01-01 through 2099-02-01.\n"
+    expect output_of("back Ann") == "ann is no longer away on any day after today.\n"
+  })
+}

@@ -1,9 +1,9 @@
 // Previews, and a bundle's way through notice and holding to removal.
 import file_details
-import server/scenarios { main_host, move_clock, remove_file, run_command }
+import server/scenarios { main_host, move_clock, remove_file, run_command, write_file }
 import ./scene {
   apply_after, date_in, deliver_all, files_in, first_plan, leave_file, output_of, paths_on_drive,
-  reach_holding, refusal, with_drive,
+  reach_holding, refusal, with_drive, with_files,
 }
 
 test "a preview shows the abandoned bundles, and changes nothing" with scenarios {
@@ -103,5 +103,21 @@ test "if the ledger is lost, all that was held goes back" with scenarios {
     remove_file("office/ledger.json")
     expect apply_after(100).contains("scan.png: in holding, but in no bundle")
     expect paths_on_drive() == all_in_place
+  })
+}
+
+test "the latest upload counts, and only hidden names at the top are left alone" with scenarios {
+  with_files(["a/plan.odt", "b/tax.pdf", "c/.hidden", ".snapshots/x", "lost+found/y"], () => {
+    rows = "a/plan.odt,Ann,2098-12-01\na/plan.odt,Bob,2020-01-01\nb/tax.pdf,Bob,2098-12-02\n"
+    write_file("office/uploads.csv", "path,member,date\n{rows}")
+    write_file("office/policy.json", `{"idle_days": 30}`)
+    expect output_of("preview drive --on 2099-01-01") == """
+      Go on notice:
+        B1 (1 file; ann, bob)
+          a/plan.odt
+        B2 (1 file; the front desk)
+          c/.hidden
+
+      """
   })
 }

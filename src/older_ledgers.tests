@@ -80,6 +80,19 @@ pub fn ledger_of_claimed_bundles(held: [List<Str>]) -> Text {
   "\{\"bundle_count\": {held.size}, \"notice_count\": 1, \"bundles\": [{bundles.join(", ")}]}"
 }
 
+// A checkout is in holding, with no record that it's a project.
+pub const ledger_with_held_checkout = """
+  \{"bundle_count": 1, "notice_count": 1, "bundles": [\{"number": 1, "opened_on": "2020-06-01",
+    "terms": \{"idle_days": 90, "notice_days": 14, "holding_days": 30},
+    "files": [
+      \{"path": "site/.git/HEAD", "stamp": \{"size": 4, "modified": "1577836800000000000"}},
+      \{"path": "site/README", "stamp": \{"size": 4, "modified": "1577836800000000000"}}],
+    "shares": [
+      \{"recipient": "front_desk", "paths": ["site/.git/HEAD", "site/README"], "notices": [1],
+        "delivery": \{"notice": 1, "day": "2020-06-01"}}],
+    "held_on": "2020-06-16"}]}
+  """
+
 // The rest of these turn the ledger that a test has saved into an older one.
 
 fn saved_ledger() -> Text { read_file("office/ledger.json") else panic("it was saved") }

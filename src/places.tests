@@ -3,7 +3,7 @@ import io
 import sim
 import server/scenarios { main_host, move_clock, run_command, write_file }
 import ./main
-import ./older_ledgers { ledger_of_claimed_bundles }
+import ./older_ledgers { ledger_of_claimed_bundles, ledger_with_held_checkout }
 import ./pauses { at_each_point }
 import ./people { Rights, anns, bobs, give_to, rights_of, set_rights, teams }
 import ./permissions { Mode }
@@ -362,7 +362,8 @@ test "the bundles of a split project go together, but two copies of one stay apa
 
     is_taken = each(false, true)
     if is_taken { leave_file("x.app/b", "new", 0) }
-    expect run_command("apply drive").exit_code == 0
+    outcome = run_command("apply drive")
+    expect outcome.exit_code == 0 and outcome.stderr.contains("x (returned).app")
     (split, other) = if is_taken { (" (returned)", " (returned 2)") } else { ("", " (returned)") }
     expect files_in("drive/x{split}.app") == Map.of_pairs([("a", "B1"), ("b", "B2")])
     expect files_in("drive/x{other}.app") == Map.of_pairs([("a", "B3"), ("c", "B3")])
@@ -410,6 +411,24 @@ test "a repository isn't mixed into one of another kind, even with no name in co
     expect run_command("apply drive").exit_code == 0
     expect files_in("drive") == joined(before, moved(held, "top/site", "top/site (returned)"))
   })
+}
+
+test "a checkout that an earlier version held isn't mixed into one of another kind" with scenarios {
+  with_files(
+    ["Lost property/B1/site/.git/HEAD", "Lost property/B1/site/README", "site/.hg/store"],
+    () => {
+      write_file("office/ledger.json", ledger_with_held_checkout)
+      expect output_of("claim site/README")
+        == "B1 is claimed, and returns to use at the next apply.\n"
+      outcome = run_command("apply drive")
+      expect outcome.exit_code == 0 and outcome.stderr.contains("site (returned)")
+      expect outcome.stdout.starts_with(
+        "Return to use:\n  B1 (2 files; the front desk): claimed\n    site/.git/HEAD\n    site/README\n"
+      )
+      expect paths_on_drive()
+        == ["site (returned)/.git/HEAD", "site (returned)/README", "site/.hg/store"]
+    },
+  )
 }
 
 // Each folder below this one, by its path from there.
